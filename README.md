@@ -1,0 +1,3 @@
+# fitting-room
+
+Tries cheap hash functions on your real keys. SPEC.md says what it's for.

@@ -1,0 +1,49 @@
+// The programmer's keys: how one is written, and the set of them.
+
+pub type Notation = decimal | hex
+
+pub table BadKey | message: LogLine {
+  not_a_number   | "expected an integer, such as 4096, -7 or 0x7f00 (for hex without 0x, use --hex)"
+  not_hex        | "expected a hexadecimal integer, such as 7f00 or 0x7f00"
+  too_large      | "the key doesn't fit in 64 bits"
+}
+
+// Returns the key on a line, or none if the line is blank or only a comment. A negative key is its
+// two's complement, as it is when C passes an int64_t to a hash function.
+pub fn parse_line(line: [u8], notation: Notation) -> u64? {
+  word = line[..line.find_or_end('#')].trim()
+  if word.is_empty() { return none }
+  digits = word.strip_prefix("-") else return parse_unsigned(word, notation)
+  magnitude = parse_unsigned(digits, notation)
+  if magnitude > u64(1) << 63 { fail BadKey.too_large }
+  u64(0) -% magnitude
+}
+
+fn parse_unsigned(word: [u8], notation: Notation) -> u64 {
+  after_prefix = word.strip_prefix("0x") else word.strip_prefix("0X")
+  digits = after_prefix else word
+  radix = if after_prefix is not none or notation is :hex { 16 } else { 10 }
+  if digits.parse_digits_u64(radix) is some(key) { return key }
+  if not digits.is_empty() and digits.all(digit => digit.to_digit(radix) is not none) {
+    fail BadKey.too_large
+  }
+
+  fail if notation is :hex { BadKey.not_hex } else { BadKey.not_a_number }
+}
+
+// The distinct keys, in the order of their first appearance, which is the order of insertion.
+pub type Keys { pub readonly list: List<u64>, pub readonly repeats: Size }
+  // No key is counted twice.
+  claim every i in 0..@list.size {
+    every j in 0..i { @list[j] != @list[i] }
+  }
+
+pub fn Keys.of(given: [u64]) -> Keys {
+  // No key is lost, and none is made up.
+  claim every key in given { result.list.has(key) }
+  claim every key in result.list { given.has(key) }
+  claim result.list.size + result.repeats == given.size
+
+  list = Set.of(given).into_list()
+  Keys { repeats: given.size - list.size, list }
+}
