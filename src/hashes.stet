@@ -1,0 +1,114 @@
+// The family of hash functions. Each takes a key to its home slot, which is where probing starts.
+
+// A table has 2^bits slots.
+pub type SlotBits = Int where 1 <= it <= 32
+
+// How far a key is shifted or rotated.
+pub type Distance = Int where 1 <= it <= 63
+
+pub const golden_ratio: u64 = 0x9e37_79b9_7f4a_7c15  // This is 2^64 over the golden ratio.
+const rustc_factor: u64 = 0xf135_7aea_2e62_a9c5  // This and its rotation by 26 are rustc-hash's.
+const murmur_first: u64 = 0xff51_afd7_ed55_8ccd
+const murmur_second: u64 = 0xc4ce_b9fe_1a85_ec53
+
+pub type Hash =
+  | low_bits
+  | shift(Distance)
+  | xor_shift(Distance)
+  | add_rotate(Distance)
+  | multiply_low
+  | multiply_top
+  | multiply_rotate
+  | multiply_fold
+  | xor_multiply
+  | murmur
+
+pub inline fn Hash.home(self, key: u64, bits: SlotBits) -> Int {
+  mask = (u64(1) << bits) - 1
+  Int(match self {
+    :low_bits => key & mask
+    :shift(distance) => (key >> distance) & mask
+    :xor_shift(distance) => (key ^ (key >> distance)) & mask
+    :add_rotate(distance) => (key +% key.rotate_right(distance)) & mask
+    :multiply_low => (key *% golden_ratio) & mask
+    :multiply_top => (key *% golden_ratio) >> (64 - bits)
+    :multiply_rotate => (key *% rustc_factor).rotate_left(26) & mask
+    :multiply_fold => ((key *% golden_ratio) ^ key.mul_high(golden_ratio)) & mask
+    :xor_multiply => ((key ^ (key >> 32)) *% golden_ratio) >> (64 - bits)
+    :murmur => murmur_finalizer(key) & mask
+  })
+}
+
+inline fn murmur_finalizer(key: u64) -> u64 {
+  first = (key ^ (key >> 33)) *% murmur_first
+  second = (first ^ (first >> 33)) *% murmur_second
+  second ^ (second >> 33)
+}
+
+// The arithmetic in `home`, in rough cycles: 3 for a multiply, 4 for one that keeps all 128 bits,
+// and 1 for anything else.
+pub fn Hash.cost(self) -> u8 {
+  match self {
+    :low_bits => 1
+    :shift(_) => 2
+    :xor_shift(_) | :add_rotate(_) => 3
+    :multiply_low | :multiply_top => 4
+    :multiply_rotate => 5
+    :multiply_fold | :xor_multiply => 6
+    :murmur => 13
+  }
+}
+
+const without_distance: List<Hash> = [
+  :low_bits,
+  :multiply_low,
+  :multiply_top,
+  :multiply_rotate,
+  :multiply_fold,
+  :xor_multiply,
+  :murmur,
+]
+
+fn with_distance(distance: Distance) -> List<Hash> {
+  [:shift(distance), :xor_shift(distance), :add_rotate(distance)]
+}
+
+// The hashes to try, cheapest first. `alignment` is how many low bits are the same in every key.
+// The plain shift is fitted to drop just those.
+pub fn family(alignment: Int) -> List<Hash> {
+  fitted = Distance.of(alignment) else 4
+  mixers: List<Hash> = [:xor_shift(16), :xor_shift(32), :add_rotate(7), :add_rotate(56)]
+  ([Hash.shift(fitted)] + mixers + without_distance).sorted_by(hash => hash.cost())
+}
+
+pub Hash is Shown {
+  fn text(self) -> Text {
+    match self {
+      :low_bits => "low-bits"
+      :shift(distance) => "shift-{distance}"
+      :xor_shift(distance) => "xor-shift-{distance}"
+      :add_rotate(distance) => "add-rotate-{distance}"
+      :multiply_low => "multiply-low"
+      :multiply_top => "multiply-top"
+      :multiply_rotate => "multiply-rotate"
+      :multiply_fold => "multiply-fold"
+      :xor_multiply => "xor-multiply"
+      :murmur => "murmur"
+    }
+  }
+}
+
+pub Hash is FromText {
+  misfit = "must be a name from the report, such as multiply-top, or shift-N, xor-shift-N or add-rotate-N with N from 1 to 63"
+
+  fn read(text: Str) -> Hash? {
+    (_, ending) = text.cut_last('-')
+    candidates = if ending?.to_int() is some(number) {
+      with_distance(try Distance.of(number))
+    } else {
+      without_distance
+    }
+
+    candidates.first_where(hash => "{hash}" == text)
+  }
+}

@@ -1,0 +1,29 @@
+// These were worked out with Python's unbounded integers.
+test "each hash gives a known slot" {
+  key: u64 = 0x0123_4567_89ab_cdef
+  expect Hash.low_bits.home(key, 20) == 0xbcdef
+  expect Hash.shift(8).home(key, 20) == 0x9abcd
+  expect Hash.xor_shift(32).home(key, 20) == 0x88888
+  expect Hash.add_rotate(56).home(key, 20) == 0x9bcf0
+  expect Hash.multiply_low.home(key, 20) == 0xda89b
+  expect Hash.multiply_top.home(key, 20) == 0xc93a
+  expect Hash.multiply_rotate.home(key, 20) == 0x7f9df
+  expect Hash.multiply_fold.home(key, 20) == 0xf218e
+  expect Hash.xor_multiply.home(key, 20) == 0x1296f
+  expect Hash.murmur.home(key, 20) == 0x22cea
+}
+
+test "a home slot is inside the table" (hash: Hash, key: u64, bits: SlotBits) {
+  expect 0 <= hash.home(key, bits) < 1 << bits
+}
+
+test "a hash can be asked for by its name" (hash: Hash) { expect Hash.read("{hash}") == hash }
+
+test "other names are refused" {
+  expect Hash.read(each("", "shift", "shift-0", "shift-64", "shift-+4", "murmur-3")) is none
+}
+
+test "the family's shift drops the bits that all keys share" {
+  expect family(12)[..2] == [:low_bits, :shift(12)]
+  expect family(each(0, 64))[1] == :shift(4)
+}
