@@ -5,6 +5,7 @@ import cli
 import io
 import system
 import ./keys { Keys, Notation }
+import ./patterns { Pattern }
 
 // Tries cheap hash functions on your keys.
 data Options {
@@ -37,7 +38,8 @@ fn run(options: Options) -> Text {
   notation: Notation = if options.hex { :hex } else { :decimal }
   name = if options.file?.file() is some(file) { "{file.text()}" } else { "standard input" }
   stored = read_keys(options.file?.path(), name, notation)
-  "Keys: {stored.list.size} distinct ({stored.repeats.with_noun("repeat")} ignored)\n"
+  pattern = Pattern.of(stored.list)
+  "Keys: {stored.list.size} distinct ({stored.repeats.with_noun("repeat")} ignored), {pattern}\n"
 }
 
 fn main() -> u8 {

@@ -1,0 +1,30 @@
+fn described(keys: [u64]) -> Text { "{Pattern.of(keys)}" }
+
+test "patterns in words" {
+  expect described([7]) == "only 7"
+  expect described([9, 3]) == "from 3 to 9"
+  expect described([30, 10, 20]) == "from 10 to 30 in steps of 10"
+  expect described([1, 2, 5]) == "from 1 to 5"
+  expect described([0x7f00_0000_0008, 0x7f00_0000_0048, 0x7f00_0000_0108])
+    == "from 0x7f0000000008 to 0x7f0000000108, all a multiple of 64 apart"
+  expect described([u64.wrap(-3), 0, 3]) == "from -3 to 3 in steps of 3"
+  expect described([0, u64(1) << 63]) == "from 0x0 to 0x8000000000000000"
+}
+
+test "alignment counts shared low bits, even if they aren't zero" {
+  expect Pattern.of([0x108, 0x148, 0x208]).alignment() == 6
+  expect Pattern.of([5]).alignment() == 64
+}
+
+test "every key fits its pattern" (first: u64, others: List<u64>) {
+  keys = Set.of([first] + others).into_list()
+  pattern = Pattern.of(keys)
+  expect keys.has(pattern.lowest) and keys.has(pattern.lowest +% pattern.span)
+  for key in keys {
+    gap = key -% pattern.lowest
+    expect gap <= pattern.span and (gap == 0 or gap % pattern.stride == 0)
+    expect (key ^ first) & ~pattern.varying_bits == 0
+  }
+
+  expect not described(keys).is_empty()
+}
