@@ -2,7 +2,8 @@
 import server/scenarios { CommandResult, run_command }
 
 fn with_tool(scene: fn()) {
-  scenarios.run(main, autostart: false, files: [("keys", "16\n0x10\n\n32\r\n48")], scene)
+  files = [("keys", "16\n0x10\n\n32\r\n48"), ("absent", "0x40\n1\n0x10\n1\n")]
+  scenarios.run(main, autostart: false, files: files.map(x => (x.0, x.1.bytes)), scene)
 }
 
 fn refusal(message: Str) -> CommandResult {
@@ -11,8 +12,34 @@ fn refusal(message: Str) -> CommandResult {
 
 test "a key is counted once, however it's written" with scenarios {
   with_tool(() => {
-    expect run_command("keys").stdout.starts_with("Keys: 3 distinct (1 repeat ignored)")
-    expect run_command("--hex -", input: "10\n0x10\n20\n30\n") == run_command("keys")
+    result = run_command("keys --misses absent")
+    expect result.stdout.starts_with(
+      "Keys:   3 distinct (1 repeat ignored), from 16 to 48 in steps"
+    )
+    expect run_command("--hex - --misses absent", input: "10\n0x10\n20\n30\n") == result
+  })
+}
+
+// With low-bits the keys all start at slot 0, as does the miss 64. With shift-4 they're in slots 1
+// to 3, and both misses find an empty slot.
+test "a report that was counted by hand" with scenarios {
+  with_tool(() => {
+    only = "--hash low-bits --hash shift-4 --hash low-bits --probing linear --probing quadratic"
+    expect run_command("keys --misses absent --slots 8 {only}").stdout.contains("""
+      8 slots, 37% full
+      hash      cost   linear hit  miss  worst   quadratic hit  miss  worst
+      low-bits     1         2.00  3.50      4            2.00  3.00      4
+      shift-4      2         1.00  1.00      1            1.00  1.00      1
+      """)
+  })
+}
+
+test "the report says where its misses came from" with scenarios {
+  with_tool(() => {
+    expect run_command("keys --misses absent").stdout
+      .contains("Misses: 2 from your file (1 repeat and 1 stored key ignored)\n")
+    expect run_command("keys --hash murmur --slots 8").stdout
+      .contains("Misses: 20,000 made up (10,000 like your keys, 10,000 random)\n")
   })
 }
 
@@ -22,5 +49,12 @@ test "input that can't be used is refused" with scenarios {
     expect run_command("", input: "# nothing\n") == refusal("standard input has no keys")
     expect run_command("", input: "1\n\n99999999999999999999\n")
       == refusal("standard input, line 3: the key doesn't fit in 64 bits")
+    expect run_command("keys --misses keys")
+      == refusal("every key in keys is in the table, so none can miss")
+    expect run_command("--slots 8 --slots 2", input: "1\n2\n")
+      == refusal("--slots 2 is too small: 2 keys need a slot each and one to spare")
+    for option in ["--slots 12", "--slots 1", "--slots 8589934592", "--hash md5", "--probing up"] {
+      expect run_command("keys {option}").exit_code == 2
+    }
   })
 }
