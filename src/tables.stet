@@ -27,7 +27,7 @@ pub data Search { home: Int, slot: Int, probes: Int }
 const step_factor: u64 = 0xd6e8_feb8_6659_fd93
 const all_taken = u64.max_value()
 
-// A quadratic search that takes more probes than this is remembered for its home's next key.
+// A quadratic search tries this many slots before it looks for a shortcut, or leaves one.
 const short_search = 16
 
 pub type Table {
@@ -37,8 +37,8 @@ pub type Table {
   // Slot s is bit s % 64 of word s / 64. In a table of under 64 slots, the spare bits are set.
   taken: List<u64>,
 
-  // For linear probing. A word with a free slot points at itself, and a full one points at a later
-  // word, with only full words between them.
+  // A word with a free slot points at itself, and a full one points at a later word, with only full
+  // words between them.
   next_open: List<u32>,
 
   // For quadratic probing. The probes that the latest long search from each home took.
@@ -115,17 +115,35 @@ inline fn Table.search_quadratic(edit self, home: Int) -> Search {
   @resume_quadratic(home)
 }
 
-// All keys with one home try the same slots, so each can start where the last one stopped.
+// All keys with one home try the same slots, so each can start where an earlier one stopped.
 fn Table.resume_quadratic(edit self, home: Int) -> Search {
-  var probes = @long_searches.get(home) else short_search
-  var slot = @wrapped(home + Int(u64(probes) * u64(probes - 1) / 2))
-  while @is_taken(slot) {
-    slot = @wrapped(slot + probes)
-    probes += 1
-  }
+  var probes = @long_searches.get(home) else short_search, looks = 0
+  loop {
+    offset = triangle(probes - 1)
+    slot = @wrapped(home + offset)
+    if not @is_taken(slot) {
+      if looks > short_search { @long_searches[home] = probes }
+      return Search { home, slot, probes }
+    }
 
-  @long_searches[home] = probes
-  Search { home, slot, probes }
+    // In a long run of full slots, go straight to the first probe that's past its end.
+    probes = if @taken[slot >> 6] == all_taken {
+      first_triangle_reaching(offset + @wrapped(@first_free_after(slot >> 6) - slot)) + 1
+    } else {
+      probes + 1
+    }
+
+    looks += 1
+  }
+}
+
+// 1 + 2 + … + n, which is how far quadratic probing has gone after n steps.
+fn triangle(n: Int) -> Int { Int(u64(n) * u64(n + 1) / 2) }
+
+// Returns the least n whose triangle is at least this distance.
+fn first_triangle_reaching(distance: Int) -> Int {
+  root = Int((2 * u64(distance)).isqrt())
+  if triangle(root) >= distance { root } else { root + 1 }
 }
 
 inline fn Table.search_double(self, home: Int, key: u64) -> Search {

@@ -60,3 +60,15 @@ test "a table with one free slot takes the plain table's probes" {
   hash: Hash = each(Hash.low_bits, Hash.murmur)
   compare_with_plain(Combination { hash, probing: each(Probing.all), bits }, keys, [0, 63, 64, 511])
 }
+
+test "two long runs that share their homes take the plain table's probes" {
+  start = each(0, 1700)  // The second of these wraps around the end of the table.
+  keys = List.filled_by(1400, index => u64(((index / 700) << 40) + start + index % 700))
+  misses = List.filled_by(300, index => u64((1 << 50) + 7 * index))
+  compare_with_plain(Combination { hash: :low_bits, probing: :quadratic, bits: 11 }, keys, misses)
+}
+
+test "the first triangle that reaches a distance" (distance: u32) {
+  n = first_triangle_reaching(Int(distance) + 1)
+  expect triangle(n - 1) <= distance < triangle(n)
+}
