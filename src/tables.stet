@@ -79,6 +79,11 @@ pub inline fn Table.miss(edit self, key: u64) -> Search {
   }
 }
 
+// Starts to fetch a key's home slot, since a large table isn't in the cache.
+pub inline fn Table.prefetch(self, key: u64) {
+  @taken.prefetch(@combination.hash.home(key, @combination.bits) >> 6)
+}
+
 inline fn Table.is_taken(self, slot: Int) -> Bool { (@taken[slot >> 6] >> (slot & 63)) & 1 == 1 }
 
 inline fn Table.wrapped(self, slot: Int) -> Int { slot & (@combination.slots() - 1) }

@@ -14,6 +14,7 @@ pub fn Probes.mean_hundredths(self) -> Int {
 }
 
 const size_count = 3
+const prefetch_distance = 16
 
 // The smallest tables that the keys fill to 7/8 at most, which is as full as real ones get. There
 // are none if even the largest table is too small.
@@ -46,18 +47,22 @@ pub fn run(combination: Combination, keys: [u64], misses: [u64]) -> Trial {
   require 0 < keys.size < combination.slots(), misses.size > 0
 
   var table = Table.new(combination)
-  hit_probes = count_probes(keys, key => table.insert(key).probes)
-  miss_probes = count_probes(misses, key => table.miss(key).probes)
+  hit_probes = count_probes(keys.size, index => {
+    if keys.get(index + prefetch_distance) is some(later) { table.prefetch(later) }
+    table.insert(keys[index]).probes
+  })
+
+  miss_probes = count_probes(misses.size, index => table.miss(misses[index]).probes)
   Trial { combination, hits: hit_probes, misses: miss_probes }
 }
 
-inline fn count_probes(keys: [u64], probes_for: fn(u64) -> Int) -> Probes {
+inline fn count_probes(lookups: Size, probes_for: fn(Int) -> Int) -> Probes {
   var total = 0, worst = 0
-  for key in keys {
-    probes = probes_for(key)
+  for index in 0..lookups {
+    probes = probes_for(index)
     total += probes
     worst = max(worst, probes)
   }
 
-  Probes { lookups: keys.size, total, worst }
+  Probes { lookups, total, worst }
 }
