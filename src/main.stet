@@ -11,10 +11,16 @@ import ./patterns { Pattern }
 import ./report
 import ./tables { Probing }
 import ./trials
+import ./verdicts { Limit, Mean, Saving, Worst }
 
-// Tries cheap hash functions on your keys.
+// Tries cheap hash functions on your keys, and recommends the cheapest that meets your limit.
+// Exits with 0 if one does, 1 if none does, 2 for bad input and 3 if the output was lost.
 data Options {
   file: cli.FileOrDash?,   // 64-bit integers, one on each line (default: standard input)
+  limit: Mean = 3,         // the most probes for each lookup on average, for hits and for misses
+  miss_limit: Mean?,       // a different limit for misses
+  worst: Worst?,           // the most probes for any one lookup
+  save: Saving = :work,    // what "cheapest" puts first
   hex: Bool,               // read keys as hexadecimal even without 0x
   misses: cli.File?,       // absent keys to look up (default: made up from your keys)
   hash: List<Hash>,        // try only this hash, such as multiply-top or shift-3
@@ -26,7 +32,14 @@ type Slots = Int
   where 2 <= it <= 1 << 32 and it.is_power_of_two(), "has to be a power of two from 2 to 4294967296"
 
 Options is cli.Cli {
-  file as "KEYS", hash as "--hash NAME", probing as "--probing", slots as "--slots N"
+  file as "KEYS",
+  limit as "--limit MEAN",
+  miss_limit as "--miss-limit MEAN",
+  worst as "--worst N",
+  save as "--save WHAT",
+  hash as "--hash NAME",
+  probing as "--probing ORDER",
+  slots as "--slots N"
 }
 
 // Input that can't be used, with the message for the user.
@@ -34,6 +47,10 @@ type BadInput { message: Text }
 
 fn Options.notation(self) -> Notation {
   if @hex { :hex } else { :decimal }
+}
+
+fn Options.full_limit(self) -> Limit {
+  Limit { hit_mean: @limit, miss_mean: @miss_limit else @limit, worst: @worst }
 }
 
 fn read_keys(path: Path?, name: Str, notation: Notation) -> Keys {
@@ -85,7 +102,9 @@ fn chosen_or_all<T: Key + Copy>(chosen: [T], all: [T]) -> List<T> {
   Set.of(if chosen.is_empty() { all } else { chosen }).into_list()
 }
 
-fn run(options: Options) -> Text {
+data Outcome { output: Text, has_recommendation: Bool }
+
+fn run(options: Options) -> Outcome {
   name = if options.file?.file() is some(file) { "{file.text()}" } else { "standard input" }
   stored = read_keys(options.file?.path(), name, options.notation())
   pattern = Pattern.of(stored.list)
@@ -96,15 +115,27 @@ fn run(options: Options) -> Text {
     chosen_or_all(options.probing, Probing.all),
   )
   all = trials.run_all(combinations, stored.list, absent.list)
-  report.inputs(stored, pattern, absent) + report.probe_counts(all)
+  limit = options.full_limit()
+  chosen = verdicts.recommend(all, limit, options.save)
+
+  var output = report.inputs(stored, pattern, absent, limit) + report.probe_counts(all, limit)
+  output.add(match chosen {
+    some(trial) => report.recommendation(trial, all, limit)
+    none => report.none_passes(verdicts.nearest(all, limit), all)
+  })
+
+  Outcome { output, has_recommendation: chosen is not none }
 }
 
 fn main() -> u8 {
   options = cli.read<Options>("fitting-room") catch e { return cli.report(e) }
-  output = run(options) catch e {
+  outcome = run(options) catch e {
     return io.report(2, "fitting-room: {system.unquoted_line(e.message)}")
   }
 
-  io.write_stdout(output) catch e { return io.report(3, "fitting-room: output was lost: {e}") }
-  0
+  io.write_stdout(outcome.output) catch e {
+    return io.report(3, "fitting-room: output was lost: {e}")
+  }
+
+  if outcome.has_recommendation { 0 } else { 1 }
 }

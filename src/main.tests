@@ -27,10 +27,39 @@ test "a report that was counted by hand" with scenarios {
     only = "--hash low-bits --hash shift-4 --hash low-bits --probing linear --probing quadratic"
     expect run_command("keys --misses absent --slots 8 {only}").stdout.contains("""
       8 slots, 37% full
-      hash      cost   linear hit  miss  worst   quadratic hit  miss  worst
-      low-bits     1         2.00  3.50      4            2.00  3.00      4
-      shift-4      2         1.00  1.00      1            1.00  1.00      1
+      hash      cost   linear hit  miss  worst    quadratic hit  miss  worst
+      low-bits     1         2.00  3.50      4             2.00  3.00      4*
+      shift-4      2         1.00  1.00      1*            1.00  1.00      1*
       """)
+  })
+}
+
+fn verdict_for(options: Str) -> (Int, Text) {
+  result = run_command("keys --misses absent {options}")
+  verdict = result.stdout.lines()
+    .filter(line => line.starts_with("RECOMMENDED") or line.starts_with("NONE"))
+  (Int(result.exit_code), verdict.join("\n"))
+}
+
+test "each part of the limit decides what's recommended" with scenarios {
+  with_tool(() => {
+    low_bits = (0, "RECOMMENDED: low-bits, linear probing, 8 slots, 37% full")
+    shift = (0, "RECOMMENDED: shift-4, linear probing, 8 slots, 37% full")
+    expect verdict_for("--slots 8 --limit 3.5") == low_bits
+    expect verdict_for("--slots 8 --limit 3.49") == shift
+    expect verdict_for("--slots 8 --limit 2 --miss-limit 3.5") == low_bits
+    expect verdict_for("--slots 8 --limit 1.99 --miss-limit 3.5") == shift
+    expect verdict_for("--slots 8 --limit 3.5 --worst 4") == low_bits
+    expect verdict_for("--slots 8 --limit 3.5 --worst 3") == shift
+    expect verdict_for("") == (0, "RECOMMENDED: low-bits, linear probing, 32 slots, 9% full")
+    expect verdict_for("--save memory") == shift
+  })
+}
+
+test "it says so when none passes" with scenarios {
+  with_tool(() => {
+    expect verdict_for("--hash low-bits --limit 1")
+      == (1, "NONE PASSES: no combination meets the limit on these keys (9 tried).")
   })
 }
 
@@ -53,7 +82,10 @@ test "input that can't be used is refused" with scenarios {
       == refusal("every key in keys is in the table, so none can miss")
     expect run_command("--slots 8 --slots 2", input: "1\n2\n")
       == refusal("--slots 2 is too small: 2 keys need a slot each and one to spare")
-    for option in ["--slots 12", "--slots 1", "--slots 8589934592", "--hash md5", "--probing up"] {
+    for option in [
+      "--slots 12", "--slots 1", "--slots 8589934592", "--hash md5", "--probing up", "--limit 0.99",
+      "--limit 1.005", "--worst 0",
+    ] {
       expect run_command("keys {option}").exit_code == 2
     }
   })

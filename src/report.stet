@@ -4,8 +4,9 @@ import ./keys { Keys }
 import ./misses { Misses }
 import ./patterns { Pattern }
 import ./trials { Probes, Trial }
+import ./verdicts { Limit }
 
-pub fn inputs(stored: Keys, pattern: Pattern, absent: Misses) -> Text {
+pub fn inputs(stored: Keys, pattern: Pattern, absent: Misses, limit: Limit) -> Text {
   source = match absent.source {
     :given(repeats, present) =>
       "from your file ({repeats.with_noun("repeat")} and {present.with_noun("stored key")} ignored)"
@@ -19,23 +20,33 @@ pub fn inputs(stored: Keys, pattern: Pattern, absent: Misses) -> Text {
   """
     Keys:   {stored.list.size.with_commas()} distinct ({repeats} ignored), {pattern}
     Misses: {absent.list.size.with_commas()} {source}
+    Limit:  {limit_text(limit)}
 
     """
 }
 
+fn limit_text(limit: Limit) -> Text {
+  means = "a mean of {limit.hit_mean} probes for hits and {limit.miss_mean} for misses"
+  if limit.worst is some(most) { "{means}, and {most} for any one lookup" } else { means }
+}
+
 // There's a block for each size, with a row for each hash and columns for each probing order.
-pub fn probe_counts(all: [Trial]) -> Text {
+pub fn probe_counts(all: [Trial], limit: Limit) -> Text {
   var text = "\nPROBES for each lookup: the mean for hits, the mean for misses, and the worst one\n"
+  text.add(
+    "Means are rounded up. * meets the limit. Cost is the hash's arithmetic, in rough cycles.\n"
+  )
   for same_size in all.chunks_by(trial => trial.combination.bits) {
     var rows = List<List<Text>>()
     for same_hash in same_size.chunks_by(trial => trial.combination.hash) {
       if rows.is_empty() { rows.push(headings(same_hash)) }
       hash = same_hash[0].combination.hash
-      rows.push(["{hash}", "{hash.cost()}"] + same_hash.flat_map(trial => cells(trial)))
+      rows.push(["{hash}", "{hash.cost()}"] + same_hash.flat_map(trial => cells(trial, limit)))
     }
 
     alignments = List.filled_by(rows[0].size, column => column_alignment(column))
-    text.add("\n{size_and_load(same_size[0])}\n{unicode.format_table(rows, alignments)}")
+    text.add("\n{size_and_load(same_size[0])}\n")
+    for line in unicode.format_table(rows, alignments).lines() { text.add("{line.trim_end()}\n") }
   }
 
   text
@@ -51,11 +62,45 @@ fn headings(row: [Trial]) -> List<Text> {
 }
 
 fn order_headings(trial: Trial) -> List<Text> {
-  [" {trial.combination.probing.name} hit", "miss", "worst"]
+  [" {trial.combination.probing.name} hit", "miss", "worst "]
 }
 
-fn cells(trial: Trial) -> List<Text> {
-  [mean(trial.hits), mean(trial.misses), "{max(trial.hits.worst, trial.misses.worst)}"]
+fn cells(trial: Trial, limit: Limit) -> List<Text> {
+  mark = if limit.allows(trial) { "*" } else { " " }
+  [mean(trial.hits), mean(trial.misses), "{trial.worst()}{mark}"]
+}
+
+pub fn recommendation(chosen: Trial, all: [Trial], limit: Limit) -> Text {
+  passing = all.count(trial => limit.allows(trial))
+  """
+
+    RECOMMENDED: {title(chosen)}
+      It's the cheapest that meets the limit, which {passing} of {all.size} combinations did.
+    {exact_counts(chosen)}
+    """
+}
+
+pub fn none_passes(nearest: Trial, all: [Trial]) -> Text {
+  """
+
+    NONE PASSES: no combination meets the limit on these keys ({all.size} tried).
+      Raise the limit, or try a larger table with --slots.
+      The nearest, which still breaks it, is {title(nearest)}.
+    {exact_counts(nearest)}
+    """
+}
+
+fn title(trial: Trial) -> Text {
+  "{trial.combination.hash}, {trial.combination.probing.name} probing, {size_and_load(trial)}"
+}
+
+fn exact_counts(trial: Trial) -> Text {
+  "  Hits:   {exact_count(trial.hits)}\n  Misses: {exact_count(trial.misses)}\n"
+}
+
+fn exact_count(probes: Probes) -> Text {
+  totals = "{probes.total.with_noun("probe")} in {probes.lookups.with_noun("lookup")}"
+  "{totals}, mean {mean(probes)}, worst {probes.worst.with_commas()}"
 }
 
 fn size_and_load(trial: Trial) -> Text {

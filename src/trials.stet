@@ -13,6 +13,11 @@ pub fn Probes.mean_hundredths(self) -> Int {
   @total.mul_div(100, @lookups, :ceiling) else panic("a lookup takes at most 2^32 probes")
 }
 
+pub fn Trial.worst(self) -> Int { max(@hits.worst, @misses.worst) }
+
+// One number to rank trials by, in which hits and misses weigh the same.
+pub fn Trial.sum_of_means(self) -> Int { @hits.mean_hundredths() + @misses.mean_hundredths() }
+
 const size_count = 3
 const prefetch_distance = 16
 
