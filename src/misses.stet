@@ -49,6 +49,13 @@ fn absent(stored: Keys, candidates: [u64]) -> List<u64> {
   claim every key in candidates { stored.list.has(key) or result.has(key) }
 
   var remaining = Set.of(candidates)
-  for key in stored.list { remaining.swap_remove(key) }
+  for done, key in stored.list {
+    invariant every candidate in candidates {
+      remaining.has(candidate) == not stored.list[..done].has(candidate)
+    }
+
+    remaining.swap_remove(key)
+  }
+
   candidates.filter(key => remaining.has(key))
 }
