@@ -7,9 +7,9 @@ pub type SlotBits = Int where 1 <= it <= 32
 pub type Distance = Int where 1 <= it <= 63
 
 pub const golden_ratio: u64 = 0x9e37_79b9_7f4a_7c15  // This is 2^64 over the golden ratio.
-const rustc_factor: u64 = 0xf135_7aea_2e62_a9c5  // This and its rotation by 26 are rustc-hash's.
-const murmur_first: u64 = 0xff51_afd7_ed55_8ccd
-const murmur_second: u64 = 0xc4ce_b9fe_1a85_ec53
+pub const rustc_factor: u64 = 0xf135_7aea_2e62_a9c5  // This is from rustc-hash.
+pub const murmur_first: u64 = 0xff51_afd7_ed55_8ccd
+pub const murmur_second: u64 = 0xc4ce_b9fe_1a85_ec53
 
 pub type Hash =
   | low_bits

@@ -3,6 +3,7 @@ import unicode
 import ./keys { Keys }
 import ./misses { Misses }
 import ./patterns { Pattern }
+import ./recipes
 import ./trials { Probes, Trial }
 import ./verdicts { Limit }
 
@@ -72,11 +73,14 @@ fn cells(trial: Trial, limit: Limit) -> List<Text> {
 
 pub fn recommendation(chosen: Trial, all: [Trial], limit: Limit) -> Text {
   passing = all.count(trial => limit.allows(trial))
+  code = recipes.c_lines(chosen.combination).map(line => "    {line}\n").join("")
   """
 
     RECOMMENDED: {title(chosen)}
       It's the cheapest that meets the limit, which {passing} of {all.size} combinations did.
     {exact_counts(chosen)}
+      In C, for a uint64_t key:
+    {code}
     """
 }
 
@@ -87,6 +91,7 @@ pub fn none_passes(nearest: Trial, all: [Trial]) -> Text {
       Raise the limit, or try a larger table with --slots.
       The nearest, which still breaks it, is {title(nearest)}.
     {exact_counts(nearest)}
+
     """
 }
 
@@ -95,7 +100,7 @@ fn title(trial: Trial) -> Text {
 }
 
 fn exact_counts(trial: Trial) -> Text {
-  "  Hits:   {exact_count(trial.hits)}\n  Misses: {exact_count(trial.misses)}\n"
+  "  Hits:   {exact_count(trial.hits)}\n  Misses: {exact_count(trial.misses)}"
 }
 
 fn exact_count(probes: Probes) -> Text {

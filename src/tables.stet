@@ -24,7 +24,7 @@ pub fn Combination.cost(self) -> Int { Int(@hash.cost()) + Int(@probing.cost) }
 // Where a search started and ended, and how many slots it looked at, including both of those.
 pub data Search { home: Int, slot: Int, probes: Int }
 
-const step_factor: u64 = 0xd6e8_feb8_6659_fd93
+pub const step_factor: u64 = 0xd6e8_feb8_6659_fd93
 const all_taken = u64.max_value()
 
 // A quadratic search tries this many slots before it looks for a shortcut, or leaves one.
