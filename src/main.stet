@@ -4,6 +4,7 @@
 import cli
 import io
 import system
+import ./explanation
 import ./hashes { Hash, SlotBits }
 import ./keys { Keys, Notation }
 import ./misses { Misses }
@@ -109,19 +110,22 @@ fn run(options: Options) -> Outcome {
   stored = read_keys(options.file?.path(), name, options.notation())
   pattern = Pattern.of(stored.list)
   absent = choose_misses(options, stored, pattern)
+  family = chosen_or_all(options.hash, hashes.family(pattern.alignment()))
   combinations = trials.combinations(
     choose_sizes(options.slots, stored.list.size),
-    chosen_or_all(options.hash, hashes.family(pattern.alignment())),
+    family,
     chosen_or_all(options.probing, Probing.all),
   )
   all = trials.run_all(combinations, stored.list, absent.list)
   limit = options.full_limit()
   chosen = verdicts.recommend(all, limit, options.save)
+  best = chosen else verdicts.nearest(all, limit)
 
   var output = report.inputs(stored, pattern, absent, limit) + report.probe_counts(all, limit)
+  output.add(explanation.input_bits(family, best.combination.bits, stored.list, pattern))
   output.add(match chosen {
     some(trial) => report.recommendation(trial, all, limit)
-    none => report.none_passes(verdicts.nearest(all, limit), all)
+    none => report.none_passes(best, all)
   })
 
   Outcome { output, has_recommendation: chosen is not none }
