@@ -24,6 +24,9 @@ pub fn Combination.cost(self) -> Int { Int(@hash.cost()) + Int(@probing.cost) }
 // Where a search started and ended, and how many slots it looked at, including both of those.
 pub data Search { home: Int, slot: Int, probes: Int }
 
+// Full slots with an empty one at each end. They may wrap around the end of the table.
+pub data Run { start: Int, length: Int }
+
 pub const step_factor: u64 = 0xd6e8_feb8_6659_fd93
 const all_taken = u64.max_value()
 
@@ -82,6 +85,22 @@ pub inline fn Table.miss(edit self, key: u64) -> Search {
 // Starts to fetch a key's home slot, since a large table isn't in the cache.
 pub inline fn Table.prefetch(self, key: u64) {
   @taken.prefetch(@combination.hash.home(key, @combination.bits) >> 6)
+}
+
+// Visits the runs in the order of their first slots.
+pub fn Table.each_run(self, visit: fn(Run)) {
+  for word, bits in @taken {
+    previous_bit = u64(Int(@is_taken(@wrapped(64 * word - 1))))
+    var starts = bits & ~((bits <<% 1) | previous_bit)
+    while starts != 0 {
+      start = 64 * word + starts.trailing_zeros()
+      if start >= @combination.slots() { return }  // These are a small table's spare bits.
+      var length = 1
+      while @is_taken(@wrapped(start + length)) { length += 1 }
+      visit(Run { start, length })
+      starts &= starts - 1
+    }
+  }
 }
 
 inline fn Table.is_taken(self, slot: Int) -> Bool { (@taken[slot >> 6] >> (slot & 63)) & 1 == 1 }

@@ -1,0 +1,106 @@
+// The worst clusters in a table. A cluster is a run of full slots with an empty one at each end. It
+// takes the blame for every probe after the first in the lookups that start inside it.
+import bitset { BitSet }
+import sorted/numbers
+import ./tables { Combination, Run, Search, Table }
+
+const max_clusters = 3
+
+pub data Member { home: Int, key: u64 }
+
+pub data Cluster {
+  run: Run,
+  extra_hit_probes: Int = 0,
+  extra_miss_probes: Int = 0,
+  members: List<Member> = [],  // The keys whose home is in the run, by home and then by key.
+}
+
+pub data Survey {
+  worst: List<Cluster>,
+  home_count: Int,         // How many slots are some key's home.
+  varying_slot_bits: Int,  // The bits in which those slots differ.
+}
+
+// Builds the table again, since a trial keeps only its totals.
+pub fn survey(combination: Combination, keys: [u64], misses: [u64]) -> Survey {
+  require 0 < keys.size < combination.slots()
+
+  var table = Table.new(combination), homes = BitSet.new(), varying_slot_bits = 0
+  var slow_hits = List<u64>(), slow_misses = List<u64>()
+  first_home = combination.hash.home(keys[0], combination.bits)
+  for key in keys {
+    search = table.insert(key)
+    homes.add(search.home)
+    varying_slot_bits |= search.home ^ first_home
+    if search.probes > 1 { slow_hits.push(pack(search)) }
+  }
+
+  for key in misses {
+    search = table.miss(key)
+    if search.probes > 1 { slow_misses.push(pack(search)) }
+  }
+
+  numbers.sort_u64s(edit slow_hits)
+  numbers.sort_u64s(edit slow_misses)
+  var worst = worst_runs(table, combination.slots(), slow_hits, slow_misses)
+  for edit cluster in worst { cluster.members = members_of(cluster.run, combination, keys) }
+  Survey { worst, home_count: homes.count(), varying_slot_bits }
+}
+
+// A slow lookup is its home above its extra probes, so that millions of them sort quickly by home.
+fn pack(search: Search) -> u64 { (u64(search.home) << 32) | u64(search.probes - 1) }
+
+fn home_of(lookup: u64) -> Int { Int(lookup >> 32) }
+
+fn extra_probes_of(lookup: u64) -> Int { Int(u32.wrap(lookup)) }
+
+// Ties go to the run that starts first.
+fn worst_runs(table: Table, slots: Int, slow_hits: [u64], slow_misses: [u64]) -> List<Cluster> {
+  var worst = List<Cluster>()
+  table.each_run(run => {
+    cluster = Cluster {
+      run,
+      extra_hit_probes: extra_probes_in(run, slots, slow_hits),
+      extra_miss_probes: extra_probes_in(run, slots, slow_misses),
+    }
+
+    place = worst.count(other => other.extra_probes() >= cluster.extra_probes())
+    if cluster.extra_probes() > 0 and place < max_clusters {
+      worst.insert(place, cluster)
+      worst.truncate(max_clusters)
+    }
+  })
+
+  worst
+}
+
+fn Cluster.extra_probes(self) -> Int { @extra_hit_probes + @extra_miss_probes }
+
+// The second part is for a run that wraps around the end of the table.
+fn extra_probes_in(run: Run, slots: Int, lookups: [u64]) -> Int {
+  end = run.start + run.length
+  extra_probes_between(run.start, end, lookups) + extra_probes_between(0, end - slots, lookups)
+}
+
+fn extra_probes_between(start: Int, end: Int, lookups: [u64]) -> Int {
+  if end <= start { return 0 }
+  var total = 0
+  for lookup in lookups[lookups.partition_point(earlier => home_of(earlier) < start)..] {
+    if home_of(lookup) >= end { break }
+    total += extra_probes_of(lookup)
+  }
+
+  total
+}
+
+fn members_of(run: Run, combination: Combination, keys: [u64]) -> List<Member> {
+  mask = combination.slots() - 1
+  var members = List<Member>()
+  for key in keys {
+    home = combination.hash.home(key, combination.bits)
+    if (home - run.start) & mask < run.length { members.push(Member { home, key }) }
+  }
+
+  members.sort_by(member => ((member.home - run.start) & mask, member.key))
+  members
+}
