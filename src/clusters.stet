@@ -2,6 +2,7 @@
 // takes the blame for every probe after the first in the lookups that start inside it.
 import bitset { BitSet }
 import sorted/numbers
+import ./hashes { SlotBits }
 import ./tables { Combination, Run, Search, Table }
 
 const max_clusters = 3
@@ -19,6 +20,13 @@ pub data Survey {
   worst: List<Cluster>,
   home_count: Int,         // How many slots are some key's home.
   varying_slot_bits: Int,  // The bits in which those slots differ.
+}
+
+// How many home slots a random hash would be expected to give the keys.
+pub fn homes_by_chance(key_count: Size, bits: SlotBits) -> Int {
+  slots = F64(1 << bits)
+  expected = slots * (1.0 - (1.0 - 1.0 / slots).pow(F64(key_count)))
+  expected.round().to_int() else panic("it's at most the number of slots")
 }
 
 // Builds the table again, since a trial keeps only its totals.

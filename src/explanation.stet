@@ -1,8 +1,17 @@
 // The part of the report that says why keys cluster.
 import unicode
+import ./causes { Cause }
+import ./clusters { Cluster, Survey }
 import ./hashes { Hash, SlotBits }
 import ./influence { Influence }
 import ./patterns { Pattern }
+import ./report
+import ./trials { Trial }
+
+const example_keys = 3
+
+// With fewer keys than this, their homes could share low bits by chance.
+const enough_to_judge = 16
 
 // Draws a row of 64 bits for the keys, and one for each hash.
 pub fn input_bits(family: [Hash], bits: SlotBits, keys: [u64], pattern: Pattern) -> Text {
@@ -44,6 +53,102 @@ fn key_symbol(pattern: Pattern, bit: u64) -> Char {
 
 fn effect_symbol(effect: Influence, bit: u64) -> Char {
   if effect.dead & bit != 0 { '.' } else if effect.weak & bit != 0 { '~' } else { '#' }
+}
+
+// `role` says why this table is shown, as in "the slowest table".
+pub fn worst_clusters(
+  role: Str,
+  trial: Trial,
+  keys: [u64],
+  misses: [u64],
+  pattern: Pattern,
+) -> Text {
+  (hash, bits) = (trial.combination.hash, trial.combination.bits)
+  survey = clusters.survey(trial.combination, keys, misses)
+  weak_bits = Influence.of(hash, bits, influence.sample(keys)).weak
+  is_crowded = causes.is_crowded(survey, keys.size, bits)
+  var text = "\nWORST CLUSTERS in {role}: {report.title(trial)}\n"
+  for line in spread(survey, bits, pattern) { text.add("  {line}\n") }
+  if survey.worst.is_empty() { text.add("  There are none: every lookup took one probe.\n") }
+  for index, cluster in survey.worst {
+    text.add("  {index + 1}. {headline(cluster, 1 << bits)}\n")
+    found = causes.find(cluster.members, weak_bits, is_crowded)
+    for line in details(cluster, found, pattern) { text.add("     {line}\n") }
+  }
+
+  text
+}
+
+// Says how well the keys' homes cover the whole table.
+fn spread(survey: Survey, bits: SlotBits, pattern: Pattern) -> List<Text> {
+  by_chance = clusters.homes_by_chance(pattern.count, bits)
+  homes = survey.home_count.with_noun("home slot")
+  var lines: List<Text> = [
+    "The keys have {homes}, where a random hash would give about {by_chance.with_commas()}.",
+  ]
+  stuck = survey.varying_slot_bits.trailing_zeros()
+  if pattern.count >= enough_to_judge and 0 < stuck < bits {
+    aligned = "The keys share their low {pattern.alignment().with_noun("bit")}, and their"
+    subject = if pattern.alignment() > 0 { aligned } else { "Their" }
+    lines.push("{subject} homes are all a multiple of {1 << stuck} slots apart.")
+  }
+
+  lines
+}
+
+fn headline(cluster: Cluster, slots: Int) -> Text {
+  (start, length) = (cluster.run.start, cluster.run.length)
+  place = if length == 1 {
+    "Slot {start}"
+  } else {
+    wrapping = if start + length > slots { ", around the end" } else { "" }
+    "Slots {start} to {(start + length - 1) % slots} ({length.with_commas()} in a row{wrapping})"
+  }
+
+  hits = cluster.extra_hit_probes.with_noun("extra probe")
+  "{place} cost {hits} in hits, and {cluster.extra_miss_probes.with_commas()} in misses."
+}
+
+fn details(cluster: Cluster, found: [Cause], pattern: Pattern) -> List<Text> {
+  if cluster.members.is_empty() {
+    return ["It's filled by keys that overflowed from elsewhere."]
+  }
+
+  residents = "It's home to {cluster.members.size.with_noun("key")}"
+  var lines: List<Text> = [
+    match causes.largest_pile(cluster.members) {
+      some(pile) => {
+        sharing = "{pile.keys.size.with_commas()} of which share slot {pile.home}"
+        "{residents}, {sharing}: {examples(pile.keys, pattern)}"
+      }
+      none => "{residents}: {examples(cluster.members.map(member => member.key), pattern)}"
+    },
+  ]
+  if found.is_empty() {
+    lines.push("No key pattern stands out, so it may be chance.")
+  }
+
+  lines + found.map(cause => cause_text(cause))
+}
+
+fn cause_text(cause: Cause) -> Text {
+  match cause {
+    :weak_bits(mask) => "Those differ only in {bit_names(mask)}, which this hash barely uses."
+    :canceling_bits(mask) => "Those differ in {bit_names(mask)}, in ways that cancel out."
+    :repeated_gap(gap, pairs) => {
+      distance = if gap < u64(1) << 32 { "{gap}" } else { "0x{gap.hex(1)}" }
+      "Keys that are {distance} apart keep landing together ({pairs.with_noun("pair")})."
+    }
+  }
+}
+
+fn examples(keys: [u64], pattern: Pattern) -> Text {
+  shown = keys.first_items(example_keys).map(key => pattern.key_text(key)).join(", ")
+  if keys.size > example_keys { "{shown}, ..." } else { shown }
+}
+
+fn bit_names(mask: u64) -> Text {
+  "{if mask.count_ones() == 1 { "bit" } else { "bits" }} {bit_ranges(mask)}"
 }
 
 // Names a mask's bits, as in "3, 12-19".

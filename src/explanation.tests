@@ -1,3 +1,5 @@
+import ./tables
+
 test "bits are named in ranges" {
   expect bit_ranges(0) == "none"
   expect bit_ranges(0xf_f008) == "3, 12-19"
@@ -13,4 +15,33 @@ test "the picture lines up the keys' bits with those that each hash uses" {
     low-bits   ................ ................ ................ .........#######  7-9
     shift-4    ................ ................ ................ .....#######....  none
     """)
+}
+
+fn clusters_text(hash: Hash, keys: [u64], misses: [u64]) -> Text {
+  trial = trials.run(tables.Combination { hash, probing: :linear, bits: 7 }, keys, misses)
+  worst_clusters("this table", trial, keys, misses, Pattern.of(keys))
+}
+
+// Slots 0 and 64 get 8 keys each, which take 0 + 1 + … + 7 extra probes.
+test "aligned keys are explained" {
+  keys = List.filled_by(16, index => u64(64 * index))
+  expect clusters_text(:low_bits, keys, [66]) == """
+
+    WORST CLUSTERS in this table: low-bits, linear probing, 128 slots, 12% full
+      The keys have 2 home slots, where a random hash would give about 15.
+      The keys share their low 6 bits, and their homes are all a multiple of 64 slots apart.
+      1. Slots 64 to 71 (8 in a row) cost 28 extra probes in hits, and 6 in misses.
+         It's home to 8 keys, 8 of which share slot 64: 64, 192, 320, ...
+         Those differ only in bits 7-9, which this hash barely uses.
+         Keys that are 128 apart keep landing together (7 pairs).
+      2. Slots 0 to 7 (8 in a row) cost 28 extra probes in hits, and 0 in misses.
+         It's home to 8 keys, 8 of which share slot 0: 0, 128, 256, ...
+         Those differ only in bits 7-9, which this hash barely uses.
+         Keys that are 128 apart keep landing together (7 pairs).
+
+    """
+}
+
+test "a perfect table has no clusters" {
+  expect clusters_text(:low_bits, [1, 2, 3], [4]).contains("There are none")
 }

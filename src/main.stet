@@ -123,6 +123,15 @@ fn run(options: Options) -> Outcome {
 
   var output = report.inputs(stored, pattern, absent, limit) + report.probe_counts(all, limit)
   output.add(explanation.input_bits(family, best.combination.bits, stored.list, pattern))
+  slowest = all.max_by(trial => trial.sum_of_means()) else panic("something is always tried")
+  if slowest != best {
+    output.add(
+      explanation.worst_clusters("the slowest table", slowest, stored.list, absent.list, pattern)
+    )
+  }
+
+  role = if chosen is none { "the table nearest the limit" } else { "the recommended table" }
+  output.add(explanation.worst_clusters(role, best, stored.list, absent.list, pattern))
   output.add(match chosen {
     some(trial) => report.recommendation(trial, all, limit)
     none => report.none_passes(best, all)

@@ -95,7 +95,7 @@ pub fn none_passes(nearest: Trial, all: [Trial]) -> Text {
     """
 }
 
-fn title(trial: Trial) -> Text {
+pub fn title(trial: Trial) -> Text {
   "{trial.combination.hash}, {trial.combination.probing.name} probing, {size_and_load(trial)}"
 }
 
