@@ -11,7 +11,7 @@ import ./misses { Misses }
 import ./patterns { Pattern }
 import ./report
 import ./tables { Probing }
-import ./trials
+import ./trials { Trial }
 import ./verdicts { Limit, Mean, Saving, Worst }
 
 // Tries cheap hash functions on your keys, and recommends the cheapest that meets your limit.
@@ -27,6 +27,7 @@ data Options {
   hash: List<Hash>,        // try only this hash, such as multiply-top or shift-3
   probing: List<Probing>,  // try only this probing order
   slots: List<Slots>,      // try only this table size
+  csv: Bool,               // print every table's exact totals in place of the report
 }
 
 type Slots = Int
@@ -103,9 +104,18 @@ fn chosen_or_all<T: Key + Copy>(chosen: [T], all: [T]) -> List<T> {
   Set.of(if chosen.is_empty() { all } else { chosen }).into_list()
 }
 
-data Outcome { output: Text, has_recommendation: Bool }
+// What was tried, and what came of it.
+data Fitting {
+  stored: Keys,
+  pattern: Pattern,
+  absent: Misses,
+  family: List<Hash>,
+  all: List<Trial>,
+  limit: Limit,
+  chosen: Trial?,
+}
 
-fn run(options: Options) -> Outcome {
+fn fit(options: Options) -> Fitting {
   name = if options.file?.file() is some(file) { "{file.text()}" } else { "standard input" }
   stored = read_keys(options.file?.path(), name, options.notation())
   pattern = Pattern.of(stored.list)
@@ -119,36 +129,42 @@ fn run(options: Options) -> Outcome {
   all = trials.run_all(combinations, stored.list, absent.list)
   limit = options.full_limit()
   chosen = verdicts.recommend(all, limit, options.save)
-  best = chosen else verdicts.nearest(all, limit)
+  Fitting { stored, pattern, absent, family, all, limit, chosen }
+}
 
-  var output = report.inputs(stored, pattern, absent, limit) + report.probe_counts(all, limit)
-  output.add(explanation.input_bits(family, best.combination.bits, stored.list, pattern))
-  slowest = all.max_by(trial => trial.sum_of_means()) else panic("something is always tried")
-  if slowest != best {
-    output.add(
-      explanation.worst_clusters("the slowest table", slowest, stored.list, absent.list, pattern)
-    )
+// The verdict comes last, where it's left on the screen.
+fn Fitting.full_report(self) -> Text {
+  best = @chosen else verdicts.nearest(@all, @limit)
+  slowest = @all.max_by(trial => trial.sum_of_means()) else panic("something is always tried")
+  var text = report.inputs(@stored, @pattern, @absent, @limit) + report.probe_counts(@all, @limit)
+  text.add(explanation.input_bits(@family, best.combination.bits, @stored.list, @pattern))
+  if slowest != best { text.add(@worst_clusters("the slowest table", slowest)) }
+  if @chosen is none {
+    text + @worst_clusters("the table nearest the limit", best) + report.none_passes(best, @all)
+  } else {
+    text
+      + @worst_clusters("the recommended table", best)
+      + report.recommendation(best, @all, @limit)
   }
+}
 
-  role = if chosen is none { "the table nearest the limit" } else { "the recommended table" }
-  output.add(explanation.worst_clusters(role, best, stored.list, absent.list, pattern))
-  output.add(match chosen {
-    some(trial) => report.recommendation(trial, all, limit)
-    none => report.none_passes(best, all)
-  })
-
-  Outcome { output, has_recommendation: chosen is not none }
+fn Fitting.worst_clusters(self, role: Str, trial: Trial) -> Text {
+  explanation.worst_clusters(role, trial, @stored.list, @absent.list, @pattern)
 }
 
 fn main() -> u8 {
   options = cli.read<Options>("fitting-room") catch e { return cli.report(e) }
-  outcome = run(options) catch e {
+  fitting = fit(options) catch e {
     return io.report(2, "fitting-room: {system.unquoted_line(e.message)}")
   }
 
-  io.write_stdout(outcome.output) catch e {
-    return io.report(3, "fitting-room: output was lost: {e}")
+  output = if options.csv {
+    report.csv(fitting.all, fitting.limit, fitting.chosen)
+  } else {
+    fitting.full_report()
   }
 
-  if outcome.has_recommendation { 0 } else { 1 }
+  io.write_stdout(output) catch e { return io.report(3, "fitting-room: output was lost: {e}") }
+  if fitting.chosen is not none { return 0 }
+  if options.csv { io.report(1, "fitting-room: no combination meets the limit") } else { 1 }
 }

@@ -63,6 +63,44 @@ test "it says so when none passes" with scenarios {
   })
 }
 
+test "--csv has exact totals and verdicts" with scenarios {
+  with_tool(() => {
+    command = "keys --misses absent --csv --slots 8 --probing linear --hash low-bits"
+    heading =
+      "hash,probing,slots,cost,hits,hit_probes,worst_hit,misses,miss_probes,worst_miss,verdict\n"
+    low_bits = "low-bits,linear,8,1,3,6,3,2,7,4,fails\n"
+    others =
+      "shift-4,linear,8,2,3,3,1,2,2,1,recommended\nxor-shift-4,linear,8,3,3,3,1,2,5,4,passes\n"
+    expect run_command("{command} --hash shift-4 --hash xor-shift-4")
+      == CommandResult { stdout: heading + low_bits + others }
+    expect run_command(command) == CommandResult {
+      exit_code: 1,
+      stdout: heading + low_bits,
+      stderr: "fitting-room: no combination meets the limit\n",
+    }
+  })
+}
+
+test "any keys get a verdict, and repeating them changes no count" (
+  first: u64,
+  others: List<u64>,
+  hash: Hash,
+) with scenarios {
+  lines = ([first] + others).map(key => "{key}\n")
+
+  // Some number in this range isn't a key.
+  absent = List.filled_by(lines.size + 1, number => "{number}\n").join("")
+  with_tool(() => {
+    scenarios.write_file("absent", absent)
+    command = "--misses absent --limit 1.5 --hash {hash}"
+    once = run_command(command, input: lines.join(""))
+    twice = run_command(command, input: (lines + lines.reversed()).join(""))
+    expect once.exit_code == if once.stdout.contains("RECOMMENDED") { 0 } else { 1 }
+    expect once.stdout.contains("RECOMMENDED") != once.stdout.contains("NONE PASSES")
+    expect once.stdout.lines()[1..] == twice.stdout.lines()[1..]
+  })
+}
+
 test "the report says where its misses came from" with scenarios {
   with_tool(() => {
     expect run_command("keys --misses absent").stdout

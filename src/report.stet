@@ -117,3 +117,28 @@ fn mean(probes: Probes) -> Text {
   hundredths = probes.mean_hundredths()
   "{hundredths / 100}.{(hundredths % 100).zero_pad(2)}"
 }
+
+// No cell can hold a comma or a quote, so nothing is escaped.
+pub fn csv(all: [Trial], limit: Limit, chosen: Trial?) -> Text {
+  var text =
+    "hash,probing,slots,cost,hits,hit_probes,worst_hit,misses,miss_probes,worst_miss,verdict\n"
+  for trial in all {
+    tried = trial.combination
+    verdict = if chosen == trial {
+      "recommended"
+    } else if limit.allows(trial) {
+      "passes"
+    } else {
+      "fails"
+    }
+
+    text.add("{tried.hash},{tried.probing.name},{tried.slots()},{tried.cost()},")
+    for probes in [trial.hits, trial.misses] {
+      text.add("{probes.lookups},{probes.total},{probes.worst},")
+    }
+
+    text.add("{verdict}\n")
+  }
+
+  text
+}
