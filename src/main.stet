@@ -138,7 +138,15 @@ fn Fitting.full_report(self) -> Text {
   slowest = @all.max_by(trial => trial.sum_of_means()) else panic("something is always tried")
   var text = report.inputs(@stored, @pattern, @absent, @limit) + report.probe_counts(@all, @limit)
   text.add(explanation.input_bits(@family, best.combination.bits, @stored.list, @pattern))
-  if slowest != best { text.add(@worst_clusters("the slowest table", slowest)) }
+  failure = verdicts.cheapest_failure(@all, @limit)
+  if failure is some(trial) and trial != best {
+    text.add(@worst_clusters("the cheapest table that failed", trial))
+  }
+
+  if slowest != best and failure != slowest {
+    text.add(@worst_clusters("the slowest table", slowest))
+  }
+
   if @chosen is none {
     text + @worst_clusters("the table nearest the limit", best) + report.none_passes(best, @all)
   } else {

@@ -101,6 +101,20 @@ test "any keys get a verdict, and repeating them changes no count" (
   })
 }
 
+// Here the fitted shift is slower still, since it packs the keys into one solid run.
+test "aligned addresses have the plain mask explained, even when it isn't the slowest"
+    with scenarios {
+  with_tool(() => {
+    aligned = List.filled_by(3000, index => "{64 * index}\n").join("")
+    lines = run_command("--slots 4096 --probing linear", input: aligned).stdout.lines()
+    expect lines.filter(line => line.starts_with("WORST")).map(line => line.cut(',').0) == [
+      "WORST CLUSTERS in the cheapest table that failed: low-bits",
+      "WORST CLUSTERS in the slowest table: shift-6",
+      "WORST CLUSTERS in the recommended table: multiply-top",
+    ]
+  })
+}
+
 test "the report says where its misses came from" with scenarios {
   with_tool(() => {
     expect run_command("keys --misses absent").stdout

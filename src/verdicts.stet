@@ -54,6 +54,11 @@ fn rank(trial: Trial, saving: Saving) -> (Int, Int, Int) {
   }
 }
 
+// This is what the programmer would have liked to use, and often what they use now.
+pub fn cheapest_failure(all: [Trial], limit: Limit) -> Trial? {
+  all.filter(trial => not limit.allows(trial)).min_by(trial => rank(trial, :work))
+}
+
 // Returns the trial that's over its limit by the smallest factor.
 pub fn nearest(all: [Trial], limit: Limit) -> Trial {
   all.min_by(trial => overshoot(trial, limit)) else panic("something is always tried")

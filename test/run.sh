@@ -22,6 +22,17 @@ printf '1\n2\n1\n' > keys
 expect_exit 0 "$PROGRAM" keys
 expect_text out '2 distinct'
 
+seq 0 64 191936 > aligned
+expect_exit 0 "$PROGRAM" aligned
+expect_text out 'homes are all a multiple of 64 slots apart'
+expect_text out 'RECOMMENDED'
+
+expect_exit 1 "$PROGRAM" aligned --hash low-bits --probing linear
+expect_text out 'NONE PASSES'
+
+expect_exit 3 sh -c '"$PROGRAM" keys > /dev/full'
+expect_text err 'output was lost'
+
 expect_exit 2 "$PROGRAM" missing
 expect_text err 'no such file or folder'
 
