@@ -1,0 +1,24 @@
+#!/bin/sh
+# Runs a million keys of each awkward kind through every combination. Walking all of those probes
+# one by one would take hours.
+set -eu
+
+expect_line() {
+  grep -qF -- "$1" out || { echo "expected '$1', but got: $(cat out)"; exit 1; }
+}
+
+# These all have slot 0 as their home under low-bits, so they take 1 + 2 + ... + 1,000,000 probes.
+seq 1000000 | sed 's/$/00000000/' > high
+timeout 300 "$PROGRAM" high --hex --csv > out
+expect_line 'low-bits,linear,2097152,1,1000000,500000500000,1000000,'
+expect_line 'low-bits,quadratic,2097152,2,1000000,500000500000,1000000,'
+
+seq 1000000 > serial
+cat serial serial | timeout 300 "$PROGRAM" > out
+expect_line '1,000,000 distinct (1,000,000 repeats ignored), from 1 to 1000000 in steps of 1'
+expect_line 'RECOMMENDED'
+
+# Each key of the second series has to pass 500,000 full slots.
+{ seq 500000; seq 1099511627777 1099512127776; } > two
+timeout 300 "$PROGRAM" two --csv > out
+expect_line 'low-bits,linear,2097152,1,1000000,250001000000,500001,'
