@@ -19,3 +19,20 @@
 4. A key that I repeat is counted once, and no key of mine is left out.
 5. A lookup that's counted as a miss is for a key that isn't in the table.
 6. The code that I'm told to use builds the very table that was measured.
+
+## Other rules that a user would notice
+- The same input always gets the same report. Made-up misses use a fixed seed, and may repeat.
+- A negative key is its 64-bit two's complement, so -1 and 0xffffffffffffffff are one key.
+- One bad line, a file with no keys, or a `--misses` file with only stored keys stops the run.
+- In a `--misses` file, repeats count once and stored keys are left out. The report counts both.
+- A limit has at most two decimals, and can be reached but not passed. Means are shown rounded up,
+  so a table passes just when the mean that's shown does.
+- Among equally cheap combinations, the lower hit mean plus miss mean wins, and then the first listed.
+- A table has up to 2^32 slots and always keeps one free. The usual sizes start at 8.
+- The family's plain shift drops the low bits that all keys share, or 4 bits if there are none.
+- A bit is weak if flipping it changes the home slot of fewer than half of the sampled keys. Bits are
+  drawn for the size of the recommended table, or of the one nearest the limit.
+- A cluster is a run of full slots, ranked by the probes after the first in the lookups that start
+  there. The worst three are shown for the cheapest table that failed, the slowest table, and the
+  recommended or nearest one.
+- With `--csv`, the message that none passes goes to standard error.
