@@ -29,3 +29,10 @@ test "a mean is rounded up" {
   expect Probes { lookups: 4, total: 6, worst: 3 }.mean_hundredths() == 150
   expect Probes { lookups: 1000, total: 1501, worst: 3 }.mean_hundredths() == 151
 }
+
+test "costs, which decide what's cheapest" {
+  expect hashes.family(6).map(hash => "{hash} {hash.cost()}").join(", ")
+    == "low-bits 1, shift-6 2, xor-shift-16 3, xor-shift-32 3, add-rotate-7 3, add-rotate-56 3, "
+      + "multiply-low 4, multiply-top 4, multiply-rotate 5, multiply-fold 6, xor-multiply 6, murmur 13"
+  expect combinations([8], [:multiply_top], Probing.all).map(tried => tried.cost()) == [4, 5, 9]
+}
