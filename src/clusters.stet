@@ -3,7 +3,8 @@
 import bitset { BitSet }
 import sorted/numbers
 import ./hashes { SlotBits }
-import ./tables { Combination, Run, Search, Table }
+import ./packed { KeyList }
+import ./tables { Combination, Run, Table }
 
 const max_clusters = 3
 
@@ -36,17 +37,19 @@ pub fn survey(combination: Combination, keys: [u64], misses: [u64]) -> Survey {
   var table = Table.new(combination), homes = BitSet.new(), varying_slot_bits = 0
   var slow_hits = List<u64>(), slow_misses = List<u64>()
   first_home = combination.hash.home(keys[0], combination.bits)
-  for key in keys {
-    search = table.insert(key)
-    homes.add(search.home)
-    varying_slot_bits |= search.home ^ first_home
-    if search.probes > 1 { slow_hits.push(pack(search)) }
-  }
+  table.insert(KeyList.of(keys), (batch_homes, extras) => {
+    for k, home in batch_homes {
+      homes.add(Int(home))
+      varying_slot_bits |= Int(home) ^ first_home
+      if extras.probes[k] > 0 { slow_hits.push(pack(home, extras.probes[k])) }
+    }
+  })
 
-  for key in misses {
-    search = table.miss(key)
-    if search.probes > 1 { slow_misses.push(pack(search)) }
-  }
+  table.miss(KeyList.of(misses), (batch_homes, extras) => {
+    for k, home in batch_homes {
+      if extras.probes[k] > 0 { slow_misses.push(pack(home, extras.probes[k])) }
+    }
+  })
 
   numbers.sort_u64s(edit slow_hits)
   numbers.sort_u64s(edit slow_misses)
@@ -56,7 +59,7 @@ pub fn survey(combination: Combination, keys: [u64], misses: [u64]) -> Survey {
 }
 
 // A slow lookup is its home above its extra probes, so that millions of them sort quickly by home.
-fn pack(search: Search) -> u64 { (u64(search.home) << 32) | u64(search.probes - 1) }
+fn pack(home: u32, extra_probes: u32) -> u64 { (u64(home) << 32) | u64(extra_probes) }
 
 fn home_of(lookup: u64) -> Int { Int(lookup >> 32) }
 

@@ -1,3 +1,4 @@
+import ./packed { KeyList }
 import ./tables
 
 test "bits are named in ranges" {
@@ -18,7 +19,8 @@ test "the picture lines up the keys' bits with those that each hash uses" {
 }
 
 fn clusters_text(hash: Hash, keys: [u64], misses: [u64]) -> Text {
-  trial = trials.run(tables.Combination { hash, probing: :linear, bits: 7 }, keys, misses)
+  combination = tables.Combination { hash, probing: :linear, bits: 7 }
+  trial = trials.run(combination, KeyList.of(keys), KeyList.of(misses))
   worst_clusters("this table", trial, keys, misses, Pattern.of(keys))
 }
 

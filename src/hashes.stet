@@ -1,4 +1,5 @@
 // The family of hash functions. Each takes a key to its home slot, which is where probing starts.
+import ./packed { Batch, batch_size }
 
 // A table has 2^bits slots.
 pub type SlotBits = Int where 1 <= it <= 32
@@ -23,9 +24,11 @@ pub type Hash =
   | xor_multiply
   | murmur
 
-pub inline fn Hash.home(self, key: u64, bits: SlotBits) -> Int {
+pub inline fn Hash.home(self, key: u64, bits: SlotBits) -> Int { Int(@slot(key, bits)) }
+
+inline fn Hash.slot(self, key: u64, bits: SlotBits) -> u64 {
   mask = (u64(1) << bits) - 1
-  Int(match self {
+  match self {
     :low_bits => key & mask
     :shift(distance) => (key >> distance) & mask
     :xor_shift(distance) => (key ^ (key >> distance)) & mask
@@ -36,7 +39,34 @@ pub inline fn Hash.home(self, key: u64, bits: SlotBits) -> Int {
     :multiply_fold => ((key *% golden_ratio) ^ key.mul_high(golden_ratio)) & mask
     :xor_multiply => ((key ^ (key >> 32)) *% golden_ratio) >> (64 - bits)
     :murmur => murmur_finalizer(key) & mask
-  })
+  }
+}
+
+// A slot, or a count that's less than the number of slots, for each key in a batch.
+pub type PerKey = [u32; batch_size]
+
+// Each case has a loop of its own, in which `home` is just that hash's arithmetic.
+pub simd fn Hash.homes(self, batch: Batch, bits: SlotBits, edit homes: PerKey) {
+  match self {
+    :low_bits => fill_homes(:low_bits, batch, bits, edit homes)
+    :shift(distance) => fill_homes(:shift(distance), batch, bits, edit homes)
+    :xor_shift(distance) => fill_homes(:xor_shift(distance), batch, bits, edit homes)
+    :add_rotate(distance) => fill_homes(:add_rotate(distance), batch, bits, edit homes)
+    :multiply_low => fill_homes(:multiply_low, batch, bits, edit homes)
+    :multiply_top => fill_homes(:multiply_top, batch, bits, edit homes)
+    :multiply_rotate => fill_homes(:multiply_rotate, batch, bits, edit homes)
+    :multiply_fold => fill_homes(:multiply_fold, batch, bits, edit homes)
+    :xor_multiply => fill_homes(:xor_multiply, batch, bits, edit homes)
+    :murmur => fill_homes(:murmur, batch, bits, edit homes)
+  }
+}
+
+inline fn fill_homes(hash: Hash, batch: Batch, bits: SlotBits, edit homes: PerKey) {
+  for at in 0..batch_size by 16 {
+    var row = [u64(0); 16]
+    for k in 0..16 { row[k] = hash.slot(batch.keys[at + k], bits) }
+    for k in 0..16 { homes[at + k] = u32.wrap(row[k]) }
+  }
 }
 
 inline fn murmur_finalizer(key: u64) -> u64 {

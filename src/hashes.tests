@@ -27,3 +27,9 @@ test "the family's shift drops the bits that all keys share" {
   expect family(12)[..2] == [:low_bits, :shift(12)]
   expect family(each(0, 64))[1] == :shift(4)
 }
+
+test "a batch has each key's own home" (hash: Hash, keys: [u64; 20], bits: SlotBits) {
+  var homes = [u32(0); batch_size]
+  hash.homes(Batch.of(keys), bits, edit homes)
+  for k, key in keys { expect homes[k] == hash.home(key, bits) }
+}

@@ -8,6 +8,7 @@ import ./explanation
 import ./hashes { Hash, SlotBits }
 import ./keys { Keys, Notation }
 import ./misses { Misses }
+import ./packed { KeyList }
 import ./patterns { Pattern }
 import ./report
 import ./tables { Probing }
@@ -126,7 +127,7 @@ fn fit(options: Options) -> Fitting {
     family,
     chosen_or_all(options.probing, Probing.all),
   )
-  all = trials.run_all(combinations, stored.list, absent.list)
+  all = trials.run_all(combinations, KeyList.of(stored.list), KeyList.of(absent.list))
   limit = options.full_limit()
   chosen = verdicts.recommend(all, limit, options.save)
   Fitting { stored, pattern, absent, family, all, limit, chosen }

@@ -1,6 +1,9 @@
 // The plain version of a table, for tests to compare with. It stores the keys themselves, looks at
 // every slot on the way, and really looks up each hit.
-import ./tables { Combination, Search }
+import ./tables { Combination }
+
+// Where a search started and ended, and how many slots it looked at, including both of those.
+pub data Search { home: Int, slot: Int, probes: Int }
 
 pub type PlainTable { combination: Combination, pub readonly slots: List<u64?> }
 

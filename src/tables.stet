@@ -6,7 +6,13 @@
 //
 // A bad hash can take n^2 probes on n keys. To count those exactly without making them all, a
 // search jumps over slots that an earlier one found to be taken, and adds them to its count.
-import ./hashes { Hash, SlotBits }
+part linear, quadratic, double
+
+import hint
+import masks
+import ./hashes { Hash, PerKey, SlotBits }
+import ./packed { Batch, BatchCount, KeyList, batch_size }
+import ./resuming { Resumes }
 
 // The cost is the arithmetic that it adds to the hash's, in the same rough cycles.
 pub table Probing | cost: u8 {
@@ -21,70 +27,115 @@ pub fn Combination.slots(self) -> Int { 1 << @bits }
 
 pub fn Combination.cost(self) -> Int { Int(@hash.cost()) + Int(@probing.cost) }
 
-// Where a search started and ended, and how many slots it looked at, including both of those.
-pub data Search { home: Int, slot: Int, probes: Int }
+// Where the searches for a batch of keys start, and for double hashing, how far they step.
+data Starts {
+  count: BatchCount = 0,
+  homes: PerKey = [0; batch_size],
+  steps: PerKey = [0; batch_size],
+}
+
+// How many probes each search in a batch took after its first. Past the end of the batch, it's 0.
+pub data Extras { probes: PerKey = [0; batch_size] }
+
+pub simd fn Extras.total_and_most(self) -> (Int, Int) {
+  var total: u64 = 0, most: u32 = 0
+  for extra in @probes {
+    total += u64(extra)
+    most = max(most, extra)
+  }
+
+  (Int(total), Int(most))
+}
 
 // Full slots with an empty one at each end. They may wrap around the end of the table.
 pub data Run { start: Int, length: Int }
 
-pub const step_factor: u64 = 0xd6e8_feb8_6659_fd93
 const all_taken = u64.max_value()
 
-// A quadratic search tries this many slots before it looks for a shortcut, or leaves one.
-const short_search = 16
+type WordIndex = Int where 0 <= it < 1 << 26
 
 pub type Table {
   combination: Combination,
+  mask: u32,  // This is one less than the number of slots.
   free_slots: Int,
 
   // Slot s is bit s % 64 of word s / 64. In a table of under 64 slots, the spare bits are set.
   taken: List<u64>,
 
-  // A word with a free slot points at itself, and a full one points at a later word, with only full
-  // words between them.
-  next_open: List<u32>,
-
-  // For quadratic probing. The probes that the latest long search from each home took.
-  long_searches: Map<Int, Int>,
+  // The shortcuts, which never change a count.
+  links: List<i32> = [],
+  resumes: Resumes = Resumes(),
+  are_searches_far: Bool = false,  // Whether many in the last batch were.
 }
 
 pub fn Table.new(combination: Combination) -> Table {
   slots = combination.slots()
-  words = slots.ceil_div(64)
-  Table {
-    combination,
-    free_slots: slots,
-    taken: List.filled(words, if slots < 64 { all_taken <<% slots } else { u64(0) }),
-    next_open: List.filled_by(words, word => u32(word)),
-    long_searches: Map(),
-  }
+  var taken = List.filled(slots.ceil_div(64), u64(0))
+  if slots < 64 { taken[0] = all_taken <<% slots }
+  Table { combination, mask: u32(slots - 1), free_slots: slots, taken }
 }
 
-// Adds a key that isn't in the table yet. One slot has to stay empty, or a miss would never end.
-pub inline fn Table.insert(edit self, key: u64) -> Search {
-  require @free_slots > 1
+// Adds keys that aren't in the table yet, in order, and gives `visit` each batch's homes and extra
+// probes. One slot has to stay empty, or a miss would never end.
+pub fn Table.insert(edit self, keys: KeyList, visit: fn([u32], Extras)) {
+  require @free_slots > keys.count()
 
-  search = @miss(key)
-  word = search.slot >> 6
-  @taken[word] |= u64(1) << (search.slot & 63)
-  if @taken[word] == all_taken { @next_open[word] = u32((word + 1) % @taken.size) }
-  @free_slots -= 1
-  search
+  @search(keys, true, visit)
+  @free_slots -= keys.count()
 }
 
-// Looks up a key that isn't in the table. This edits only the shortcuts.
-pub inline fn Table.miss(edit self, key: u64) -> Search {
-  home = @combination.hash.home(key, @combination.bits)
+// Looks up keys that aren't in the table. This edits only the shortcuts.
+pub fn Table.miss(edit self, keys: KeyList, visit: fn([u32], Extras)) {
+  @search(keys, false, visit)
+}
+
+// A large table isn't in the cache. So each batch is hashed a turn early, and its home slots are
+// fetched during the searches of the one before.
+inline fn Table.search(edit self, keys: KeyList, inserts: Bool, visit: fn([u32], Extras)) {
+  var starts = [Starts {}; 2], extras = Extras {}, turn: Size = 0
+  keys.each_batch(batch => {
+    @combination.start(batch, edit starts[(turn + 1) % 2])
+    now = starts[turn % 2]
+    @search_batch(now, starts[(turn + 1) % 2].homes, inserts, edit extras)
+    visit(now.homes[..now.count], extras)
+    turn += 1
+  })
+
+  last = starts[turn % 2]
+  @search_batch(last, last.homes, inserts, edit extras)
+  visit(last.homes[..last.count], extras)
+}
+
+fn Combination.start(self, batch: Batch, edit starts: Starts) {
+  starts.count = batch.count
+  @hash.homes(batch, @bits, edit starts.homes)
+  if @probing is :double { fill_steps(batch, @bits, edit starts.steps) }
+}
+
+fn Table.search_batch(
+  edit self,
+  starts: Starts,
+  later: PerKey,
+  inserts: Bool,
+  edit extras: Extras,
+) {
+  if starts.count == 0 { return }
   match @combination.probing {
-    :linear => @search_linear(home)
-    :quadratic => @search_quadratic(home)
-    :double => @search_double(home, key)
+    :linear => @search_linear(starts, later, inserts, edit extras.probes)
+    :quadratic => @search_quadratic(starts, later, inserts, edit extras.probes)
+    :double => @search_double(starts, later, inserts, edit extras.probes)
   }
+
+  extras.probes[starts.count..].fill(0)
 }
 
-// Starts to fetch a key's home slot, since a large table isn't in the cache.
-pub inline fn Table.prefetch(self, key: u64) {
-  @taken.prefetch(@combination.hash.home(key, @combination.bits) >> 6)
+// Makes one loop for inserts and another for misses, so that neither has to ask which it is.
+inline fn each_search(starts: Starts, inserts: Bool, search: fn(Int, Bool)) {
+  if inserts {
+    for k in 0..starts.count { search(k, true) }
+  } else {
+    for k in 0..starts.count { search(k, false) }
+  }
 }
 
 // Visits the runs in the order of their first slots.
@@ -103,81 +154,12 @@ pub fn Table.each_run(self, visit: fn(Run)) {
   }
 }
 
-inline fn Table.is_taken(self, slot: Int) -> Bool { (@taken[slot >> 6] >> (slot & 63)) & 1 == 1 }
+inline fn Table.wrapped(self, slot: Int) -> u32 { u32.wrap(slot) & @mask }
 
-inline fn Table.wrapped(self, slot: Int) -> Int { slot & (@combination.slots() - 1) }
+inline fn Table.wrapped_word(self, word: Int) -> WordIndex { word & Int(@mask >> 6) }
 
-inline fn Table.search_linear(edit self, home: Int) -> Search {
-  free_in_word = ~@taken[home >> 6] >> (home & 63)
-  slot = if free_in_word != 0 {
-    home + free_in_word.trailing_zeros()
-  } else {
-    @first_free_after(home >> 6)
-  }
+inline fn Table.is_taken(self, slot: u32) -> Bool { (@taken[slot >> 6] >> Int(slot & 63)) & 1 == 1 }
 
-  Search { home, slot, probes: @wrapped(slot - home) + 1 }
-}
+inline fn Table.prefetch(self, slot: u32) { @taken.prefetch(Int(slot >> 6)) }
 
-// Returns the first free slot in the words after this one, wrapping around at the end.
-fn Table.first_free_after(edit self, start: Int) -> Int {
-  var word = (start + 1) & (@taken.size - 1)
-  while @next_open[word] != word {
-    @next_open[word] = @next_open[@next_open[word]]  // This halves the path for the next search.
-    word = Int(@next_open[word])
-  }
-
-  64 * word + (~@taken[word]).trailing_zeros()
-}
-
-inline fn Table.search_quadratic(edit self, home: Int) -> Search {
-  var slot = home
-  for probes in 1..=short_search {
-    if not @is_taken(slot) { return Search { home, slot, probes } }
-    slot = @wrapped(slot + probes)
-  }
-
-  @resume_quadratic(home)
-}
-
-// All keys with one home try the same slots, so each can start where an earlier one stopped.
-fn Table.resume_quadratic(edit self, home: Int) -> Search {
-  var probes = @long_searches.get(home) else short_search, looks = 0
-  loop {
-    offset = triangle(probes - 1)
-    slot = @wrapped(home + offset)
-    if not @is_taken(slot) {
-      if looks > short_search { @long_searches[home] = probes }
-      return Search { home, slot, probes }
-    }
-
-    // In a long run of full slots, go straight to the first probe that's past its end.
-    probes = if @taken[slot >> 6] == all_taken {
-      first_triangle_reaching(offset + @wrapped(@first_free_after(slot >> 6) - slot)) + 1
-    } else {
-      probes + 1
-    }
-
-    looks += 1
-  }
-}
-
-// 1 + 2 + … + n, which is how far quadratic probing has gone after n steps.
-fn triangle(n: Int) -> Int { Int(u64(n) * u64(n + 1) / 2) }
-
-// Returns the least n whose triangle is at least this distance.
-fn first_triangle_reaching(distance: Int) -> Int {
-  root = Int((2 * u64(distance)).isqrt())
-  if triangle(root) >= distance { root } else { root + 1 }
-}
-
-inline fn Table.search_double(self, home: Int, key: u64) -> Search {
-  // An odd step reaches every slot.
-  step = Int((key *% step_factor) >> (64 - @combination.bits)) | 1
-  var slot = home, probes = 1
-  while @is_taken(slot) {
-    slot = @wrapped(slot + step)
-    probes += 1
-  }
-
-  Search { home, slot, probes }
-}
+inline fn bit_for(slot: u32) -> u64 { u64(1) << Int(slot & 63) }

@@ -1,27 +1,52 @@
+import random
 import ./plain { PlainTable }
 
-// Fills a table with as many of the keys as it can hold. The others and the misses are looked up.
-fn compare_with_plain(combination: Combination, keys: [u64], misses: [u64]) {
-  stored = Set.of(keys).into_list().first_items(combination.slots() - 1)
-  plain = PlainTable.of(combination, stored)
-  var table = Table.new(combination)
-  for key in stored { expect table.insert(key) == plain.look_up(key) }
-  for key in keys + misses {
-    if not stored.has(key) { expect table.miss(key) == plain.look_up(key) }
+// Returns each search's home and probes.
+fn Table.searches(edit self, keys: [u64], inserts: Bool) -> List<(Int, Int)> {
+  var all = List<(Int, Int)>()
+  if inserts {
+    @insert(KeyList.of(keys), (homes, extras) => all.append(with_probes(homes, extras)))
+  } else {
+    @miss(KeyList.of(keys), (homes, extras) => all.append(with_probes(homes, extras)))
   }
+
+  all
+}
+
+fn with_probes(homes: [u32], extras: Extras) -> List<(Int, Int)> {
+  expect extras.probes[homes.size..].all(extra => extra == 0)
+  List.filled_by(homes.size, k => (Int(homes[k]), 1 + Int(extras.probes[k])))
+}
+
+fn Table.taken_slots(self) -> List<Int> {
+  List.filled_by(@combination.slots(), slot => slot).filter(slot => @is_taken(u32(slot)))
+}
+
+// Fills a table with as many of the keys as it can hold. The others and the misses are looked up.
+fn compare_with_plain(combination: Combination, keys: [u64], misses: [u64]) -> Table {
+  stored = Set.of(Set.of(keys).into_list().first_items(combination.slots() - 1))
+  absent = (keys + misses).filter(key => not stored.has(key))
+  plain = PlainTable.of(combination, stored.keys())
+  var table = Table.new(combination)
+  hits = stored.map(key => plain.look_up(key))
+  expect table.searches(stored.keys(), true) == hits.map(hit => (hit.home, hit.probes))
+  expect table.searches(absent, false)
+    == absent.map(key => plain.look_up(key)).map(miss => (miss.home, miss.probes))
+  expect table.taken_slots() == hits.map(hit => hit.slot).sorted()
+  table
 }
 
 test "colliding keys, counted by hand" {
   var linear = Table.new(Combination { hash: :low_bits, probing: :linear, bits: 3 })
-  expect linear.insert(6) == Search { home: 6, slot: 6, probes: 1 }
-  expect linear.insert(14) == Search { home: 6, slot: 7, probes: 2 }
-  expect linear.insert(22) == Search { home: 6, slot: 0, probes: 3 }
-  expect linear.miss(7) == Search { home: 7, slot: 1, probes: 3 }
-  expect linear.miss(5) == Search { home: 5, slot: 5, probes: 1 }
+  expect linear.searches([6, 14, 22], true) == [(6, 1), (6, 2), (6, 3)]
+  expect linear.searches([7, 5], false) == [(7, 3), (5, 1)]
+  expect linear.taken_slots() == [0, 6, 7]
 
   var quadratic = Table.new(Combination { hash: :low_bits, probing: :quadratic, bits: 3 })
-  for index, slot in [6, 7, 1, 4] {
-    expect quadratic.insert(u64(6 + 8 * index)) == Search { home: 6, slot, probes: index + 1 }
+  slots = [6, 7, 1, 4]
+  for index in 0..4 {
+    expect quadratic.searches([u64(6 + 8 * index)], true) == [(6, index + 1)]
+    expect quadratic.taken_slots() == slots[..=index].sorted()
   }
 }
 
@@ -34,7 +59,7 @@ test "any keys take the plain table's probes" (
   keys: List<u64>,
   misses: List<u64>,
 ) {
-  compare_with_plain(Combination { hash, probing, bits }, keys, misses)
+  _ = compare_with_plain(Combination { hash, probing, bits }, keys, misses)
 }
 
 // Evenly spaced keys make the long searches that the shortcuts are for.
@@ -50,7 +75,7 @@ test "overlapping series of keys take the plain table's probes" (
     u64(Int(one.start) + ((index * Int(one.stride)) << (one.shift - 1)))
   }))
 
-  compare_with_plain(Combination { hash: :low_bits, probing, bits }, keys, misses)
+  _ = compare_with_plain(Combination { hash: :low_bits, probing, bits }, keys, misses)
 }
 
 test "a table with one free slot takes the plain table's probes" {
@@ -58,17 +83,69 @@ test "a table with one free slot takes the plain table's probes" {
   stride = each(1, 64, 100, 4096)
   keys = List.filled_by((1 << bits) + 40, index => u64(500 + index * stride))
   hash: Hash = each(Hash.low_bits, Hash.murmur)
-  compare_with_plain(Combination { hash, probing: each(Probing.all), bits }, keys, [0, 63, 64, 511])
+  _ = compare_with_plain(Combination { hash, probing: each(Probing.all), bits }, keys, [
+    0, 63, 64, 511,
+  ])
 }
 
 test "two long runs that share their homes take the plain table's probes" {
   start = each(0, 1700)  // The second of these wraps around the end of the table.
   keys = List.filled_by(1400, index => u64(((index / 700) << 40) + start + index % 700))
   misses = List.filled_by(300, index => u64((1 << 50) + 7 * index))
-  compare_with_plain(Combination { hash: :low_bits, probing: :quadratic, bits: 11 }, keys, misses)
+  _ = compare_with_plain(
+    Combination { hash: :low_bits, probing: :quadratic, bits: 11 },
+    keys,
+    misses,
+  )
 }
 
-test "the first triangle that reaches a distance" (distance: u32) {
-  n = first_triangle_reaching(Int(distance) + 1)
-  expect triangle(n - 1) <= distance < triangle(n)
+// Each stretch is keys with homes in a row, or one home if its stride is 0. They make runs that are
+// long enough to be linked, and that grow into each other and around the end.
+test "long runs take the plain table's probes" (
+  probing: Probing,
+  stretches: [(u16, u8); 6],
+  seed: u8,
+) {
+  var keys = List<u64>(), rng = random.new(seed)
+  for index, (start, stride) in stretches {
+    for at in 0..600 {
+      keys.push(u64(((600 * index + at) << 12) + (Int(start) + at * Int(stride % 3)) % 4096))
+    }
+  }
+
+  if seed % 2 == 0 { rng.shuffle(edit keys) }
+  misses = List.filled_by(100, _ => rng.next())
+  _ = compare_with_plain(Combination { hash: :low_bits, probing, bits: 12 }, keys[..3000], misses)
+}
+
+test "links and resumed searches take the plain table's probes" {
+  // Two runs of 1,280 slots meet, and one of them wraps around.
+  homes = [3500, 700, 3501, 760]
+  keys = List.filled_by(3000, index => u64((index << 12) + homes[index % 4]))
+  misses = List.filled_by(300, index => u64((1 << 50) + 13 * index))
+  expect not compare_with_plain(
+    Combination { hash: :low_bits, probing: :linear, bits: 12 },
+    keys,
+    misses,
+  ).links.is_empty()
+
+  // There are more homes than the first cache holds, and no solid run to jump over.
+  spaced = List.filled_by(60_000, index => u64((index << 17) + 128 * (index % 1000)))
+  expect compare_with_plain(
+    Combination { hash: :low_bits, probing: :quadratic, bits: 17 },
+    spaced,
+    [],
+  ).are_searches_far
+}
+
+test "the first triangle that reaches a distance" (steps: u32, ahead: u32) {
+  distance = triangle(steps / 2) + u64(ahead) + 1
+  n = first_triangle_reaching(distance)
+  expect triangle(n - 1) < distance <= triangle(n)
+}
+
+test "a triangle reaches itself, however large" {
+  n = each(u32(1), 2, 94_906_267, 3_037_000_500, u32.max_value() - 1)
+  expect first_triangle_reaching(triangle(n)) == n
+  expect first_triangle_reaching(triangle(n) + 1) == n + 1
 }

@@ -1,7 +1,8 @@
 // A trial builds one table, and counts its probes for every hit and every miss.
 import parallel
 import ./hashes { Hash, SlotBits }
-import ./tables { Combination, Probing, Table }
+import ./packed { KeyList }
+import ./tables { Combination, Extras, Probing, Table }
 
 // The probes that some lookups took in all, and the most that one of them took.
 pub data Probes { lookups: Int, total: Int, worst: Int } where lookups > 0, total >= 0
@@ -19,7 +20,6 @@ pub fn Trial.worst(self) -> Int { max(@hits.worst, @misses.worst) }
 pub fn Trial.sum_of_means(self) -> Int { @hits.mean_hundredths() + @misses.mean_hundredths() }
 
 const size_count = 3
-const prefetch_distance = 16
 
 // The smallest tables that the keys fill to 7/8 at most, which is as full as real ones get. There
 // are none if even the largest table is too small.
@@ -43,31 +43,29 @@ pub fn combinations(sizes: [SlotBits], family: [Hash], orders: [Probing]) -> Lis
   all
 }
 
-pub fn run_all(all: [Combination], keys: [u64], misses: [u64]) -> List<Trial> {
+pub fn run_all(all: [Combination], keys: KeyList, misses: KeyList) -> List<Trial> {
   parallel.map(all, combination => run(combination, keys, misses))
 }
 
 // The keys have to be distinct, and none of the misses can be among them.
-pub fn run(combination: Combination, keys: [u64], misses: [u64]) -> Trial {
-  require 0 < keys.size < combination.slots(), misses.size > 0
+pub fn run(combination: Combination, keys: KeyList, misses: KeyList) -> Trial {
+  require 0 < keys.count() < combination.slots(), misses.count() > 0
 
-  var table = Table.new(combination)
-  hit_probes = count_probes(keys.size, index => {
-    if keys.get(index + prefetch_distance) is some(later) { table.prefetch(later) }
-    table.insert(keys[index]).probes
-  })
-
-  miss_probes = count_probes(misses.size, index => table.miss(misses[index]).probes)
-  Trial { combination, hits: hit_probes, misses: miss_probes }
+  var table = Table.new(combination), hits = Tally {}, missed = Tally {}
+  table.insert(keys, (_, extras) => hits.add(extras))
+  table.miss(misses, (_, extras) => missed.add(extras))
+  Trial { combination, hits: hits.probes(keys.count()), misses: missed.probes(misses.count()) }
 }
 
-inline fn count_probes(lookups: Size, probes_for: fn(Int) -> Int) -> Probes {
-  var total = 0, worst = 0
-  for index in 0..lookups {
-    probes = probes_for(index)
-    total += probes
-    worst = max(worst, probes)
-  }
+// The probes that lookups took after their first: in all, and the most for any one.
+data Tally { total: Int = 0, most: Int = 0 }
 
-  Probes { lookups, total, worst }
+fn Tally.add(edit self, extras: Extras) {
+  (total, most) = extras.total_and_most()
+  @total += total
+  @most = max(@most, most)
+}
+
+fn Tally.probes(self, lookups: Size) -> Probes {
+  Probes { lookups, total: lookups + @total, worst: 1 + @most }
 }

@@ -10,7 +10,7 @@ test "each trial has the counts of its plain table" (hash: Hash, others: List<u6
   all_keys = Set.of([u64(0), 4096] + others).into_list()
   (keys, misses) = (all_keys[..all_keys.size * 2 / 3], all_keys[all_keys.size * 2 / 3..])
   wanted = combinations(usual_sizes(keys.size), [hash], Probing.all)
-  trials = run_all(wanted, keys, misses)
+  trials = run_all(wanted, KeyList.of(keys), KeyList.of(misses))
   expect trials.size == 9 and trials.map(trial => trial.combination) == wanted
   for trial in trials {
     table = PlainTable.of(trial.combination, keys)

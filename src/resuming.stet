@@ -1,0 +1,71 @@
+// Where long quadratic searches stopped. All keys with one home try the same slots, so each can
+// start where an earlier one left off.
+//
+// This is a cache, since many homes are quicker to search from than to remember. It grows when too
+// much time goes into searches that it may have forgotten.
+import hint
+
+const ways = 8
+
+// A search has to take this many looks to count as wasted time, and that many for each bucket make
+// the cache grow.
+const cheap_looks = 8
+const waste_for_each_bucket = 128
+
+// Every slot is taken that a search from `homes[bucket][way]` reaches in fewer steps than
+// `steps[ways * bucket + way]`. That's true of 0 steps too, so an unused place needs no mark.
+pub type Resumes { bits: BucketBits, homes: List<[u32; ways]>, steps: List<u32>, waste: Int = 0 }
+
+type BucketBits = Int where 1 <= it <= 32
+
+pub fn Resumes.new(bits: BucketBits = 6) -> Resumes {
+  Resumes { bits, homes: List.filled(1 << bits, [0; ways]), steps: List.filled(ways << bits, 0) }
+}
+
+inline fn Resumes.bucket(self, home: u32) -> Int { Int((home *% 0x9e37_79b9) >> (32 - @bits)) }
+
+// Returns the place that has a home's steps, until the next `add`.
+pub inline fn Resumes.find(self, home: u32) -> Int? {
+  bucket = @bucket(home)
+  homes = @homes[bucket]
+  var matches: u32 = 0
+  for way in 0..ways {
+    matches |= if homes[way] == home { u32(1) << way } else { 0 }
+  }
+
+  if matches == 0 { none } else { ways * bucket + matches.trailing_zeros() }
+}
+
+pub inline fn Resumes.steps_at(self, place: Int) -> u32 { @steps[place] }
+
+pub inline fn Resumes.update(edit self, place: Int, steps: u32) { @steps[place] = steps }
+
+// Remembers a home that wasn't found, and whose search then had to look at this many slots.
+pub fn Resumes.add(edit self, home: u32, steps: u32, looks: Int) {
+  hint.no_inline()
+  is_bucket_full = @steps[ways * @bucket(home) + ways - 1] != 0
+  if is_bucket_full { @waste += max(looks - cheap_looks, 0) }
+  @push(home, steps)
+  if @waste >= waste_for_each_bucket * @homes.size { @grow() }
+}
+
+// This drops the bucket's oldest home.
+fn Resumes.push(edit self, home: u32, steps: u32) {
+  bucket = @bucket(home)
+  edit homes = @homes[bucket]
+  edit counts = @steps[ways * bucket..][..ways]
+  for way in reverse 1..ways {
+    (homes[way], counts[way]) = (homes[way - 1], counts[way - 1])
+  }
+
+  (homes[0], counts[0]) = (home, steps)
+}
+
+fn Resumes.grow(edit self) {
+  var larger = Resumes(@bits + 1)
+  for place, steps in reverse @steps {
+    if steps != 0 { larger.push(@homes[place / ways][place % ways], steps) }
+  }
+
+  self = larger
+}
