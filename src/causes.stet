@@ -1,6 +1,7 @@
 // The patterns in a cluster's keys that explain it.
 import ./clusters { Member, Survey }
 import ./hashes { SlotBits }
+import ./packed { KeyList }
 import ./patterns { Pattern }
 
 // A random hash gives one slot this many keys less than once in 10^13 slots.
@@ -35,7 +36,7 @@ pub fn is_crowded(survey: Survey, key_count: Size, bits: SlotBits) -> Bool {
 pub fn find(members: [Member], weak_bits: u64, is_table_crowded: Bool) -> List<Cause> {
   var causes = List<Cause>()
   if largest_pile(members) is some(pile) {
-    differing = Pattern.of(pile.keys).varying_bits
+    differing = Pattern.of(KeyList.of(pile.keys)).varying_bits
     is_large = pile.keys.size >= beyond_chance
     if differing & ~weak_bits == 0 {
       if is_large or is_table_crowded { causes.push(:weak_bits(differing)) }

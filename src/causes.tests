@@ -5,7 +5,8 @@ import ./tables { Combination }
 
 // The causes of the worst cluster in 1,024 slots.
 fn causes_for(hash: Hash, keys: [u64], misses: [u64] = []) -> List<Cause> {
-  found = clusters.survey(Combination { hash, probing: :linear, bits: 10 }, keys, misses)
+  combination = Combination { hash, probing: :linear, bits: 10 }
+  found = clusters.survey(combination, KeyList.of(keys), KeyList.of(misses))
   find(found.worst[0].members, Influence.of(hash, 10, keys).weak, is_crowded(found, keys.size, 10))
 }
 

@@ -31,13 +31,13 @@ pub fn homes_by_chance(key_count: Size, bits: SlotBits) -> Int {
 }
 
 // Builds the table again, since a trial keeps only its totals.
-pub fn survey(combination: Combination, keys: [u64], misses: [u64]) -> Survey {
-  require 0 < keys.size < combination.slots()
+pub fn survey(combination: Combination, keys: KeyList, misses: KeyList) -> Survey {
+  require 0 < keys.count() < combination.slots()
 
   var table = Table.new(combination), homes = BitSet.new(), varying_slot_bits = 0
   var slow_hits = List<u64>(), slow_misses = List<u64>()
-  first_home = combination.hash.home(keys[0], combination.bits)
-  table.insert(KeyList.of(keys), (batch_homes, extras) => {
+  first_home = combination.hash.home(keys.key(0), combination.bits)
+  table.insert(keys, (batch_homes, extras) => {
     for k, home in batch_homes {
       homes.add(Int(home))
       varying_slot_bits |= Int(home) ^ first_home
@@ -45,7 +45,7 @@ pub fn survey(combination: Combination, keys: [u64], misses: [u64]) -> Survey {
     }
   })
 
-  table.miss(KeyList.of(misses), (batch_homes, extras) => {
+  table.miss(misses, (batch_homes, extras) => {
     for k, home in batch_homes {
       if extras.probes[k] > 0 { slow_misses.push(pack(home, extras.probes[k])) }
     }
@@ -54,7 +54,10 @@ pub fn survey(combination: Combination, keys: [u64], misses: [u64]) -> Survey {
   numbers.sort_u64s(edit slow_hits)
   numbers.sort_u64s(edit slow_misses)
   var worst = worst_runs(table, combination.slots(), slow_hits, slow_misses)
-  for edit cluster in worst { cluster.members = members_of(cluster.run, combination, keys) }
+  for edit cluster in worst {
+    cluster.members = members_of(cluster.run, combination, keys.unpacked())
+  }
+
   Survey { worst, home_count: homes.count(), varying_slot_bits }
 }
 

@@ -3,7 +3,8 @@ import ./plain { PlainTable }
 import ./tables { Probing }
 
 test "a run that wraps around is one cluster" {
-  found = survey(Combination { hash: :low_bits, probing: :linear, bits: 3 }, [15, 7, 0, 4], [8, 12])
+  combination = Combination { hash: :low_bits, probing: :linear, bits: 3 }
+  found = survey(combination, KeyList.of([15, 7, 0, 4]), KeyList.of([8, 12]))
   members = [Member { home: 7, key: 7 }, Member { home: 7, key: 15 }, Member { home: 0, key: 0 }]
   expect found.worst[0] == Cluster {
     run: Run { start: 7, length: 3 },
@@ -60,7 +61,7 @@ test "the worst clusters are those of the plain table" (
   (keys, misses) = (all_keys[..count], all_keys[count..])
   combination = Combination { hash, probing, bits }
   table = PlainTable.of(combination, keys)
-  found = survey(combination, keys, misses)
+  found = survey(combination, KeyList.of(keys), KeyList.of(misses))
   expect found.worst == plain_clusters(table, keys, misses).first_items(3)
   expect found.home_count == Set.of(keys.map(key => table.look_up(key).home)).size
 }

@@ -4,6 +4,7 @@ import ./causes { Cause }
 import ./clusters { Cluster, Survey }
 import ./hashes { Hash, SlotBits }
 import ./influence { Influence }
+import ./packed { KeyList }
 import ./patterns { Pattern }
 import ./report
 import ./trials { Trial }
@@ -14,7 +15,7 @@ const example_keys = 3
 const enough_to_judge = 16
 
 // Draws a row of 64 bits for the keys, and one for each hash.
-pub fn input_bits(family: [Hash], bits: SlotBits, keys: [u64], pattern: Pattern) -> Text {
+pub fn input_bits(family: [Hash], bits: SlotBits, keys: KeyList, pattern: Pattern) -> Text {
   sample = influence.sample(keys)
   ruler = [63, 47, 31, 15].map(high => "{high}" + "{high - 15}".pad_start(14)).join(" ")
   var rows: List<List<Text>> = [
@@ -59,14 +60,14 @@ fn effect_symbol(effect: Influence, bit: u64) -> Char {
 pub fn worst_clusters(
   role: Str,
   trial: Trial,
-  keys: [u64],
-  misses: [u64],
+  keys: KeyList,
+  misses: KeyList,
   pattern: Pattern,
 ) -> Text {
   (hash, bits) = (trial.combination.hash, trial.combination.bits)
   survey = clusters.survey(trial.combination, keys, misses)
   weak_bits = Influence.of(hash, bits, influence.sample(keys)).weak
-  is_crowded = causes.is_crowded(survey, keys.size, bits)
+  is_crowded = causes.is_crowded(survey, keys.count(), bits)
   var text = "\nWORST CLUSTERS in {role}: {report.title(trial)}\n"
   for line in spread(survey, bits, pattern) { text.add("  {line}\n") }
   if survey.worst.is_empty() { text.add("  There are none: every lookup took one probe.\n") }

@@ -1,4 +1,3 @@
-import ./packed { KeyList }
 import ./tables
 
 test "bits are named in ranges" {
@@ -10,18 +9,25 @@ test "bits are named in ranges" {
 
 test "the picture lines up the keys' bits with those that each hash uses" {
   keys = List.filled_by(64, index => u64(0x1_0000 + 16 * index))
-  expect input_bits([:low_bits, :shift(4)], 7, keys, Pattern.of(keys)).contains("""
-    bit        63            48 47            32 31            16 15             0
-    your keys  0000000000000000 0000000000000000 0000000000000001 000000xxxxxx0000  weak, yet varying
-    low-bits   ................ ................ ................ .........#######  7-9
-    shift-4    ................ ................ ................ .....#######....  none
-    """)
+  expect input_bits([:low_bits, :shift(4)], 7, KeyList.of(keys), Pattern.of(KeyList.of(keys)))
+    .contains("""
+      bit        63            48 47            32 31            16 15             0
+      your keys  0000000000000000 0000000000000000 0000000000000001 000000xxxxxx0000  weak, yet varying
+      low-bits   ................ ................ ................ .........#######  7-9
+      shift-4    ................ ................ ................ .....#######....  none
+      """)
 }
 
 fn clusters_text(hash: Hash, keys: [u64], misses: [u64]) -> Text {
   combination = tables.Combination { hash, probing: :linear, bits: 7 }
   trial = trials.run(combination, KeyList.of(keys), KeyList.of(misses))
-  worst_clusters("this table", trial, keys, misses, Pattern.of(keys))
+  worst_clusters(
+    "this table",
+    trial,
+    KeyList.of(keys),
+    KeyList.of(misses),
+    Pattern.of(KeyList.of(keys)),
+  )
 }
 
 // Slots 0 and 64 get 8 keys each, which take 0 + 1 + … + 7 extra probes.

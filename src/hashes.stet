@@ -69,7 +69,7 @@ inline fn fill_homes(hash: Hash, batch: Batch, bits: SlotBits, edit homes: PerKe
   }
 }
 
-inline fn murmur_finalizer(key: u64) -> u64 {
+pub inline fn murmur_finalizer(key: u64) -> u64 {
   first = (key ^ (key >> 33)) *% murmur_first
   second = (first ^ (first >> 33)) *% murmur_second
   second ^ (second >> 33)

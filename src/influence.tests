@@ -27,7 +27,7 @@ test "a bit that only matters through a carry is weak, but not dead" {
 }
 
 test "a sample covers the whole list" {
-  expect sample([5, 6, 7]) == [5, 6, 7]
-  picked = sample(List.filled_by(8192, index => u64(index)))
+  expect sample(KeyList.of([5, 6, 7])) == [5, 6, 7]
+  picked = sample(KeyList.of(List.filled_by(8192, index => u64(index))))
   expect picked.size == 4096 and picked[0] == 0 and picked[4095] == 8190
 }

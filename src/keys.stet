@@ -1,4 +1,6 @@
 // The programmer's keys: how one is written, and the set of them.
+import ./packed { KeyList }
+import ./sieves
 
 pub type Notation = decimal | hex
 
@@ -32,18 +34,21 @@ fn parse_unsigned(word: [u8], notation: Notation) -> u64 {
 }
 
 // The distinct keys, in the order of their first appearance, which is the order of insertion.
-pub type Keys { pub readonly list: List<u64>, pub readonly repeats: Size }
-  // No key is counted twice.
-  claim every i in 0..@list.size {
-    every j in 0..i { @list[j] != @list[i] }
+pub type Keys { pub readonly list: KeyList, pub readonly repeats: Size }
+
+pub fn Keys.into_list(take self) -> KeyList { take @list }
+
+pub fn Keys.of(take given: KeyList) -> Keys {
+  // No key is counted twice, none is lost, and none is made up.
+  tested claim result.list.unpacked() == Set.of(old given.unpacked()).into_list()
+  tested claim result.list.count() + result.repeats == old given.count()
+
+  repeats = if given.is_rising() { List<Int>() } else { sieves.repeats(given) }
+  if not repeats.is_empty() {
+    var repeated = List.filled(given.count().ceil_div(64), u64(0))
+    for position in repeats { repeated[position >> 6] |= u64(1) << (position & 63) }
+    given.retain((position, _) => (repeated[position >> 6] >> (position & 63)) & 1 == 0)
   }
 
-pub fn Keys.of(given: [u64]) -> Keys {
-  // No key is lost, and none is made up.
-  claim every key in given { result.list.has(key) }
-  claim every key in result.list { given.has(key) }
-  claim result.list.size + result.repeats == given.size
-
-  list = Set.of(given).into_list()
-  Keys { repeats: given.size - list.size, list }
+  Keys { list: given, repeats: repeats.size }
 }

@@ -1,3 +1,5 @@
+import random
+
 test "a key is decimal, or hex after 0x" {
   expect parse_line("4096", :decimal) == 4096
   expect parse_line("000123", :decimal) == 123
@@ -30,6 +32,29 @@ test "every key reads back, however it's written" (key: u64) {
 }
 
 test "a repeated key keeps its first place" {
-  keys = Keys.of([7, 0, 7, 3, 0, 7])
-  expect keys.list == [7, 0, 3] and keys.repeats == 3
+  keys = Keys.of(KeyList.of([7, 0, 7, 3, 0, 7]))
+  expect keys.list.unpacked() == [7, 0, 3] and keys.repeats == 3
+}
+
+fn expect_each_once(given: [u64]) {
+  keys = Keys.of(KeyList.of(given))
+  expect keys.list.unpacked() == Set.of(given).into_list()
+  expect keys.repeats == given.size - keys.list.count()
+}
+
+test "any keys are counted once" (given: List<u64>, again: List<u8>) {
+  expect_each_once(given + again.filter_map(index => given.get(Int(index))))
+}
+
+test "one repeat is found in keys that otherwise rise" {
+  var given = List.filled_by(1000, index => u64(index))
+  at = each(1, 255, 256, 257, 999)
+  given[at] = given[at - 1]
+  expect_each_once(given)
+}
+
+test "repeats are found in a long list, even whole batches of them" {
+  var rng = random.new(3)
+  range = each(100, 50_000, 5_000_000)
+  expect_each_once(List.filled_by(40_000, _ => u64(rng.below(range)) *% 0x1234_5678_9abc_def1))
 }

@@ -69,13 +69,13 @@ fn read_keys(path: Path?, name: Str, notation: Notation) -> Keys {
   }
 
   if given.is_empty() { fail BadInput { message: "{name} has no keys" } }
-  Keys.of(given)
+  Keys.of(KeyList.of(given))
 }
 
 fn choose_misses(options: Options, stored: Keys, pattern: Pattern) -> Misses {
   file = options.misses else return misses.made_up(stored, pattern)
   absent = misses.given(stored, read_keys(file.path(), file.text(), options.notation()))
-  if absent.list.is_empty() {
+  if absent.list.count() == 0 {
     fail BadInput { message: "every key in {file.text()} is in the table, so none can miss" }
   }
 
@@ -123,11 +123,11 @@ fn fit(options: Options) -> Fitting {
   absent = choose_misses(options, stored, pattern)
   family = chosen_or_all(options.hash, hashes.family(pattern.alignment()))
   combinations = trials.combinations(
-    choose_sizes(options.slots, stored.list.size),
+    choose_sizes(options.slots, stored.list.count()),
     family,
     chosen_or_all(options.probing, Probing.all),
   )
-  all = trials.run_all(combinations, KeyList.of(stored.list), KeyList.of(absent.list))
+  all = trials.run_all(combinations, stored.list, absent.list)
   limit = options.full_limit()
   chosen = verdicts.recommend(all, limit, options.save)
   Fitting { stored, pattern, absent, family, all, limit, chosen }

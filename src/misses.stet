@@ -1,7 +1,9 @@
 // The absent keys that each table is asked for.
 import random
 import ./keys { Keys }
+import ./packed { KeyList }
 import ./patterns { Pattern }
+import ./sieves
 
 pub const draws_of_each_kind = 10_000
 const seed = 1  // This is fixed, so that the same keys always get the same report.
@@ -10,52 +12,48 @@ pub type Source =
   | given(repeats: Size, present: Size)  // These count the lines that were left out.
   | made_up(continuing: Size)            // The others are random.
 
-pub data Misses { list: List<u64>, source: Source }
+pub data Misses { list: KeyList, source: Source }
 
 // Takes the misses from the programmer's own keys.
-pub fn given(stored: Keys, wanted: Keys) -> Misses {
+pub fn given(stored: Keys, take wanted: Keys) -> Misses {
   // No stored key is counted as a miss, and every other key is.
-  claim every key in result.list { wanted.list.has(key) and not stored.list.has(key) }
-  claim every key in wanted.list { stored.list.has(key) or result.list.has(key) }
+  tested claim set_of(result.list) == set_of(old wanted.list).difference(set_of(stored.list))
 
-  list = absent(stored, wanted.list)
-  Misses { source: :given(wanted.repeats, wanted.list.size - list.size), list }
+  (count, repeats) = (wanted.list.count(), wanted.repeats)
+  list = absent(stored, wanted.into_list())
+  Misses { source: :given(repeats, count - list.count()), list }
 }
 
 // Either kind alone would flatter some hash. The next serial numbers fall neatly into the empty
 // part of a table, where a stray key has to walk the whole run of full slots. But it's the next
 // aligned addresses that land on a pile of keys, which random ones mostly avoid.
 pub fn made_up(stored: Keys, pattern: Pattern) -> Misses {
-  require stored.list.size > 0
-  claim every key in result.list { not stored.list.has(key) }
+  require stored.list.count() > 0
+  tested claim not set_of(result.list).has_any(set_of(stored.list))
 
   var rng = random.new(seed), continuing = List<u64>(), strays = List<u64>()
 
   // This moves all the keys to just past the highest one.
   offset = pattern.span +% max(pattern.stride, 1)
   for _ in 0..draws_of_each_kind {
-    continuing.push(stored.list[rng.below(stored.list.size)] +% offset)
+    continuing.push(stored.list.key(rng.below(stored.list.count())) +% offset)
     strays.push(rng.next())
   }
 
-  kept = absent(stored, continuing)
-  Misses { source: :made_up(kept.size), list: kept + absent(stored, strays) }
+  var list = absent(stored, KeyList.of(continuing))
+  source = Source.made_up(list.count())
+  list.append(absent(stored, KeyList.of(strays)))
+  Misses { source, list }
 }
 
-// There may be far more stored keys than candidates, so it's the candidates that go in a Set.
-fn absent(stored: Keys, candidates: [u64]) -> List<u64> {
-  claim result.size <= candidates.size
-  claim every key in result { candidates.has(key) and not stored.list.has(key) }
-  claim every key in candidates { stored.list.has(key) or result.has(key) }
-
-  var remaining = Set.of(candidates)
-  for done, key in stored.list {
-    invariant every candidate in candidates {
-      remaining.has(candidate) == not stored.list[..done].has(candidate)
-    }
-
-    remaining.swap_remove(key)
+// Returns the candidates that aren't stored, in order.
+fn absent(stored: Keys, take candidates: KeyList) -> KeyList {
+  if not patterns.are_apart(stored.list, candidates) {
+    present = sieves.likely_shared(stored.list, candidates)
+    candidates.retain((_, key) => not present.has(key))
   }
 
-  candidates.filter(key => remaining.has(key))
+  candidates
 }
+
+spec fn set_of(keys: KeyList) -> Set<u64> { Set.of(keys.unpacked()) }

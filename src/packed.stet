@@ -24,19 +24,21 @@ pub inline fn Batch.items(self) -> [u64] { @keys[..@count] }
 // A plane has the same 16 bits of each key in a batch.
 type Plane = [u16; batch_size]
 const max_planes = 3
+type Planes = List<Plane> where it.size <= max_planes
+type Shift = u8 where it < 64
 
 // A key is `shared` with each plane's bits added at that plane's shift.
 type Packing =
-  | planes(shared: u64, shifts: [u8; max_planes], planes: List<Plane>)
+  | planes(shared: u64, shifts: [Shift; max_planes], planes: Planes)
   | whole(Box<[u64; batch_size]>)
 
-type Block { count: BatchCount, packing: Packing }
+type Block { count: BatchCount, packing: Packing } where count > 0
 
 simd fn Block.of(batch: Batch) -> Block {
   var varying: u64 = 0
   for key in batch.keys { varying |= key ^ batch.keys[0] }
 
-  var shifts = [u8(0); max_planes], plane_count = 0, covered: u64 = 0
+  var shifts: [Shift; max_planes] = [0; max_planes], plane_count = 0, covered: u64 = 0
   while varying & ~covered != 0 {
     if plane_count == max_planes {
       return Block { count: batch.count, packing: :whole(Box.of(batch.keys)) }
@@ -50,7 +52,7 @@ simd fn Block.of(batch: Batch) -> Block {
 
   var planes = List<Plane>.filled(plane_count, [0; batch_size])
   for index, edit plane in planes {
-    shift = Int(shifts[index] & 63)
+    shift = Int(shifts[index])
     for k in 0..batch_size { plane[k] = u16.wrap(batch.keys[k] >> shift) }
   }
 
@@ -72,7 +74,7 @@ simd fn Block.unpack(self, edit batch: Batch) {
 
 inline fn join_planes<n>(
   shared: u64,
-  shifts: [u8; max_planes],
+  shifts: [Shift; max_planes],
   planes: [Plane],
   edit keys: [u64; batch_size],
 ) {
@@ -81,9 +83,7 @@ inline fn join_planes<n>(
   for at in 0..batch_size by 8 {
     var row = [shared; 8]
     for index in 0..n {
-      for k in 0..8 {
-        row[k] |= u64(planes[index][at + k]) <<% Int(shifts[index] & 63)
-      }
+      for k in 0..8 { row[k] |= u64(planes[index][at + k]) <<% Int(shifts[index]) }
     }
 
     for k in 0..8 { keys[at + k] = row[k] }
@@ -108,9 +108,13 @@ fn Block.key(self, index: Int) -> u64 {
   }
 }
 
-// No block is empty, but any may have less than a full batch. `ends` has the number of keys in each
+// Any block may have less than a full batch. `ends` has the number of keys in each
 // block and all those before it.
 pub type KeyList { blocks: List<Block> = [], ends: List<Size> = [] }
+  tested claim @ends.size == @blocks.size
+  tested claim every at in 0..@blocks.size {
+    @ends[at] == @blocks[at].count + (if at == 0 { 0 } else { @ends[at - 1] })
+  }
 
 pub fn KeyList.new() -> KeyList { KeyList {} }
 
@@ -123,8 +127,6 @@ pub fn KeyList.of(keys: [u64]) -> KeyList {
 pub fn KeyList.push(edit self, batch: Batch) { @push_block(Block.of(batch)) }
 
 fn KeyList.push_block(edit self, take block: Block) {
-  require block.count > 0
-
   @ends.push(@count() + block.count)
   @blocks.push(block)
 }
@@ -151,6 +153,35 @@ pub inline fn KeyList.each_batch(self, visit: fn(Batch)) {
   }
 }
 
+// Keeps the keys for which `keep(position, key)` is true, working on all cores.
+pub inline fn KeyList.retain(edit self, keep: pure fn(Int, u64) -> Bool) {
+  KeyList { blocks, ends } = replace(edit self, KeyList())
+  var remaining = List<Block?>()
+  for block in take blocks { remaining.push(block) }
+  remaining.parallel_chunks(blocks_in_part, (first, edit part) => {
+    var batch = Batch {}, kept = [u64(0); batch_size]
+    for index, edit block in part {
+      (block else panic("each was just pushed")).unpack(edit batch)
+      before = ends[first + index] - batch.count
+      var count = 0
+      for k, key in batch.items() {
+        kept[count] = key
+        count += Int(keep(before + k, key))
+      }
+
+      if count == 0 {
+        block = none
+      } else if count < batch.count {
+        block = Block.of(Batch.of(kept[..count]))
+      }
+    }
+  })
+
+  for block in take remaining {
+    if take block is some(kept) { @push_block(kept) }
+  }
+}
+
 // This many blocks are worth giving to a thread.
 const blocks_in_part = 128
 
@@ -171,7 +202,23 @@ pub inline fn KeyList.fold_parts<T: Owned + Copy>(
   })
 }
 
-pub fn KeyList.list(self) -> List<u64> {
+// Whether each key is larger than the one before, as addresses and serial numbers often are.
+pub fn KeyList.is_rising(self) -> Bool {
+  for at in 1..@blocks.size {
+    if @blocks[at - 1].key(@blocks[at - 1].count - 1) >= @blocks[at].key(0) { return false }
+  }
+
+  @fold_parts(true, (edit rises, batch) => { rises = rises and batch.is_rising() })
+    .all(rises => rises)
+}
+
+simd fn Batch.is_rising(self) -> Bool {
+  var falls = 0
+  for k in 1..@count { falls += Int(@keys[k - 1] >= @keys[k]) }
+  falls == 0
+}
+
+pub fn KeyList.unpacked(self) -> List<u64> {
   var keys = List<u64>()
   @each_batch(batch => keys.extend(batch.items()))
   keys

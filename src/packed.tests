@@ -2,7 +2,7 @@ import random
 
 fn expect_kept(keys: [u64]) {
   list = KeyList.of(keys)
-  expect list.count() == keys.size and list.list() == keys
+  expect list.count() == keys.size and list.unpacked() == keys
   for index, key in keys { expect list.key(index) == key }
 }
 

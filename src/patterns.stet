@@ -1,6 +1,5 @@
 // What some keys have in common: their range, their spacing and the bits that they share.
-
-const sign_bit = u64(1) << 63
+import ./packed { Batch, KeyList }
 
 pub data Pattern {
   count: Size,
@@ -15,35 +14,85 @@ pub data Pattern {
 }
 
 // The keys have to be distinct.
-pub fn Pattern.of(keys: [u64]) -> Pattern {
-  require keys.size > 0
+pub fn Pattern.of(keys: KeyList) -> Pattern {
+  require keys.count() > 0
 
-  (unsigned_lowest, unsigned_span) = range_of(keys, 0)
-  (signed_lowest, signed_span) = range_of(keys, sign_bit)
+  bounds = Bounds.around(keys)
+  unsigned_span = bounds.high - bounds.low
+  signed_span = u64.wrap(bounds.signed_high -% bounds.signed_low)
   is_signed = signed_span < unsigned_span
-  lowest = if is_signed { signed_lowest } else { unsigned_lowest }
-  var stride: u64 = 0, varying_bits: u64 = 0
-  for key in keys {
-    varying_bits |= key ^ lowest
-    gap = key -% lowest
-    if stride == 0 or gap % stride != 0 { stride = stride.gcd(gap) }
+  lowest = if is_signed { u64.wrap(bounds.signed_low) } else { bounds.low }
+  Pattern {
+    count: keys.count(),
+    is_signed,
+    lowest,
+    span: min(signed_span, unsigned_span),
+    stride: stride_of(keys, lowest, bounds.varying_bits),
+    varying_bits: bounds.varying_bits,
   }
-
-  span = min(signed_span, unsigned_span)
-  Pattern { count: keys.size, is_signed, lowest, span, stride, varying_bits }
 }
 
-// Returns the lowest key and the span. Flipping the sign bit gives the order of signed numbers.
-fn range_of(keys: [u64], flipped: u64) -> (u64, u64) {
-  require keys.size > 0
+// The range of some keys as unsigned and as signed numbers, and the bits that aren't the same in
+// all.
+data Bounds { low: u64, high: u64, signed_low: Int, signed_high: Int, varying_bits: u64 }
 
-  var low = u64.max_value(), high: u64 = 0
-  for key in keys {
-    low = min(low, key ^ flipped)
-    high = max(high, key ^ flipped)
+fn Bounds.of(key: u64) -> Bounds {
+  Bounds {
+    low: key,
+    high: key,
+    signed_low: Int.wrap(key),
+    signed_high: Int.wrap(key),
+    varying_bits: 0,
+  }
+}
+
+fn Bounds.around(keys: KeyList) -> Bounds {
+  first = keys.key(0)
+  var bounds = Bounds.of(first)
+  for part in keys.fold_parts(bounds, (edit part, batch) => part.add(batch, first)) {
+    bounds.join(part)
   }
 
-  (low ^ flipped, high - low)
+  bounds
+}
+
+simd fn Bounds.add(edit self, batch: Batch, first: u64) {
+  var bounds = self
+  for key in batch.keys {
+    bounds.join(Bounds { ..Bounds.of(key), varying_bits: key ^ first })
+  }
+
+  self = bounds
+}
+
+inline fn Bounds.join(edit self, other: Bounds) {
+  (@low, @high) = (min(@low, other.low), max(@high, other.high))
+  @signed_low = min(@signed_low, other.signed_low)
+  @signed_high = max(@signed_high, other.signed_high)
+  @varying_bits |= other.varying_bits
+}
+
+fn stride_of(keys: KeyList, lowest: u64, varying_bits: u64) -> u64 {
+  // The lowest varying bit divides every gap, so a stride that has come down to it is final.
+  least = varying_bits & (u64(0) -% varying_bits)
+  strides = keys.fold_parts(u64(0), (edit stride, batch) => {
+    for key in batch.items() {
+      if stride == least { break }
+      gap = key -% lowest
+      if stride == 0 or gap % stride != 0 { stride = stride.gcd(gap) }
+    }
+  })
+
+  var common: u64 = 0
+  for stride in strides { common = common.gcd(stride) }
+  common
+}
+
+// Whether all the keys in one list are below all those in the other.
+pub fn are_apart(one: KeyList, other: KeyList) -> Bool {
+  if one.count() == 0 or other.count() == 0 { return true }
+  (a, b) = (Bounds.around(one), Bounds.around(other))
+  a.high < b.low or b.high < a.low
 }
 
 // How many low bits are the same in every key.

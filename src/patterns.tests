@@ -1,4 +1,4 @@
-fn described(keys: [u64]) -> Text { "{Pattern.of(keys)}" }
+fn described(keys: [u64]) -> Text { "{Pattern.of(KeyList.of(keys))}" }
 
 test "patterns in words" {
   expect described([7]) == "only 7"
@@ -12,13 +12,13 @@ test "patterns in words" {
 }
 
 test "alignment counts shared low bits, even if they aren't zero" {
-  expect Pattern.of([0x108, 0x148, 0x208]).alignment() == 6
-  expect Pattern.of([5]).alignment() == 64
+  expect Pattern.of(KeyList.of([0x108, 0x148, 0x208])).alignment() == 6
+  expect Pattern.of(KeyList.of([5])).alignment() == 64
 }
 
 test "every key fits its pattern" (first: u64, others: List<u64>) {
   keys = Set.of([first] + others).into_list()
-  pattern = Pattern.of(keys)
+  pattern = Pattern.of(KeyList.of(keys))
   expect keys.has(pattern.lowest) and keys.has(pattern.lowest +% pattern.span)
   for key in keys {
     gap = key -% pattern.lowest
@@ -27,4 +27,18 @@ test "every key fits its pattern" (first: u64, others: List<u64>) {
   }
 
   expect not described(keys).is_empty()
+}
+
+test "the stride is the largest that divides every gap" (start: u64, step: u16, counts: List<u16>) {
+  keys = Set.of([start] + counts.map(count => start +% (u64(step) * u64(count)))).into_list()
+  pattern = Pattern.of(KeyList.of(keys))
+  var stride: u64 = 0
+  for key in keys { stride = stride.gcd(key -% pattern.lowest) }
+  expect pattern.stride == stride
+}
+
+test "one key at the end of a long list changes the pattern" {
+  keys = List.filled_by(40_000, index => u64(24 * index))
+  expect described(keys) == "from 0 to 959976 in steps of 24"
+  expect described(keys + [u64.wrap(-6)]) == "from -6 to 959976, all a multiple of 6 apart"
 }

@@ -12,15 +12,15 @@ pub fn inputs(stored: Keys, pattern: Pattern, absent: Misses, limit: Limit) -> T
     :given(repeats, present) =>
       "from your file ({repeats.with_noun("repeat")} and {present.with_noun("stored key")} ignored)"
     :made_up(continuing) => {
-      strays = absent.list.size - continuing
+      strays = absent.list.count() - continuing
       "made up ({continuing.with_commas()} like your keys, {strays.with_commas()} random)"
     }
   }
 
   repeats = stored.repeats.with_noun("repeat")
   """
-    Keys:   {stored.list.size.with_commas()} distinct ({repeats} ignored), {pattern}
-    Misses: {absent.list.size.with_commas()} {source}
+    Keys:   {stored.list.count().with_commas()} distinct ({repeats} ignored), {pattern}
+    Misses: {absent.list.count().with_commas()} {source}
     Limit:  {limit_text(limit)}
 
     """
