@@ -2,13 +2,14 @@
 //
 // Reads the command line and the keys, and prints the report. No other module uses a port.
 import cli
+import cores
 import io
 import system
 import ./explanation
 import ./hashes { Hash, SlotBits }
 import ./keys { Keys, Notation }
+import ./lines { Joiner, Piece }
 import ./misses { Misses }
-import ./packed { KeyList }
 import ./patterns { Pattern }
 import ./report
 import ./tables { Probing }
@@ -56,20 +57,57 @@ fn Options.full_limit(self) -> Limit {
   Limit { hit_mean: @limit, miss_mean: @miss_limit else @limit, worst: @worst }
 }
 
+const piece_bytes = 1 << 19
+
 fn read_keys(path: Path?, name: Str, notation: Notation) -> Keys {
-  var given = List<u64>(), line_number = 0
-  io.reader_or_stdin(path).each_line(system.no_limit, line => {
-    line_number += 1
-    if keys.parse_line(line, notation) is some(key) { given.push(key) }
-  }) catch e {
+  given = read_pieces(path, notation).finish() catch e {
     fail match e {
-      keys.BadKey(bad) => BadInput { message: "{name}, line {line_number}: {bad.message}" }
+      lines.BadLine(bad) => BadInput { message: "{name}, line {bad.number}: {bad.problem.message}" }
       io.Error(error) => BadInput { message: "{error}" }
     }
   }
 
-  if given.is_empty() { fail BadInput { message: "{name} has no keys" } }
-  Keys.of(KeyList.of(given))
+  if given.count() == 0 { fail BadInput { message: "{name} has no keys" } }
+  Keys.of(given)
+}
+
+// The pieces are parsed on all cores. Those of a long file are read there too.
+fn read_pieces(path: Path?, notation: Notation) -> Joiner {
+  input = io.reader_or_stdin(path)
+  if path is some(file) and input.size() is some(size) and size > piece_bytes {
+    return read_long_file(io.open(file), size, notation)
+  }
+
+  (joiner, _) = cores.fold_stream(
+    input,
+    next_piece,
+    :in_order,
+    Joiner(notation),
+    bytes => Piece.of(bytes, notation),
+    (edit joiner, take piece) => joiner.add(piece),
+  )
+
+  joiner
+}
+
+fn next_piece(edit input: io.Reader) -> List<u8>? {
+  var bytes = try input.next()
+  while bytes.size < piece_bytes and input.next() is some(more) { bytes.extend(more) }
+  bytes
+}
+
+fn read_long_file(file: io.File, size: Size, notation: Notation) -> Joiner {
+  cores.fold(
+    List.filled_by(size.ceil_div(piece_bytes), index => index * piece_bytes),
+    :in_order,
+    Joiner(notation),
+    at => {
+      // If the file has become shorter, someone is writing it.
+      bytes = file.read_exact(at, min(piece_bytes, size - at)) else fail file.error(:busy)
+      Piece.of(bytes, notation)
+    },
+    (edit joiner, take piece) => joiner.add(piece),
+  )
 }
 
 fn choose_misses(options: Options, stored: Keys, pattern: Pattern) -> Misses {

@@ -22,3 +22,11 @@ expect_line 'RECOMMENDED'
 { seq 500000; seq 1099511627777 1099512127776; } > two
 timeout 300 "$PROGRAM" two --csv > out
 expect_line 'low-bits,linear,2097152,1,1000000,250001000000,500001,'
+
+# A long file is read in pieces, which mustn't change its keys or its line numbers.
+timeout 300 "$PROGRAM" --csv < two | cmp - out
+{ cat serial; echo oops; cat serial; echo later; } > bad
+"$PROGRAM" bad 2> out && exit 1
+expect_line 'bad, line 1000001: expected an integer'
+cat bad | "$PROGRAM" 2> out && exit 1
+expect_line 'standard input, line 1000001: expected an integer'

@@ -1,0 +1,120 @@
+import sim
+
+type Outcome = keys(List<u64>) | refused(BadLine)
+
+// The plain version reads one line at a time.
+fn plainly(text: [u8], notation: Notation) -> Outcome {
+  var all = List<u64>()
+  for index, line in (text.strip_prefix([0xef, 0xbb, 0xbf]) else text).lines() {
+    found = keys.parse_line(line, notation) catch problem {
+      return :refused(BadLine { number: index + 1, problem })
+    }
+
+    if found is some(key) { all.push(key) }
+  }
+
+  :keys(all)
+}
+
+fn in_pieces(text: [u8], notation: Notation, piece_size: Int) -> Outcome {
+  var joiner = Joiner(notation)
+  for bytes in text.chunks(piece_size) {
+    joiner.add(Piece.of(bytes, notation)) catch bad { return :refused(bad) }
+  }
+
+  :keys((joiner.finish() catch bad { return :refused(bad) }).unpacked())
+}
+
+fn any_line(key: u64) -> Text {
+  number = key >> Sim.below(64)
+  written = sim.one_of([
+    "{number}",
+    "{number}",
+    "0x{number.hex(1)}",
+    "0X{number.hex(1)}",
+    "0x{number.hex(1).upper_ascii()}",
+    "-{number / 2}",
+    "{number}".pad_start(Sim.below(30), '0'),
+    " {number} # note",
+    "",
+    "#",
+  ])
+  written + sim.one_of(["\n", "\n", "\r\n"])
+}
+
+test "any file is read as it is line by line, wherever it's cut" (
+  all: List<u64>,
+  notation: Notation,
+  size: u8,
+  is_marked: Bool,
+) {
+  var text: List<u8> = if is_marked { [0xef, 0xbb, 0xbf] } else { [] }
+  for key in all { text.extend(any_line(key)) }
+  text.truncate(max(text.size - Sim.below(3), 0))
+  for piece_size in [1 + Int(size), 100_000] {
+    expect in_pieces(text, notation, piece_size) == plainly(text, notation)
+  }
+}
+
+// The lines before it are there so that the quick way can load its words.
+fn expect_plain_answer(line: [u8], notation: Notation) {
+  text = concat(["1\n2\n# a comment that's long enough\n", line, "\n3\n"])
+  expect in_pieces(text, notation, 1000) == plainly(text, notation)
+}
+
+test "any byte at any place in a number is treated as it is line by line" {
+  (number, notation) = each(
+    ("12345678901234567890", Notation.decimal),
+    ("0x0123456789abcDEF", Notation.decimal),
+    ("fedcba987", Notation.hex),
+    ("7", Notation.decimal),
+    ("0x7", Notation.hex),
+  )
+  for at in 0..number.size {
+    for byte in 0..256 {
+      var line = copy number.bytes
+      line[at] = u8(byte)
+      expect_plain_answer(line, notation)
+    }
+  }
+}
+
+test "the ends of the range, and lines that are nearly numbers" {
+  line = each(
+    "18439999999999999999",
+    "18440000000000000000",
+    "18446744073709551615",
+    "18446744073709551616",
+    "99999999999999999999",
+    "100000000000000000000",
+    "0xffffffffffffffff",
+    "0x10000000000000000",
+    "0x",
+    "0x\r",
+    "\r",
+    "5\r\r",
+    "0x0x1",
+    "\u{feff}1",
+  )
+  expect_plain_answer(line, each(Notation.all))
+}
+
+test "long files keep their order, and their line numbers" {
+  text = List.filled_by(3000, index => "{index * index}\n").join("")
+  piece_size = each(777, 5000, 100_000)
+  expect in_pieces(text, :decimal, piece_size)
+    == :keys(List.filled_by(3000, index => u64(index * index)))
+  expect in_pieces(text + "x\n" + text, :decimal, piece_size)
+    == :refused(BadLine { number: 3001, problem: :not_a_number })
+}
+
+test "ordinary lines are read the quick way" {
+  for (line, key) in [
+    ("7", u64(7)),
+    ("18439999999999999999\r", 18_439_999_999_999_999_999),
+    ("0x7F3a00001000", 0x7f3a_0000_1000),
+  ] {
+    text = "#".repeat(30) + "\n{line}\n"
+    expect bare_key(text, 31, text.size - 1, :decimal) == key
+  }
+}
