@@ -20,7 +20,7 @@ test "the picture lines up the keys' bits with those that each hash uses" {
 
 fn clusters_text(hash: Hash, keys: [u64], misses: [u64]) -> Text {
   combination = tables.Combination { hash, probing: :linear, bits: 7 }
-  trial = trials.run(combination, KeyList.of(keys), KeyList.of(misses))
+  trial = trials.run_all([combination], KeyList.of(keys), KeyList.of(misses))[0]
   worst_clusters(
     "this table",
     trial,

@@ -42,6 +42,15 @@ inline fn Hash.slot(self, key: u64, bits: SlotBits) -> u64 {
   }
 }
 
+// Whether a key's home in half as many slots is the same, but for its top bit.
+pub fn Hash.keeps_low_bits(self) -> Bool {
+  match self {
+    :low_bits | :shift(_) | :xor_shift(_) | :add_rotate(_) => true
+    :multiply_low | :multiply_rotate | :multiply_fold | :murmur => true
+    :multiply_top | :xor_multiply => false
+  }
+}
+
 // A slot, or a count that's less than the number of slots, for each key in a batch.
 pub type PerKey = [u32; batch_size]
 

@@ -33,3 +33,9 @@ test "a batch has each key's own home" (hash: Hash, keys: [u64; 20], bits: SlotB
   hash.homes(Batch.of(keys), bits, edit homes)
   for k, key in keys { expect homes[k] == hash.home(key, bits) }
 }
+
+test "a hash that keeps the low bits does" (hash: Hash, key: u64, bits: SlotBits) {
+  if hash.keeps_low_bits() {
+    expect hash.home(key, bits) == hash.home(key, 32) % (1 << bits)
+  }
+}

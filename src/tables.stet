@@ -55,7 +55,7 @@ const all_taken = u64.max_value()
 type WordIndex = Int where 0 <= it < 1 << 26
 
 pub type Table {
-  combination: Combination,
+  pub readonly combination: Combination,
   mask: u32,  // This is one less than the number of slots.
   free_slots: Int,
 
@@ -136,6 +136,46 @@ inline fn each_search(starts: Starts, inserts: Bool, search: fn(Int, Bool)) {
   } else {
     for k in 0..starts.count { search(k, false) }
   }
+}
+
+// Turns this into the table that the same keys would build with another combination, and returns
+// true, if it's plain that each key would take the same probes there. `has_collisions` says whether
+// any took more than one. If this returns false, the table is as it was.
+pub fn Table.convert(edit self, other: Combination, has_collisions: Bool) -> Bool {
+  if other.hash != @combination.hash or other.bits > @combination.bits { return false }
+  if has_collisions and other.probing != @combination.probing { return false }
+  stored = @combination.slots() - @free_slots
+  if other.bits < @combination.bits {
+    if not other.hash.keeps_low_bits() or other.bits < 6 or other.slots() <= stored { return false }
+    words = other.slots() / 64
+    if has_collisions {
+      // No search left the smaller table, or it would have taken a slot beyond it. But double
+      // hashing's steps depend on the size.
+      if other.probing is :double or @taken[words..].any(word => word != 0) { return false }
+    } else if has_overlap(@taken, words) {
+      return false
+    }
+
+    for at in words..@taken.size { @taken[at & (words - 1)] |= @taken[at] }
+    @taken.truncate(words)
+    (@links, @resumes) = ([], Resumes())
+  }
+
+  (@combination, @mask, @free_slots) = (other, u32(other.slots() - 1), other.slots() - stored)
+  true
+}
+
+// Whether two taken slots would be the same one if the table were folded down to this many words.
+fn has_overlap(taken: [u64], words: Size) -> Bool {
+  for first in 0..words {
+    var folded: u64 = 0
+    for at in first..taken.size by words {
+      if folded & taken[at] != 0 { return true }
+      folded |= taken[at]
+    }
+  }
+
+  false
 }
 
 // Visits the runs in the order of their first slots.

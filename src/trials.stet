@@ -43,18 +43,68 @@ pub fn combinations(sizes: [SlotBits], family: [Hash], orders: [Probing]) -> Lis
   all
 }
 
+// Returns a trial for each combination, in order. They're run on all cores.
+//
+// One table often stands for several. The largest are built first, since they can stand for smaller
+// ones, and among those the slowest kinds, so that the cores finish together.
 pub fn run_all(all: [Combination], keys: KeyList, misses: KeyList) -> List<Trial> {
-  parallel.map(all, combination => run(combination, keys, misses))
+  waiting = all.sorted_by(wanted => (-wanted.bits, turn(wanted.probing)))
+  agenda = parallel.work_through(
+    Agenda { waiting, done: Map() },
+    at_once: all.size,
+    next: (edit agenda) => agenda.next(),
+    run: (take job) => run_job(job, keys, misses),
+    finish: (edit agenda, take found) => agenda.record(found),
+  )
+
+  all.map(wanted => agenda.done.get(wanted) else panic("each is run, or found by another's job"))
+}
+
+table turn(probing: Probing) -> Int {
+  :quadratic => 0
+  :double    => 1
+  :linear    => 2
+}
+
+type Agenda { waiting: List<Combination>, done: Map<Combination, Trial> }
+
+// A table to build, and the others that it may turn out to stand for.
+data Job { combination: Combination, others: List<Combination> }
+
+fn Agenda.next(edit self) -> Job? {
+  if @waiting.is_empty() { return none }
+  combination = @waiting.remove(0)
+  Job { combination, others: @waiting.filter(other => other.hash == combination.hash) }
+}
+
+// Two jobs may find the same trial, with the same counts.
+fn Agenda.record(edit self, found: [Trial]) {
+  for trial in found { @done[trial.combination] = trial }
+  @waiting.retain(wanted => not found.any(trial => trial.combination == wanted))
 }
 
 // The keys have to be distinct, and none of the misses can be among them.
-pub fn run(combination: Combination, keys: KeyList, misses: KeyList) -> Trial {
-  require 0 < keys.count() < combination.slots(), misses.count() > 0
+fn run_job(job: Job, keys: KeyList, misses: KeyList) -> List<Trial> {
+  require 0 < keys.count() < job.combination.slots(), misses.count() > 0
 
-  var table = Table.new(combination), hits = Tally {}, missed = Tally {}
-  table.insert(keys, (_, extras) => hits.add(extras))
-  table.miss(misses, (_, extras) => missed.add(extras))
-  Trial { combination, hits: hits.probes(keys.count()), misses: missed.probes(misses.count()) }
+  var table = Table.new(job.combination), inserted = Tally {}
+  table.insert(keys, (_, extras) => inserted.add(extras))
+  hits = inserted.probes(keys.count())
+  var found = List<Trial>()
+  found.push(Trial { combination: job.combination, hits, misses: count_misses(edit table, misses) })
+  for other in job.others {
+    if table.convert(other, has_collisions: hits.worst > 1) {
+      found.push(Trial { combination: other, hits, misses: count_misses(edit table, misses) })
+    }
+  }
+
+  found
+}
+
+fn count_misses(edit table: Table, misses: KeyList) -> Probes {
+  var tally = Tally {}
+  table.miss(misses, (_, extras) => tally.add(extras))
+  tally.probes(misses.count())
 }
 
 // The probes that lookups took after their first: in all, and the most for any one.

@@ -18,6 +18,49 @@ test "each trial has the counts of its plain table" (hash: Hash, others: List<u6
   }
 }
 
+// Series often have no collisions, or leave the top of a table empty, so tables get shared.
+test "a table that stands for others gives each its plain counts" (
+  hash: Hash,
+  start: u8,
+  stride: u8,
+  count: u8,
+  rows: u8,
+) {
+  var all_keys = List<u64>()
+  for row in 0..1 + Int(rows % 3) {
+    for index in 0..2 + Int(count) / 2 {
+      all_keys.push(u64((row << 40) + Int(start) + index * (1 + Int(stride % 5))))
+    }
+  }
+
+  misses = List.filled_by(100, index => u64((1 << 50) + 11 * index))
+  sizes = usual_sizes(all_keys.size) + [12]
+  for trial in run_all(
+    combinations(sizes, [hash], Probing.all),
+    KeyList.of(all_keys),
+    KeyList.of(misses),
+  ) {
+    table = PlainTable.of(trial.combination, all_keys)
+    expect trial.hits == plain_probes(table, all_keys)
+      and trial.misses == plain_probes(table, misses)
+  }
+}
+
+fn tables_from_one(probing: Probing, keys: [u64]) -> Int {
+  others = combinations([9, 8, 7], [:low_bits], Probing.all)
+  combination = Combination { hash: :low_bits, probing, bits: 9 }
+  job = Job { combination, others: others.filter(other => other != combination) }
+  run_job(job, KeyList.of(keys), KeyList.of([1000])).size
+}
+
+test "tables are shared when they can be" {
+  expect tables_from_one(each(Probing.all), [1, 2, 300]) == 9
+  expect tables_from_one(:double, [1, 129]) == 6
+  expect tables_from_one(:quadratic, [1, 513]) == 3
+  expect tables_from_one(:linear, [127, 639]) == 2  // In 128 slots, the second key wraps around.
+  expect tables_from_one(:double, [1, 513]) == 1
+}
+
 test "the usual sizes start at 7/8 full" {
   expect usual_sizes(1) == [3, 4, 5]
   expect usual_sizes(896) == [10, 11, 12]
