@@ -1,13 +1,18 @@
 import random
 import ./hashes { Hash }
 import ./influence { Influence }
-import ./tables { Combination }
+import ./packed { KeyList }
+import ./tables { Combination, Run }
 
 // The causes of the worst cluster in 1,024 slots.
 fn causes_for(hash: Hash, keys: [u64], misses: [u64] = []) -> List<Cause> {
   combination = Combination { hash, probing: :linear, bits: 10 }
   found = clusters.survey(combination, KeyList.of(keys), KeyList.of(misses))
-  find(found.worst[0].members, Influence.of(hash, 10, keys).weak, is_crowded(found, keys.size, 10))
+  find(
+    found.worst[0].residents,
+    Influence.of(hash, 10, keys).weak,
+    is_crowded(found, keys.size, 10),
+  )
 }
 
 fn series(step: Int) -> List<u64> { List.filled_by(512, index => u64(index * step)) }
@@ -35,5 +40,7 @@ test "no pattern is read into random keys" {
 }
 
 test "a cluster may have no keys of its own" {
-  expect find([], 0, true).is_empty() and largest_pile([]) is none
+  combination = Combination { hash: :low_bits, probing: :double, bits: 10 }
+  nobody = Residents.of(Run { start: 5, length: 2 }, combination, KeyList.of([1, 1025]))
+  expect find(nobody, 0, true).is_empty() and nobody.largest_pile is none
 }

@@ -4,17 +4,16 @@ import bitset { BitSet }
 import sorted/numbers
 import ./hashes { SlotBits }
 import ./packed { KeyList }
+import ./residents { Residents }
 import ./tables { Combination, Run, Table }
 
 const max_clusters = 3
-
-pub data Member { home: Int, key: u64 }
 
 pub data Cluster {
   run: Run,
   extra_hit_probes: Int = 0,
   extra_miss_probes: Int = 0,
-  members: List<Member> = [],  // The keys whose home is in the run, by home and then by key.
+  residents: Residents,
 }
 
 pub data Survey {
@@ -55,7 +54,7 @@ pub fn survey(combination: Combination, keys: KeyList, misses: KeyList) -> Surve
   numbers.sort_u64s(edit slow_misses)
   var worst = worst_runs(table, combination.slots(), slow_hits, slow_misses)
   for edit cluster in worst {
-    cluster.members = members_of(cluster.run, combination, keys.unpacked())
+    cluster.residents = Residents.of(cluster.run, combination, keys)
   }
 
   Survey { worst, home_count: homes.count(), varying_slot_bits }
@@ -74,6 +73,7 @@ fn worst_runs(table: Table, slots: Int, slow_hits: [u64], slow_misses: [u64]) ->
   table.each_run(run => {
     cluster = Cluster {
       run,
+      residents: Residents { count: 0, examples: [], largest_pile: none, common_gap: none },
       extra_hit_probes: extra_probes_in(run, slots, slow_hits),
       extra_miss_probes: extra_probes_in(run, slots, slow_misses),
     }
@@ -105,16 +105,4 @@ fn extra_probes_between(start: Int, end: Int, lookups: [u64]) -> Int {
   }
 
   total
-}
-
-fn members_of(run: Run, combination: Combination, keys: [u64]) -> List<Member> {
-  mask = combination.slots() - 1
-  var members = List<Member>()
-  for key in keys {
-    home = combination.hash.home(key, combination.bits)
-    if (home - run.start) & mask < run.length { members.push(Member { home, key }) }
-  }
-
-  members.sort_by(member => ((member.home - run.start) & mask, member.key))
-  members
 }

@@ -1,16 +1,17 @@
 import ./hashes { Hash }
-import ./plain { PlainTable }
+import ./plain { PlainTable, plain_residents }
+import ./residents { Pile }
 import ./tables { Probing }
 
 test "a run that wraps around is one cluster" {
   combination = Combination { hash: :low_bits, probing: :linear, bits: 3 }
   found = survey(combination, KeyList.of([15, 7, 0, 4]), KeyList.of([8, 12]))
-  members = [Member { home: 7, key: 7 }, Member { home: 7, key: 15 }, Member { home: 0, key: 0 }]
+  pile = Pile { home: 7, count: 2, examples: [7, 15], varying_bits: 8 }
   expect found.worst[0] == Cluster {
     run: Run { start: 7, length: 3 },
     extra_hit_probes: 2,
     extra_miss_probes: 2,
-    members,
+    residents: Residents { count: 3, examples: [7, 15, 0], largest_pile: pile, common_gap: none },
   }
 
   expect found.worst.size == 2 and found.worst[1].run == Run { start: 4, length: 1 }
@@ -22,24 +23,26 @@ fn plain_clusters(table: PlainTable, keys: [u64], misses: [u64]) -> List<Cluster
   var all = List<Cluster>()
   for start in 0..size {
     if table.slots[start] is none or table.slots[(start + size - 1) % size] is not none { continue }
-    var cluster = Cluster { run: Run { start, length: 0 } }
-    while table.slots[(start + cluster.run.length) % size] is not none {
-      home = (start + cluster.run.length) % size
-      for key in keys.sorted() + misses {
+    var length = 0, extra_hit_probes = 0, extra_miss_probes = 0
+    while table.slots[(start + length) % size] is not none {
+      for key in keys + misses {
         search = table.look_up(key)
-        if search.home != home { continue }
+        if search.home != (start + length) % size { continue }
         if keys.has(key) {
-          cluster.extra_hit_probes += search.probes - 1
-          cluster.members.push(Member { home, key })
+          extra_hit_probes += search.probes - 1
         } else {
-          cluster.extra_miss_probes += search.probes - 1
+          extra_miss_probes += search.probes - 1
         }
       }
 
-      cluster.run.length += 1
+      length += 1
     }
 
-    if cluster.extra_hit_probes + cluster.extra_miss_probes > 0 { all.push(cluster) }
+    run = Run { start, length }
+    residents = plain_residents(run, table.combination, keys)
+    if extra_hit_probes + extra_miss_probes > 0 {
+      all.push(Cluster { run, extra_hit_probes, extra_miss_probes, residents })
+    }
   }
 
   all.sorted_by(cluster => -cluster.extra_hit_probes - cluster.extra_miss_probes)

@@ -9,8 +9,6 @@ import ./patterns { Pattern }
 import ./report
 import ./trials { Trial }
 
-const example_keys = 3
-
 // With fewer keys than this, their homes could share low bits by chance.
 const enough_to_judge = 16
 
@@ -73,7 +71,7 @@ pub fn worst_clusters(
   if survey.worst.is_empty() { text.add("  There are none: every lookup took one probe.\n") }
   for index, cluster in survey.worst {
     text.add("  {index + 1}. {headline(cluster, 1 << bits)}\n")
-    found = causes.find(cluster.members, weak_bits, is_crowded)
+    found = causes.find(cluster.residents, weak_bits, is_crowded)
     for line in details(cluster, found, pattern) { text.add("     {line}\n") }
   }
 
@@ -111,18 +109,19 @@ fn headline(cluster: Cluster, slots: Int) -> Text {
 }
 
 fn details(cluster: Cluster, found: [Cause], pattern: Pattern) -> List<Text> {
-  if cluster.members.is_empty() {
+  all = cluster.residents
+  if all.count == 0 {
     return ["It's filled by keys that overflowed from elsewhere."]
   }
 
-  residents = "It's home to {cluster.members.size.with_noun("key")}"
+  home_to = "It's home to {all.count.with_noun("key")}"
   var lines: List<Text> = [
-    match causes.largest_pile(cluster.members) {
+    match all.largest_pile {
       some(pile) => {
-        sharing = "{pile.keys.size.with_commas()} of which share slot {pile.home}"
-        "{residents}, {sharing}: {examples(pile.keys, pattern)}"
+        sharing = "{pile.count.with_commas()} of which share slot {pile.home}"
+        "{home_to}, {sharing}: {examples(pile.examples, pile.count, pattern)}"
       }
-      none => "{residents}: {examples(cluster.members.map(member => member.key), pattern)}"
+      none => "{home_to}: {examples(all.examples, all.count, pattern)}"
     },
   ]
   if found.is_empty() {
@@ -143,9 +142,9 @@ fn cause_text(cause: Cause) -> Text {
   }
 }
 
-fn examples(keys: [u64], pattern: Pattern) -> Text {
-  shown = keys.first_items(example_keys).map(key => pattern.key_text(key)).join(", ")
-  if keys.size > example_keys { "{shown}, ..." } else { shown }
+fn examples(keys: [u64], out_of: Int, pattern: Pattern) -> Text {
+  shown = keys.map(key => pattern.key_text(key)).join(", ")
+  if out_of > keys.size { "{shown}, ..." } else { shown }
 }
 
 fn bit_names(mask: u64) -> Text {

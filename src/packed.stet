@@ -144,7 +144,7 @@ pub fn KeyList.key(self, index: Int) -> u64 {
   @blocks[at].key(index - (@ends[at] - @blocks[at].count))
 }
 
-pub inline fn KeyList.each_batch(self, visit: fn(Batch)) {
+pub inline fn KeyList.each_batch<E>(self, visit: fn(Batch) fails E) {
   var batch = Batch {}
   for index, block in @blocks {
     block.unpack(edit batch)
