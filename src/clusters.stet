@@ -1,20 +1,15 @@
 // The worst clusters in a table. A cluster is a run of full slots with an empty one at each end. It
 // takes the blame for every probe after the first in the lookups that start inside it.
-import bitset { BitSet }
-import sorted/numbers
+import parallel
+import ./blame { Blame }
 import ./hashes { SlotBits }
-import ./packed { KeyList }
+import ./packed { KeyList, batch_size }
 import ./residents { Residents }
 import ./tables { Combination, Run, Table }
 
 const max_clusters = 3
 
-pub data Cluster {
-  run: Run,
-  extra_hit_probes: Int = 0,
-  extra_miss_probes: Int = 0,
-  residents: Residents,
-}
+pub data Cluster { run: Run, extra_hit_probes: Int, extra_miss_probes: Int, residents: Residents }
 
 pub data Survey {
   worst: List<Cluster>,
@@ -29,80 +24,81 @@ pub fn homes_by_chance(key_count: Size, bits: SlotBits) -> Int {
   expected.round().to_int() else panic("it's at most the number of slots")
 }
 
-// Builds the table again, since a trial keeps only its totals.
 pub fn survey(combination: Combination, keys: KeyList, misses: KeyList) -> Survey {
   require 0 < keys.count() < combination.slots()
 
-  var table = Table.new(combination), homes = BitSet.new(), varying_slot_bits = 0
-  var slow_hits = List<u64>(), slow_misses = List<u64>()
-  first_home = combination.hash.home(keys.key(0), combination.bits)
-  table.insert(keys, (batch_homes, extras) => {
-    for k, home in batch_homes {
-      homes.add(Int(home))
-      varying_slot_bits |= Int(home) ^ first_home
-      if extras.probes[k] > 0 { slow_hits.push(pack(home, extras.probes[k])) }
-    }
+  (worst, (home_count, varying_slot_bits)) = parallel.both_complete(
+    () => worst_clusters(combination, keys, misses),
+    () => spread_of_homes(combination, keys),
+  )
+
+  Survey { worst, home_count, varying_slot_bits }
+}
+
+// A trial keeps only its totals, so this builds the table again to find its runs, and then once
+// more to charge each key's probes to its run.
+fn worst_clusters(combination: Combination, keys: KeyList, misses: KeyList) -> List<Cluster> {
+  var table = Table.new(combination), has_collisions = false
+  table.insert(keys, (_, extras) => {
+    has_collisions = has_collisions or extras.total_and_most().0 > 0
   })
 
-  table.miss(misses, (batch_homes, extras) => {
-    for k, home in batch_homes {
-      if extras.probes[k] > 0 { slow_misses.push(pack(home, extras.probes[k])) }
-    }
-  })
-
-  numbers.sort_u64s(edit slow_hits)
-  numbers.sort_u64s(edit slow_misses)
-  var worst = worst_runs(table, combination.slots(), slow_hits, slow_misses)
-  for edit cluster in worst {
-    cluster.residents = Residents.of(cluster.run, combination, keys)
+  var blame = Blame(table.run_starts())
+  if has_collisions {
+    table.clear()
+    table.insert(keys, (homes, extras) => blame.add(homes, extras))
   }
 
-  Survey { worst, home_count: homes.count(), varying_slot_bits }
+  table.miss(misses, (homes, extras) => blame.add(homes, extras))
+  worst = blame.worst(max_clusters)
+  runs = worst.map(blamed => table.run_from(blamed.start))
+  (in_misses, all_residents) = parallel.both_complete(
+    () => extra_miss_probes(edit table, runs, misses),
+    () => parallel.map(runs, run => Residents.of(run, combination, keys)),
+  )
+
+  List.filled_by(runs.size, index => Cluster {
+    run: runs[index],
+    extra_hit_probes: worst[index].extra_probes - in_misses[index],
+    extra_miss_probes: in_misses[index],
+    residents: all_residents[index],
+  })
 }
 
-// A slow lookup is its home above its extra probes, so that millions of them sort quickly by home.
-fn pack(home: u32, extra_probes: u32) -> u64 { (u64(home) << 32) | u64(extra_probes) }
-
-fn home_of(lookup: u64) -> Int { Int(lookup >> 32) }
-
-fn extra_probes_of(lookup: u64) -> Int { Int(u32.wrap(lookup)) }
-
-// Ties go to the run that starts first.
-fn worst_runs(table: Table, slots: Int, slow_hits: [u64], slow_misses: [u64]) -> List<Cluster> {
-  var worst = List<Cluster>()
-  table.each_run(run => {
-    cluster = Cluster {
-      run,
-      residents: Residents { count: 0, examples: [], largest_pile: none, common_gap: none },
-      extra_hit_probes: extra_probes_in(run, slots, slow_hits),
-      extra_miss_probes: extra_probes_in(run, slots, slow_misses),
-    }
-
-    place = worst.count(other => other.extra_probes() >= cluster.extra_probes())
-    if cluster.extra_probes() > 0 and place < max_clusters {
-      worst.insert(place, cluster)
-      worst.truncate(max_clusters)
+fn extra_miss_probes(edit table: Table, runs: [Run], misses: KeyList) -> List<Int> {
+  var totals = List.filled(runs.size, 0)
+  mask = u32(table.combination.slots() - 1)
+  table.miss(misses, (homes, extras) => {
+    for index, run in runs {
+      totals[index] += extra_probes_in(run, mask, homes, extras.probes[..homes.size])
     }
   })
 
-  worst
+  totals
 }
 
-fn Cluster.extra_probes(self) -> Int { @extra_hit_probes + @extra_miss_probes }
+simd fn extra_probes_in(run: Run, mask: u32, homes: [u32], extra: [u32]) -> Int {
+  require homes.size == extra.size <= batch_size
 
-// The second part is for a run that wraps around the end of the table.
-fn extra_probes_in(run: Run, slots: Int, lookups: [u64]) -> Int {
-  end = run.start + run.length
-  extra_probes_between(run.start, end, lookups) + extra_probes_between(0, end - slots, lookups)
-}
-
-fn extra_probes_between(start: Int, end: Int, lookups: [u64]) -> Int {
-  if end <= start { return 0 }
+  (start, length) = (u32(run.start), u32(run.length))
   var total = 0
-  for lookup in lookups[lookups.partition_point(earlier => home_of(earlier) < start)..] {
-    if home_of(lookup) >= end { break }
-    total += extra_probes_of(lookup)
+  for k, home in homes {
+    total += Int(if (home -% start) & mask < length { extra[k] } else { 0 })
   }
 
   total
+}
+
+// Returns how many slots are some key's home, and the bits in which those slots differ.
+simd fn spread_of_homes(combination: Combination, keys: KeyList) -> (Int, Int) {
+  first = u32(combination.hash.home(keys.key(0), combination.bits))
+  var is_home = List.filled(combination.slots().ceil_div(64), u64(0))
+  var homes = [u32(0); batch_size], varying_bits: u32 = 0
+  keys.each_batch(batch => {
+    combination.hash.homes(batch, combination.bits, edit homes)
+    for home in homes { varying_bits |= home ^ first }
+    for home in homes { is_home[home >> 6] |= u64(1) << Int(home & 63) }
+  })
+
+  (is_home.sum(word => word.count_ones()), Int(varying_bits))
 }

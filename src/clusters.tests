@@ -68,3 +68,12 @@ test "the worst clusters are those of the plain table" (
   expect found.worst == plain_clusters(table, keys, misses).first_items(3)
   expect found.home_count == Set.of(keys.map(key => table.look_up(key).home)).size
 }
+
+test "a cluster of many words, whose probes don't fit in 16 bits" {
+  keys = List.filled_by(700, index => u64((index << 10) + 900))
+  combination = Combination { hash: :low_bits, probing: :linear, bits: 10 }
+  [cluster] =
+    survey(combination, KeyList.of(keys), KeyList.of([0, 600])).worst else panic("one run")
+  expect cluster.run == Run { start: 900, length: 700 }
+  expect cluster.extra_hit_probes == 699 * 700 / 2 and cluster.extra_miss_probes == 576
+}

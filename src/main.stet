@@ -4,6 +4,7 @@
 import cli
 import cores
 import io
+import parallel
 import system
 import ./explanation
 import ./hashes { Hash, SlotBits }
@@ -175,24 +176,33 @@ fn fit(options: Options) -> Fitting {
 fn Fitting.full_report(self) -> Text {
   best = @chosen else verdicts.nearest(@all, @limit)
   slowest = @all.max_by(trial => trial.sum_of_means()) else panic("something is always tried")
-  var text = report.inputs(@stored, @pattern, @absent, @limit) + report.probe_counts(@all, @limit)
-  text.add(explanation.input_bits(@family, best.combination.bits, @stored.list, @pattern))
+  var shown = List<(Str, Trial)>()
   failure = verdicts.cheapest_failure(@all, @limit)
   if failure is some(trial) and trial != best {
-    text.add(@worst_clusters("the cheapest table that failed", trial))
+    shown.push(("the cheapest table that failed", trial))
   }
 
-  if slowest != best and failure != slowest {
-    text.add(@worst_clusters("the slowest table", slowest))
-  }
+  if slowest != best and failure != slowest { shown.push(("the slowest table", slowest)) }
+  shown.push(
+    (if @chosen is none { "the table nearest the limit" } else { "the recommended table" }, best)
+  )
 
-  if @chosen is none {
-    text + @worst_clusters("the table nearest the limit", best) + report.none_passes(best, @all)
+  (clusters, bits) = parallel.both_complete(
+    () => parallel.map(shown, ((role, trial)) => @worst_clusters(role, trial)).join(""),
+    () => explanation.input_bits(@family, best.combination.bits, @stored.list, @pattern),
+  )
+
+  verdict = if @chosen is none {
+    report.none_passes(best, @all)
   } else {
-    text
-      + @worst_clusters("the recommended table", best)
-      + report.recommendation(best, @all, @limit)
+    report.recommendation(best, @all, @limit)
   }
+
+  report.inputs(@stored, @pattern, @absent, @limit)
+    + report.probe_counts(@all, @limit)
+    + bits
+    + clusters
+    + verdict
 }
 
 fn Fitting.worst_clusters(self, role: Str, trial: Trial) -> Text {

@@ -69,8 +69,17 @@ pub type Table {
 }
 
 pub fn Table.new(combination: Combination) -> Table {
+  Table.empty(combination, List.filled(combination.slots().ceil_div(64), 0))
+}
+
+// Removes every key, and keeps the memory.
+pub fn Table.clear(edit self) {
+  @taken.fill(0)
+  self = Table.empty(@combination, replace(edit @taken, []))
+}
+
+fn Table.empty(combination: Combination, take taken: List<u64>) -> Table {
   slots = combination.slots()
-  var taken = List.filled(slots.ceil_div(64), u64(0))
   if slots < 64 { taken[0] = all_taken <<% slots }
   Table { combination, mask: u32(slots - 1), free_slots: slots, taken }
 }
@@ -178,19 +187,23 @@ fn has_overlap(taken: [u64], words: Size) -> Bool {
   false
 }
 
-// Visits the runs in the order of their first slots.
-pub fn Table.each_run(self, visit: fn(Run)) {
-  for word, bits in @taken {
-    previous_bit = u64(Int(@is_taken(@wrapped(64 * word - 1))))
-    var starts = bits & ~((bits <<% 1) | previous_bit)
-    while starts != 0 {
-      start = 64 * word + starts.trailing_zeros()
-      if start >= @combination.slots() { return }  // These are a small table's spare bits.
-      var length = 1
-      while @is_taken(@wrapped(start + length)) { length += 1 }
-      visit(Run { start, length })
-      starts &= starts - 1
-    }
+// Returns a bit for each slot, set if a run starts there.
+pub fn Table.run_starts(self) -> List<u64> {
+  var starts = List.filled_by(@taken.size, at => {
+    carried = u64(Int(@is_taken(@wrapped(64 * at - 1))))
+    @taken[at] & ~((@taken[at] <<% 1) | carried)
+  })
+
+  if @combination.bits < 6 { starts[0] &= ~(all_taken <<% @combination.slots()) }
+  starts
+}
+
+pub fn Table.run_from(self, start: Int) -> Run {
+  var length = 0
+  loop {
+    slot = @wrapped(start + length)
+    if not @is_taken(slot) { return Run { start, length } }
+    length += if @taken[slot >> 6] == all_taken { 64 - Int(slot & 63) } else { 1 }
   }
 }
 
