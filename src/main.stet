@@ -166,7 +166,7 @@ fn fit(options: Options) -> Fitting {
     family,
     chosen_or_all(options.probing, Probing.all),
   )
-  all = trials.run_all(combinations, stored.list, absent.list)
+  all = trials.run_all(combinations, stored.list, absent.list, cores.count())
   limit = options.full_limit()
   chosen = verdicts.recommend(all, limit, options.save)
   Fitting { stored, pattern, absent, family, all, limit, chosen }

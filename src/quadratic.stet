@@ -129,7 +129,11 @@ inline fn Table.walk(edit self, home: u32, from: u32, inserts: Bool) -> (u32, In
     }
   }
 
-  if inserts { @taken[slot >> 6] |= bit_for(slot) }
+  if inserts {
+    @taken[slot >> 6] |= bit_for(slot)
+    @prefetch((slot +% steps +% 1) & @mask)  // This is where the home's next key will look.
+  }
+
   (steps, looks)
 }
 

@@ -43,15 +43,23 @@ pub fn combinations(sizes: [SlotBits], family: [Hash], orders: [Probing]) -> Lis
   all
 }
 
-// Returns a trial for each combination, in order. They're run on all cores.
+// Returns a trial for each combination, in order. `at_once` should be the number of cores, since
+// a job that's started early can't be saved by one that ends meanwhile.
 //
 // One table often stands for several. The largest are built first, since they can stand for smaller
 // ones, and among those the slowest kinds, so that the cores finish together.
-pub fn run_all(all: [Combination], keys: KeyList, misses: KeyList) -> List<Trial> {
+pub fn run_all(
+  all: [Combination],
+  keys: KeyList,
+  misses: KeyList,
+  at_once: Int = 1,
+) -> List<Trial> {
+  require at_once > 0
+
   waiting = all.sorted_by(wanted => (-wanted.bits, turn(wanted.probing)))
   agenda = parallel.work_through(
     Agenda { waiting, done: Map() },
-    at_once: all.size,
+    at_once,
     next: (edit agenda) => agenda.next(),
     run: (take job) => run_job(job, keys, misses),
     finish: (edit agenda, take found) => agenda.record(found),
