@@ -30,7 +30,7 @@ simd fn Table.search_double(
   @finish(starts.steps, moved, edit slots, edit extra)
   if not inserts { return }
   for k in 0..starts.count {
-    @prefetch(later[k])
+    @taken.prefetch(Int(later[k]))
     slot = slots[k]
     word = @taken[slot >> 6]
     if word & bit_for(slot) == 0 {

@@ -9,24 +9,38 @@ simd fn Table.search_linear(
   edit extra: PerKey,
 ) {
   // This leaves each search's slot in `extra`, counted from the start of its home's word.
-  each_search(starts, inserts, (k, is_insert) => {
-    @prefetch(later[k])
-    extra[k] = @find_linear(starts.homes[k], is_insert)
+  specialized(inserts, is_insert => {
+    if @are_searches_far {
+      for k in 0..starts.count {
+        @taken.prefetch(Int(later[k]))
+        extra[k] = @find_linear(starts.homes[k], is_insert)
+      }
+    } else {
+      @search_word_first(
+        starts,
+        later,
+        edit extra,
+        (edit word, home) => find_in_word(edit word, home, is_insert),
+        (edit table, home) => table.find_linear(home, is_insert),
+      )
+    }
   })
 
+  @are_searches_far = count_over(extra, 63) > batch_size / 8
   for k in 0..batch_size { extra[k] = (extra[k] -% (starts.homes[k] & 63)) & @mask }
 }
 
-inline fn Table.find_linear(edit self, home: u32, inserts: Bool) -> u32 {
-  // Adding the home's bit carries into the first free one.
-  word = @taken[home >> 6]
+// Adding the home's bit carries into the first free one.
+inline fn find_in_word(edit word: u64, home: u32, inserts: Bool) -> u32? {
   carried = word +% bit_for(home)
   found = carried & ~word
-  if found != 0 {
-    if inserts { @taken[home >> 6] = word | carried }
-    return u32(found.trailing_zeros())
-  }
+  if found == 0 { return none }
+  if inserts { word |= carried }
+  u32(found.trailing_zeros())
+}
 
+inline fn Table.find_linear(edit self, home: u32, inserts: Bool) -> u32 {
+  if find_in_word(edit @taken[home >> 6], home, inserts) is some(slot) { return slot }
   at = @open_word(@wrapped_word(Int(home >> 6) + 1))
   open = @taken[at]
   if inserts { @taken[at] = open | (open +% 1) }

@@ -19,16 +19,7 @@ fn Table.search_quadratic(
     @search_near(starts, later, inserts, edit extra)
   }
 
-  @are_searches_far = far_count(extra) > batch_size / 8
-}
-
-simd fn far_count(extra: PerKey) -> Int {
-  var count = 0
-  for at in 0..batch_size by 32 {
-    count += masks.bitmask_x32(k => extra[at + k] > near_steps).count_ones()
-  }
-
-  count
+  @are_searches_far = count_over(extra, near_steps) > batch_size / 8
 }
 
 const masked_words = 8
@@ -58,22 +49,28 @@ simd fn Table.search_near(
   inserts: Bool,
   edit extra: PerKey,
 ) {
-  each_search(starts, inserts, (k, is_insert) => {
-    @prefetch(later[k])
-    extra[k] = @find_near(starts.homes[k], is_insert)
-  })
+  specialized(
+    inserts,
+    is_insert => @search_word_first(
+      starts,
+      later,
+      edit extra,
+      (edit word, home) => try_slots(edit word, in_home_word(home), is_insert),
+      (edit table, home) => table.find_near(home, is_insert),
+    ),
+  )
 }
+
+inline fn in_home_word(home: u32) -> u64 { probe_masks[0][0] <<% Int(home & 63) }
 
 // Returns the number of steps to the first free slot.
 inline fn Table.find_near(edit self, home: u32, inserts: Bool) -> u32 {
-  in_home_word = probe_masks[0][0] <<% Int(home & 63)
-  if @try_slots(Int(home >> 6), in_home_word, inserts) is some(steps) { return steps }
-
-  var passed = u32(in_home_word.count_ones())
+  if try_slots(edit @taken[home >> 6], in_home_word(home), inserts) is some(steps) { return steps }
+  var passed = u32(in_home_word(home).count_ones())
   for ahead in 1..masked_words {
     tried = probe_masks[home & 63][ahead]
     word = @wrapped_word(Int(home >> 6) + ahead)
-    if @try_slots(word, tried, inserts) is some(steps) { return passed + steps }
+    if try_slots(edit @taken[word], tried, inserts) is some(steps) { return passed + steps }
     passed += u32(tried.count_ones())
   }
 
@@ -81,12 +78,12 @@ inline fn Table.find_near(edit self, home: u32, inserts: Bool) -> u32 {
 }
 
 // Returns how many of these slots in a word come before the first free one.
-inline fn Table.try_slots(edit self, word: WordIndex, tried: u64, inserts: Bool) -> u32? {
-  bits = @taken[word]
-  free = tried & ~bits
+inline fn try_slots(edit word: u64, tried: u64, inserts: Bool) -> u32? {
+  free = tried & ~word
   if free == 0 { return none }
-  if inserts { @taken[word] = bits | (free & (u64(0) -% free)) }
-  u32((tried & bits & (free - 1)).count_ones())
+  first_free = free & (u64(0) -% free)
+  if inserts { word |= first_free }
+  u32((tried & (first_free -% 1)).count_ones())
 }
 
 // This keeps the rare case out of the near searches' loop.
@@ -96,8 +93,8 @@ fn Table.find_one_far(edit self, home: u32, inserts: Bool) -> u32 {
 }
 
 simd fn Table.search_far(edit self, starts: Starts, inserts: Bool, edit extra: PerKey) {
-  each_search(starts, inserts, (k, is_insert) => {
-    extra[k] = @find_far(starts.homes[k], is_insert)
+  specialized(inserts, is_insert => {
+    for k in 0..starts.count { extra[k] = @find_far(starts.homes[k], is_insert) }
   })
 }
 

@@ -31,6 +31,7 @@ pub fn Combination.cost(self) -> Int { Int(@hash.cost()) + Int(@probing.cost) }
 data Starts {
   count: BatchCount = 0,
   homes: PerKey = [0; batch_size],
+  words: PerKey = [0; batch_size],  // The word that has each home.
   steps: PerKey = [0; batch_size],
 }
 
@@ -105,19 +106,20 @@ inline fn Table.search(edit self, keys: KeyList, inserts: Bool, visit: fn([u32],
   keys.each_batch(batch => {
     @combination.start(batch, edit starts[(turn + 1) % 2])
     now = starts[turn % 2]
-    @search_batch(now, starts[(turn + 1) % 2].homes, inserts, edit extras)
+    @search_batch(now, starts[(turn + 1) % 2].words, inserts, edit extras)
     visit(now.homes[..now.count], extras)
     turn += 1
   })
 
   last = starts[turn % 2]
-  @search_batch(last, last.homes, inserts, edit extras)
+  @search_batch(last, last.words, inserts, edit extras)
   visit(last.homes[..last.count], extras)
 }
 
-fn Combination.start(self, batch: Batch, edit starts: Starts) {
+simd fn Combination.start(self, batch: Batch, edit starts: Starts) {
   starts.count = batch.count
   @hash.homes(batch, @bits, edit starts.homes)
+  for k in 0..batch_size { starts.words[k] = starts.homes[k] >> 6 }
   if @probing is :double { fill_steps(batch, @bits, edit starts.steps) }
 }
 
@@ -138,13 +140,60 @@ fn Table.search_batch(
   extras.probes[starts.count..].fill(0)
 }
 
-// Makes one loop for inserts and another for misses, so that neither has to ask which it is.
-inline fn each_search(starts: Starts, inserts: Bool, search: fn(Int, Bool)) {
-  if inserts {
-    for k in 0..starts.count { search(k, true) }
-  } else {
-    for k in 0..starts.count { search(k, false) }
+simd fn count_over(extra: PerKey, limit: u32) -> Int {
+  var count = 0
+  for at in 0..batch_size by 32 {
+    count += masks.bitmask_x32(k => extra[at + k] > limit).count_ones()
   }
+
+  count
+}
+
+// Compiles `search` once for inserts and once for misses, so that neither asks which it is.
+inline fn specialized(inserts: Bool, search: fn(Bool)) {
+  if inserts { search(true) } else { search(false) }
+}
+
+// For when most searches end in their home's word. `in_word` does those, in a loop that has nothing
+// else in it, and `anywhere` does the rest.
+inline fn Table.search_word_first(
+  edit self,
+  starts: Starts,
+  later: PerKey,
+  edit extra: PerKey,
+  in_word: fn(edit u64, u32) -> u32?,
+  anywhere: fn(edit Table, u32) -> u32,
+) {
+  var k: BatchCount = 0
+  loop {
+    k = @search_home_words(starts, later, k, edit extra, in_word)
+    if k >= starts.count { return }
+    extra[k] = anywhere(edit self, starts.homes[k])
+    k += 1
+  }
+}
+
+// Returns the first search that it leaves undone.
+inline fn Table.search_home_words(
+  edit self,
+  starts: Starts,
+  later: PerKey,
+  from: BatchCount,
+  edit extra: PerKey,
+  in_word: fn(edit u64, u32) -> u32?,
+) -> BatchCount {
+  var at = from
+  while at + 4 <= starts.count {
+    for ahead in 0..4 {
+      k = at + ahead
+      @taken.prefetch(Int(later[k]))
+      extra[k] = in_word(edit @taken[starts.words[k]], starts.homes[k]) else return k
+    }
+
+    at += 4
+  }
+
+  at
 }
 
 // Turns this into the table that the same keys would build with another combination, and returns
