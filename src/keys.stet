@@ -43,12 +43,11 @@ pub fn Keys.of(take given: KeyList) -> Keys {
   tested claim result.list.unpacked() == Set.of(old given.unpacked()).into_list()
   tested claim result.list.count() + result.repeats == old given.count()
 
-  repeats = if given.is_rising() { List<Int>() } else { sieves.repeats(given) }
-  if not repeats.is_empty() {
-    var repeated = List.filled(given.count().ceil_div(64), u64(0))
-    for position in repeats { repeated[position >> 6] |= u64(1) << (position & 63) }
-    given.retain((position, _) => (repeated[position >> 6] >> (position & 63)) & 1 == 0)
+  count = given.count()
+  if not given.is_rising() {
+    repeats = sieves.repeats(given)
+    if not repeats.is_empty() { given.retain((position, _) => not repeats.has(position)) }
   }
 
-  Keys { list: given, repeats: repeats.size }
+  Keys { repeats: count - given.count(), list: given }
 }

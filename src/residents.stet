@@ -2,7 +2,7 @@
 // home and then of key. A run can be home to millions, so they're only listed and sorted if they
 // don't come in a handier order.
 import masks
-import parallel
+import sorted/numbers
 import ./packed { KeyList, batch_size }
 import ./tables { Combination, Run }
 
@@ -64,7 +64,7 @@ simd fn Area.in_one_pass(self, keys: KeyList) -> Residents? {
 simd fn Area.home_by_home(self, keys: KeyList) -> Residents? {
   // For each offset, this has 1 more than its place in `homes`, or else 0.
   var places = List<u32>(), homes = List<Home>(), summary = Summary {}
-  most_homes = keys.count() / 4
+  most_homes = keys.count() / 8 + 64
   is_handy = @all(keys, (offset, key) => {
     if offset >= places.size { places.grow_to(Int(offset) + 1, 0) }
     if places[offset] != 0 { return homes[places[offset] - 1].add(key, edit summary.gaps) }
@@ -88,16 +88,32 @@ simd fn Area.home_by_home(self, keys: KeyList) -> Residents? {
   if found.common_gap is some(gap) and summary.gaps.is_tied(gap) { none } else { found }
 }
 
+// This is a counting sort by home, and then a sort of each home's keys.
 simd fn Area.by_sorting(self, keys: KeyList) -> Residents {
-  var members = List<(u32, u64)>(), walk = Walk {}
-  _ = @all(keys, (offset, key) => {
-    members.push((offset, key))
+  // For each offset, this has its number of keys, then where they start, and then where they end.
+  var places = List<u32>(), count: u32 = 0
+  _ = @all(keys, (offset, _) => {
+    if offset >= places.size { places.grow_to(Int(offset) + 1, 0) }
+    places[offset] += 1
     true
   })
 
-  parallel.sort_with(edit members, (a, b) => a < b)
-  for (offset, key) in members {
-    if not walk.add(offset, key) { panic("they're sorted, and no key is repeated") }
+  for edit place in places { (place, count) = (count, count + place) }
+  var sorted = List.filled(Int(count), u64(0))
+  _ = @all(keys, (offset, key) => {
+    sorted[places[offset]] = key
+    places[offset] += 1
+    true
+  })
+
+  var walk = Walk {}, start = 0
+  for offset, end in places {
+    if end - start > 1 { numbers.sort_u64s(edit sorted[start..end]) }
+    for key in sorted[start..end] {
+      if not walk.add(u32(offset), key) { panic("they're sorted, and no key is repeated") }
+    }
+
+    start = end
   }
 
   walk.finish(self)

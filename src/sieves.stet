@@ -39,21 +39,37 @@ simd fn mix(batch: Batch, edit mixed: Mixed) {
 // The low two bits of its hash deal each key to one share, and so all of its repeats too.
 const share_count = 4
 
-// Returns the positions of the keys that have appeared before, in no particular order.
-pub fn repeats(keys: KeyList) -> List<Int> {
-  parallel.filled_by(share_count, share => repeats_in_share(keys, u64(share))).flatten()
+// A set of positions in a list, with a bit for each.
+pub type Positions { words: List<u64> }
+
+fn Positions.new(size: Size) -> Positions { Positions { words: List.filled(size.ceil_div(64), 0) } }
+
+inline fn Positions.add(edit self, at: Int) { @words[at >> 6] |= u64(1) << (at & 63) }
+
+pub inline fn Positions.has(self, at: Int) -> Bool { (@words[at >> 6] >> (at & 63)) & 1 == 1 }
+
+pub fn Positions.is_empty(self) -> Bool { @words.all(word => word == 0) }
+
+// Returns the positions of the keys that have appeared before.
+pub fn repeats(keys: KeyList) -> Positions {
+  var all = Positions(keys.count())
+  for found in parallel.filled_by(share_count, share => repeats_in_share(keys, u64(share))) {
+    for at, word in found.words { all.words[at] |= word }
+  }
+
+  all
 }
 
-simd fn repeats_in_share(keys: KeyList, share: u64) -> List<Int> {
+simd fn repeats_in_share(keys: KeyList, share: u64) -> Positions {
   var once = Sieve(keys.count() / share_count), twice = Sieve(keys.count() / share_count / 4)
   each_in_share(keys, share, (_, _, hash) => {
     if once.may_have(hash) { twice.add(hash) }
     once.add(hash)
   })
 
-  var seen = Set<u64>(), found = List<Int>()
+  var seen = Set<u64>(), found = Positions(keys.count())
   each_in_share(keys, share, (position, key, hash) => {
-    if twice.may_have(hash) and not seen.add(key) { found.push(position) }
+    if twice.may_have(hash) and not seen.add(key) { found.add(position) }
   })
 
   found
