@@ -36,7 +36,7 @@ inline fn Hash.slot(self, key: u64, bits: SlotBits) -> u64 {
     :multiply_low => (key *% golden_ratio) & mask
     :multiply_top => (key *% golden_ratio) >> (64 - bits)
     :multiply_rotate => (key *% rustc_factor).rotate_left(26) & mask
-    :multiply_fold => ((key *% golden_ratio) ^ key.mul_high(golden_ratio)) & mask
+    :multiply_fold => ((key *% golden_ratio) ^ high_product(key, golden_ratio)) & mask
     :xor_multiply => ((key ^ (key >> 32)) *% golden_ratio) >> (64 - bits)
     :murmur => murmur_finalizer(key) & mask
   }
@@ -76,6 +76,14 @@ inline fn fill_homes(hash: Hash, batch: Batch, bits: SlotBits, edit homes: PerKe
     for k in 0..16 { row[k] = hash.slot(batch.keys[at + k], bits) }
     for k in 0..16 { homes[at + k] = u32.wrap(row[k]) }
   }
+}
+
+// This is `a.mul_high(b)`, put together from 32-bit products, since vectors have only those.
+inline fn high_product(a: u64, b: u64) -> u64 {
+  (a_low, a_high, b_low, b_high) = (a & 0xffff_ffff, a >> 32, b & 0xffff_ffff, b >> 32)
+  middle = a_high * b_low + ((a_low * b_low) >> 32)
+  other_middle = a_low * b_high + (middle & 0xffff_ffff)
+  a_high * b_high + (middle >> 32) + (other_middle >> 32)
 }
 
 pub inline fn murmur_finalizer(key: u64) -> u64 {

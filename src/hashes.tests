@@ -39,3 +39,7 @@ test "a hash that keeps the low bits does" (hash: Hash, key: u64, bits: SlotBits
     expect hash.home(key, bits) == hash.home(key, 32) % (1 << bits)
   }
 }
+
+test "the high half of a product" (a: u64, b: u64) {
+  expect high_product(a, b) == a.mul_high(b) and high_product(~a, ~b) == (~a).mul_high(~b)
+}
