@@ -11,7 +11,7 @@ simd fn fill_steps(batch: Batch, bits: SlotBits, edit steps: PerKey) {
   for at in 0..batch_size by 16 {
     var row = [u64(0); 16]
     for k in 0..16 { row[k] = (batch.keys[at + k] *% step_factor) >> (64 - bits) }
-    for k in 0..16 { steps[at + k] = u32.wrap(row[k]) | 1 }  // An odd step reaches every slot.
+    for k in 0..16 { steps[at + k] = u32(row[k]) | 1 }  // An odd step reaches every slot.
   }
 }
 

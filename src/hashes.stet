@@ -74,7 +74,7 @@ inline fn fill_homes(hash: Hash, batch: Batch, bits: SlotBits, edit homes: PerKe
   for at in 0..batch_size by 16 {
     var row = [u64(0); 16]
     for k in 0..16 { row[k] = hash.slot(batch.keys[at + k], bits) }
-    for k in 0..16 { homes[at + k] = u32.wrap(row[k]) }
+    for k in 0..16 { homes[at + k] = u32(row[k]) }
   }
 }
 

@@ -43,8 +43,8 @@ inline fn Table.find_linear(edit self, home: u32, inserts: Bool) -> u32 {
   if find_in_word(edit @taken[home >> 6], home, inserts) is some(slot) { return slot }
   at = @open_word(@wrapped_word(Int(home >> 6) + 1))
   open = @taken[at]
-  if inserts { @taken[at] = open | (open +% 1) }
-  u32.wrap(64 * at + (~open).trailing_zeros()) -% (home & ~63)
+  if inserts { @taken[at] = open | (open + 1) }
+  u32(64 * at + (~open).trailing_zeros()) -% (home & ~63)
 }
 
 // Links are a union-find over the words. A group is some words in a row, all full but perhaps the

@@ -81,9 +81,9 @@ inline fn Table.find_near(edit self, home: u32, inserts: Bool) -> u32 {
 inline fn try_slots(edit word: u64, tried: u64, inserts: Bool) -> u32? {
   free = tried & ~word
   if free == 0 { return none }
-  first_free = free & (u64(0) -% free)
-  if inserts { word |= first_free }
-  u32((tried & (first_free -% 1)).count_ones())
+  steps = (tried & word & (free - 1)).count_ones()
+  if inserts { word |= free & (u64(0) -% free) }
+  u32(steps)
 }
 
 // This keeps the rare case out of the near searches' loop.
