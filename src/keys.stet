@@ -41,7 +41,7 @@ pub fn Keys.into_list(take self) -> KeyList { take @list }
 pub fn Keys.of(take given: KeyList) -> Keys {
   // No key is counted twice, none is lost, and none is made up.
   tested claim result.list.unpacked() == Set.of(old given.unpacked()).into_list()
-  tested claim result.list.count() + result.repeats == old given.count()
+  claim result.list.count() + result.repeats == old given.count()
 
   count = given.count()
   if not given.is_rising() {

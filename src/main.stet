@@ -1,6 +1,6 @@
 // fitting-room [KEYS]
 //
-// Reads the command line and the keys, and prints the report. No other module uses a port.
+// Reads the command line and the keys, and prints the report. No other module does input or output.
 import cli
 import cores
 import io

@@ -39,3 +39,10 @@ test "a pattern that wraps around onto itself leaves only random misses" {
   misses = made_up_for([0, u64(1) << 63])
   expect misses.source == :made_up(0) and misses.list.count() == 10_000
 }
+
+test "a made-up miss is never a stored key, even one that would have been drawn" {
+  drawn = made_up_for([1, 2, 3]).list.unpacked()[10_000..]
+  keys = drawn[..50] + [1, 2, 3]
+  misses = made_up_for(keys).list.unpacked()
+  expect not Set.of(misses).has_any(Set.of(keys)) and misses.size < 20_000
+}

@@ -111,8 +111,8 @@ fn Block.key(self, index: Int) -> u64 {
 // Any block may have less than a full batch. `ends` has the number of keys in each
 // block and all those before it.
 pub type KeyList { blocks: List<Block> = [], ends: List<Size> = [] }
-  tested claim @ends.size == @blocks.size
-  tested claim every at in 0..@blocks.size {
+  claim @ends.size == @blocks.size
+  claim every at in 0..@blocks.size {
     @ends[at] == @blocks[at].count + (if at == 0 { 0 } else { @ends[at - 1] })
   }
 

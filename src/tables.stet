@@ -123,6 +123,7 @@ simd fn Combination.start(self, batch: Batch, edit starts: Starts) {
   if @probing is :double { fill_steps(batch, @bits, edit starts.steps) }
 }
 
+// `later` has the words to prefetch.
 fn Table.search_batch(
   edit self,
   starts: Starts,
