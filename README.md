@@ -53,24 +53,30 @@ was lost. `--help` lists the options.
   The cost of arithmetic is a rough model and not a timing: 3 for a multiply, 4 for a 128-bit one
   and 1 for anything else. Quadratic probing adds 1, and double hashing 5.
 
-On four cores, a million keys take about a second, and ten million take 10 to 25 seconds and 400 MB.
-A `--slots` that leaves only a few slots free is slow, as the real table would be: 65,535 keys in
-65,536 slots take half a minute.
+On four cores, a million keys take about a tenth of a second, four million take 0.3 to 0.8 seconds
+and 25 to 70 MB, and ten million random ones take 1.3 seconds and 150 MB. A `--slots` that leaves
+only a few slots free is slow, as the real table would be: 65,535 keys in 65,536 slots take 6 seconds.
+
+bench/load.py times builds on six large files, and checks that their reports agree. The build uses
+the branch counts in src/main.counts. To take them again, set `STET_CORES=1` and run
+`stet build --profile -- sh SCRIPT`, where the script runs tmp/main on each of those files.
 
 ## How far to trust it
 **Proved**
 - Given the measured counts and a limit, the combination that's chosen is one that was tried, and
   its exact totals meet the limit. No other that meets it is cheaper, and none is chosen only if
   every one broke it.
-- Of the numbers that were read, the keys have each one exactly once, and nothing else.
-- No key in the table is among the misses, and every other number read from `--misses` is.
 
 **Only tested**
-- The probe counts. The tables keep one bit for each slot and jump over slots that they know are
-  full, so they're compared with a plain table that stores the keys and walks every probe. So are
-  the clusters.
+- That the keys have each number that was read exactly once, and nothing else. They're compared with
+  a plain Set.
+- That no key in the table is among the misses, and every other number read from `--misses` is.
+- The probe counts. The tables keep one bit for each slot, search in batches and jump over slots
+  that they know are full, and one table stands for others that would be the same. So they're
+  compared with a plain table that stores the keys and walks every probe. So are the clusters.
 - The recommended C, which is compiled for every hash and probing order, and has to take exactly the
   probes that were reported.
-- Reading the keys and options, the costs, the weak bits, the explanations, and printing the counts
-  and the verdict. The weak bits come from a sample of up to 4,096 keys, and the explanations are
-  rules of thumb. Neither affects the recommendation.
+- Reading the keys, which is done in pieces, and is compared with reading one line at a time.
+- Reading the options, the costs, the weak bits, the explanations, and printing the counts and the
+  verdict. The weak bits come from a sample of up to 4,096 keys, and the explanations are rules of
+  thumb. Neither affects the recommendation.
