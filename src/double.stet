@@ -36,7 +36,6 @@ simd fn Table.search_double(
     if word & bit_for(slot) == 0 {
       @taken[slot >> 6] = word | bit_for(slot)
     } else {
-      hint.cold_path()
       extra[k] += @insert_further(slot, starts.steps[k])
     }
   }

@@ -70,7 +70,6 @@ inline fn Table.open_word(edit self, start: WordIndex) -> WordIndex {
 
 // Does the same when the links are out of date, and mends them.
 fn Table.join_groups(edit self, start: WordIndex) -> WordIndex {
-  hint.no_inline()
   if @links.is_empty() {
     for ahead in 1..words_worth_linking {
       word = @wrapped_word(start + ahead)

@@ -1,6 +1,5 @@
 // Reads a file of keys that has been cut into pieces at any bytes, so that each piece can be read
 // on a core of its own. Lines that are just a number are read eight digits at a time.
-import hint
 import masks
 import ./keys { BadKey, Notation }
 import ./packed { Batch, KeyList, batch_size }
@@ -104,7 +103,6 @@ inline fn Lines.add(edit self, key: u64) {
 }
 
 fn Lines.add_slowly(edit self, line: [u8], notation: Notation) {
-  hint.no_inline()
   found = keys.parse_line(line, notation) catch problem {
     @problem = problem
     return

@@ -87,10 +87,7 @@ inline fn try_slots(edit word: u64, tried: u64, inserts: Bool) -> u32? {
 }
 
 // This keeps the rare case out of the near searches' loop.
-fn Table.find_one_far(edit self, home: u32, inserts: Bool) -> u32 {
-  hint.no_inline()
-  @find_far(home, inserts)
-}
+fn Table.find_one_far(edit self, home: u32, inserts: Bool) -> u32 { @find_far(home, inserts) }
 
 simd fn Table.search_far(edit self, starts: Starts, inserts: Bool, edit extra: PerKey) {
   specialized(inserts, is_insert => {
@@ -120,7 +117,6 @@ inline fn Table.walk(edit self, home: u32, from: u32, inserts: Bool) -> (u32, In
 
     // A jump costs several looks, and most runs are too short to repay it.
     if looks & 31 == 6 {
-      hint.cold_path()
       steps = @steps_past_run(slot, steps)
       slot = @quadratic_slot(home, steps)
     }

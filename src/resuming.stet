@@ -3,7 +3,6 @@
 //
 // This is a cache, since many homes are quicker to search from than to remember. It grows when too
 // much time goes into searches that it may have forgotten.
-import hint
 
 const ways = 8
 
@@ -42,7 +41,6 @@ pub inline fn Resumes.update(edit self, place: Int, steps: u32) { @steps[place] 
 
 // Remembers a home that wasn't found, and whose search then had to look at this many slots.
 pub fn Resumes.add(edit self, home: u32, steps: u32, looks: Int) {
-  hint.no_inline()
   is_bucket_full = @steps[ways * @bucket(home) + ways - 1] != 0
   if is_bucket_full { @waste += max(looks - cheap_looks, 0) }
   @push(home, steps)

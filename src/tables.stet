@@ -8,7 +8,6 @@
 // search jumps over slots that an earlier one found to be taken, and adds them to its count.
 part linear, quadratic, double
 
-import hint
 import masks
 import ./hashes { Hash, PerKey, SlotBits }
 import ./packed { Batch, BatchCount, KeyList, batch_size }
