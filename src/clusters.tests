@@ -19,12 +19,12 @@ test "a run that wraps around is one cluster" {
 }
 
 fn plain_clusters(table: PlainTable, keys: [u64], misses: [u64]) -> List<Cluster> {
-  size = table.slots.size
+  size = table.combination.slots()
   var all = List<Cluster>()
   for start in 0..size {
-    if table.slots[start] is none or table.slots[(start + size - 1) % size] is not none { continue }
+    if not table.slots.has(start) or table.slots.has((start + size - 1) % size) { continue }
     var length = 0, extra_hit_probes = 0, extra_miss_probes = 0
-    while table.slots[(start + length) % size] is not none {
+    while table.slots.has((start + length) % size) {
       for key in keys + misses {
         search = table.look_up(key)
         if search.home != (start + length) % size { continue }

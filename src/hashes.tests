@@ -1,3 +1,5 @@
+import ./plain { plain_home }
+
 // These were worked out with Python's unbounded integers.
 test "each hash gives a known slot" {
   key: u64 = 0x0123_4567_89ab_cdef
@@ -11,6 +13,15 @@ test "each hash gives a known slot" {
   expect Hash.multiply_fold.home(key, 20) == 0xf218e
   expect Hash.xor_multiply.home(key, 20) == 0x1296f
   expect Hash.murmur.home(key, 20) == 0x22cea
+}
+
+test "each hash gives the plain version's slot, in a table of any size" (hash: Hash, key: u64) {
+  // A generated key is often small, so it's also spread over all 64 bits.
+  for bits in 1..=32 {
+    for tried in [key, ~key, key *% 0x2545_f491_4f6c_dd1d] {
+      expect hash.home(tried, bits) == plain_home(hash, tried, bits)
+    }
+  }
 }
 
 test "a home slot is inside the table" (hash: Hash, key: u64, bits: SlotBits) {

@@ -1,33 +1,62 @@
 // The plain version of a table, for tests to compare with. It stores the keys themselves, looks at
-// every slot on the way, and really looks up each hit.
+// every slot on the way, and really looks up each hit. It has its own copy of each hash, so that a
+// slip in the program's isn't in both.
+import ./hashes { Hash, SlotBits }
 import ./residents { Gap, Pile, Residents }
 import ./tables { Combination, Run }
+
+pub fn plain_home(hash: Hash, key: u64, bits: SlotBits) -> Int {
+  golden: u64 = 11_400_714_819_323_198_485
+  (slots, keys_for_each_slot) = (u64(2).pow(bits), u64(2).pow(64 - bits))
+  Int(match hash {
+    :low_bits => key % slots
+    :shift(distance) => key / u64(2).pow(distance) % slots
+    :xor_shift(distance) => xor_shifted(key, distance) % slots
+    :add_rotate(distance) => (key +% rotated_left(key, 64 - distance)) % slots
+    :multiply_low => (key *% golden) % slots
+    :multiply_top => (key *% golden) / keys_for_each_slot
+    :multiply_rotate => rotated_left(key *% 0xf135_7aea_2e62_a9c5, 26) % slots
+    :multiply_fold => ((key *% golden) ^ key.mul_high(golden)) % slots
+    :xor_multiply => (xor_shifted(key, 32) *% golden) / keys_for_each_slot
+    :murmur => {
+      first = xor_shifted(key, 33) *% 0xff51_afd7_ed55_8ccd
+      xor_shifted(xor_shifted(first, 33) *% 0xc4ce_b9fe_1a85_ec53, 33) % slots
+    }
+  })
+}
+
+fn xor_shifted(key: u64, distance: Int) -> u64 { key ^ (key >> distance) }
+
+fn rotated_left(key: u64, distance: Int) -> u64 { (key <<% distance) | (key >> (64 - distance)) }
+
+// The slot that a search for this key looks at after this many others.
+pub fn plain_slot(combination: Combination, key: u64, attempt: Int) -> Int {
+  offset = match combination.probing {
+    :linear => attempt
+    :quadratic => attempt * (attempt + 1) / 2
+    :double => attempt * (Int((key *% 0xd6e8_feb8_6659_fd93) >> (64 - combination.bits)) | 1)
+  }
+
+  (plain_home(combination.hash, key, combination.bits) + offset) % (1 << combination.bits)
+}
 
 // Where a search started and ended, and how many slots it looked at, including both of those.
 pub data Search { home: Int, slot: Int, probes: Int }
 
-pub type PlainTable { pub readonly combination: Combination, pub readonly slots: List<u64?> }
+// Only the full slots are kept, so that it can be as large as any real one.
+pub type PlainTable { pub readonly combination: Combination, pub readonly slots: Map<Int, u64> }
 
 pub fn PlainTable.of(combination: Combination, keys: [u64]) -> PlainTable {
-  var table = PlainTable { combination, slots: List.filled_by(1 << combination.bits, _ => none) }
+  var table = PlainTable { combination, slots: Map() }
   for key in keys { table.slots[table.look_up(key).slot] = key }
   table
 }
 
 pub fn PlainTable.look_up(self, key: u64) -> Search {
-  home = @combination.hash.home(key, @combination.bits)
-  step = Int((key *% 0xd6e8_feb8_6659_fd93) >> (64 - @combination.bits)) | 1
-  for attempt in 0..@slots.size {
-    offset = match @combination.probing {
-      :linear => attempt
-      :quadratic => attempt * (attempt + 1) / 2
-      :double => attempt * step
-    }
-
-    slot = (home + offset) % @slots.size
-    if @slots[slot] is none or @slots[slot] == key {
-      return Search { home, slot, probes: attempt + 1 }
-    }
+  home = plain_slot(@combination, key, 0)
+  for attempt in 0..1 << @combination.bits {
+    slot = plain_slot(@combination, key, attempt)
+    if (@slots.get(slot) else key) == key { return Search { home, slot, probes: attempt + 1 } }
   }
 
   panic("every probing order reaches the empty slot")
@@ -37,7 +66,7 @@ pub fn PlainTable.look_up(self, key: u64) -> Search {
 pub fn plain_residents(run: Run, combination: Combination, keys: [u64]) -> Residents {
   slots = combination.slots()
   members = keys
-    .map(key => ((combination.hash.home(key, combination.bits) + slots - run.start) % slots, key))
+    .map(key => ((plain_slot(combination, key, 0) + slots - run.start) % slots, key))
     .filter(member => member.0 < run.length)
     .sorted()
 

@@ -19,7 +19,15 @@ fn with_probes(homes: [u32], extras: Extras) -> List<(Int, Int)> {
 }
 
 fn Table.taken_slots(self) -> List<Int> {
-  List.filled_by(@combination.slots(), slot => slot).filter(slot => @is_taken(u32(slot)))
+  var slots = List<Int>()
+  for at, word in @taken {
+    if word == 0 { continue }
+    for slot in 64 * at..min(64 * at + 64, @combination.slots()) {
+      if @is_taken(u32(slot)) { slots.push(slot) }
+    }
+  }
+
+  slots
 }
 
 // Fills a table with as many of the keys as it can hold. The others and the misses are looked up.
@@ -136,6 +144,18 @@ test "links and resumed searches take the plain table's probes" {
     spaced,
     [],
   ).are_searches_far
+}
+
+// With 2^32 slots, it's the 32-bit arithmetic itself that wraps around, and not the mask.
+test "runs around the end of the largest tables take the plain table's probes" {
+  set_time_limit(120s)
+  (bits, probing) = (each(31, 32), each(Probing.all))
+
+  // A pile on the last slot, and then a solid run across the end, which is long enough for links.
+  homes = List.filled(100, -1) + List.filled_by(1300, at => at - 700) + [-700, -699, -64, -700, 0]
+  keys = List.filled_by(homes.size, at => u64((at << 32) + homes[at].floor_mod(1 << bits)))
+  misses = keys.filter(key => key % 41 == 0).map(key => key + (1 << 60))
+  _ = compare_with_plain(Combination { hash: :low_bits, probing, bits }, keys, misses)
 }
 
 test "the first triangle that reaches a distance" (steps: u32, ahead: u32) {
