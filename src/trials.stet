@@ -56,9 +56,8 @@ pub fn run_all(
 ) -> List<Trial> {
   require at_once > 0
 
-  waiting = all.sorted_by(wanted => (-wanted.bits, turn(wanted.probing)))
   agenda = parallel.work_through(
-    Agenda { waiting, done: Map() },
+    Agenda(all),
     at_once,
     next: (edit agenda) => agenda.next(),
     run: (take job) => run_job(job, keys, misses),
@@ -75,6 +74,10 @@ table turn(probing: Probing) -> Int {
 }
 
 type Agenda { waiting: List<Combination>, done: Map<Combination, Trial> }
+
+fn Agenda.new(all: [Combination]) -> Agenda {
+  Agenda { waiting: all.sorted_by(wanted => (-wanted.bits, turn(wanted.probing))), done: Map() }
+}
 
 // A table to build, and the others that it may turn out to stand for.
 data Job { combination: Combination, others: List<Combination> }

@@ -1,3 +1,4 @@
+import sim
 import ./plain { PlainTable }
 
 fn plain_probes(table: PlainTable, keys: [u64]) -> Probes {
@@ -43,6 +44,47 @@ test "a table that stands for others gives each its plain counts" (
     table = PlainTable.of(trial.combination, all_keys)
     expect trial.hits == plain_probes(table, all_keys)
       and trial.misses == plain_probes(table, misses)
+  }
+}
+
+// In a test, `run_all` finishes each job before it takes the next. This has several under way, and
+// finishes them in any order, as the cores do. Returns every trial that any of them found.
+fn run_in_any_order(all: [Combination], keys: KeyList, misses: KeyList) -> List<Trial> {
+  var agenda = Agenda(all), running = List<Job>(), found = List<Trial>()
+  at_once = 2 + Sim.below(7)
+  loop {
+    while running.size < at_once and agenda.next() is some(job) { running.push(job) }
+    if running.is_empty() { break }
+    trials = run_job(running.remove(Sim.below(running.size)), keys, misses)
+    agenda.record(trials)
+    found.extend(trials)
+  }
+
+  expect agenda.done.size == all.size and all.all(wanted => found.has(agenda.done[wanted]))
+  found
+}
+
+// A series of up to 1,500 keys, and a few more that have some of its homes in some of the sizes.
+fn keys_that_share_tables() -> List<u64> {
+  (start, stride) = (sim.one_of([0, 100, 2000, 4000, 1 << 33]), sim.one_of([1, 1, 2, 3, 16]))
+  var keys = List.filled_by(1 + Sim.below(1500), index => u64(start + index * stride))
+  distance = u64(1) << sim.one_of([11, 12, 13, 40])
+  for _ in 0..sim.one_of([0, 1, 40]) { keys.push(keys[Sim.below(keys.size)] + distance) }
+  Set.of(keys).into_list()
+}
+
+test "whichever jobs finish first, each trial has its plain counts" (hash: Hash, is_mask: Bool) {
+  set_time_limit(120s)
+  keys = keys_that_share_tables()
+  misses = List.filled_by(40, index => u64((1 << 50) + 211 * index))
+  all = combinations([11, 12, 13], [if is_mask { Hash.low_bits } else { hash }], Probing.all)
+  found = run_in_any_order(all, KeyList.of(keys), KeyList.of(misses))
+  for wanted in all {
+    table = PlainTable.of(wanted, keys)
+    expected = (plain_probes(table, keys), plain_probes(table, misses))
+    for trial in found {
+      if trial.combination == wanted { expect (trial.hits, trial.misses) == expected }
+    }
   }
 }
 
