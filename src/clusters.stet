@@ -94,7 +94,7 @@ simd fn spread_of_homes(combination: Combination, keys: KeyList) -> (Int, Int) {
   first = u32(combination.hash.home(keys.key(0), combination.bits))
   var is_home = List.filled(combination.slots().ceil_div(64), u64(0))
   var homes = [u32(0); batch_size], varying_bits: u32 = 0
-  keys.each_batch(batch => {
+  keys.each_batch((_, batch) => {
     combination.hash.homes(batch, combination.bits, edit homes)
     for home in homes { varying_bits |= home ^ first }
     for home in homes { is_home[home >> 6] |= u64(1) << Int(home & 63) }

@@ -46,7 +46,7 @@ pub fn Keys.of(take given: KeyList) -> Keys {
   count = given.count()
   if not given.is_rising() {
     repeats = sieves.repeats(given)
-    if not repeats.is_empty() { given.retain((position, _) => not repeats.has(position)) }
+    if not repeats.is_empty() { given.remove(:at(repeats)) }
   }
 
   Keys { repeats: count - given.count(), list: given }

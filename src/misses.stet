@@ -49,8 +49,7 @@ pub fn made_up(stored: Keys, pattern: Pattern) -> Misses {
 // Returns the candidates that aren't stored, in order.
 fn absent(stored: Keys, take candidates: KeyList) -> KeyList {
   if not patterns.are_apart(stored.list, candidates) {
-    present = sieves.likely_shared(stored.list, candidates)
-    candidates.retain((_, key) => not present.has(key))
+    candidates.remove(:among(sieves.likely_shared(stored.list, candidates)))
   }
 
   candidates

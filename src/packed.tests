@@ -33,6 +33,10 @@ test "lists are joined, and read in parts, in order" {
   list.append(KeyList.of(keys[300..]))
   expect list.key(299) == keys[299] and list.key(300) == keys[300]
 
-  parts = list.fold_parts(List<u64>(), (edit part, batch) => part.extend(batch.items()))
+  var parts = List.filled(list.part_count(), List<u64>())
+  for index, edit part in parts {
+    list.each_batch_of(index, (_, batch) => part.extend(batch.items()))
+  }
+
   expect parts.size == 2 and parts.flatten() == keys
 }

@@ -1,4 +1,5 @@
 // What some keys have in common: their range, their spacing and the bits that they share.
+import parallel
 import ./packed { Batch, KeyList }
 
 pub data Pattern {
@@ -46,19 +47,45 @@ fn Bounds.of(key: u64) -> Bounds {
   }
 }
 
+spec fn Bounds.has_all(self, keys: [u64], from: Int, to: Int) -> Bool {
+  every at in max(from, 0)..min(to, keys.size) { @low <= keys[at] <= @high }
+}
+
 fn Bounds.around(keys: KeyList) -> Bounds {
+  claim result.has_all(keys.keys, 0, keys.keys.size)
+
   first = keys.key(0)
   var bounds = Bounds.of(first)
-  for part in keys.fold_parts(bounds, (edit part, batch) => part.add(batch, first)) {
-    bounds.join(part)
+  parts = parallel.filled_by(keys.part_count(), part => Bounds.around_part(keys, part, first))
+  for part, in_part in parts {
+    invariant bounds.has_all(keys.keys, 0, keys.part_start(part))
+
+    bounds.join(in_part)
   }
 
   bounds
 }
 
+fn Bounds.around_part(keys: KeyList, part: Size, first: u64) -> Bounds {
+  claim result.has_all(keys.keys, keys.part_start(part), keys.part_start(part + 1))
+
+  var bounds = Bounds.of(first)
+  keys.each_batch_of(part, (before, batch) => {
+    invariant bounds.has_all(keys.keys, keys.part_start(part), before)
+
+    bounds.add(batch, first)
+  })
+
+  bounds
+}
+
 simd fn Bounds.add(edit self, batch: Batch, first: u64) {
+  claim @low <= old @low and @high >= old @high and @has_all(batch.keys, 0, batch.count)
+
   var bounds = self
-  for key in batch.keys {
+  for at, key in batch.keys {
+    invariant bounds.low <= @low and bounds.high >= @high and bounds.has_all(batch.keys, 0, at)
+
     bounds.join(Bounds { ..Bounds.of(key), varying_bits: key ^ first })
   }
 
@@ -75,12 +102,17 @@ inline fn Bounds.join(edit self, other: Bounds) {
 fn stride_of(keys: KeyList, lowest: u64, varying_bits: u64) -> u64 {
   // The lowest varying bit divides every gap, so a stride that has come down to it is final.
   least = varying_bits & (u64(0) -% varying_bits)
-  strides = keys.fold_parts(u64(0), (edit stride, batch) => {
-    for key in batch.items() {
-      if stride == least { break }
-      gap = key -% lowest
-      if stride == 0 or gap % stride != 0 { stride = stride.gcd(gap) }
-    }
+  strides = parallel.filled_by(keys.part_count(), part => {
+    var stride: u64 = 0
+    keys.each_batch_of(part, (_, batch) => {
+      for key in batch.items() {
+        if stride == least { break }
+        gap = key -% lowest
+        if stride == 0 or gap % stride != 0 { stride = stride.gcd(gap) }
+      }
+    })
+
+    stride
   })
 
   var common: u64 = 0
@@ -90,6 +122,10 @@ fn stride_of(keys: KeyList, lowest: u64, varying_bits: u64) -> u64 {
 
 // Whether all the keys in one list are below all those in the other.
 pub fn are_apart(one: KeyList, other: KeyList) -> Bool {
+  claim if result {
+    every key in other.keys { not one.keys.has(key) }
+  }
+
   if one.count() == 0 or other.count() == 0 { return true }
   (a, b) = (Bounds.around(one), Bounds.around(other))
   a.high < b.low or b.high < a.low

@@ -34,7 +34,7 @@ data Area { run: Run, combination: Combination }
 inline fn Area.all(self, keys: KeyList, visit: fn(u32, u64) -> Bool) -> Bool {
   (start, length, mask) = (u32(@run.start), u32(@run.length), u32(@combination.slots() - 1))
   var offsets = [u32(0); batch_size]
-  keys.each_batch(batch => {
+  keys.each_batch((_, batch) => {
     @combination.hash.homes(batch, @combination.bits, edit offsets)
     for k in 0..batch_size { offsets[k] = (offsets[k] -% start) & mask }
     for at in 0..batch_size by 64 {

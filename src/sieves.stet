@@ -2,6 +2,7 @@
 // Bloom filter rules out nearly all of them, and only those that are left are compared exactly.
 import masks
 import parallel
+import ./bitsets { Positions }
 import ./hashes
 import ./packed { Batch, KeyList, batch_size }
 
@@ -39,22 +40,11 @@ simd fn mix(batch: Batch, edit mixed: Mixed) {
 // The low two bits of its hash deal each key to one share, and so all of its repeats too.
 const share_count = 4
 
-// A set of positions in a list, with a bit for each.
-pub type Positions { words: List<u64> }
-
-fn Positions.new(size: Size) -> Positions { Positions { words: List.filled(size.ceil_div(64), 0) } }
-
-inline fn Positions.add(edit self, at: Int) { @words[at >> 6] |= u64(1) << (at & 63) }
-
-pub inline fn Positions.has(self, at: Int) -> Bool { (@words[at >> 6] >> (at & 63)) & 1 == 1 }
-
-pub fn Positions.is_empty(self) -> Bool { @words.all(word => word == 0) }
-
 // Returns the positions of the keys that have appeared before.
 pub fn repeats(keys: KeyList) -> Positions {
   var all = Positions(keys.count())
   for found in parallel.filled_by(share_count, share => repeats_in_share(keys, u64(share))) {
-    for at, word in found.words { all.words[at] |= word }
+    all.add_all(found)
   }
 
   all
@@ -76,8 +66,8 @@ simd fn repeats_in_share(keys: KeyList, share: u64) -> Positions {
 }
 
 inline fn each_in_share(keys: KeyList, share: u64, visit: fn(Int, u64, u64)) {
-  var mixed = [u64(0); batch_size], before = 0
-  keys.each_batch(batch => {
+  var mixed = [u64(0); batch_size]
+  keys.each_batch((before, batch) => {
     mix(batch, edit mixed)
     for at in 0..batch_size by 64 {
       var rest = masks.bitmask_x64(k => mixed[at + k] % share_count == share)
@@ -87,21 +77,25 @@ inline fn each_in_share(keys: KeyList, share: u64, visit: fn(Int, u64, u64)) {
         rest &= rest - 1
       }
     }
-
-    before += batch.count
   })
 }
 
 // Returns every key that's in both lists, along with a few that are only in `stored`.
 pub fn likely_shared(stored: KeyList, wanted: KeyList) -> Set<u64> {
   var sieve = Sieve(2 * wanted.count()), mixed = [u64(0); batch_size]
-  wanted.each_batch(batch => {
+  wanted.each_batch((_, batch) => {
     mix(batch, edit mixed)
     for hash in mixed[..batch.count] { sieve.add(hash) }
   })
 
   Set.of(
-    stored.fold_parts(List<u64>(), (edit found, batch) => sift(sieve, batch, edit found)).flatten()
+    parallel
+      .filled_by(stored.part_count(), part => {
+        var found = List<u64>()
+        stored.each_batch_of(part, (_, batch) => sift(sieve, batch, edit found))
+        found
+      })
+      .flatten()
   )
 }
 

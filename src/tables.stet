@@ -102,7 +102,7 @@ pub fn Table.miss(edit self, keys: KeyList, visit: fn([u32], Extras)) {
 // fetched during the searches of the one before.
 inline fn Table.search(edit self, keys: KeyList, inserts: Bool, visit: fn([u32], Extras)) {
   var starts = [Starts {}; 2], extras = Extras {}, turn: Size = 0
-  keys.each_batch(batch => {
+  keys.each_batch((_, batch) => {
     @combination.start(batch, edit starts[(turn + 1) % 2])
     now = starts[turn % 2]
     @search_batch(now, starts[(turn + 1) % 2].words, inserts, edit extras)

@@ -1,0 +1,49 @@
+// Sets of small numbers, with a bit for each. Number n is bit n % 64 of word n / 64.
+
+pub spec fn is_set(words: [u64], at: Int) -> Bool {
+  0 <= at < 64 * words.size and has_bit(words[at / 64], at % 64)
+}
+
+// A set of positions in a list.
+pub type Positions { words: List<u64> }
+
+pub spec fn Positions.holds(self, at: Int) -> Bool { is_set(@words, at) }
+
+pub fn Positions.new(size: Size) -> Positions {
+  claim every at: Int { not result.holds(at) }
+
+  Positions { words: List.filled(size.ceil_div(64), 0) }
+}
+
+pub inline fn Positions.add(edit self, at: Int) {
+  claim every other: Int { @holds(other) == (other == at or (old self).holds(other)) }
+
+  @words[at >> 6] |= u64(1) << (at & 63)
+}
+
+pub fn Positions.add_all(edit self, other: Positions) {
+  claim every at: Int { @holds(at) == (other.holds(at) or (old self).holds(at)) }
+
+  for index, word in other.words {
+    invariant @words.size == old @words.size and index <= @words.size
+    invariant every at in 0..@words.size {
+      @words[at] == if at < index { (old @words)[at] | other.words[at] } else { (old @words)[at] }
+    }
+
+    @words[index] |= word
+  }
+}
+
+pub inline fn Positions.has(self, at: Int) -> Bool {
+  claim result == @holds(at)
+
+  (@words[at >> 6] >> (at & 63)) & 1 == 1
+}
+
+pub fn Positions.is_empty(self) -> Bool {
+  claim if result {
+    every at: Int { not @holds(at) }
+  }
+
+  @words.all(word => word == 0)
+}
