@@ -4,6 +4,19 @@ pub spec fn is_set(words: [u64], at: Int) -> Bool {
   0 <= at < 64 * words.size and has_bit(words[at / 64], at % 64)
 }
 
+// The step of a loop over a word's set bits, which takes the lowest and clears it.
+pub proof fn lowest_bit_is_first(word: u64) {
+  require word != 0
+  claim has_bit(word, word.trailing_zeros())
+  claim every k in 0..64 {
+    if k < word.trailing_zeros() { not has_bit(word, k) }
+  }
+
+  claim every k in 0..64 {
+    has_bit(word & (word - 1), k) == (has_bit(word, k) and k != word.trailing_zeros())
+  }
+}
+
 // A set of positions in a list.
 pub type Positions { words: List<u64> }
 

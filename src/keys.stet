@@ -1,5 +1,6 @@
 // The programmer's keys: how one is written, and the set of them.
-import ./packed { KeyList }
+import ./bitsets { Positions }
+import ./packed { KeyList, kept_in }
 import ./sieves
 
 pub type Notation = decimal | hex
@@ -35,19 +36,62 @@ fn parse_unsigned(word: [u8], notation: Notation) -> u64 {
 
 // The distinct keys, in the order of their first appearance, which is the order of insertion.
 pub type Keys { pub readonly list: KeyList, pub readonly repeats: Size }
+  claim @list.keys.all_distinct(key => key)
 
-pub fn Keys.into_list(take self) -> KeyList { take @list }
+pub fn Keys.into_list(take self) -> KeyList {
+  claim result.keys == old @list.keys
+
+  take @list
+}
+
+// Each key among the first `count`, where it first appears.
+pub spec fn first_appearances(keys: [u64], count: Int) -> [u64] {
+  require 0 <= count <= keys.size
+  claim result.all_distinct(key => key)
+  claim every key: u64 { result.has(key) == keys[..count].has(key) }
+
+  if count == 0 { return [] }
+  earlier = first_appearances(keys, count - 1)
+  if earlier.has(keys[count - 1]) { earlier } else { earlier + [keys[count - 1]] }
+}
 
 pub fn Keys.of(take given: KeyList) -> Keys {
-  // No key is counted twice, none is lost, and none is made up.
-  tested claim result.list.unpacked() == Set.of(old given.unpacked()).into_list()
+  claim result.list.keys == first_appearances(old given.keys, old given.keys.size)
   claim result.list.count() + result.repeats == old given.count()
 
+  // The harm: no key is lost, and none is made up. The type says that none is counted twice.
+  claim every key: u64 { result.list.keys.has(key) == (old given.keys).has(key) }
+
   count = given.count()
+  proof distinct_keys_all_stay(given.keys, count)
   if not given.is_rising() {
     repeats = sieves.repeats(given)
+    proof repeats_are_what_goes(given.keys, count, repeats)
     if not repeats.is_empty() { given.remove(:at(repeats)) }
   }
 
   Keys { repeats: count - given.count(), list: given }
+}
+
+proof fn distinct_keys_all_stay(keys: [u64], count: Int) {
+  require 0 <= count <= keys.size
+  claim if every at in 0..count { not sieves.is_repeat(keys, at) } {
+    first_appearances(keys, count) == keys[..count]
+  }
+
+  if count > 0 {
+    distinct_keys_all_stay(keys, count - 1)
+    prove sieves.is_repeat(keys, count - 1) == keys[..count - 1].has(keys[count - 1])
+  }
+}
+
+proof fn repeats_are_what_goes(keys: [u64], count: Int, repeats: Positions) {
+  require 0 <= count <= keys.size
+  require every at in 0..keys.size { repeats.holds(at) == sieves.is_repeat(keys, at) }
+  claim kept_in(keys, 0, count, :at(repeats)) == first_appearances(keys, count)
+
+  if count > 0 {
+    repeats_are_what_goes(keys, count - 1, repeats)
+    prove sieves.is_repeat(keys, count - 1) == keys[..count - 1].has(keys[count - 1])
+  }
 }

@@ -1,7 +1,7 @@
 // The absent keys that each table is asked for.
 import random
 import ./keys { Keys }
-import ./packed { KeyList }
+import ./packed { KeyList, kept_in }
 import ./patterns { Pattern }
 import ./sieves
 
@@ -14,10 +14,20 @@ pub type Source =
 
 pub data Misses { list: KeyList, source: Source }
 
+pub spec fn are_absent(misses: [u64], stored: [u64]) -> Bool {
+  every key in misses { not stored.has(key) }
+}
+
 // Takes the misses from the programmer's own keys.
 pub fn given(stored: Keys, take wanted: Keys) -> Misses {
-  // No stored key is counted as a miss, and every other key is.
-  tested claim set_of(result.list) == set_of(old wanted.list).difference(set_of(stored.list))
+  // No stored key is counted as a miss, and every other key is, in order.
+  claim result.list.keys == (old wanted.list.keys).filter(key => not stored.list.keys.has(key))
+  claim are_absent(result.list.keys, stored.list.keys)
+
+  // The report's counts of the lines that were left out are right.
+  claim result.source is :given(repeats, present)
+    and repeats == old wanted.repeats
+    and present == old wanted.list.keys.size - result.list.keys.size
 
   (count, repeats) = (wanted.list.count(), wanted.repeats)
   list = absent(stored, wanted.into_list())
@@ -29,7 +39,7 @@ pub fn given(stored: Keys, take wanted: Keys) -> Misses {
 // aligned addresses that land on a pile of keys, which random ones mostly avoid.
 pub fn made_up(stored: Keys, pattern: Pattern) -> Misses {
   require stored.list.count() > 0
-  tested claim not set_of(result.list).has_any(set_of(stored.list))
+  claim are_absent(result.list.keys, stored.list.keys)
 
   var rng = random.new(seed), continuing = List<u64>(), strays = List<u64>()
 
@@ -48,11 +58,22 @@ pub fn made_up(stored: Keys, pattern: Pattern) -> Misses {
 
 // Returns the candidates that aren't stored, in order.
 fn absent(stored: Keys, take candidates: KeyList) -> KeyList {
+  claim result.keys == (old candidates.keys).filter(key => not stored.list.keys.has(key))
+  claim are_absent(result.keys, stored.list.keys)
+
+  spec all = candidates.keys
   if not patterns.are_apart(stored.list, candidates) {
-    candidates.remove(:among(sieves.likely_shared(stored.list, candidates)))
+    present = sieves.likely_shared(stored.list, candidates)
+    proof stored_keys_are_what_goes(all, all.size, present, stored.list.keys)
+    candidates.remove(:among(present))
   }
 
   candidates
 }
 
-spec fn set_of(keys: KeyList) -> Set<u64> { Set.of(keys.unpacked()) }
+proof fn stored_keys_are_what_goes(keys: [u64], count: Int, present: Set<u64>, stored: [u64]) {
+  require 0 <= count <= keys.size, every key in keys { present.has(key) == stored.has(key) }
+  claim kept_in(keys, 0, count, :among(present)) == keys[..count].filter(key => not stored.has(key))
+
+  if count > 0 { stored_keys_are_what_goes(keys, count - 1, present, stored) }
+}

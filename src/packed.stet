@@ -449,6 +449,15 @@ pub spec fn KeyList.part_start(self, part: Int) -> Int {
   start_in(@ends, min(part * blocks_in_part, @blocks.size))
 }
 
+pub proof fn parts_are_in_order(list: KeyList, part: Size) {
+  claim list.part_start(part) <= list.part_start(part + 1)
+
+  first = min(part * blocks_in_part, list.blocks.size)
+  prove every at in first..list.blocks.size + 1 {
+    start_in(list.ends, first) <= start_in(list.ends, at)
+  }
+}
+
 // Visits each batch of one part in order, with the number of keys before it in the whole list.
 pub inline fn KeyList.each_batch_of(self, part: Size, visit: fn(Int, Batch)) {
   first = min(part * blocks_in_part, @blocks.size)
