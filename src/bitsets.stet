@@ -4,6 +4,36 @@ pub spec fn is_set(words: [u64], at: Int) -> Bool {
   0 <= at < 64 * words.size and has_bit(words[at / 64], at % 64)
 }
 
+// Whether no bit was cleared.
+pub spec fn only_grows(was: [u64], now: [u64]) -> Bool {
+  now.size == was.size and every at in 0..64 * was.size {
+    if is_set(was, at) { is_set(now, at) }
+  }
+}
+
+// Whether this bit was clear, and `now` is the same but that it's set if `sets` is true.
+pub spec fn takes(at: Int, sets: Bool, was: [u64], now: [u64]) -> Bool {
+  0 <= at < 64 * was.size
+    and not is_set(was, at)
+    and now
+      == if sets {
+        was.with_item_at(at / 64, was[at / 64] | (u64(1) <<% (at % 64)))
+      } else {
+        was
+      }
+}
+
+pub proof fn taking_sets_one_bit(at: Int, sets: Bool, was: [u64], now: [u64]) {
+  require takes(at, sets, was, now)
+  claim every other in 0..64 * was.size {
+    is_set(now, other) == (is_set(was, other) or sets and other == at)
+  }
+
+  claim only_grows(was, now)
+
+  set_bit_if(was[at / 64], at % 64, true)
+}
+
 // The step of a loop over a word's set bits, which takes the lowest and clears it.
 pub proof fn lowest_bit_is_first(word: u64) {
   require word != 0

@@ -11,6 +11,7 @@ part linear, quadratic, double
 import masks
 import ./hashes { Hash, PerKey, SlotBits }
 import ./packed { Batch, BatchCount, KeyList, batch_size }
+import ./model { Lookups }
 import ./resuming { Resumes }
 
 // The cost is the arithmetic that it adds to the hash's, in the same rough cycles.
