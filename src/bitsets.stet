@@ -11,6 +11,16 @@ pub spec fn only_grows(was: [u64], now: [u64]) -> Bool {
   }
 }
 
+pub proof fn setting_only_grows(words: [u64], index: Int, bits: u64) {
+  require 0 <= index < words.size
+  claim only_grows(words, words.with_item_at(index, words[index] | bits))
+  claim if words[index] == u64.max_value() { words[index] | bits == u64.max_value() }
+
+  prove every k in 0..64 {
+    if has_bit(words[index], k) { has_bit(words[index] | bits, k) }
+  }
+}
+
 // Whether this bit was clear, and `now` is the same but that it's set if `sets` is true.
 pub spec fn takes(at: Int, sets: Bool, was: [u64], now: [u64]) -> Bool {
   0 <= at < 64 * was.size

@@ -32,9 +32,8 @@ simd fn Table.search_double(
   for k in 0..starts.count {
     @taken.prefetch(Int(later[k]))
     slot = slots[k]
-    word = @taken[slot >> 6]
-    if word & bit_for(slot) == 0 {
-      @taken[slot >> 6] = word | bit_for(slot)
+    if @taken[slot >> 6] & bit_for(slot) == 0 {
+      @take_slots(slot >> 6, bit_for(slot))
     } else {
       extra[k] += @insert_further(slot, starts.steps[k])
     }
@@ -114,6 +113,6 @@ inline fn Table.insert_further(edit self, from: u32, step: u32) -> u32 {
     steps += 1
   }
 
-  @taken[slot >> 6] |= bit_for(slot)
+  @take_slots(slot >> 6, bit_for(slot))
   steps
 }

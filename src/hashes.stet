@@ -26,7 +26,18 @@ pub type Hash =
 
 pub inline fn Hash.home(self, key: u64, bits: SlotBits) -> Int { Int(@slot(key, bits)) }
 
+// The same, for claims, which seldom need to see the arithmetic.
+pub spec fn home_of(hash: Hash, key: u64, bits: SlotBits) -> Int {
+  opaque
+
+  claim 0 <= result < 1 << bits
+
+  hash.home(key, bits)
+}
+
 inline fn Hash.slot(self, key: u64, bits: SlotBits) -> u64 {
+  claim result < 1 << bits by { cases bits }
+
   mask = (u64(1) << bits) - 1
   match self {
     :low_bits => key & mask
@@ -56,6 +67,8 @@ pub type PerKey = [u32; batch_size]
 
 // Each case has a loop of its own, in which `home` is just that hash's arithmetic.
 pub simd fn Hash.homes(self, batch: Batch, bits: SlotBits, edit homes: PerKey) {
+  claim every k in 0..batch_size { homes[k] == home_of(self, batch.keys[k], bits) }
+
   match self {
     :low_bits => fill_homes(:low_bits, batch, bits, edit homes)
     :shift(distance) => fill_homes(:shift(distance), batch, bits, edit homes)
@@ -71,9 +84,18 @@ pub simd fn Hash.homes(self, batch: Batch, bits: SlotBits, edit homes: PerKey) {
 }
 
 inline fn fill_homes(hash: Hash, batch: Batch, bits: SlotBits, edit homes: PerKey) {
+  claim every k in 0..batch_size { homes[k] == home_of(hash, batch.keys[k], bits) }
+
   for at in 0..batch_size by 16 {
+    invariant every k in 0..at { homes[k] == home_of(hash, batch.keys[k], bits) }
+
     var row = [u64(0); 16]
-    for k in 0..16 { row[k] = hash.slot(batch.keys[at + k], bits) }
+    for k in 0..16 {
+      invariant every done in 0..k { row[done] == home_of(hash, batch.keys[at + done], bits) }
+
+      row[k] = hash.slot(batch.keys[at + k], bits)
+    }
+
     for k in 0..16 { homes[at + k] = u32(row[k]) }
   }
 }

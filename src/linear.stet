@@ -8,6 +8,8 @@ simd fn Table.search_linear(
   inserts: Bool,
   edit extra: PerKey,
 ) {
+  proved require starts.fit(@combination.bits)
+
   // This leaves each search's slot in `extra`, counted from the start of its home's word.
   specialized(inserts, is_insert => {
     if @are_searches_far {
@@ -16,13 +18,7 @@ simd fn Table.search_linear(
         extra[k] = @find_linear(starts.homes[k], is_insert)
       }
     } else {
-      @search_word_first(
-        starts,
-        later,
-        edit extra,
-        (edit word, home) => find_in_word(edit word, home, is_insert),
-        (edit table, home) => table.find_linear(home, is_insert),
-      )
+      @search_word_first(:linear, starts, later, is_insert, edit extra)
     }
   })
 
@@ -30,21 +26,141 @@ simd fn Table.search_linear(
   for k in 0..batch_size { extra[k] = (extra[k] -% (starts.homes[k] & 63)) & @mask }
 }
 
+// The steps to a slot that's counted from the start of its home's word.
+spec fn linear_steps(slot: u32, home: u32, bits: SlotBits) -> u32 {
+  (slot -% (home & 63)) & mask_for(bits)
+}
+
+spec fn is_linear_search(
+  slot: u32,
+  home: u32,
+  bits: SlotBits,
+  inserts: Bool,
+  was: [u64],
+  now: [u64],
+) -> Bool {
+  Path { probing: :linear, bits, home }.is_search(linear_steps(slot, home, bits), inserts, was, now)
+}
+
 // Adding the home's bit carries into the first free one.
-inline fn find_in_word(edit word: u64, home: u32, inserts: Bool) -> u32? {
+inline fn Table.find_in_word(edit self, at: u32, home: u32, inserts: Bool) -> u32? {
+  proved require home < 1 << @combination.bits and at == home >> 6
+  claim if result is some(slot) {
+    is_linear_search(slot, home, @combination.bits, inserts, old @taken, @taken)
+  } else {
+    @taken == old @taken and every slot in home..64 * at + 64 { is_set(@taken, slot) }
+  }
+
+  spec was = @taken
+  word = @taken[at]
   carried = word +% bit_for(home)
   found = carried & ~word
+  proof carry_finds_free_bit(word, home & 63)
   if found == 0 { return none }
-  if inserts { word |= carried }
-  u32(found.trailing_zeros())
+  if inserts { @take_slots(at, carried) }
+  slot = u32(found.trailing_zeros())
+  proof nearest_free_slot_ends_search(
+    64 * at + slot,
+    slot,
+    home,
+    @combination.bits,
+    inserts,
+    was,
+    @taken,
+  )
+  slot
 }
 
 inline fn Table.find_linear(edit self, home: u32, inserts: Bool) -> u32 {
-  if find_in_word(edit @taken[home >> 6], home, inserts) is some(slot) { return slot }
+  proved require home < 1 << @combination.bits
+  claim is_linear_search(result, home, @combination.bits, inserts, old @taken, @taken)
+
+  if @find_in_word(home >> 6, home, inserts) is some(slot) { return slot }
+  spec was = @taken
   at = @open_word(@wrapped_word(Int(home >> 6) + 1))
   open = @taken[at]
-  if inserts { @taken[at] = open | (open + 1) }
-  u32(64 * at + (~open).trailing_zeros()) -% (home & ~63)
+  proof increment_finds_free_bit(open)
+  if inserts { @take_slots(u32(at), open + 1) }
+  slot = 64 * at + (~open).trailing_zeros()
+  from_word = u32(slot) -% (home & ~63)
+  prove every free in 0..64 * was.size {
+    if not is_set(was, free) {
+      distance(home, slot, 64 * was.size) <= distance(home, free, 64 * was.size)
+    }
+  } by {
+    prove was[free / 64] != all_taken
+  }
+
+  proof nearest_free_slot_ends_search(
+    slot, from_word, home, @combination.bits, inserts, was, @taken,
+  )
+  from_word
+}
+
+proof fn carry_finds_free_bit(word: u64, from: u32) {
+  spec carried = word +% (u64(1) <<% Int(from))
+  spec found = carried & ~word
+
+  require from < 64
+
+  claim every k in 0..64 {
+    if from <= k < found.trailing_zeros() { has_bit(word, k) }
+  }
+
+  claim if found != 0 {
+    from <= found.trailing_zeros() < 64
+      and not has_bit(word, found.trailing_zeros())
+      and word | carried == word | (u64(1) <<% found.trailing_zeros())
+  }
+}
+
+proof fn increment_finds_free_bit(word: u64) {
+  spec free = (~word).trailing_zeros()
+
+  require word != all_taken
+
+  claim every k in 0..64 {
+    if k < free { has_bit(word, k) }
+  }
+
+  claim free < 64 and not has_bit(word, free) and word | (word +% 1) == word | (u64(1) <<% free)
+}
+
+// How far it is forward from one place to another, in a ring of this size.
+spec fn distance(from: Int, to: Int, size: Int) -> Int {
+  if from <= to { to - from } else { to - from + size }
+}
+
+proof fn nearest_free_slot_ends_search(
+  slot: Int,
+  from_word: u32,
+  home: u32,
+  bits: SlotBits,
+  inserts: Bool,
+  was: [u64],
+  now: [u64],
+) {
+  require was.size == word_count(bits), are_spare_bits_set(was, bits), home < 1 << bits
+  require bitsets.takes(slot, inserts, was, now), from_word == u32.wrap(slot) -% (home & ~63)
+  require every free in 0..64 * was.size {
+    if not is_set(was, free) {
+      distance(home, slot, 64 * was.size) <= distance(home, free, 64 * was.size)
+    }
+  }
+
+  claim is_linear_search(from_word, home, bits, inserts, was, now)
+
+  (path, steps) = (Path { probing: :linear, bits, home }, distance(home, slot, 1 << bits))
+  prove slot < 1 << bits
+  prove from_word -% (home & 63) == u32(slot) -% home by bits
+  paths.mask_wraps_sum(u32(slot), home, bits)
+  paths.wrapping_once_around(slot - home, bits)
+  prove linear_steps(from_word, home, bits) == steps
+  prove every step in 0..steps + 1 {
+    path.slot(step) == if home + step < 1 << bits { home + step } else { home + step - (1 << bits) }
+  } by {
+    paths.wrapping_once_around(home + step - (1 << bits), bits)
+  }
 }
 
 // Links are a union-find over the words. A group is some words in a row, all full but perhaps the
@@ -55,8 +171,34 @@ inline fn Table.find_linear(edit self, home: u32, inserts: Bool) -> u32 {
 // There are none until a search has had to pass this many words, which a good hash seldom does.
 const words_worth_linking = 16
 
+// No link leads over a word that has a free slot, or back to one.
+spec fn are_links_right(links: [i32], taken: [u64]) -> Bool {
+  links.size == taken.size and every word in 0..links.size {
+    every open in 0..taken.size {
+      if taken[open] != all_taken {
+        -taken.size < links[word] - distance(word, open, taken.size) <= 0
+      }
+    }
+  }
+}
+
+// Whether this many words in a row are full.
+spec fn are_full(taken: [u64], from: Int, count: Int) -> Bool {
+  every open in 0..taken.size {
+    if taken[open] != all_taken { count <= distance(from, open, taken.size) }
+  }
+}
+
+spec fn is_next_open(taken: [u64], start: Int, word: Int) -> Bool {
+  0 <= word < taken.size
+    and taken[word] != all_taken
+    and are_full(taken, start, distance(start, word, taken.size))
+}
+
 // Returns the first word from `start` on that has a free slot, wrapping around at the end.
 inline fn Table.open_word(edit self, start: WordIndex) -> WordIndex {
+  claim is_next_open(@taken, start, result)
+
   if @taken[start] != all_taken { return start }
   if not @links.is_empty() {
     first = @wrapped_word(start + min(@links[start], 0))
@@ -70,8 +212,13 @@ inline fn Table.open_word(edit self, start: WordIndex) -> WordIndex {
 
 // Does the same when the links are out of date, and mends them.
 fn Table.join_groups(edit self, start: WordIndex) -> WordIndex {
+  proved require start < @taken.size and @taken[start] == all_taken
+  claim is_next_open(@taken, start, result)
+
   if @links.is_empty() {
     for ahead in 1..words_worth_linking {
+      invariant are_full(@taken, start, ahead)
+
       word = @wrapped_word(start + ahead)
       if @taken[word] != all_taken { return word }
     }
@@ -79,22 +226,44 @@ fn Table.join_groups(edit self, start: WordIndex) -> WordIndex {
     @links = List.filled(@taken.size, 0)
   }
 
-  var first = start
-  while @links[first] < 0 { first = @wrapped_word(first + @links[first]) }
-
-  // The words on the way there can now lead straight to it.
-  var word = start
-  while word != first {
-    earlier = @wrapped_word(word + @links[word])
-    @links[word] = i32(-@wrapped_word(word - first))
-    word = earlier
-  }
-
+  first = @first_in_group(start)
   var length = @links[first] + 1
   while @taken[@wrapped_word(first + length - 1)] == all_taken {
-    length += replace(edit @links[@wrapped_word(first + length)], -length) + 1
+    invariant length >= 1 and are_full(@taken, first, length - 1)
+    invariant are_links_right(@links, @taken)
+
+    forward = replace(edit @links[@wrapped_word(first + length)], -length)
+    if forward < 0 { panic("a group starts where the one before it ends") }
+    length += forward + 1
   }
 
   @links[first] = length - 1
   @wrapped_word(first + length - 1)
+}
+
+inline fn Table.first_in_group(edit self, start: WordIndex) -> WordIndex {
+  proved require start < @taken.size and @taken[start] == all_taken and not @links.is_empty()
+  claim result < @taken.size and @links.size == @taken.size and @links[result] >= 0
+  claim are_full(@taken, result, distance(result, start, @taken.size) + 1)
+
+  var first = start
+  while @links[first] < 0 {
+    invariant first < @taken.size
+      and are_full(@taken, first, distance(first, start, @taken.size) + 1)
+
+    first = @wrapped_word(first + @links[first])
+  }
+
+  // The words on the way there can now lead straight to it.
+  var behind = i32(@wrapped_word(start - first))
+  while behind > 0 {
+    invariant behind < @taken.size and are_full(@taken, first, behind)
+    invariant are_links_right(@links, @taken) and @links[first] >= 0
+
+    back = replace(edit @links[@wrapped_word(first + behind)], -behind)
+    if back >= 0 { panic("only a group's first word leads forward") }
+    behind += back
+  }
+
+  first
 }

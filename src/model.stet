@@ -1,7 +1,7 @@
 // For proofs only: the plain table that the counts are claimed to be those of. It stores the keys
 // themselves, looks at every slot on the way, and really looks up each hit.
 import ./bitsets { is_set }
-import ./hashes { Hash, SlotBits }
+import ./hashes { SlotBits, home_of }
 import ./paths { Path }
 import ./tables { Combination, step_factor }
 
@@ -10,14 +10,6 @@ pub type Contents = SpecMap<Int, u64>
 
 // A count of steps has 32 bits, so the program never reports a search that gets this far.
 pub const endless = 1 << 32
-
-pub spec fn home_of(hash: Hash, key: u64, bits: SlotBits) -> Int {
-  opaque
-
-  claim 0 <= result < 1 << bits
-
-  hash.home(key, bits)
-}
 
 pub spec fn step_of(key: u64, bits: SlotBits) -> u64 {
   opaque

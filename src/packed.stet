@@ -298,17 +298,33 @@ pub spec fn Batch.is_at(self, keys: [u64], from: Int) -> Bool {
   0 <= from and from + @count <= keys.size and (every k in 0..@count { @keys[k] == keys[from + k] })
 }
 
+pub inline fn KeyList.batch_count(self) -> Size {
+  claim @batch_start(0) == 0 and @batch_start(result) == @keys.size
+
+  @blocks.size
+}
+
+// How many keys come before a batch.
+pub spec fn KeyList.batch_start(self, index: Int) -> Int { start_in(@ends, index) }
+
+// The next batch is fetched meanwhile.
+pub inline fn KeyList.read_batch(self, index: Size, edit batch: Batch) {
+  claim batch.is_at(@keys, @batch_start(index))
+  claim batch.count > 0 and @batch_start(index + 1) == @batch_start(index) + batch.count
+
+  @blocks[index].unpack(edit batch)
+  if @blocks.get(index + 1) is some(next) { next.prefetch() }
+}
+
 // Visits each batch in order, with the number of keys before it.
 pub inline fn KeyList.each_batch<E>(self, visit: fn(Int, Batch) fails E) {
   var batch = Batch {}, before = 0
-  for index, block in @blocks {
-    invariant before == start_in(@ends, index)
+  for index in 0..@batch_count() {
+    invariant before == @batch_start(index)
 
-    block.unpack(edit batch)
-    if @blocks.get(index + 1) is some(next) { next.prefetch() }
-    prove batch.is_at(@keys, before)
+    @read_batch(index, edit batch)
     visit(before, batch)
-    before += block.count
+    before += batch.count
   }
 }
 

@@ -12,6 +12,8 @@ fn Table.search_quadratic(
   inserts: Bool,
   edit extra: PerKey,
 ) {
+  proved require starts.fit(@combination.bits)
+
   // The masks can't wrap around a table that's smaller than a word.
   if @are_searches_far or @combination.bits < 6 {
     @search_far(starts, inserts, edit extra)
@@ -49,15 +51,11 @@ simd fn Table.search_near(
   inserts: Bool,
   edit extra: PerKey,
 ) {
+  proved require starts.fit(@combination.bits)
+
   specialized(
     inserts,
-    is_insert => @search_word_first(
-      starts,
-      later,
-      edit extra,
-      (edit word, home) => try_slots(edit word, in_home_word(home), is_insert),
-      (edit table, home) => table.find_near(home, is_insert),
-    ),
+    is_insert => @search_word_first(:quadratic, starts, later, is_insert, edit extra),
   )
 }
 
@@ -65,12 +63,12 @@ inline fn in_home_word(home: u32) -> u64 { probe_masks[0][0] <<% Int(home & 63) 
 
 // Returns the number of steps to the first free slot.
 inline fn Table.find_near(edit self, home: u32, inserts: Bool) -> u32 {
-  if try_slots(edit @taken[home >> 6], in_home_word(home), inserts) is some(steps) { return steps }
+  if @try_slots(home >> 6, in_home_word(home), inserts) is some(steps) { return steps }
   var passed = u32(in_home_word(home).count_ones())
   for ahead in 1..masked_words {
     tried = probe_masks[home & 63][ahead]
     word = @wrapped_word(Int(home >> 6) + ahead)
-    if try_slots(edit @taken[word], tried, inserts) is some(steps) { return passed + steps }
+    if @try_slots(u32(word), tried, inserts) is some(steps) { return passed + steps }
     passed += u32(tried.count_ones())
   }
 
@@ -78,11 +76,12 @@ inline fn Table.find_near(edit self, home: u32, inserts: Bool) -> u32 {
 }
 
 // Returns how many of these slots in a word come before the first free one.
-inline fn try_slots(edit word: u64, tried: u64, inserts: Bool) -> u32? {
+inline fn Table.try_slots(edit self, at: u32, tried: u64, inserts: Bool) -> u32? {
+  word = @taken[at]
   free = tried & ~word
   if free == 0 { return none }
   steps = (tried & word & (free - 1)).count_ones()
-  if inserts { word |= free & (u64(0) -% free) }
+  if inserts { @take_slots(at, free & (u64(0) -% free)) }
   u32(steps)
 }
 
@@ -123,7 +122,7 @@ inline fn Table.walk(edit self, home: u32, from: u32, inserts: Bool) -> (u32, In
   }
 
   if inserts {
-    @taken[slot >> 6] |= bit_for(slot)
+    @take_slots(slot >> 6, bit_for(slot))
     @prefetch((slot +% steps +% 1) & @mask)  // This is where the home's next key will look.
   }
 

@@ -9,9 +9,11 @@
 part linear, quadratic, double
 
 import masks
+import ./bitsets { is_set, only_grows }
 import ./hashes { Hash, PerKey, SlotBits }
 import ./packed { Batch, BatchCount, KeyList, batch_size }
 import ./model { Lookups }
+import ./paths { Path, mask_for, wrapped }
 import ./resuming { Resumes }
 
 // The cost is the arithmetic that it adds to the hash's, in the same rough cycles.
@@ -33,6 +35,10 @@ data Starts {
   homes: PerKey = [0; batch_size],
   words: PerKey = [0; batch_size],  // The word that has each home.
   steps: PerKey = [0; batch_size],
+}
+
+spec fn Starts.fit(self, bits: SlotBits) -> Bool {
+  every k in 0..batch_size { @homes[k] < 1 << bits and @words[k] == @homes[k] >> 6 }
 }
 
 // How many probes each search in a batch took after its first. Past the end of the batch, it's 0.
@@ -68,6 +74,35 @@ pub type Table {
   resumes: Resumes = Resumes(),
   are_searches_far: Bool = false,  // Whether many in the last batch were.
 }
+  claim @mask == mask_for(@combination.bits) and @taken.size == word_count(@combination.bits)
+  claim are_spare_bits_set(@taken, @combination.bits)
+  claim @links.is_empty() or are_links_right(@links, @taken)
+
+spec fn word_count(bits: SlotBits) -> Int {
+  opaque
+
+  claim 1 <= result <= 1 << 26
+  claim if bits < 6 { result == 1 and 1 << bits < 64 } else { 64 * result == 1 << bits } by {
+    cases bits
+  }
+
+  (1 << bits).ceil_div(64)
+}
+
+spec fn are_spare_bits_set(taken: [u64], bits: SlotBits) -> Bool {
+  every slot in 1 << bits..64 * taken.size { is_set(taken, slot) }
+}
+
+// Every search changes the slots through this. Taking more of them never spoils a shortcut.
+inline fn Table.take_slots(edit self, word: u32, slots: u64) {
+  claim word < @taken.size
+  claim @taken == (old @taken).with_item_at(word, (old @taken)[word] | slots)
+  claim only_grows(old @taken, @taken)
+
+  spec was = @taken
+  @taken[word] |= slots
+  proof bitsets.setting_only_grows(was, word, slots)
+}
 
 pub fn Table.new(combination: Combination) -> Table {
   Table.empty(combination, List.filled(combination.slots().ceil_div(64), 0))
@@ -80,6 +115,8 @@ pub fn Table.clear(edit self) {
 }
 
 fn Table.empty(combination: Combination, take taken: List<u64>) -> Table {
+  proved require taken.size == word_count(combination.bits)
+
   slots = combination.slots()
   if slots < 64 { taken[0] = all_taken <<% slots }
   Table { combination, mask: u32(slots - 1), free_slots: slots, taken }
@@ -102,21 +139,25 @@ pub fn Table.miss(edit self, keys: KeyList, visit: fn([u32], Extras)) {
 // A large table isn't in the cache. So each batch is hashed a turn early, and its home slots are
 // fetched during the searches of the one before.
 inline fn Table.search(edit self, keys: KeyList, inserts: Bool, visit: fn([u32], Extras)) {
-  var starts = [Starts {}; 2], extras = Extras {}, turn: Size = 0
-  keys.each_batch((_, batch) => {
+  var starts = [Starts {}; 2], extras = Extras {}, batch = Batch {}
+  for turn in 0..keys.batch_count() {
+    invariant starts[turn % 2].fit(@combination.bits)
+
+    keys.read_batch(turn, edit batch)
     @combination.start(batch, edit starts[(turn + 1) % 2])
     now = starts[turn % 2]
     @search_batch(now, starts[(turn + 1) % 2].words, inserts, edit extras)
     visit(now.homes[..now.count], extras)
-    turn += 1
-  })
+  }
 
-  last = starts[turn % 2]
+  last = starts[keys.batch_count() % 2]
   @search_batch(last, last.words, inserts, edit extras)
   visit(last.homes[..last.count], extras)
 }
 
 simd fn Combination.start(self, batch: Batch, edit starts: Starts) {
+  claim starts.fit(@bits)
+
   starts.count = batch.count
   @hash.homes(batch, @bits, edit starts.homes)
   for k in 0..batch_size { starts.words[k] = starts.homes[k] >> 6 }
@@ -131,6 +172,8 @@ fn Table.search_batch(
   inserts: Bool,
   edit extras: Extras,
 ) {
+  proved require starts.fit(@combination.bits)
+
   if starts.count == 0 { return }
   match @combination.probing {
     :linear => @search_linear(starts, later, inserts, edit extras.probes)
@@ -155,21 +198,29 @@ inline fn specialized(inserts: Bool, search: fn(Bool)) {
   if inserts { search(true) } else { search(false) }
 }
 
-// For when most searches end in their home's word. `in_word` does those, in a loop that has nothing
-// else in it, and `anywhere` does the rest.
+// For when most searches end in their home's word. One loop does those, and has nothing else in it.
+// `probing` is a constant, so that each order has its own copy.
 inline fn Table.search_word_first(
   edit self,
+  probing: Probing,
   starts: Starts,
   later: PerKey,
+  inserts: Bool,
   edit extra: PerKey,
-  in_word: fn(edit u64, u32) -> u32?,
-  anywhere: fn(edit Table, u32) -> u32,
 ) {
+  proved require starts.fit(@combination.bits)
+
   var k: BatchCount = 0
   loop {
-    k = @search_home_words(starts, later, k, edit extra, in_word)
+    k = @search_home_words(probing, starts, later, k, inserts, edit extra)
     if k >= starts.count { return }
-    extra[k] = anywhere(edit self, starts.homes[k])
+    home = starts.homes[k]
+    extra[k] = if probing is :linear {
+      @find_linear(home, inserts)
+    } else {
+      @find_near(home, inserts)
+    }
+
     k += 1
   }
 }
@@ -177,18 +228,28 @@ inline fn Table.search_word_first(
 // Returns the first search that it leaves undone.
 inline fn Table.search_home_words(
   edit self,
+  probing: Probing,
   starts: Starts,
   later: PerKey,
   from: BatchCount,
+  inserts: Bool,
   edit extra: PerKey,
-  in_word: fn(edit u64, u32) -> u32?,
 ) -> BatchCount {
+  proved require starts.fit(@combination.bits)
+
   var at = from
   while at + 4 <= starts.count {
     for ahead in 0..4 {
       k = at + ahead
       @taken.prefetch(Int(later[k]))
-      extra[k] = in_word(edit @taken[starts.words[k]], starts.homes[k]) else return k
+      (word, home) = (starts.words[k], starts.homes[k])
+      found = if probing is :linear {
+        @find_in_word(word, home, inserts)
+      } else {
+        @try_slots(word, in_home_word(home), inserts)
+      }
+
+      extra[k] = found else return k
     }
 
     at += 4
@@ -259,7 +320,15 @@ pub fn Table.run_from(self, start: Int) -> Run {
 
 inline fn Table.wrapped(self, slot: Int) -> u32 { u32.wrap(slot) & @mask }
 
-inline fn Table.wrapped_word(self, word: Int) -> WordIndex { word & Int(@mask >> 6) }
+inline fn Table.wrapped_word(self, word: Int) -> WordIndex {
+  spec words = @taken.size
+  claim result < words and result == word.floor_mod(words) by { cases @combination.bits }
+  claim if -words <= word < 2 * words {
+    result == if word < 0 { word + words } else if word < words { word } else { word - words }
+  }
+
+  word & Int(@mask >> 6)
+}
 
 inline fn Table.is_taken(self, slot: u32) -> Bool { (@taken[slot >> 6] >> Int(slot & 63)) & 1 == 1 }
 
