@@ -74,3 +74,23 @@ pub proof fn wrapping_twice(position: Int, more: Int, bits: SlotBits) {
 pub proof fn wrapping_once_around(position: Int, bits: SlotBits) {
   claim wrapped(position + (1 << bits), bits) == wrapped(position, bits) by { cases bits }
 }
+
+pub proof fn next_slot(path: Path, steps: Int) {
+  spec step = match path.probing {
+    :linear => 1
+    :quadratic => steps + 1
+    :double => path.step
+  }
+
+  claim path.slot(steps + 1) == wrapped(path.slot(steps) + step, path.bits)
+
+  prove path.offset(steps + 1) == path.offset(steps) + step
+  wrapping_twice(path.home + path.offset(steps), step, path.bits)
+}
+
+pub proof fn triangles_grow(n: Int) {
+  claim every smaller in 0..n { 0 <= triangular(smaller) < triangular(n) }
+  decreases n
+
+  if n > 0 { triangles_grow(n - 1) }
+}

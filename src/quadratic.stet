@@ -51,7 +51,7 @@ simd fn Table.search_near(
   inserts: Bool,
   edit extra: PerKey,
 ) {
-  proved require starts.fit(@combination.bits)
+  proved require starts.fit(@combination.bits) and @combination.bits >= 6
 
   specialized(
     inserts,
@@ -61,24 +61,59 @@ simd fn Table.search_near(
 
 inline fn in_home_word(home: u32) -> u64 { probe_masks[0][0] <<% Int(home & 63) }
 
+spec fn quadratic_path(home: u32, bits: SlotBits) -> Path {
+  Path { probing: :quadratic, bits, home }
+}
+
 // Returns the number of steps to the first free slot.
 inline fn Table.find_near(edit self, home: u32, inserts: Bool) -> u32 {
-  if @try_slots(home >> 6, in_home_word(home), inserts) is some(steps) { return steps }
+  spec path = quadratic_path(home, (old self).combination.bits)
+  proved require home < 1 << @combination.bits and @combination.bits >= 6
+  claim path.is_search(result, inserts, old @taken, @taken)
+
+  if @try_home_word(home >> 6, home, inserts) is some(steps) { return steps }
+  proof mask_is_right(home, 0)
   var passed = u32(in_home_word(home).count_ones())
   for ahead in 1..masked_words {
+    invariant @taken == old @taken and path.is_full_before(passed, @taken)
+    invariant passed == steps_before_word[home & 63][ahead]
+
     tried = probe_masks[home & 63][ahead]
     word = @wrapped_word(Int(home >> 6) + ahead)
-    if @try_slots(u32(word), tried, inserts) is some(steps) { return passed + steps }
+    spec was = @taken
+    found = @try_slots(u32(word), tried, inserts)
+    proof mask_is_right(home, ahead)
+    proof masked_search(home, @combination.bits, ahead, word, found, inserts, was, @taken)
+    if found is some(steps) { return passed + steps }
     passed += u32(tried.count_ones())
   }
 
   @find_one_far(home, inserts)
 }
 
+inline fn Table.try_home_word(edit self, at: u32, home: u32, inserts: Bool) -> u32? {
+  spec path = quadratic_path(home, (old self).combination.bits)
+  proved require home < 1 << @combination.bits and @combination.bits >= 6 and at == home >> 6
+  claim if result is some(steps) {
+    path.is_search(steps, inserts, old @taken, @taken)
+  } else {
+    @taken == old @taken and path.is_full_before(steps_before_word[home & 63][1], @taken)
+  }
+
+  spec was = @taken
+  found = @try_slots(at, in_home_word(home), inserts)
+  proof mask_is_right(home, 0)
+  proof masked_search(home, @combination.bits, 0, at, found, inserts, was, @taken)
+  found
+}
+
 // Returns how many of these slots in a word come before the first free one.
 inline fn Table.try_slots(edit self, at: u32, tried: u64, inserts: Bool) -> u32? {
+  claim is_try(at, tried, result, inserts, old @taken, @taken)
+
   word = @taken[at]
   free = tried & ~word
+  proof first_free_among(word, tried)
   if free == 0 { return none }
   steps = (tried & word & (free - 1)).count_ones()
   if inserts { @take_slots(at, free & (u64(0) -% free)) }
@@ -86,66 +121,113 @@ inline fn Table.try_slots(edit self, at: u32, tried: u64, inserts: Bool) -> u32?
 }
 
 // This keeps the rare case out of the near searches' loop.
-fn Table.find_one_far(edit self, home: u32, inserts: Bool) -> u32 { @find_far(home, inserts) }
+fn Table.find_one_far(edit self, home: u32, inserts: Bool) -> u32 {
+  proved require home < 1 << @combination.bits
+  claim quadratic_path(home, @combination.bits).is_search(result, inserts, old @taken, @taken)
+
+  @find_far(home, inserts)
+}
 
 simd fn Table.search_far(edit self, starts: Starts, inserts: Bool, edit extra: PerKey) {
+  proved require starts.fit(@combination.bits)
+
   specialized(inserts, is_insert => {
     for k in 0..starts.count { extra[k] = @find_far(starts.homes[k], is_insert) }
   })
 }
 
+// No search is told to start past a free slot.
+spec fn are_resumes_right(resumes: Resumes, taken: [u64], bits: SlotBits) -> Bool {
+  every home: u32 {
+    every steps: u32 {
+      if resumes.offers(home, steps) { quadratic_path(home, bits).is_full_before(steps, taken) }
+    }
+  }
+}
+
 inline fn Table.find_far(edit self, home: u32, inserts: Bool) -> u32 {
+  spec path = quadratic_path(home, (old self).combination.bits)
+  proved require home < 1 << @combination.bits
+  claim path.is_search(result, inserts, old @taken, @taken)
+
   if @resumes.find(home) is some(place) {
     (steps, _) = @walk(home, @resumes.steps_at(place), inserts)
     @resumes.update(place, steps + u32(Int(inserts)))
     return steps
   }
 
-  (steps, looks) = @walk(home, @steps_past_run(home, 0), inserts)
+  (steps, looks) = @walk(home, @steps_past_run(proof_only(path), home, 0), inserts)
   if looks > 2 { @resumes.add(home, steps + u32(Int(inserts)), looks) }
   steps
 }
 
 // Goes on from a step to the first free slot. Returns its step, and how many slots were looked at.
 inline fn Table.walk(edit self, home: u32, from: u32, inserts: Bool) -> (u32, Int) {
+  spec path = quadratic_path(home, (old self).combination.bits)
+  proved require path.is_full_before(from, @taken)
+  claim path.is_search(result.0, inserts, old @taken, @taken)
+  claim path.is_full_before(result.0 + Int(inserts), @taken)
+
   var steps = from, slot = @quadratic_slot(home, steps), looks = 1
   while @is_taken(slot) {
+    invariant slot == path.slot(steps) and path.is_full_before(steps, @taken)
+
+    proof paths.next_slot(path, steps)
     steps += 1
-    slot = (slot +% steps) & @mask
+    slot = @moved(slot, steps)
     looks += 1
 
     // A jump costs several looks, and most runs are too short to repay it.
     if looks & 31 == 6 {
-      steps = @steps_past_run(slot, steps)
+      steps = @steps_past_run(proof_only(path), slot, steps)
       slot = @quadratic_slot(home, steps)
     }
   }
 
+  spec was = @taken
   if inserts {
-    @take_slots(slot >> 6, bit_for(slot))
+    @take_slot(slot)
     @prefetch((slot +% steps +% 1) & @mask)  // This is where the home's next key will look.
   }
 
+  proof bitsets.taking_sets_one_bit(slot, inserts, was, @taken)
   (steps, looks)
 }
 
 inline fn Table.quadratic_slot(self, home: u32, steps: u32) -> u32 {
+  claim result == quadratic_path(home, @combination.bits).slot(steps)
+
+  proof paths.mask_wraps(home + triangular(steps), @combination.bits)
   (home +% u32.wrap(triangle(steps))) & @mask
 }
 
 // If a search has come to full words, returns its first step that's past the end of them.
-inline fn Table.steps_past_run(edit self, slot: u32, steps: u32) -> u32 {
+inline fn Table.steps_past_run(edit self, path: ProofOnly<Path>, slot: u32, steps: u32) -> u32 {
+  proved require path.probing is :quadratic and path.bits == @combination.bits
+  proved require slot == path.slot(steps) and path.is_full_before(steps, @taken)
+  claim path.is_full_before(result, @taken)
+
   if @taken[slot >> 6] != all_taken { return steps }
-  end = u32(64 * @open_word(Int(slot >> 6)))
-  first_triangle_reaching(triangle(steps) + u64((end -% slot) & @mask))
+  open = @open_word(Int(slot >> 6))
+  to_end = (u32(64 * open) -% slot) & @mask
+  proof paths.mask_wraps_sum(u32(64 * open), slot, @combination.bits)
+  past = first_triangle_reaching(triangle(steps) + u64(to_end))
+  proof jump_passes_taken_slots(path, steps, past, open, @taken)
+  past
 }
 
 // 1 + 2 + … + n, which is how far quadratic probing has gone after n steps.
-inline fn triangle(n: u32) -> u64 { u64(n) * (u64(n) + 1) / 2 }
+inline fn triangle(n: u32) -> u64 {
+  claim result == triangular(n)
+
+  u64(n) * (u64(n) + 1) / 2
+}
 
 // Returns the least n whose triangle is at least this distance. The root is within about a half of
 // that, which leaves ample room for rounding.
 inline fn first_triangle_reaching(distance: u64) -> u32 {
+  claim result == 0 or triangular(result - 1) < distance
+
   root = u32((2.0 * F64(Int(distance))).sqrt().to_int() else panic("it's the root of an Int"))
   root + u32(Int(triangle(root) < distance))
 }

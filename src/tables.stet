@@ -6,14 +6,14 @@
 //
 // A bad hash can take n^2 probes on n keys. To count those exactly without making them all, a
 // search jumps over slots that an earlier one found to be taken, and adds them to its count.
-part linear, quadratic, double
+part linear, quadratic, double, proofs/linear, proofs/quadratic
 
 import masks
 import ./bitsets { is_set, only_grows }
 import ./hashes { Hash, PerKey, SlotBits }
 import ./packed { Batch, BatchCount, KeyList, batch_size }
 import ./model { Lookups }
-import ./paths { Path, mask_for, wrapped }
+import ./paths { Path, mask_for, triangular, wrapped }
 import ./resuming { Resumes }
 
 // The cost is the arithmetic that it adds to the hash's, in the same rough cycles.
@@ -77,6 +77,7 @@ pub type Table {
   claim @mask == mask_for(@combination.bits) and @taken.size == word_count(@combination.bits)
   claim are_spare_bits_set(@taken, @combination.bits)
   claim @links.is_empty() or are_links_right(@links, @taken)
+  claim are_resumes_right(@resumes, @taken, @combination.bits)
 
 spec fn word_count(bits: SlotBits) -> Int {
   opaque
@@ -209,6 +210,7 @@ inline fn Table.search_word_first(
   edit extra: PerKey,
 ) {
   proved require starts.fit(@combination.bits)
+  proved require probing is :linear or @combination.bits >= 6
 
   var k: BatchCount = 0
   loop {
@@ -236,6 +238,7 @@ inline fn Table.search_home_words(
   edit extra: PerKey,
 ) -> BatchCount {
   proved require starts.fit(@combination.bits)
+  proved require probing is :linear or @combination.bits >= 6
 
   var at = from
   while at + 4 <= starts.count {
@@ -246,7 +249,7 @@ inline fn Table.search_home_words(
       found = if probing is :linear {
         @find_in_word(word, home, inserts)
       } else {
-        @try_slots(word, in_home_word(home), inserts)
+        @try_home_word(word, home, inserts)
       }
 
       extra[k] = found else return k
@@ -330,7 +333,26 @@ inline fn Table.wrapped_word(self, word: Int) -> WordIndex {
   word & Int(@mask >> 6)
 }
 
-inline fn Table.is_taken(self, slot: u32) -> Bool { (@taken[slot >> 6] >> Int(slot & 63)) & 1 == 1 }
+// The slot that's this far past another.
+inline fn Table.moved(self, slot: u32, by: u32) -> u32 {
+  claim result == wrapped(slot + by, @combination.bits)
+
+  proof paths.mask_wraps_sum(slot, by, @combination.bits)
+  (slot +% by) & @mask
+}
+
+inline fn Table.is_taken(self, slot: u32) -> Bool {
+  claim result == is_set(@taken, slot) and slot < 64 * @taken.size
+
+  (@taken[slot >> 6] >> Int(slot & 63)) & 1 == 1
+}
+
+inline fn Table.take_slot(edit self, slot: u32) {
+  proved require not is_set(@taken, slot)
+  claim bitsets.takes(slot, true, old @taken, @taken)
+
+  @take_slots(slot >> 6, bit_for(slot))
+}
 
 inline fn Table.prefetch(self, slot: u32) { @taken.prefetch(Int(slot >> 6)) }
 
