@@ -8,9 +8,17 @@ part of tables
 pub const step_factor: u64 = 0xd6e8_feb8_6659_fd93
 
 simd fn fill_steps(batch: Batch, bits: SlotBits, edit steps: PerKey) {
+  claim every k in 0..batch_size { steps[k] == model.step_of(batch.keys[k], bits) }
+
   for at in 0..batch_size by 16 {
+    invariant every k in 0..at { steps[k] == model.step_of(batch.keys[k], bits) }
+
     var row = [u64(0); 16]
     for k in 0..16 { row[k] = (batch.keys[at + k] *% step_factor) >> (64 - bits) }
+    prove every k in 0..16 {
+      row[k] < 1 << 32 and u32(row[k]) | 1 == model.step_of(batch.keys[at + k], bits)
+    }
+
     for k in 0..16 { steps[at + k] = u32(row[k]) | 1 }  // An odd step reaches every slot.
   }
 }
@@ -22,22 +30,96 @@ simd fn Table.search_double(
   inserts: Bool,
   edit extra: PerKey,
 ) {
-  var slots = [u32(0); batch_size], moved = [u64(0); batch_size / 64]
+  proved require starts.fit(@combination.bits)
+
+  var slots = [u32(0); batch_size]
+  @find_free_slots(starts, edit slots, edit extra)
+  if not inserts { return }
+  spec first_taken = @taken
+  for k in 0..starts.count {
+    invariant only_grows(first_taken, @taken)
+    invariant every rest in k..batch_size {
+      is_under_way(starts, rest, slots[rest], extra[rest], @combination.bits, first_taken)
+    }
+
+    @taken.prefetch(Int(later[k]))
+    spec was = @taken
+    spec path = double_path(starts, k, @combination.bits)
+    extra[k] = @insert_from(proof_only(path), slots[k], extra[k], starts.steps[k])
+    proof bitsets.taking_sets_one_bit(path.slot(extra[k]), true, was, @taken)
+  }
+}
+
+spec fn double_path(starts: Starts, k: Int, bits: SlotBits) -> Path {
+  require 0 <= k < batch_size
+
+  Path { probing: :double, bits, home: starts.homes[k], step: starts.steps[k] }
+}
+
+// Whether search k has come to this slot in this many steps, and passed only taken ones.
+spec fn is_under_way(
+  starts: Starts,
+  k: Int,
+  slot: u32,
+  steps: u32,
+  bits: SlotBits,
+  taken: [u64],
+) -> Bool {
+  opaque
+
+  require 0 <= k < batch_size
+
+  path = double_path(starts, k, bits)
+  slot == path.slot(steps) and path.is_full_before(steps, taken)
+}
+
+spec fn Table.are_under_way(self, starts: Starts, slots: PerKey, extra: PerKey) -> Bool {
+  every k in 0..batch_size {
+    is_under_way(starts, k, slots[k], extra[k], @combination.bits, @taken)
+  }
+}
+
+// A round moves a search one step on if its slot is taken, and otherwise leaves it.
+spec fn Table.is_round(self, step: u32, from: u32, to: u32, steps_before: u32, steps: u32) -> Bool {
+  if is_set(@taken, from) {
+    to == wrapped(from + step, @combination.bits) and steps == steps_before + 1
+  } else {
+    to == from and steps == steps_before
+  }
+}
+
+proof fn round_goes_on(
+  table: Table,
+  starts: Starts,
+  k: Int,
+  from: u32,
+  to: u32,
+  steps_before: u32,
+  steps: u32,
+) {
+  require 0 <= k < batch_size, table.is_round(starts.steps[k], from, to, steps_before, steps)
+  require is_under_way(starts, k, from, steps_before, table.combination.bits, table.taken)
+  claim is_under_way(starts, k, to, steps, table.combination.bits, table.taken)
+
+  paths.next_slot(double_path(starts, k, table.combination.bits), steps_before)
+}
+
+// Takes each search to the first slot that's free as the table stands.
+inline fn Table.find_free_slots(self, starts: Starts, edit slots: PerKey, edit extra: PerKey) {
+  proved require starts.fit(@combination.bits)
+  claim @are_under_way(starts, slots, extra) and every slot in slots { not is_set(@taken, slot) }
+
+  var moved = [u64(0); batch_size / 64]
   for k in 0..batch_size { (slots[k], extra[k]) = (starts.homes[k], 0) }
 
   // While many searches are unfinished, it's quickest to try them all, with vectors.
-  while @step_all(starts.steps, edit slots, edit extra, edit moved) >= batch_size / 4 {}
-  @finish(starts.steps, moved, edit slots, edit extra)
-  if not inserts { return }
-  for k in 0..starts.count {
-    @taken.prefetch(Int(later[k]))
-    slot = slots[k]
-    if @taken[slot >> 6] & bit_for(slot) == 0 {
-      @take_slots(slot >> 6, bit_for(slot))
-    } else {
-      extra[k] += @insert_further(slot, starts.steps[k])
-    }
+  loop {
+    invariant @are_under_way(starts, slots, extra)
+
+    if @step_all(starts, edit slots, edit extra, edit moved) < batch_size / 4 { break }
   }
+
+  @finish(starts, moved, edit slots, edit extra)
 }
 
 // A bit for each search in a batch.
@@ -46,26 +128,31 @@ type Moved = [u64; batch_size / 64]
 // Moves each search that's at a taken slot one step on, and returns how many those were.
 inline fn Table.step_all(
   self,
-  steps: PerKey,
+  starts: Starts,
   edit slots: PerKey,
   edit extra: PerKey,
   edit moved: Moved,
 ) -> Int {
+  proved require @are_under_way(starts, slots, extra)
+  claim @are_under_way(starts, slots, extra)
+  claim every k in 0..batch_size { is_set(moved, k) or not is_set(@taken, slots[k]) }
+
   var count = 0
   for group in 0..batch_size / 64 {
+    invariant @are_under_way(starts, slots, extra)
+    invariant every k in 0..64 * group { is_set(moved, k) or not is_set(@taken, slots[k]) }
+
     var in_group: u64 = 0
     for quarter in 0..4 {
-      at = 64 * group + 16 * quarter
-      var words = [u64(0); 16], is_full = [u32(0); 16]
-      for k in 0..16 { words[k] = @taken[slots[at + k] >> 6] }
-      for k in 0..16 { is_full[k] = u32((words[k] >> Int(slots[at + k] & 63)) & 1) }
-      for k in 0..16 {
-        step = if is_full[k] != 0 { steps[at + k] } else { 0 }
-        slots[at + k] = (slots[at + k] +% step) & @mask
-        extra[at + k] += is_full[k]
+      invariant @are_under_way(starts, slots, extra)
+      invariant every k in 0..64 * group { is_set(moved, k) or not is_set(@taken, slots[k]) }
+      invariant every k in 64 * group..64 * group + 16 * quarter {
+        has_bit(in_group, k - 64 * group) or not is_set(@taken, slots[k])
       }
 
-      in_group |= u64(masks.bitmask_x16(k => is_full[k] != 0)) << (16 * quarter)
+      in_quarter = @step_sixteen(starts, 64 * group + 16 * quarter, edit slots, edit extra)
+      proof quarter_joins_group(in_group, in_quarter, quarter)
+      in_group |= in_quarter << (16 * quarter)
     }
 
     moved[group] = in_group
@@ -75,27 +162,103 @@ inline fn Table.step_all(
   count
 }
 
-// Takes the searches that just moved to their free slots, in rounds of just those that are left.
-inline fn Table.finish(self, steps: PerKey, moved: Moved, edit slots: PerKey, edit extra: PerKey) {
-  var pending = [u8(0); batch_size], pending_count = 0
-  for group, in_group in moved {
-    var rest = in_group
-    while rest != 0 {
-      k = 64 * group + rest.trailing_zeros()
-      @prefetch(slots[k])
-      pending[pending_count] = u8(k)
-      pending_count += 1
-      rest &= rest - 1
+proof fn quarter_joins_group(in_group: u64, in_quarter: u64, quarter: Int) {
+  require 0 <= quarter < 4
+  claim every k in 0..64 {
+    has_bit(in_group | (in_quarter <<% (16 * quarter)), k)
+      == (has_bit(in_group, k) or has_bit(in_quarter, k - 16 * quarter))
+  } by {
+    cases quarter
+  }
+}
+
+// Does that for the searches from `at` on, and returns a bit for each that moved.
+inline fn Table.step_sixteen(
+  self,
+  starts: Starts,
+  at: Int,
+  edit slots: PerKey,
+  edit extra: PerKey,
+) -> u64 {
+  proved require 0 <= at <= batch_size - 16 and @are_under_way(starts, slots, extra)
+  claim @are_under_way(starts, slots, extra) and result < 1 << 16
+  claim every k in 0..batch_size {
+    if at <= k < at + 16 {
+      has_bit(result, k - at) or not is_set(@taken, slots[k])
+    } else {
+      slots[k] == (old slots)[k]
     }
   }
 
+  spec first_slots = slots
+  var words = [u64(0); 16], is_full = [u32(0); 16]
+  for k in 0..16 {
+    invariant every done in 0..k { @taken.get(slots[at + done] >> 6) == words[done] }
+
+    words[k] = @taken[slots[at + k] >> 6]
+  }
+
+  for k in 0..16 {
+    invariant every done in 0..k { is_full[done] == Int(is_set(@taken, slots[at + done])) }
+
+    is_full[k] = u32((words[k] >> Int(slots[at + k] & 63)) & 1)
+  }
+
+  for k in 0..16 {
+    invariant @are_under_way(starts, slots, extra)
+    invariant every other in 0..batch_size {
+      if not (at <= other < at + k and is_full[other - at] != 0) {
+        slots[other] == first_slots[other]
+      }
+    }
+
+    spec from = slots[at + k]
+    spec steps = extra[at + k]
+    prove from < 1 << @combination.bits
+    step = if is_full[k] != 0 { starts.steps[at + k] } else { 0 }
+    slots[at + k] = @moved(slots[at + k], step)
+    extra[at + k] += is_full[k]
+    proof round_goes_on(self, starts, at + k, from, slots[at + k], steps, extra[at + k])
+  }
+
+  u64(masks.bitmask_x16(k => is_full[k] != 0))
+}
+
+spec fn is_listed(pending: [u8; batch_size], from: Int, to: Int, k: Int) -> Bool {
+  any index in max(from, 0)..min(to, batch_size) { pending[index] == k }
+}
+
+// Takes the searches that just moved to their free slots, in rounds of just those that are left.
+inline fn Table.finish(self, starts: Starts, moved: Moved, edit slots: PerKey, edit extra: PerKey) {
+  proved require @are_under_way(starts, slots, extra)
+  proved require every k in 0..batch_size { is_set(moved, k) or not is_set(@taken, slots[k]) }
+  claim @are_under_way(starts, slots, extra) and every slot in slots { not is_set(@taken, slot) }
+
+  var pending = [u8(0); batch_size]
+  var pending_count = @list_moved(moved, slots, edit pending)
   while pending_count > 0 {
+    invariant @are_under_way(starts, slots, extra)
+    invariant every k in 0..batch_size {
+      is_listed(pending, 0, pending_count, k) or not is_set(@taken, slots[k])
+    }
+
     var still_pending = 0
     for index in 0..pending_count {
+      invariant 0 <= still_pending <= index and @are_under_way(starts, slots, extra)
+      invariant every k in 0..batch_size {
+        is_listed(pending, 0, still_pending, k)
+          or is_listed(pending, index, pending_count, k)
+          or not is_set(@taken, slots[k])
+      }
+
       k = pending[index]
+      spec from = slots[k]
+      spec steps = extra[k]
+      prove from < 1 << @combination.bits
       is_full = u32(Int(@is_taken(slots[k])))
-      slots[k] = (slots[k] +% (steps[k] & (u32(0) -% is_full))) & @mask
+      slots[k] = @moved(slots[k], starts.steps[k] & (u32(0) -% is_full))
       extra[k] += is_full
+      proof round_goes_on(self, starts, k, from, slots[k], steps, extra[k])
       @prefetch(slots[k])
       pending[still_pending] = k
       still_pending += Int(is_full)
@@ -105,14 +268,64 @@ inline fn Table.finish(self, steps: PerKey, moved: Moved, edit slots: PerKey, ed
   }
 }
 
-// Goes from a taken slot to the next free one and takes that. Returns the number of steps.
-inline fn Table.insert_further(edit self, from: u32, step: u32) -> u32 {
-  var slot = (from +% step) & @mask, steps: u32 = 1
+// Lists the searches that moved and prefetches their slots. Returns how many they are.
+inline fn Table.list_moved(
+  self,
+  moved: Moved,
+  slots: PerKey,
+  edit pending: [u8; batch_size],
+) -> Int {
+  claim every k in 0..batch_size {
+    if is_set(moved, k) { is_listed(pending, 0, result, k) }
+  }
+
+  var count = 0
+  for group, in_group in moved {
+    invariant count >= 0 and every k in 0..64 * group {
+      if is_set(moved, k) { is_listed(pending, 0, count, k) }
+    }
+
+    var rest = in_group
+    while rest != 0 {
+      invariant count >= 0 and every k in 0..64 * group + 64 {
+        if is_set(moved, k) {
+          is_listed(pending, 0, count, k) or has_bit(rest, k - 64 * group)
+        }
+      }
+
+      proof bitsets.lowest_bit_is_first(rest)
+      k = 64 * group + rest.trailing_zeros()
+      @prefetch(slots[k])
+      pending[count] = u8(k)
+      count += 1
+      rest &= rest - 1
+    }
+  }
+
+  count
+}
+
+// Goes on from a slot to the first that's free, and takes that. Returns the search's steps in all.
+inline fn Table.insert_from(
+  edit self,
+  path: ProofOnly<Path>,
+  from: u32,
+  steps_so_far: u32,
+  step: u32,
+) -> u32 {
+  proved require path.probing is :double and path.bits == @combination.bits and path.step == step
+  proved require from == path.slot(steps_so_far) and path.is_full_before(steps_so_far, @taken)
+  claim path.is_search(result, true, old @taken, @taken)
+
+  var slot = from, steps = steps_so_far
   while @is_taken(slot) {
-    slot = (slot +% step) & @mask
+    invariant slot == path.slot(steps) and path.is_full_before(steps, @taken)
+
+    proof paths.next_slot(path, steps)
+    slot = @moved(slot, step)
     steps += 1
   }
 
-  @take_slots(slot >> 6, bit_for(slot))
+  @take_slot(slot)
   steps
 }
