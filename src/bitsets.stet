@@ -21,6 +21,10 @@ pub proof fn setting_only_grows(words: [u64], index: Int, bits: u64) {
   }
 }
 
+pub proof fn joining_words(a: u64, b: u64) {
+  claim every k in 0..64 { has_bit(a | b, k) == (has_bit(a, k) or has_bit(b, k)) }
+}
+
 // Whether this bit was clear, and `now` is the same but that it's set if `sets` is true.
 pub spec fn takes(at: Int, sets: Bool, was: [u64], now: [u64]) -> Bool {
   0 <= at < 64 * was.size

@@ -1,5 +1,6 @@
 // The family of hash functions. Each takes a key to its home slot, which is where probing starts.
 import ./packed { Batch, batch_size }
+import ./paths { wrapped }
 
 // A table has 2^bits slots.
 pub type SlotBits = Int where 1 <= it <= 32
@@ -60,6 +61,17 @@ pub fn Hash.keeps_low_bits(self) -> Bool {
     :multiply_low | :multiply_rotate | :multiply_fold | :murmur => true
     :multiply_top | :xor_multiply => false
   }
+}
+
+pub proof fn low_bits_are_kept(hash: Hash, key: u64, large: SlotBits, small: SlotBits) {
+  require hash.keeps_low_bits(), small <= large
+  claim home_of(hash, key, small) == wrapped(home_of(hash, key, large), small)
+
+  (wide, narrow) = ((u64(1) << large) - 1, (u64(1) << small) - 1)
+  prove wide & narrow == narrow
+  prove every mixed: u64 { (mixed & wide) & narrow == mixed & narrow }
+  prove hash.slot(key, small) == hash.slot(key, large) & narrow by { cases hash }
+  paths.mask_wraps(home_of(hash, key, large), small)
 }
 
 // A slot, or a count that's less than the number of slots, for each key in a batch.

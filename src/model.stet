@@ -127,22 +127,52 @@ pub proof fn search_is_plain(lookups: Lookups, at: Int, steps: u32, was: [u64], 
       table_of(combination, stored, at + 1),
       contents.with_entry(path.slot(steps), key),
     )
-    keys_stay_put(combination, stored, at + 1, stored.size)
-    last_step_is(steps, table_of(combination, stored, stored.size), path, key, 0)
+    hit_retraces_insert(combination, stored, at)
   }
 }
 
 pub spec fn ends_after(steps: Int, contents: Contents, path: Path, key: u64) -> Bool {
-  (every earlier in 0..steps { holds_another_key(contents, path.slot(earlier), key) })
-    and not holds_another_key(contents, path.slot(steps), key)
+  0 <= steps <= endless
+    and (every earlier in 0..steps { holds_another_key(contents, path.slot(earlier), key) })
+    and (steps == endless or not holds_another_key(contents, path.slot(steps), key))
 }
 
 pub proof fn last_step_is(steps: Int, contents: Contents, path: Path, key: u64, from: Int) {
-  require 0 <= from <= steps < endless, ends_after(steps, contents, path, key)
+  require 0 <= from <= steps, ends_after(steps, contents, path, key)
   claim last_step(contents, path, key, from) == steps
   decreases steps - from
 
   if from < steps { last_step_is(steps, contents, path, key, from + 1) }
+}
+
+pub proof fn last_step_ends(contents: Contents, path: Path, key: u64, from: Int) {
+  require 0 <= from <= endless
+  require every earlier in 0..from { holds_another_key(contents, path.slot(earlier), key) }
+  claim ends_after(last_step(contents, path, key, from), contents, path, key)
+  decreases endless - from
+
+  if from < endless and holds_another_key(contents, path.slot(from), key) {
+    last_step_ends(contents, path, key, from + 1)
+  }
+}
+
+// How many steps one of the keys takes as it goes in.
+pub spec fn insert_steps(combination: Combination, keys: [u64], at: Int) -> Int {
+  require 0 <= at < keys.size
+
+  last_step(table_of(combination, keys, at), path_of(combination, keys[at]), keys[at], 0)
+}
+
+pub proof fn hit_retraces_insert(combination: Combination, keys: [u64], at: Int) {
+  require 0 <= at < keys.size
+  claim probes(combination, keys, keys[at]) == 1 + insert_steps(combination, keys, at)
+
+  (path, steps) = (path_of(combination, keys[at]), insert_steps(combination, keys, at))
+  last_step_ends(table_of(combination, keys, at), path, keys[at], 0)
+  keys_stay_put(combination, keys, at, keys.size)
+  keys_stay_put(combination, keys, at + 1, keys.size)
+  prove steps == endless or table_of(combination, keys, at + 1).get(path.slot(steps)) == keys[at]
+  last_step_is(steps, table_of(combination, keys, keys.size), path, keys[at], 0)
 }
 
 pub proof fn only_its_keys_are_in(combination: Combination, keys: [u64], count: Int, other: u64) {

@@ -94,3 +94,18 @@ pub proof fn triangles_grow(n: Int) {
 
   if n > 0 { triangles_grow(n - 1) }
 }
+
+pub proof fn wrapping_to_fewer_bits(position: Int, large: SlotBits, small: SlotBits) {
+  require small <= large
+  claim wrapped(wrapped(position, large), small) == wrapped(position, small)
+  decreases large
+
+  if small < large {
+    prove wrapped(wrapped(position, large), large - 1) == wrapped(position, large - 1) by {
+      cases large
+    }
+
+    wrapping_to_fewer_bits(position, large - 1, small)
+    wrapping_to_fewer_bits(wrapped(position, large), large - 1, small)
+  }
+}

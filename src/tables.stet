@@ -6,7 +6,7 @@
 //
 // A bad hash can take n^2 probes on n keys. To count those exactly without making them all, a
 // search jumps over slots that an earlier one found to be taken, and adds them to its count.
-part linear, quadratic, double, proofs/linear, proofs/quadratic
+part linear, quadratic, double, converting, proofs/linear, proofs/quadratic, proofs/converting
 
 import masks
 import ./bitsets { is_set, only_grows }
@@ -69,6 +69,8 @@ pub type Table {
   // Slot s is bit s % 64 of word s / 64. In a table of under 64 slots, the spare bits are set.
   taken: List<u64>,
 
+  pub readonly stored: ProofOnly<List<u64>> = proof_only([]),
+
   // The shortcuts, which never change a count.
   links: List<i32> = [],
   resumes: Resumes = Resumes(),
@@ -78,6 +80,11 @@ pub type Table {
   claim are_spare_bits_set(@taken, @combination.bits)
   claim @links.is_empty() or are_links_right(@links, @taken)
   claim are_resumes_right(@resumes, @taken, @combination.bits)
+
+// Whether just the slots are taken that the stored keys fill in the plain table.
+pub spec fn Table.is_plain(self) -> Bool {
+  model.mirrors(@taken, model.table_of(@combination, @stored, @stored.size), @combination.bits)
+}
 
 spec fn word_count(bits: SlotBits) -> Int {
   opaque
@@ -259,46 +266,6 @@ inline fn Table.search_home_words(
   }
 
   at
-}
-
-// Turns this into the table that the same keys would build with another combination, and returns
-// true, if it's plain that each key would take the same probes there. `has_collisions` says whether
-// any took more than one. If this returns false, the table is as it was.
-pub fn Table.convert(edit self, other: Combination, has_collisions: Bool) -> Bool {
-  if other.hash != @combination.hash or other.bits > @combination.bits { return false }
-  if has_collisions and other.probing != @combination.probing { return false }
-  stored = @combination.slots() - @free_slots
-  if other.bits < @combination.bits {
-    if not other.hash.keeps_low_bits() or other.bits < 6 or other.slots() <= stored { return false }
-    words = other.slots() / 64
-    if has_collisions {
-      // No search left the smaller table, or it would have taken a slot beyond it. But double
-      // hashing's steps depend on the size.
-      if other.probing is :double or @taken[words..].any(word => word != 0) { return false }
-    } else if has_overlap(@taken, words) {
-      return false
-    }
-
-    for at in words..@taken.size { @taken[at & (words - 1)] |= @taken[at] }
-    @taken.truncate(words)
-    (@links, @resumes) = ([], Resumes())
-  }
-
-  (@combination, @mask, @free_slots) = (other, u32(other.slots() - 1), other.slots() - stored)
-  true
-}
-
-// Whether two taken slots would be the same one if the table were folded down to this many words.
-fn has_overlap(taken: [u64], words: Size) -> Bool {
-  for first in 0..words {
-    var folded: u64 = 0
-    for at in first..taken.size by words {
-      if folded & taken[at] != 0 { return true }
-      folded |= taken[at]
-    }
-  }
-
-  false
 }
 
 // Returns a bit for each slot, set if a run starts there.

@@ -1,0 +1,212 @@
+// Why a table that's folded down, or given another probing order, is that combination's own.
+part of tables
+
+proof fn next_in_column(at: Int, words: Int) {
+  require at >= 0, words > 0
+  claim (at + words) % words == at % words
+  claim every between in at + 1..at + words { between % words != at % words }
+}
+
+proof fn empty_words_never_overlap(taken: [u64], words: Int) {
+  require 0 < words <= taken.size, every at in words..taken.size { taken[at] == 0 }
+  claim every at in 0..taken.size { is_apart(taken, at, words) }
+}
+
+// Whether each taken slot of a large table becomes its own slot of a small one, which has no
+// others.
+spec fn is_clean_fold(was: [u64], now: [u64], large: SlotBits, small: SlotBits) -> Bool {
+  (every slot in 0..1 << large { not is_set(was, slot) or is_set(now, wrapped(slot, small)) })
+    and (every folded in 0..1 << small {
+      if is_set(now, folded) {
+        any slot in 0..1 << large { is_set(was, slot) and wrapped(slot, small) == folded }
+      }
+    })
+    and every slot in 0..1 << large {
+      every other in 0..slot {
+        if is_set(was, slot) and is_set(was, other) {
+          wrapped(slot, small) != wrapped(other, small)
+        }
+      }
+    }
+}
+
+proof fn words_fold_as_slots_do(was: [u64], now: [u64], large: SlotBits, small: SlotBits) {
+  require 6 <= small < large, was.size == word_count(large), now.size == word_count(small)
+  require is_folded(was, was.size, now.size, now)
+  require every at in 0..was.size { is_apart(was, at, now.size) }
+  claim is_clean_fold(was, now, large, small)
+
+  words = now.size
+  prove every slot in 0..1 << large {
+    wrapped(slot, small) / 64 == slot / 64 % words and wrapped(slot, small) % 64 == slot % 64
+  } by {
+    slot_in_word(slot / 64, slot % 64, small)
+  }
+
+  prove every slot in 0..1 << large {
+    if is_set(was, slot) { is_set(now, wrapped(slot, small)) }
+  } by {
+    prove folds_onto(was, was.size, words, slot / 64 % words, slot % 64)
+  }
+
+  prove every folded in 0..1 << small {
+    if is_set(now, folded) {
+      any slot in 0..1 << large { is_set(was, slot) and wrapped(slot, small) == folded }
+    }
+  } by {
+    prove folds_onto(was, was.size, words, folded / 64, folded % 64)
+    prove every at in 0..was.size {
+      if at % words == folded / 64 and has_bit(was[at], folded % 64) {
+        is_set(was, 64 * at + folded % 64) and wrapped(64 * at + folded % 64, small) == folded
+      }
+    }
+  }
+
+  prove every slot in 0..1 << large {
+    every other in 0..slot {
+      if is_set(was, slot) and is_set(was, other) { wrapped(slot, small) != wrapped(other, small) }
+    }
+  } by {
+    prove is_apart(was, slot / 64, words)
+  }
+}
+
+proof fn folded_table_is_plain(
+  large: Combination,
+  small: Combination,
+  stored: [u64],
+  was: [u64],
+  now: [u64],
+) {
+  require small.hash == large.hash, small.bits <= large.bits
+  require if small.bits == large.bits {
+    now == was
+  } else {
+    small.hash.keeps_low_bits() and is_clean_fold(was, now, large.bits, small.bits)
+  }
+
+  require small == large
+    or small.probing == large.probing and small.probing is not :double
+    or are_all_at_home(large, stored)
+  require model.mirrors(was, model.table_of(large, stored, stored.size), large.bits)
+  claim model.mirrors(now, model.table_of(small, stored, stored.size), small.bits)
+  claim take_same_probes(small, large, stored)
+
+  prove is_clean_fold(was, now, large.bits, small.bits)
+  prove every at in 0..stored.size { is_path_folded(large, small, stored, at) } by {
+    path_folds(large, small, stored, at)
+  }
+
+  prove are_folded_apart(model.table_of(large, stored, stored.size), large.bits, small.bits)
+
+  keys_go_in_alike(large, small, stored, stored.size)
+  prove every at in 0..stored.size {
+    model.probes(small, stored, stored[at]) == model.probes(large, stored, stored[at])
+  } by {
+    model.hit_retraces_insert(small, stored, at)
+    model.hit_retraces_insert(large, stored, at)
+  }
+}
+
+// Whether a key looks at the same slots in both tables, but for folding, as far as it has to go.
+spec fn is_path_folded(large: Combination, small: Combination, stored: [u64], at: Int) -> Bool {
+  0 <= at < stored.size and every step in 0..model.insert_steps(large, stored, at) + 1 {
+    model.path_of(small, stored[at]).slot(step)
+      == wrapped(model.path_of(large, stored[at]).slot(step), small.bits)
+  }
+}
+
+proof fn path_folds(large: Combination, small: Combination, stored: [u64], at: Int) {
+  require 0 <= at < stored.size, small.hash == large.hash
+  require small.bits == large.bits or small.bits < large.bits and small.hash.keeps_low_bits()
+  require small == large
+    or small.probing == large.probing and small.probing is not :double
+    or model.probes(large, stored, stored[at]) == 1
+  claim is_path_folded(large, small, stored, at)
+
+  (path, folded) = (model.path_of(large, stored[at]), model.path_of(small, stored[at]))
+  model.hit_retraces_insert(large, stored, at)
+  if small.bits < large.bits {
+    hashes.low_bits_are_kept(large.hash, stored[at], large.bits, small.bits)
+  }
+
+  prove folded.home == wrapped(path.home, small.bits)
+  prove every step in 0..model.insert_steps(large, stored, at) + 1 {
+    folded.slot(step) == wrapped(path.slot(step), small.bits)
+  } by {
+    prove folded.offset(step) == path.offset(step)
+    paths.wrapping_twice(path.home, path.offset(step), small.bits)
+    paths.wrapping_to_fewer_bits(path.home + path.offset(step), large.bits, small.bits)
+  }
+}
+
+spec fn are_folded_apart(contents: model.Contents, large: SlotBits, small: SlotBits) -> Bool {
+  every slot in 0..1 << large {
+    every other in 0..1 << large {
+      if contents.has(slot)
+          and contents.has(other)
+          and wrapped(slot, small) == wrapped(other, small) {
+        slot == other
+      }
+    }
+  }
+}
+
+// Whether the small table has what the large one has so far, in the slots that will end up full.
+spec fn are_alike(large: Combination, small: Combination, stored: [u64], count: Int) -> Bool {
+  full = model.table_of(large, stored, stored.size)
+  (in_large, in_small) =
+    (model.table_of(large, stored, count), model.table_of(small, stored, count))
+  (every slot in 0..1 << large.bits {
+    if full.has(slot) {
+      in_small.get(wrapped(slot, small.bits)) == in_large.get(slot)
+    }
+  })
+    and every folded in 0..1 << small.bits {
+      if in_small.has(folded) {
+        any slot in 0..1 << large.bits { full.has(slot) and wrapped(slot, small.bits) == folded }
+      }
+    }
+}
+
+proof fn keys_go_in_alike(large: Combination, small: Combination, stored: [u64], count: Int) {
+  spec full = model.table_of(large, stored, stored.size)
+
+  require 0 <= count <= stored.size, are_folded_apart(full, large.bits, small.bits)
+  require every at in 0..stored.size { is_path_folded(large, small, stored, at) }
+
+  claim are_alike(large, small, stored, count)
+  claim every at in 0..count {
+    model.insert_steps(small, stored, at) == model.insert_steps(large, stored, at)
+  }
+
+  decreases count
+
+  if count > 0 {
+    keys_go_in_alike(large, small, stored, count - 1)
+    key_goes_in_alike(large, small, stored, count - 1)
+  }
+}
+
+proof fn key_goes_in_alike(large: Combination, small: Combination, stored: [u64], at: Int) {
+  spec full = model.table_of(large, stored, stored.size)
+
+  require 0 <= at < stored.size, are_folded_apart(full, large.bits, small.bits)
+  require is_path_folded(large, small, stored, at), are_alike(large, small, stored, at)
+
+  claim are_alike(large, small, stored, at + 1)
+  claim model.insert_steps(small, stored, at) == model.insert_steps(large, stored, at)
+
+  (key, steps) = (stored[at], model.insert_steps(large, stored, at))
+  (path, folded) = (model.path_of(large, key), model.path_of(small, key))
+  (in_large, in_small) = (model.table_of(large, stored, at), model.table_of(small, stored, at))
+  model.last_step_ends(in_large, path, key, 0)
+  model.keys_stay_put(large, stored, at, stored.size)
+  model.keys_stay_put(large, stored, at + 1, stored.size)
+  prove model.table_of(large, stored, at + 1).has(path.slot(steps))
+  prove every step in 0..steps + 1 {
+    full.has(path.slot(step)) and in_small.get(folded.slot(step)) == in_large.get(path.slot(step))
+  }
+
+  model.last_step_is(steps, in_small, folded, key, 0)
+}
