@@ -3,6 +3,7 @@
 import parallel
 import ./blame { Blame }
 import ./hashes { SlotBits }
+import ./model
 import ./packed { KeyList, batch_size }
 import ./residents { Residents }
 import ./tables { Combination, Run, Table }
@@ -26,6 +27,7 @@ pub fn homes_by_chance(key_count: Size, bits: SlotBits) -> Int {
 
 pub fn survey(combination: Combination, keys: KeyList, misses: KeyList) -> Survey {
   require 0 < keys.count() < combination.slots()
+  proved require model.can_be_measured(keys.keys, misses.keys)
 
   (worst, (home_count, varying_slot_bits)) = parallel.both_complete(
     () => worst_clusters(combination, keys, misses),
@@ -38,11 +40,10 @@ pub fn survey(combination: Combination, keys: KeyList, misses: KeyList) -> Surve
 // A trial keeps only its totals, so this builds the table again to find its runs, and then once
 // more to charge each key's probes to its run.
 fn worst_clusters(combination: Combination, keys: KeyList, misses: KeyList) -> List<Cluster> {
-  var table = Table.new(combination), has_collisions = false
-  table.insert(keys, (_, extras) => {
-    has_collisions = has_collisions or extras.total_and_most().0 > 0
-  })
+  proved require model.can_be_measured(keys.keys, misses.keys)
 
+  var table = Table.new(combination)
+  has_collisions = table.insert(keys, (_, _) => {}).total > 0
   var blame = Blame(table.run_starts())
   if has_collisions {
     table.clear()
@@ -66,6 +67,8 @@ fn worst_clusters(combination: Combination, keys: KeyList, misses: KeyList) -> L
 }
 
 fn extra_miss_probes(edit table: Table, runs: [Run], misses: KeyList) -> List<Int> {
+  proved require table.is_plain() and model.are_absent(misses.keys, table.stored)
+
   var totals = List.filled(runs.size, 0)
   mask = u32(table.combination.slots() - 1)
   table.miss(misses, (homes, extras) => {

@@ -30,13 +30,19 @@ simd fn Table.search_double(
   inserts: Bool,
   edit extra: PerKey,
 ) {
-  proved require starts.fit(@combination.bits)
+  proved require @is_ready(starts, 0, inserts) and @combination.probing is :double
+  claim @has_searched(starts, inserts, extra)
 
   var slots = [u32(0); batch_size]
   @find_free_slots(starts, edit slots, edit extra)
-  if not inserts { return }
+  if not inserts {
+    proof misses_are_done(self, starts, slots, extra, starts.count)
+    return
+  }
+
   spec first_taken = @taken
   for k in 0..starts.count {
+    invariant @is_ready(starts, k, true) and starts.are_counted(k, extra)
     invariant only_grows(first_taken, @taken)
     invariant every rest in k..batch_size {
       is_under_way(starts, rest, slots[rest], extra[rest], @combination.bits, first_taken)
@@ -47,6 +53,22 @@ simd fn Table.search_double(
     spec path = double_path(starts, k, @combination.bits)
     extra[k] = @insert_from(proof_only(path), slots[k], extra[k], starts.steps[k])
     proof bitsets.taking_sets_one_bit(path.slot(extra[k]), true, was, @taken)
+    proof next_search(starts, k, extra[k], was, @taken)
+  }
+}
+
+proof fn misses_are_done(table: Table, starts: Starts, slots: PerKey, extra: PerKey, count: Int) {
+  require 0 <= count <= starts.count, table.combination.probing is :double
+  require table.is_ready(starts, 0, false), table.are_under_way(starts, slots, extra)
+  require every slot in slots { not is_set(table.taken, slot) }
+  claim starts.are_counted(count, extra)
+  decreases count
+
+  if count > 0 {
+    misses_are_done(table, starts, slots, extra, count - 1)
+    k = count - 1
+    prove is_under_way(starts, k, slots[k], extra[k], table.combination.bits, table.taken)
+    next_search(starts, k, extra[k], table.taken, table.taken)
   }
 }
 

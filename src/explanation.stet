@@ -4,6 +4,7 @@ import ./causes { Cause }
 import ./clusters { Cluster, Survey }
 import ./hashes { Hash, SlotBits }
 import ./influence { Influence }
+import ./model
 import ./packed { KeyList }
 import ./patterns { Pattern }
 import ./report
@@ -62,6 +63,8 @@ pub fn worst_clusters(
   misses: KeyList,
   pattern: Pattern,
 ) -> Text {
+  proved require model.can_be_measured(keys.keys, misses.keys)
+
   (hash, bits) = (trial.combination.hash, trial.combination.bits)
   survey = clusters.survey(trial.combination, keys, misses)
   weak_bits = Influence.of(hash, bits, influence.sample(keys)).weak

@@ -8,14 +8,19 @@ simd fn Table.search_linear(
   inserts: Bool,
   edit extra: PerKey,
 ) {
-  proved require starts.fit(@combination.bits)
+  proved require @is_ready(starts, 0, inserts) and @combination.probing is :linear
+  claim @has_searched(starts, inserts, extra)
 
   // This leaves each search's slot in `extra`, counted from the start of its home's word.
   specialized(inserts, is_insert => {
     if @are_searches_far {
       for k in 0..starts.count {
+        invariant @is_ready(starts, k, is_insert) and starts.are_found(k, extra)
+
+        spec was = @taken
         @taken.prefetch(Int(later[k]))
         extra[k] = @find_linear(starts.homes[k], is_insert)
+        proof next_search(starts, k, starts.steps_in(k, extra[k]), was, @taken)
       }
     } else {
       @search_word_first(:linear, starts, later, is_insert, edit extra)
@@ -23,7 +28,13 @@ simd fn Table.search_linear(
   })
 
   @are_searches_far = count_over(extra, 63) > batch_size / 8
-  for k in 0..batch_size { extra[k] = (extra[k] -% (starts.homes[k] & 63)) & @mask }
+  for k in 0..batch_size {
+    invariant every at in 0..starts.count {
+      starts.plain_steps(at) == if at < k { extra[at] } else { starts.steps_in(at, extra[at]) }
+    }
+
+    extra[k] = (extra[k] -% (starts.homes[k] & 63)) & @mask
+  }
 }
 
 // The steps to a slot that's counted from the start of its home's word.

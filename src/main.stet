@@ -11,6 +11,7 @@ import ./hashes { Hash, SlotBits }
 import ./keys { Keys, Notation }
 import ./lines { Joiner, Piece }
 import ./misses { Misses }
+import ./model
 import ./patterns { Pattern }
 import ./report
 import ./tables { Probing }
@@ -112,6 +113,8 @@ fn read_long_file(file: io.File, size: Size, notation: Notation) -> Joiner {
 }
 
 fn choose_misses(options: Options, stored: Keys, pattern: Pattern) -> Misses {
+  claim if succeeds { model.are_absent(result.list.keys, stored.list.keys) }
+
   file = options.misses else return misses.made_up(stored, pattern)
   absent = misses.given(stored, read_keys(file.path(), file.text(), options.notation()))
   if absent.list.count() == 0 {
@@ -145,7 +148,7 @@ fn chosen_or_all<T: Key + Copy>(chosen: [T], all: [T]) -> List<T> {
 }
 
 // What was tried, and what came of it.
-data Fitting {
+type Fitting {
   stored: Keys,
   pattern: Pattern,
   absent: Misses,
@@ -154,6 +157,7 @@ data Fitting {
   limit: Limit,
   chosen: Trial?,
 }
+  claim model.are_absent(@absent.list.keys, @stored.list.keys)
 
 fn fit(options: Options) -> Fitting {
   name = if options.file?.file() is some(file) { "{file.text()}" } else { "standard input" }

@@ -1,6 +1,7 @@
 // The absent keys that each table is asked for.
 import random
 import ./keys { Keys }
+import ./model { are_absent }
 import ./packed { KeyList, kept_in }
 import ./patterns { Pattern }
 import ./sieves
@@ -13,10 +14,6 @@ pub type Source =
   | made_up(continuing: Size)            // The others are random.
 
 pub data Misses { list: KeyList, source: Source }
-
-pub spec fn are_absent(misses: [u64], stored: [u64]) -> Bool {
-  every key in misses { not stored.has(key) }
-}
 
 // Takes the misses from the programmer's own keys.
 pub fn given(stored: Keys, take wanted: Keys) -> Misses {

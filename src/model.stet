@@ -83,6 +83,15 @@ pub spec fn mirrors(taken: [u64], contents: Contents, bits: SlotBits) -> Bool {
   every slot in 0..1 << bits { is_set(taken, slot) == contents.has(slot) }
 }
 
+pub spec fn are_absent(misses: [u64], stored: [u64]) -> Bool {
+  every key in misses { not stored.has(key) }
+}
+
+// The counts are only right for distinct keys, and for misses that aren't among them.
+pub spec fn can_be_measured(keys: [u64], misses: [u64]) -> Bool {
+  keys.all_distinct(key => key) and are_absent(misses, keys)
+}
+
 // One pass over some keys, which either fills a table or misses in it.
 pub spec data Lookups {
   combination: Combination,
@@ -96,7 +105,7 @@ pub spec fn Lookups.are_fair(self) -> Bool {
   if @inserts {
     identical(@keys, @stored) and @keys.all_distinct(key => key)
   } else {
-    every key in @keys { not @stored.has(key) }
+    are_absent(@keys, @stored)
   }
 }
 

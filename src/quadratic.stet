@@ -12,7 +12,8 @@ fn Table.search_quadratic(
   inserts: Bool,
   edit extra: PerKey,
 ) {
-  proved require starts.fit(@combination.bits)
+  proved require @is_ready(starts, 0, inserts) and @combination.probing is :quadratic
+  claim @has_searched(starts, inserts, extra)
 
   // The masks can't wrap around a table that's smaller than a word.
   if @are_searches_far or @combination.bits < 6 {
@@ -51,7 +52,8 @@ simd fn Table.search_near(
   inserts: Bool,
   edit extra: PerKey,
 ) {
-  proved require starts.fit(@combination.bits) and @combination.bits >= 6
+  proved require @is_ready(starts, 0, inserts) and @can_use_words(:quadratic)
+  claim @has_searched(starts, inserts, extra)
 
   specialized(
     inserts,
@@ -129,10 +131,17 @@ fn Table.find_one_far(edit self, home: u32, inserts: Bool) -> u32 {
 }
 
 simd fn Table.search_far(edit self, starts: Starts, inserts: Bool, edit extra: PerKey) {
-  proved require starts.fit(@combination.bits)
+  proved require @is_ready(starts, 0, inserts) and @combination.probing is :quadratic
+  claim @has_searched(starts, inserts, extra)
 
   specialized(inserts, is_insert => {
-    for k in 0..starts.count { extra[k] = @find_far(starts.homes[k], is_insert) }
+    for k in 0..starts.count {
+      invariant @is_ready(starts, k, is_insert) and starts.are_counted(k, extra)
+
+      spec was = @taken
+      extra[k] = @find_far(starts.homes[k], is_insert)
+      proof next_search(starts, k, extra[k], was, @taken)
+    }
   })
 }
 

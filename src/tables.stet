@@ -6,7 +6,14 @@
 //
 // A bad hash can take n^2 probes on n keys. To count those exactly without making them all, a
 // search jumps over slots that an earlier one found to be taken, and adds them to its count.
-part linear, quadratic, double, converting, proofs/linear, proofs/quadratic, proofs/converting
+part linear
+part quadratic
+part double
+part converting
+part proofs/batches
+part proofs/linear
+part proofs/quadratic
+part proofs/converting
 
 import masks
 import ./bitsets { is_set, only_grows }
@@ -35,23 +42,39 @@ data Starts {
   homes: PerKey = [0; batch_size],
   words: PerKey = [0; batch_size],  // The word that has each home.
   steps: PerKey = [0; batch_size],
-}
-
-spec fn Starts.fit(self, bits: SlotBits) -> Bool {
-  every k in 0..batch_size { @homes[k] < 1 << bits and @words[k] == @homes[k] >> 6 }
+  stretch: ProofOnly<Stretch>,
 }
 
 // How many probes each search in a batch took after its first. Past the end of the batch, it's 0.
 pub data Extras { probes: PerKey = [0; batch_size] }
 
 pub simd fn Extras.total_and_most(self) -> (Int, Int) {
+  claim result.0 == sum_of(@probes, batch_size) and result.1 == most_of(@probes, batch_size)
+
   var total: u64 = 0, most: u32 = 0
-  for extra in @probes {
+  for k, extra in @probes {
+    invariant total == sum_of(@probes, k) and most == most_of(@probes, k)
+
     total += u64(extra)
     most = max(most, extra)
   }
 
   (Int(total), Int(most))
+}
+
+// The probes that lookups took after their first: in all, and the most for any one.
+pub data Tally { total: Int = 0, most: Int = 0 }
+
+// Whether it has the plain table's counts for the first `count` of these lookups.
+pub spec fn Tally.is_exact(
+  self,
+  combination: Combination,
+  stored: [u64],
+  keys: [u64],
+  count: Int,
+) -> Bool {
+  count + @total == model.total_probes(combination, stored, keys, count)
+    and 1 + @most == model.most_probes(combination, stored, keys, count)
 }
 
 // Full slots with an empty one at each end. They may wrap around the end of the table.
@@ -113,60 +136,89 @@ inline fn Table.take_slots(edit self, word: u32, slots: u64) {
 }
 
 pub fn Table.new(combination: Combination) -> Table {
+  claim result.combination == combination and result.stored.is_empty() and result.is_plain()
+
   Table.empty(combination, List.filled(combination.slots().ceil_div(64), 0))
 }
 
 // Removes every key, and keeps the memory.
 pub fn Table.clear(edit self) {
+  claim @combination == old @combination and @stored.is_empty() and @is_plain()
+
   @taken.fill(0)
   self = Table.empty(@combination, replace(edit @taken, []))
 }
 
 fn Table.empty(combination: Combination, take taken: List<u64>) -> Table {
-  proved require taken.size == word_count(combination.bits)
+  proved require taken.size == word_count(combination.bits) and every word in taken { word == 0 }
+  claim result.combination == combination and result.stored.is_empty() and result.is_plain()
 
   slots = combination.slots()
   if slots < 64 { taken[0] = all_taken <<% slots }
   Table { combination, mask: u32(slots - 1), free_slots: slots, taken }
 }
 
-// Adds keys that aren't in the table yet, in order, and gives `visit` each batch's homes and extra
+// Fills an empty table with distinct keys, in order, and gives `visit` each batch's homes and extra
 // probes. One slot has to stay empty, or a miss would never end.
-pub fn Table.insert(edit self, keys: KeyList, visit: fn([u32], Extras)) {
+pub fn Table.insert(edit self, keys: KeyList, visit: fn([u32], Extras)) -> ignorable Tally {
   require @free_slots > keys.count()
+  proved require @stored.is_empty() and @is_plain() and keys.keys.all_distinct(key => key)
+  claim @combination == old @combination and @stored == keys.keys and @is_plain()
+  claim result.is_exact(@combination, keys.keys, keys.keys, keys.keys.size)
 
-  @search(keys, true, visit)
+  @stored = keys.keys
+  tally = @search(keys, true, visit)
   @free_slots -= keys.count()
+  tally
 }
 
 // Looks up keys that aren't in the table. This edits only the shortcuts.
-pub fn Table.miss(edit self, keys: KeyList, visit: fn([u32], Extras)) {
+pub fn Table.miss(edit self, keys: KeyList, visit: fn([u32], Extras)) -> ignorable Tally {
+  proved require @is_plain() and model.are_absent(keys.keys, @stored)
+  claim @combination == old @combination and @stored == old @stored and @is_plain()
+  claim result.is_exact(@combination, @stored, keys.keys, keys.keys.size)
+
   @search(keys, false, visit)
 }
 
 // A large table isn't in the cache. So each batch is hashed a turn early, and its home slots are
 // fetched during the searches of the one before.
-inline fn Table.search(edit self, keys: KeyList, inserts: Bool, visit: fn([u32], Extras)) {
-  var starts = [Starts {}; 2], extras = Extras {}, batch = Batch {}
+inline fn Table.search(edit self, keys: KeyList, inserts: Bool, visit: fn([u32], Extras)) -> Tally {
+  spec lookups = (old self).lookups(keys.keys, inserts)
+  proved require lookups.are_fair() and lookups.have_reached(0, @taken)
+  claim lookups.have_reached(keys.keys.size, @taken)
+  claim result.is_exact(@combination, @stored, keys.keys, keys.keys.size)
+
+  var starts = [Starts { stretch: proof_only(Stretch { lookups, first: 0 }) }; 2]
+  var batch = Batch {}, extras = Extras {}, tally = Tally {}
   for turn in 0..keys.batch_count() {
-    invariant starts[turn % 2].fit(@combination.bits)
+    spec waiting = starts[turn % 2]
+
+    invariant identical(waiting.stretch.lookups, lookups) and @is_ready(waiting, 0, inserts)
+    invariant waiting.stretch.first + waiting.count == keys.batch_start(turn)
+    invariant waiting.is_tallied(0, tally) and (waiting.count > 0 or extras.are_zero_from(0))
 
     keys.read_batch(turn, edit batch)
-    @combination.start(batch, edit starts[(turn + 1) % 2])
+    spec stretch = Stretch { lookups, first: keys.batch_start(turn) }
+    @combination.start(batch, proof_only(stretch), edit starts[(turn + 1) % 2])
     now = starts[turn % 2]
-    @search_batch(now, starts[(turn + 1) % 2].words, inserts, edit extras)
+    @search_batch(now, starts[(turn + 1) % 2].words, inserts, edit extras, edit tally)
     visit(now.homes[..now.count], extras)
   }
 
   last = starts[keys.batch_count() % 2]
-  @search_batch(last, last.words, inserts, edit extras)
+  @search_batch(last, last.words, inserts, edit extras, edit tally)
   visit(last.homes[..last.count], extras)
+  tally
 }
 
-simd fn Combination.start(self, batch: Batch, edit starts: Starts) {
-  claim starts.fit(@bits)
+simd fn Combination.start(self, batch: Batch, stretch: ProofOnly<Stretch>, edit starts: Starts) {
+  proved require stretch.lookups.combination == self and stretch.lookups.are_fair()
+  proved require batch.is_at(stretch.lookups.keys, stretch.first)
+  claim starts.count == batch.count and identical(starts.stretch, stretch)
+  claim starts.fit(@bits) and starts.are_right()
 
-  starts.count = batch.count
+  (starts.count, starts.stretch) = (batch.count, stretch)
   @hash.homes(batch, @bits, edit starts.homes)
   for k in 0..batch_size { starts.words[k] = starts.homes[k] >> 6 }
   if @probing is :double { fill_steps(batch, @bits, edit starts.steps) }
@@ -179,8 +231,12 @@ fn Table.search_batch(
   later: PerKey,
   inserts: Bool,
   edit extras: Extras,
+  edit tally: Tally,
 ) {
-  proved require starts.fit(@combination.bits)
+  proved require @is_ready(starts, 0, inserts) and starts.is_tallied(0, tally)
+  proved require starts.count > 0 or extras.are_zero_from(0)
+  claim @has_searched(starts, inserts, extras.probes) and extras.are_zero_from(starts.count)
+  claim starts.is_tallied(starts.count, tally)
 
   if starts.count == 0 { return }
   match @combination.probing {
@@ -190,6 +246,9 @@ fn Table.search_batch(
   }
 
   extras.probes[starts.count..].fill(0)
+  proof batch_adds_up(starts, extras, tally, batch_size)
+  (total, most) = extras.total_and_most()
+  tally = Tally { total: tally.total + total, most: max(tally.most, most) }
 }
 
 simd fn count_over(extra: PerKey, limit: u32) -> Int {
@@ -216,13 +275,16 @@ inline fn Table.search_word_first(
   inserts: Bool,
   edit extra: PerKey,
 ) {
-  proved require starts.fit(@combination.bits)
-  proved require probing is :linear or @combination.bits >= 6
+  proved require @is_ready(starts, 0, inserts) and @can_use_words(probing)
+  claim @is_ready(starts, starts.count, inserts) and starts.are_found(starts.count, extra)
 
   var k: BatchCount = 0
   loop {
+    invariant k <= starts.count and @is_ready(starts, k, inserts) and starts.are_found(k, extra)
+
     k = @search_home_words(probing, starts, later, k, inserts, edit extra)
     if k >= starts.count { return }
+    spec was = @taken
     home = starts.homes[k]
     extra[k] = if probing is :linear {
       @find_linear(home, inserts)
@@ -230,8 +292,14 @@ inline fn Table.search_word_first(
       @find_near(home, inserts)
     }
 
+    proof next_search(starts, k, starts.steps_in(k, extra[k]), was, @taken)
     k += 1
   }
+}
+
+spec fn Table.can_use_words(self, probing: Probing) -> Bool {
+  probing == @combination.probing
+    and (probing is :linear or probing is :quadratic and @combination.bits >= 6)
 }
 
 // Returns the first search that it leaves undone.
@@ -244,12 +312,19 @@ inline fn Table.search_home_words(
   inserts: Bool,
   edit extra: PerKey,
 ) -> BatchCount {
-  proved require starts.fit(@combination.bits)
-  proved require probing is :linear or @combination.bits >= 6
+  proved require from <= starts.count and @can_use_words(probing)
+  proved require @is_ready(starts, from, inserts) and starts.are_found(from, extra)
+  claim result <= starts.count
+  claim @is_ready(starts, result, inserts) and starts.are_found(result, extra)
 
   var at = from
   while at + 4 <= starts.count {
+    invariant at <= starts.count and @is_ready(starts, at, inserts) and starts.are_found(at, extra)
+
     for ahead in 0..4 {
+      invariant @is_ready(starts, at + ahead, inserts) and starts.are_found(at + ahead, extra)
+
+      spec was = @taken
       k = at + ahead
       @taken.prefetch(Int(later[k]))
       (word, home) = (starts.words[k], starts.homes[k])
@@ -260,6 +335,7 @@ inline fn Table.search_home_words(
       }
 
       extra[k] = found else return k
+      proof next_search(starts, k, starts.steps_in(k, extra[k]), was, @taken)
     }
 
     at += 4

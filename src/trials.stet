@@ -1,13 +1,25 @@
 // A trial builds one table, and counts its probes for every hit and every miss.
 import parallel
 import ./hashes { Hash, SlotBits }
+import ./model
 import ./packed { KeyList }
-import ./tables { Combination, Extras, Probing, Table }
+import ./tables { Combination, Probing, Table, Tally }
 
 // The probes that some lookups took in all, and the most that one of them took.
 pub data Probes { lookups: Int, total: Int, worst: Int } where lookups > 0, total >= 0
 
 pub data Trial { combination: Combination, hits: Probes, misses: Probes }
+
+// Whether its counts are just those of the plain table, for every one of the hits and the misses.
+pub spec fn Trial.is_exact(self, keys: [u64], misses: [u64]) -> Bool {
+  @hits.are_exact(@combination, keys, keys) and @misses.are_exact(@combination, keys, misses)
+}
+
+pub spec fn Probes.are_exact(self, combination: Combination, stored: [u64], keys: [u64]) -> Bool {
+  @lookups == keys.size
+    and @total == model.total_probes(combination, stored, keys, keys.size)
+    and @worst == model.most_probes(combination, stored, keys, keys.size)
+}
 
 // The mean in hundredths of a probe. It's rounded up, so a table never looks better than it is.
 pub fn Probes.mean_hundredths(self) -> Int {
@@ -55,6 +67,7 @@ pub fn run_all(
   at_once: Int = 1,
 ) -> List<Trial> {
   require at_once > 0
+  proved require model.can_be_measured(keys.keys, misses.keys)
 
   agenda = parallel.work_through(
     Agenda(all),
@@ -94,17 +107,23 @@ fn Agenda.record(edit self, found: [Trial]) {
   @waiting.retain(wanted => not found.any(trial => trial.combination == wanted))
 }
 
-// The keys have to be distinct, and none of the misses can be among them.
 fn run_job(job: Job, keys: KeyList, misses: KeyList) -> List<Trial> {
   require 0 < keys.count() < job.combination.slots(), misses.count() > 0
+  proved require model.can_be_measured(keys.keys, misses.keys)
+  claim every trial in result { trial.is_exact(keys.keys, misses.keys) }
 
-  var table = Table.new(job.combination), inserted = Tally {}
-  table.insert(keys, (_, extras) => inserted.add(extras))
-  hits = inserted.probes(keys.count())
-  var found = List<Trial>()
+  var table = Table.new(job.combination), found = List<Trial>()
+  hits = Probes.of(table.insert(keys, (_, _) => {}), keys.count())
   found.push(Trial { combination: job.combination, hits, misses: count_misses(edit table, misses) })
   for other in job.others {
+    invariant table.is_plain() and table.stored == keys.keys
+    invariant hits.are_exact(table.combination, keys.keys, keys.keys)
+    invariant every trial in found { trial.is_exact(keys.keys, misses.keys) }
+
+    spec was = table.combination
+    prove hits.worst > 1 or tables.are_all_at_home(was, keys.keys)
     if table.convert(other, has_collisions: hits.worst > 1) {
+      proof same_probes_add_up(other, was, keys.keys, keys.keys.size)
       found.push(Trial { combination: other, hits, misses: count_misses(edit table, misses) })
     }
   }
@@ -112,21 +131,19 @@ fn run_job(job: Job, keys: KeyList, misses: KeyList) -> List<Trial> {
   found
 }
 
-fn count_misses(edit table: Table, misses: KeyList) -> Probes {
-  var tally = Tally {}
-  table.miss(misses, (_, extras) => tally.add(extras))
-  tally.probes(misses.count())
+proof fn same_probes_add_up(one: Combination, other: Combination, keys: [u64], count: Int) {
+  require tables.take_same_probes(one, other, keys)
+  claim model.total_probes(one, keys, keys, count) == model.total_probes(other, keys, keys, count)
+  claim model.most_probes(one, keys, keys, count) == model.most_probes(other, keys, keys, count)
+  decreases count
+
+  if count > 0 { same_probes_add_up(one, other, keys, count - 1) }
 }
 
-// The probes that lookups took after their first: in all, and the most for any one.
-data Tally { total: Int = 0, most: Int = 0 }
-
-fn Tally.add(edit self, extras: Extras) {
-  (total, most) = extras.total_and_most()
-  @total += total
-  @most = max(@most, most)
+inline fn count_misses(edit table: Table, misses: KeyList) -> Probes {
+  Probes.of(table.miss(misses, (_, _) => {}), misses.count())
 }
 
-fn Tally.probes(self, lookups: Size) -> Probes {
-  Probes { lookups, total: lookups + @total, worst: 1 + @most }
+fn Probes.of(tally: Tally, lookups: Size) -> Probes {
+  Probes { lookups, total: lookups + tally.total, worst: 1 + tally.most }
 }
