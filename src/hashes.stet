@@ -114,6 +114,8 @@ inline fn fill_homes(hash: Hash, batch: Batch, bits: SlotBits, edit homes: PerKe
 
 // This is `a.mul_high(b)`, put together from 32-bit products, since vectors have only those.
 inline fn high_product(a: u64, b: u64) -> u64 {
+  claim result == a.mul_high(b)
+
   (a_low, a_high, b_low, b_high) = (a & 0xffff_ffff, a >> 32, b & 0xffff_ffff, b >> 32)
   middle = a_high * b_low + ((a_low * b_low) >> 32)
   other_middle = a_low * b_high + (middle & 0xffff_ffff)

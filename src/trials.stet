@@ -68,7 +68,10 @@ pub fn run_all(
 ) -> List<Trial> {
   require at_once > 0
   proved require model.can_be_measured(keys.keys, misses.keys)
+  claim result.size == all.size and every at in 0..all.size { result[at].combination == all[at] }
 
+  // `run_job` is proved for any job. A proof can't follow its trials through `work_through`, so
+  // it's left to tests that those are the ones that get recorded.
   agenda = parallel.work_through(
     Agenda(all),
     at_once,
@@ -87,6 +90,7 @@ table turn(probing: Probing) -> Int {
 }
 
 type Agenda { waiting: List<Combination>, done: Map<Combination, Trial> }
+  claim every combination, trial in @done { trial.combination == combination }
 
 fn Agenda.new(all: [Combination]) -> Agenda {
   Agenda { waiting: all.sorted_by(wanted => (-wanted.bits, turn(wanted.probing))), done: Map() }
