@@ -16,7 +16,7 @@ import ./patterns { Pattern }
 import ./report
 import ./tables { Probing }
 import ./trials { Trial }
-import ./verdicts { Limit, Mean, Saving, Worst }
+import ./verdicts { Limit, Mean, Saving, Worst, is_cheaper, is_within }
 
 // Tries cheap hash functions on your keys, and recommends the cheapest that meets your limit.
 // Exits with 0 if one does, 1 if none does, 2 for bad input and 3 if the output was lost.
@@ -160,6 +160,25 @@ type Fitting {
   claim model.are_absent(@absent.list.keys, @stored.list.keys)
 
 fn fit(options: Options) -> Fitting {
+  // The verdict is for the limit on the command line, and covers every trial in the report.
+  claim if succeeds {
+    result.limit.hit_mean == options.limit
+      and result.limit.miss_mean == (options.miss_limit else options.limit)
+      and result.limit.worst == options.worst
+  }
+
+  claim if succeeds and result.chosen is some(chosen) {
+    result.all.has(chosen) and is_within(chosen, result.limit)
+  }
+
+  claim if succeeds {
+    every other in result.all {
+      if is_within(other, result.limit) {
+        result.chosen is some(chosen) and not is_cheaper(other, chosen, options.save)
+      }
+    }
+  }
+
   name = if options.file?.file() is some(file) { "{file.text()}" } else { "standard input" }
   stored = read_keys(options.file?.path(), name, options.notation())
   pattern = Pattern.of(stored.list)

@@ -72,7 +72,7 @@ fn overshoot(trial: Trial, limit: Limit) -> F64 {
 }
 
 // The limit in terms of the exact totals, with nothing divided or rounded.
-spec fn is_within(trial: Trial, limit: Limit) -> Bool {
+pub spec fn is_within(trial: Trial, limit: Limit) -> Bool {
   keeps_to(trial.hits, limit.hit_mean, limit.worst)
     and keeps_to(trial.misses, limit.miss_mean, limit.worst)
 }
@@ -82,7 +82,7 @@ spec fn keeps_to(probes: Probes, mean: Mean, worst: Worst?) -> Bool {
     and (if worst is some(most) { probes.worst <= most } else { true })
 }
 
-spec fn is_cheaper(one: Trial, other: Trial, saving: Saving) -> Bool {
+pub spec fn is_cheaper(one: Trial, other: Trial, saving: Saving) -> Bool {
   extra_work = one.combination.cost() - other.combination.cost()
   extra_bits = one.combination.bits - other.combination.bits
   match saving {
