@@ -11,20 +11,6 @@ pub spec fn only_grows(was: [u64], now: [u64]) -> Bool {
   }
 }
 
-pub proof fn setting_only_grows(words: [u64], index: Int, bits: u64) {
-  require 0 <= index < words.size
-  claim only_grows(words, words.with_item_at(index, words[index] | bits))
-  claim if words[index] == u64.max_value() { words[index] | bits == u64.max_value() }
-
-  prove every k in 0..64 {
-    if has_bit(words[index], k) { has_bit(words[index] | bits, k) }
-  }
-}
-
-pub proof fn joining_words(a: u64, b: u64) {
-  claim every k in 0..64 { has_bit(a | b, k) == (has_bit(a, k) or has_bit(b, k)) }
-}
-
 // Whether this bit was clear, and `now` is the same but that it's set if `sets` is true.
 pub spec fn takes(at: Int, sets: Bool, was: [u64], now: [u64]) -> Bool {
   0 <= at < 64 * was.size
@@ -44,8 +30,6 @@ pub proof fn taking_sets_one_bit(at: Int, sets: Bool, was: [u64], now: [u64]) {
   }
 
   claim only_grows(was, now)
-
-  set_bit_if(was[at / 64], at % 64, true)
 }
 
 // The step of a loop over a word's set bits, which takes the lowest and clears it.

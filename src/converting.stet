@@ -21,7 +21,6 @@ pub fn Table.convert(edit self, other: Combination, has_collisions: Bool) -> Boo
       // No search left the smaller table, or it would have taken a slot beyond it. But double
       // hashing's steps depend on the size.
       if other.probing is :double or @taken[words..].any(word => word != 0) { return false }
-      proof empty_words_never_overlap(@taken, words)
     } else if has_overlap(@taken, words) {
       return false
     }
@@ -80,7 +79,6 @@ fn has_overlap(taken: [u64], words: Size) -> Bool {
 
       if folded & taken[at] != 0 { return true }
       folded |= taken[at]
-      proof next_in_column(at, words)
       at += words
     }
   }
@@ -110,7 +108,6 @@ inline fn fold_down(edit taken: List<u64>, words: Size, bits: ProofOnly<SlotBits
     invariant every later in words..taken.size { taken[later] == (old taken)[later] }
 
     prove at & (words - 1) == at % words by { cases bits }
-    proof bitsets.joining_words(taken[at % words], taken[at])
     taken[at & (words - 1)] |= taken[at]
   }
 

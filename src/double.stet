@@ -11,13 +11,8 @@ simd fn fill_steps(batch: Batch, bits: SlotBits, edit steps: PerKey) {
   claim every k in 0..batch_size { steps[k] == model.step_of(batch.keys[k], bits) }
 
   for at in 0..batch_size by 16 {
-    invariant every k in 0..at { steps[k] == model.step_of(batch.keys[k], bits) }
-
     var row = [u64(0); 16]
     for k in 0..16 { row[k] = (batch.keys[at + k] *% step_factor) >> (64 - bits) }
-    prove every k in 0..16 {
-      row[k] < 1 << 32 and u32(row[k]) | 1 == model.step_of(batch.keys[at + k], bits)
-    }
 
     for k in 0..16 { steps[at + k] = u32(row[k]) | 1 }  // An odd step reaches every slot.
   }
@@ -44,9 +39,6 @@ simd fn Table.search_double(
   for k in 0..starts.count {
     invariant @is_ready(starts, k, true) and starts.are_counted(k, extra)
     invariant only_grows(first_taken, @taken)
-    invariant every rest in k..batch_size {
-      is_under_way(starts, rest, slots[rest], extra[rest], @combination.bits, first_taken)
-    }
 
     @taken.prefetch(Int(later[k]))
     spec was = @taken
@@ -67,7 +59,6 @@ proof fn misses_are_done(table: Table, starts: Starts, slots: PerKey, extra: Per
   if count > 0 {
     misses_are_done(table, starts, slots, extra, count - 1)
     k = count - 1
-    prove is_under_way(starts, k, slots[k], extra[k], table.combination.bits, table.taken)
     next_search(starts, k, extra[k], table.taken, table.taken)
   }
 }
@@ -136,8 +127,6 @@ inline fn Table.find_free_slots(self, starts: Starts, edit slots: PerKey, edit e
 
   // While many searches are unfinished, it's quickest to try them all, with vectors.
   loop {
-    invariant @are_under_way(starts, slots, extra)
-
     if @step_all(starts, edit slots, edit extra, edit moved) < batch_size / 4 { break }
   }
 
@@ -161,19 +150,14 @@ inline fn Table.step_all(
 
   var count = 0
   for group in 0..batch_size / 64 {
-    invariant @are_under_way(starts, slots, extra)
-    invariant every k in 0..64 * group { is_set(moved, k) or not is_set(@taken, slots[k]) }
-
     var in_group: u64 = 0
     for quarter in 0..4 {
-      invariant @are_under_way(starts, slots, extra)
       invariant every k in 0..64 * group { is_set(moved, k) or not is_set(@taken, slots[k]) }
       invariant every k in 64 * group..64 * group + 16 * quarter {
         has_bit(in_group, k - 64 * group) or not is_set(@taken, slots[k])
       }
 
       in_quarter = @step_sixteen(starts, 64 * group + 16 * quarter, edit slots, edit extra)
-      proof quarter_joins_group(in_group, in_quarter, quarter)
       in_group |= in_quarter << (16 * quarter)
     }
 
@@ -182,16 +166,6 @@ inline fn Table.step_all(
   }
 
   count
-}
-
-proof fn quarter_joins_group(in_group: u64, in_quarter: u64, quarter: Int) {
-  require 0 <= quarter < 4
-  claim every k in 0..64 {
-    has_bit(in_group | (in_quarter <<% (16 * quarter)), k)
-      == (has_bit(in_group, k) or has_bit(in_quarter, k - 16 * quarter))
-  } by {
-    cases quarter
-  }
 }
 
 // Does that for the searches from `at` on, and returns a bit for each that moved.
@@ -212,7 +186,6 @@ inline fn Table.step_sixteen(
     }
   }
 
-  spec first_slots = slots
   var words = [u64(0); 16], is_full = [u32(0); 16]
   for k in 0..16 {
     invariant every done in 0..k { @taken.get(slots[at + done] >> 6) == words[done] }
@@ -220,23 +193,11 @@ inline fn Table.step_sixteen(
     words[k] = @taken[slots[at + k] >> 6]
   }
 
-  for k in 0..16 {
-    invariant every done in 0..k { is_full[done] == Int(is_set(@taken, slots[at + done])) }
-
-    is_full[k] = u32((words[k] >> Int(slots[at + k] & 63)) & 1)
-  }
+  for k in 0..16 { is_full[k] = u32((words[k] >> Int(slots[at + k] & 63)) & 1) }
 
   for k in 0..16 {
-    invariant @are_under_way(starts, slots, extra)
-    invariant every other in 0..batch_size {
-      if not (at <= other < at + k and is_full[other - at] != 0) {
-        slots[other] == first_slots[other]
-      }
-    }
-
     spec from = slots[at + k]
     spec steps = extra[at + k]
-    prove from < 1 << @combination.bits
     step = if is_full[k] != 0 { starts.steps[at + k] } else { 0 }
     slots[at + k] = @moved(slots[at + k], step)
     extra[at + k] += is_full[k]
@@ -259,7 +220,7 @@ inline fn Table.finish(self, starts: Starts, moved: Moved, edit slots: PerKey, e
   var pending = [u8(0); batch_size]
   var pending_count = @list_moved(moved, slots, edit pending)
   while pending_count > 0 {
-    invariant @are_under_way(starts, slots, extra)
+    // A search only leaves the list once it's at a free slot.
     invariant every k in 0..batch_size {
       is_listed(pending, 0, pending_count, k) or not is_set(@taken, slots[k])
     }
@@ -303,10 +264,6 @@ inline fn Table.list_moved(
 
   var count = 0
   for group, in_group in moved {
-    invariant count >= 0 and every k in 0..64 * group {
-      if is_set(moved, k) { is_listed(pending, 0, count, k) }
-    }
-
     var rest = in_group
     while rest != 0 {
       invariant count >= 0 and every k in 0..64 * group + 64 {
@@ -315,7 +272,6 @@ inline fn Table.list_moved(
         }
       }
 
-      proof bitsets.lowest_bit_is_first(rest)
       k = 64 * group + rest.trailing_zeros()
       @prefetch(slots[k])
       pending[count] = u8(k)

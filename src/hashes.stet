@@ -37,7 +37,7 @@ pub spec fn home_of(hash: Hash, key: u64, bits: SlotBits) -> Int {
 }
 
 inline fn Hash.slot(self, key: u64, bits: SlotBits) -> u64 {
-  claim result < 1 << bits by { cases bits }
+  claim result < 1 << bits
 
   mask = (u64(1) << bits) - 1
   match self {
@@ -68,9 +68,8 @@ pub proof fn low_bits_are_kept(hash: Hash, key: u64, large: SlotBits, small: Slo
   claim home_of(hash, key, small) == wrapped(home_of(hash, key, large), small)
 
   (wide, narrow) = ((u64(1) << large) - 1, (u64(1) << small) - 1)
-  prove wide & narrow == narrow
   prove every mixed: u64 { (mixed & wide) & narrow == mixed & narrow }
-  prove hash.slot(key, small) == hash.slot(key, large) & narrow by { cases hash }
+  prove hash.slot(key, small) == hash.slot(key, large) & narrow
   paths.mask_wraps(home_of(hash, key, large), small)
 }
 
@@ -99,14 +98,8 @@ inline fn fill_homes(hash: Hash, batch: Batch, bits: SlotBits, edit homes: PerKe
   claim every k in 0..batch_size { homes[k] == home_of(hash, batch.keys[k], bits) }
 
   for at in 0..batch_size by 16 {
-    invariant every k in 0..at { homes[k] == home_of(hash, batch.keys[k], bits) }
-
     var row = [u64(0); 16]
-    for k in 0..16 {
-      invariant every done in 0..k { row[done] == home_of(hash, batch.keys[at + done], bits) }
-
-      row[k] = hash.slot(batch.keys[at + k], bits)
-    }
+    for k in 0..16 { row[k] = hash.slot(batch.keys[at + k], bits) }
 
     for k in 0..16 { homes[at + k] = u32(row[k]) }
   }

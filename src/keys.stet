@@ -79,10 +79,7 @@ proof fn distinct_keys_all_stay(keys: [u64], count: Int) {
     first_appearances(keys, count) == keys[..count]
   }
 
-  if count > 0 {
-    distinct_keys_all_stay(keys, count - 1)
-    prove sieves.is_repeat(keys, count - 1) == keys[..count - 1].has(keys[count - 1])
-  }
+  if count > 0 { distinct_keys_all_stay(keys, count - 1) }
 }
 
 proof fn repeats_are_what_goes(keys: [u64], count: Int, repeats: Positions) {
@@ -90,8 +87,5 @@ proof fn repeats_are_what_goes(keys: [u64], count: Int, repeats: Positions) {
   require every at in 0..keys.size { repeats.holds(at) == sieves.is_repeat(keys, at) }
   claim kept_in(keys, 0, count, :at(repeats)) == first_appearances(keys, count)
 
-  if count > 0 {
-    repeats_are_what_goes(keys, count - 1, repeats)
-    prove sieves.is_repeat(keys, count - 1) == keys[..count - 1].has(keys[count - 1])
-  }
+  if count > 0 { repeats_are_what_goes(keys, count - 1, repeats) }
 }

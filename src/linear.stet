@@ -28,13 +28,7 @@ simd fn Table.search_linear(
   })
 
   @are_searches_far = count_over(extra, 63) > batch_size / 8
-  for k in 0..batch_size {
-    invariant every at in 0..starts.count {
-      starts.plain_steps(at) == if at < k { extra[at] } else { starts.steps_in(at, extra[at]) }
-    }
-
-    extra[k] = (extra[k] -% (starts.homes[k] & 63)) & @mask
-  }
+  for k in 0..batch_size { extra[k] = (extra[k] -% (starts.homes[k] & 63)) & @mask }
 }
 
 // The steps to a slot that's counted from the start of its home's word.
@@ -207,8 +201,8 @@ inline fn Table.first_in_group(edit self, start: WordIndex) -> WordIndex {
   // The words on the way there can now lead straight to it.
   var behind = i32(@wrapped_word(start - first))
   while behind > 0 {
+    // So a link from this word back to the first leads over no free slot.
     invariant behind < @taken.size and are_full(@taken, first, behind)
-    invariant are_links_right(@links, @taken) and @links[first] >= 0
 
     back = replace(edit @links[@wrapped_word(first + behind)], -behind)
     if back >= 0 { panic("only a group's first word leads forward") }

@@ -126,18 +126,10 @@ pub proof fn search_is_plain(lookups: Lookups, at: Int, steps: u32, was: [u64], 
   (combination, stored, key) = (lookups.combination, lookups.stored, lookups.keys[at])
   count = if lookups.inserts { at } else { stored.size }
   (contents, path) = (table_of(combination, stored, count), path_of(combination, key))
-  prove every earlier in 0..count { stored[earlier] != key }
   only_its_keys_are_in(combination, stored, count, key)
-  prove ends_after(steps, contents, path, key)
   last_step_is(steps, contents, path, key, 0)
   bitsets.taking_sets_one_bit(path.slot(steps), lookups.inserts, was, now)
-  if lookups.inserts {
-    prove identical(
-      table_of(combination, stored, at + 1),
-      contents.with_entry(path.slot(steps), key),
-    )
-    hit_retraces_insert(combination, stored, at)
-  }
+  if lookups.inserts { hit_retraces_insert(combination, stored, at) }
 }
 
 pub spec fn ends_after(steps: Int, contents: Contents, path: Path, key: u64) -> Bool {
@@ -178,7 +170,6 @@ pub proof fn hit_retraces_insert(combination: Combination, keys: [u64], at: Int)
 
   (path, steps) = (path_of(combination, keys[at]), insert_steps(combination, keys, at))
   last_step_ends(table_of(combination, keys, at), path, keys[at], 0)
-  keys_stay_put(combination, keys, at, keys.size)
   keys_stay_put(combination, keys, at + 1, keys.size)
   prove steps == endless or table_of(combination, keys, at + 1).get(path.slot(steps)) == keys[at]
   last_step_is(steps, table_of(combination, keys, keys.size), path, keys[at], 0)

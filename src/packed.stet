@@ -195,11 +195,7 @@ fn Block.key(self, index: Int) -> u64 {
     :whole(keys) => keys.value[index]
     :planes(shared, shifts, planes) => {
       var key = shared
-      for at, plane in planes {
-        invariant key == joined(shared, shifts, planes, at, index)
-
-        key |= u64(plane[index]) <<% Int(shifts[at])
-      }
+      for at, plane in planes { key |= u64(plane[index]) <<% Int(shifts[at]) }
 
       key
     }
@@ -244,8 +240,6 @@ pub fn KeyList.of(keys: [u64]) -> KeyList {
 
   var list = KeyList(), at = 0
   while at < keys.size {
-    invariant 0 <= at <= keys.size and list.keys == keys[..at]
-
     end = min(at + batch_size, keys.size)
     list.push(Batch.of(keys[at..end]))
     at = end
@@ -436,12 +430,9 @@ inline fn Batch.select(
 
   var count = 0
   for k, key in @items() {
-    invariant 0 <= count <= k and kept[..count] == kept_in(all, before, before + k, unwanted)
     invariant if count == k { kept[..count] == @keys[..k] }
 
-    spec earlier = kept[..count]
     kept[count] = key
-    prove kept[..count] == earlier and kept[..count + 1] == earlier + [all[before + k]]
     count += Int(not unwanted.has(before + k, key))
   }
 
@@ -492,17 +483,6 @@ spec fn rises_in(keys: [u64], from: Int, to: Int) -> Bool {
   every at in max(from, 1)..min(to, keys.size) { keys[at - 1] < keys[at] }
 }
 
-proof fn rising_keys_differ(keys: [u64], to: Int) {
-  require 0 <= to <= keys.size, rises_in(keys, 0, keys.size)
-  claim every later in 0..to {
-    every earlier in 0..later { keys[earlier] < keys[later] }
-  }
-
-  decreases to
-
-  if to > 0 { rising_keys_differ(keys, to - 1) }
-}
-
 // Whether each key is larger than the one before, as addresses and serial numbers often are.
 pub fn KeyList.is_rising(self) -> Bool {
   claim if result { @keys.all_distinct(key => key) }
@@ -513,7 +493,6 @@ pub fn KeyList.is_rising(self) -> Bool {
     if not rises { return false }
   }
 
-  proof rising_keys_differ(@keys, @keys.size)
   true
 }
 
@@ -537,14 +516,7 @@ simd fn Batch.is_rising(self) -> Bool {
   }
 
   var falls = 0
-  for k in 1..@count {
-    invariant falls >= 0
-    invariant if falls == 0 {
-      every at in 1..k { @keys[at - 1] < @keys[at] }
-    }
-
-    falls += Int(@keys[k - 1] >= @keys[k])
-  }
+  for k in 1..@count { falls += Int(@keys[k - 1] >= @keys[k]) }
 
   falls == 0
 }

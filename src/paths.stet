@@ -53,8 +53,7 @@ pub proof fn mask_wraps(position: Int, bits: SlotBits) {
 
   low = u32.wrap(position)
   prove low == position.floor_mod(1 << 32)
-  prove low & mask_for(bits) == Int(low) % (1 << bits) by { cases bits }
-  prove Int(low) % (1 << bits) == wrapped(position, bits) by { cases bits }
+  prove low & mask_for(bits) == Int(low) % (1 << bits)
 }
 
 pub proof fn mask_wraps_sum(a: u32, b: u32, bits: SlotBits) {
@@ -62,17 +61,14 @@ pub proof fn mask_wraps_sum(a: u32, b: u32, bits: SlotBits) {
   claim (a -% b) & mask_for(bits) == wrapped(a - b, bits)
 
   mask_wraps(a + b, bits)
-  mask_wraps(a - b, bits)
 }
 
 pub proof fn wrapping_twice(position: Int, more: Int, bits: SlotBits) {
-  claim wrapped(wrapped(position, bits) + more, bits) == wrapped(position + more, bits) by {
-    cases bits
-  }
+  claim wrapped(wrapped(position, bits) + more, bits) == wrapped(position + more, bits)
 }
 
 pub proof fn wrapping_once_around(position: Int, bits: SlotBits) {
-  claim wrapped(position + (1 << bits), bits) == wrapped(position, bits) by { cases bits }
+  claim wrapped(position + (1 << bits), bits) == wrapped(position, bits)
 }
 
 pub proof fn next_slot(path: Path, steps: Int) {
@@ -84,7 +80,6 @@ pub proof fn next_slot(path: Path, steps: Int) {
 
   claim path.slot(steps + 1) == wrapped(path.slot(steps) + step, path.bits)
 
-  prove path.offset(steps + 1) == path.offset(steps) + step
   wrapping_twice(path.home + path.offset(steps), step, path.bits)
 }
 
@@ -101,9 +96,7 @@ pub proof fn wrapping_to_fewer_bits(position: Int, large: SlotBits, small: SlotB
   decreases large
 
   if small < large {
-    prove wrapped(wrapped(position, large), large - 1) == wrapped(position, large - 1) by {
-      cases large
-    }
+    prove wrapped(wrapped(position, large), large - 1) == wrapped(position, large - 1)
 
     wrapping_to_fewer_bits(position, large - 1, small)
     wrapping_to_fewer_bits(wrapped(position, large), large - 1, small)

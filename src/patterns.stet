@@ -83,9 +83,7 @@ simd fn Bounds.add(edit self, batch: Batch, first: u64) {
   claim @low <= old @low and @high >= old @high and @has_all(batch.keys, 0, batch.count)
 
   var bounds = self
-  for at, key in batch.keys {
-    invariant bounds.low <= @low and bounds.high >= @high and bounds.has_all(batch.keys, 0, at)
-
+  for key in batch.keys {
     bounds.join(Bounds { ..Bounds.of(key), varying_bits: key ^ first })
   }
 

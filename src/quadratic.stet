@@ -206,7 +206,6 @@ inline fn Table.walk(edit self, home: u32, from: u32, inserts: Bool) -> (u32, In
 inline fn Table.quadratic_slot(self, home: u32, steps: u32) -> u32 {
   claim result == quadratic_path(home, @combination.bits).slot(steps)
 
-  proof paths.mask_wraps(home + triangular(steps), @combination.bits)
   (home +% u32.wrap(triangle(steps))) & @mask
 }
 

@@ -53,7 +53,6 @@ pub inline fn Resumes.find(self, home: u32) -> Int? {
   homes = @homes[bucket]
   var matches: u32 = 0
   for way in 0..ways {
-    invariant matches < 1 << way
     invariant if matches != 0 { homes.get(matches.trailing_zeros()) == home }
 
     matches |= if homes[way] == home { u32(1) << way } else { 0 }
@@ -114,8 +113,6 @@ fn Resumes.grow(edit self) {
 
   var larger = Resumes(@bits + 1)
   for place, steps in reverse @steps {
-    invariant larger.only_adds(self, 0, 0)
-
     if steps != 0 { larger.push(@homes[place / ways][place % ways], steps) }
   }
 

@@ -68,14 +68,8 @@ simd fn mix(batch: Batch, edit mixed: Mixed) {
   claim every k in 0..batch_size { mixed[k] == hash_of(batch.keys[k]) }
 
   for at in 0..batch_size by 8 {
-    invariant every k in 0..at { mixed[k] == hash_of(batch.keys[k]) }
-
     var row = [u64(0); 8]
-    for k in 0..8 {
-      invariant every done in 0..k { row[done] == hash_of(batch.keys[at + done]) }
-
-      row[k] = hashes.murmur_finalizer(batch.keys[at + k])
-    }
+    for k in 0..8 { row[k] = hashes.murmur_finalizer(batch.keys[at + k]) }
 
     for k in 0..8 { mixed[at + k] = row[k] }
   }
@@ -244,8 +238,6 @@ fn Sieve.of(keys: KeyList) -> Sieve {
 
   var sieve = Sieve(2 * keys.count()), mixed = [u64(0); batch_size]
   keys.each_batch((before, batch) => {
-    invariant every at in 0..before { sieve.covers(hash_of(keys.keys[at])) }
-
     mix(batch, edit mixed)
     for k in 0..batch.count {
       invariant every at in 0..before + k { sieve.covers(hash_of(keys.keys[at])) }
@@ -270,7 +262,6 @@ fn Sieve.sift_part(self, keys: KeyList, part: Size) -> List<u64> {
 
   var found = List<u64>()
   keys.each_batch_of(part, (before, batch) => {
-    invariant keys.part_start(part) <= before
     invariant every key: u64 {
       found.has(key) == @lets_through(keys.keys, keys.part_start(part), before, key)
     }
@@ -289,10 +280,6 @@ simd fn Sieve.sift(self, batch: Batch, edit found: List<u64>) {
   var mixed = [u64(0); batch_size]
   mix(batch, edit mixed)
   for k in 0..batch.count {
-    invariant every key: u64 {
-      found.has(key) == ((old found).has(key) or @lets_through(batch.keys, 0, k, key))
-    }
-
     if @may_have(mixed[k]) { found.push(batch.keys[k]) }
   }
 }

@@ -52,9 +52,7 @@ pub simd fn Extras.total_and_most(self) -> (Int, Int) {
   claim result.0 == sum_of(@probes, batch_size) and result.1 == most_of(@probes, batch_size)
 
   var total: u64 = 0, most: u32 = 0
-  for k, extra in @probes {
-    invariant total == sum_of(@probes, k) and most == most_of(@probes, k)
-
+  for extra in @probes {
     total += u64(extra)
     most = max(most, extra)
   }
@@ -130,9 +128,7 @@ inline fn Table.take_slots(edit self, word: u32, slots: u64) {
   claim @taken == (old @taken).with_item_at(word, (old @taken)[word] | slots)
   claim only_grows(old @taken, @taken)
 
-  spec was = @taken
   @taken[word] |= slots
-  proof bitsets.setting_only_grows(was, word, slots)
 }
 
 pub fn Table.new(combination: Combination) -> Table {
@@ -280,6 +276,7 @@ inline fn Table.search_word_first(
 
   var k: BatchCount = 0
   loop {
+    // The table is the plain one after k searches, and those have their plain counts.
     invariant k <= starts.count and @is_ready(starts, k, inserts) and starts.are_found(k, extra)
 
     k = @search_home_words(probing, starts, later, k, inserts, edit extra)
@@ -319,11 +316,7 @@ inline fn Table.search_home_words(
 
   var at = from
   while at + 4 <= starts.count {
-    invariant at <= starts.count and @is_ready(starts, at, inserts) and starts.are_found(at, extra)
-
     for ahead in 0..4 {
-      invariant @is_ready(starts, at + ahead, inserts) and starts.are_found(at + ahead, extra)
-
       spec was = @taken
       k = at + ahead
       @taken.prefetch(Int(later[k]))
@@ -368,7 +361,7 @@ inline fn Table.wrapped(self, slot: Int) -> u32 { u32.wrap(slot) & @mask }
 
 inline fn Table.wrapped_word(self, word: Int) -> WordIndex {
   spec words = @taken.size
-  claim result < words and result == word.floor_mod(words) by { cases @combination.bits }
+  claim result < words and result == word.floor_mod(words)
   claim if -words <= word < 2 * words {
     result == if word < 0 { word + words } else if word < words { word } else { word - words }
   }

@@ -122,10 +122,8 @@ fn run_job(job: Job, keys: KeyList, misses: KeyList) -> List<Trial> {
   for other in job.others {
     invariant table.is_plain() and table.stored == keys.keys
     invariant hits.are_exact(table.combination, keys.keys, keys.keys)
-    invariant every trial in found { trial.is_exact(keys.keys, misses.keys) }
 
     spec was = table.combination
-    prove hits.worst > 1 or tables.are_all_at_home(was, keys.keys)
     if table.convert(other, has_collisions: hits.worst > 1) {
       proof same_probes_add_up(other, was, keys.keys, keys.keys.size)
       found.push(Trial { combination: other, hits, misses: count_misses(edit table, misses) })

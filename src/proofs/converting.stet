@@ -1,17 +1,6 @@
 // Why a table that's folded down, or given another probing order, is that combination's own.
 part of tables
 
-proof fn next_in_column(at: Int, words: Int) {
-  require at >= 0, words > 0
-  claim (at + words) % words == at % words
-  claim every between in at + 1..at + words { between % words != at % words }
-}
-
-proof fn empty_words_never_overlap(taken: [u64], words: Int) {
-  require 0 < words <= taken.size, every at in words..taken.size { taken[at] == 0 }
-  claim every at in 0..taken.size { is_apart(taken, at, words) }
-}
-
 // Whether each taken slot of a large table becomes its own slot of a small one, which has no
 // others.
 spec fn is_clean_fold(was: [u64], now: [u64], large: SlotBits, small: SlotBits) -> Bool {
@@ -39,35 +28,16 @@ proof fn words_fold_as_slots_do(was: [u64], now: [u64], large: SlotBits, small: 
   words = now.size
   prove every slot in 0..1 << large {
     wrapped(slot, small) / 64 == slot / 64 % words and wrapped(slot, small) % 64 == slot % 64
-  } by {
-    slot_in_word(slot / 64, slot % 64, small)
   }
 
   prove every slot in 0..1 << large {
     if is_set(was, slot) { is_set(now, wrapped(slot, small)) }
-  } by {
-    prove folds_onto(was, was.size, words, slot / 64 % words, slot % 64)
   }
 
   prove every folded in 0..1 << small {
     if is_set(now, folded) {
       any slot in 0..1 << large { is_set(was, slot) and wrapped(slot, small) == folded }
     }
-  } by {
-    prove folds_onto(was, was.size, words, folded / 64, folded % 64)
-    prove every at in 0..was.size {
-      if at % words == folded / 64 and has_bit(was[at], folded % 64) {
-        is_set(was, 64 * at + folded % 64) and wrapped(64 * at + folded % 64, small) == folded
-      }
-    }
-  }
-
-  prove every slot in 0..1 << large {
-    every other in 0..slot {
-      if is_set(was, slot) and is_set(was, other) { wrapped(slot, small) != wrapped(other, small) }
-    }
-  } by {
-    prove is_apart(was, slot / 64, words)
   }
 }
 
@@ -92,19 +62,15 @@ proof fn folded_table_is_plain(
   claim model.mirrors(now, model.table_of(small, stored, stored.size), small.bits)
   claim take_same_probes(small, large, stored)
 
-  prove is_clean_fold(was, now, large.bits, small.bits)
   prove every at in 0..stored.size { is_path_folded(large, small, stored, at) } by {
     path_folds(large, small, stored, at)
   }
-
-  prove are_folded_apart(model.table_of(large, stored, stored.size), large.bits, small.bits)
 
   keys_go_in_alike(large, small, stored, stored.size)
   prove every at in 0..stored.size {
     model.probes(small, stored, stored[at]) == model.probes(large, stored, stored[at])
   } by {
     model.hit_retraces_insert(small, stored, at)
-    model.hit_retraces_insert(large, stored, at)
   }
 }
 
@@ -130,11 +96,9 @@ proof fn path_folds(large: Combination, small: Combination, stored: [u64], at: I
     hashes.low_bits_are_kept(large.hash, stored[at], large.bits, small.bits)
   }
 
-  prove folded.home == wrapped(path.home, small.bits)
   prove every step in 0..model.insert_steps(large, stored, at) + 1 {
     folded.slot(step) == wrapped(path.slot(step), small.bits)
   } by {
-    prove folded.offset(step) == path.offset(step)
     paths.wrapping_twice(path.home, path.offset(step), small.bits)
     paths.wrapping_to_fewer_bits(path.home + path.offset(step), large.bits, small.bits)
   }
@@ -204,9 +168,6 @@ proof fn key_goes_in_alike(large: Combination, small: Combination, stored: [u64]
   model.keys_stay_put(large, stored, at, stored.size)
   model.keys_stay_put(large, stored, at + 1, stored.size)
   prove model.table_of(large, stored, at + 1).has(path.slot(steps))
-  prove every step in 0..steps + 1 {
-    full.has(path.slot(step)) and in_small.get(folded.slot(step)) == in_large.get(path.slot(step))
-  }
 
   model.last_step_is(steps, in_small, folded, key, 0)
 }

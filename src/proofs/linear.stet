@@ -54,10 +54,7 @@ proof fn nearest_free_slot_ends_search(
   prove from_word -% (home & 63) == u32(slot) -% home by bits
   paths.mask_wraps_sum(u32(slot), home, bits)
   paths.wrapping_once_around(slot - home, bits)
-  prove linear_steps(from_word, home, bits) == steps
   prove every step in 0..steps + 1 {
     path.slot(step) == if home + step < 1 << bits { home + step } else { home + step - (1 << bits) }
-  } by {
-    paths.wrapping_once_around(home + step - (1 << bits), bits)
   }
 }

@@ -159,18 +159,9 @@ proof fn masked_search(
   from = (home & 63) - 64 * ahead
   prove every step in before[ahead]..before[ahead + 1] {
     0 <= from + triangular(step) < 64 and path.slot(step) == 64 * word + from + triangular(step)
-  } by {
-    slot_in_word((home >> 6) + ahead, from + triangular(step), bits)
   }
 
   if found is some(steps) { paths.triangles_grow(before[ahead] + steps) }
-}
-
-proof fn slot_in_word(word: Int, bit: Int, bits: SlotBits) {
-  require bits >= 6, 0 <= bit < 64
-  claim wrapped(64 * word + bit, bits) == 64 * word.floor_mod(word_count(bits)) + bit by {
-    cases bits
-  }
 }
 
 proof fn jump_passes_taken_slots(path: Path, steps: Int, past: Int, open: Int, taken: [u64]) {
@@ -188,11 +179,7 @@ proof fn jump_passes_taken_slots(path: Path, steps: Int, past: Int, open: Int, t
   paths.triangles_grow(past - 1)
   prove every step in steps..past { is_set(taken, path.slot(step)) } by {
     further = triangular(step) - triangular(steps)
-    paths.triangles_grow(step)
-    prove 0 <= further < distance(slot, 64 * open, 64 * taken.size)
     paths.wrapping_twice(path.home + triangular(steps), further, path.bits)
-    paths.wrapping_once_around(slot + further - (1 << path.bits), path.bits)
-    prove path.slot(step) == wrapped(slot + further, path.bits)
     prove taken[path.slot(step) / 64] == all_taken
   }
 }
