@@ -13,14 +13,9 @@ pub spec fn only_grows(was: [u64], now: [u64]) -> Bool {
 
 // Whether this bit was clear, and `now` is the same but that it's set if `sets` is true.
 pub spec fn takes(at: Int, sets: Bool, was: [u64], now: [u64]) -> Bool {
-  0 <= at < 64 * was.size
-    and not is_set(was, at)
-    and now
-      == if sets {
-        was.with_item_at(at / 64, was[at / 64] | (u64(1) <<% (at % 64)))
-      } else {
-        was
-      }
+  if at < 0 or at >= 64 * was.size or is_set(was, at) { return false }
+  with_bit = was.with_item_at(at / 64, was[at / 64] | (u64(1) <<% (at % 64)))
+  now == if sets { with_bit } else { was }
 }
 
 pub proof fn taking_sets_one_bit(at: Int, sets: Bool, was: [u64], now: [u64]) {

@@ -48,8 +48,7 @@ pub spec fn take_same_probes(one: Combination, other: Combination, stored: [u64]
   }
 }
 
-// Whether a word before `end` would share a taken slot with this one, in a table of this many
-// words.
+// Whether no earlier word shares a taken slot with this one, in a table of this many words.
 spec fn is_apart(taken: [u64], at: Int, words: Int) -> Bool {
   0 <= at < taken.size and words > 0 and every earlier in 0..at {
     if earlier % words == at % words { taken[earlier] & taken[at] == 0 }

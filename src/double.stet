@@ -13,7 +13,6 @@ simd fn fill_steps(batch: Batch, bits: SlotBits, edit steps: PerKey) {
   for at in 0..batch_size by 16 {
     var row = [u64(0); 16]
     for k in 0..16 { row[k] = (batch.keys[at + k] *% step_factor) >> (64 - bits) }
-
     for k in 0..16 { steps[at + k] = u32(row[k]) | 1 }  // An odd step reaches every slot.
   }
 }
@@ -49,74 +48,6 @@ simd fn Table.search_double(
   }
 }
 
-proof fn misses_are_done(table: Table, starts: Starts, slots: PerKey, extra: PerKey, count: Int) {
-  require 0 <= count <= starts.count, table.combination.probing is :double
-  require table.is_ready(starts, 0, false), table.are_under_way(starts, slots, extra)
-  require every slot in slots { not is_set(table.taken, slot) }
-  claim starts.are_counted(count, extra)
-  decreases count
-
-  if count > 0 {
-    misses_are_done(table, starts, slots, extra, count - 1)
-    k = count - 1
-    next_search(starts, k, extra[k], table.taken, table.taken)
-  }
-}
-
-spec fn double_path(starts: Starts, k: Int, bits: SlotBits) -> Path {
-  require 0 <= k < batch_size
-
-  Path { probing: :double, bits, home: starts.homes[k], step: starts.steps[k] }
-}
-
-// Whether search k has come to this slot in this many steps, and passed only taken ones.
-spec fn is_under_way(
-  starts: Starts,
-  k: Int,
-  slot: u32,
-  steps: u32,
-  bits: SlotBits,
-  taken: [u64],
-) -> Bool {
-  opaque
-
-  require 0 <= k < batch_size
-
-  path = double_path(starts, k, bits)
-  slot == path.slot(steps) and path.is_full_before(steps, taken)
-}
-
-spec fn Table.are_under_way(self, starts: Starts, slots: PerKey, extra: PerKey) -> Bool {
-  every k in 0..batch_size {
-    is_under_way(starts, k, slots[k], extra[k], @combination.bits, @taken)
-  }
-}
-
-// A round moves a search one step on if its slot is taken, and otherwise leaves it.
-spec fn Table.is_round(self, step: u32, from: u32, to: u32, steps_before: u32, steps: u32) -> Bool {
-  if is_set(@taken, from) {
-    to == wrapped(from + step, @combination.bits) and steps == steps_before + 1
-  } else {
-    to == from and steps == steps_before
-  }
-}
-
-proof fn round_goes_on(
-  table: Table,
-  starts: Starts,
-  k: Int,
-  from: u32,
-  to: u32,
-  steps_before: u32,
-  steps: u32,
-) {
-  require 0 <= k < batch_size, table.is_round(starts.steps[k], from, to, steps_before, steps)
-  require is_under_way(starts, k, from, steps_before, table.combination.bits, table.taken)
-  claim is_under_way(starts, k, to, steps, table.combination.bits, table.taken)
-
-  paths.next_slot(double_path(starts, k, table.combination.bits), steps_before)
-}
-
 // Takes each search to the first slot that's free as the table stands.
 inline fn Table.find_free_slots(self, starts: Starts, edit slots: PerKey, edit extra: PerKey) {
   proved require starts.fit(@combination.bits)
@@ -126,10 +57,7 @@ inline fn Table.find_free_slots(self, starts: Starts, edit slots: PerKey, edit e
   for k in 0..batch_size { (slots[k], extra[k]) = (starts.homes[k], 0) }
 
   // While many searches are unfinished, it's quickest to try them all, with vectors.
-  loop {
-    if @step_all(starts, edit slots, edit extra, edit moved) < batch_size / 4 { break }
-  }
-
+  while @step_all(starts, edit slots, edit extra, edit moved) >= batch_size / 4 {}
   @finish(starts, moved, edit slots, edit extra)
 }
 
@@ -205,10 +133,6 @@ inline fn Table.step_sixteen(
   }
 
   u64(masks.bitmask_x16(k => is_full[k] != 0))
-}
-
-spec fn is_listed(pending: [u8; batch_size], from: Int, to: Int, k: Int) -> Bool {
-  any index in max(from, 0)..min(to, batch_size) { pending[index] == k }
 }
 
 // Takes the searches that just moved to their free slots, in rounds of just those that are left.

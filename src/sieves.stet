@@ -192,10 +192,6 @@ inline fn each_in_share(keys: KeyList, share: Int, visit: fn(Int, Int, u64, u64)
 
         proof bitsets.lowest_bit_is_first(rest)
         k = at + rest.trailing_zeros()
-        prove every p in before + at + passed..before + min(k, batch.count) {
-          not has_bit(rest, p - before - at) and not is_in_share(keys.keys[p], share)
-        }
-
         if k < batch.count {
           visit(done, before + k, batch.keys[k], mixed[k])
           done = before + k + 1
@@ -204,12 +200,6 @@ inline fn each_in_share(keys: KeyList, share: Int, visit: fn(Int, Int, u64, u64)
         spec passed = k - at + 1
         rest &= rest - 1
       }
-
-      prove every p in before + at + passed..before + min(at + 64, batch.count) {
-        not has_bit(rest, p - before - at) and not is_in_share(keys.keys[p], share)
-      }
-
-      prove can_skip(keys.keys, share, done, before + min(at + 64, batch.count))
     }
   })
 }

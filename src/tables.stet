@@ -13,6 +13,7 @@ part converting
 part proofs/batches
 part proofs/linear
 part proofs/quadratic
+part proofs/double
 part proofs/converting
 
 import masks
