@@ -59,24 +59,44 @@ only a few slots free is slow, as the real table would be: 65,535 keys in 65,536
 
 bench/load.py times builds on six large files, and checks that their reports agree. The build uses
 the branch counts in src/main.counts. To take them again, set `STET_CORES=1` and run
-`stet build --profile -- sh SCRIPT`, where the script runs tmp/main on each of those files.
+`stet build --profile -- sh SCRIPT`, where the script runs tmp/main on each of those files. That
+takes about a quarter of an hour.
 
 ## How far to trust it
+The proofs are about runs that give an answer. That it never crashes or hangs is only tested.
+
 **Proved**
-- Given the measured counts and a limit, the combination that's chosen is one that was tried, and
-  its exact totals meet the limit. No other that meets it is cheaper, and none is chosen only if
-  every one broke it.
+- **The keys** have each number that was read exactly once, where it first appeared, and nothing
+  else. Reading those numbers from the text is only tested.
+- **The misses** never include a key that's in the table. With `--misses`, they're all the other
+  numbers that were read from that file, each once. How many are made up, and which, is only tested.
+- **Each table's counts** (the lookups, their probes in all and the worst one, for hits and for
+  misses) are exactly those of a plain table that stores the keys and walks every probe
+  (src/model.stet). That holds for any keys, hash, probing order and size up to 2^32 slots, through
+  every shortcut, and whichever tables one stands for. Every caller is proved to pass distinct keys
+  and absent misses. The proof stops in two places:
+  - It takes a key's home from the program's own hash, and its double-hashing step from the
+    program's multiplier. That those are the ones that are named is only tested.
+  - It ends with the counts that a job returns, and starts again where they're looked up by their
+    combination. Passing them between the cores, by `parallel.work_through`, is only tested.
+- **The recommendation.** Given the measured counts and the limit on the command line, the
+  combination that's chosen is one that was tried, and its exact totals meet the limit. No other that
+  meets it is cheaper, and none is chosen only if every one broke it. Which combinations are tried,
+  and what each costs, is only tested.
+
+**Checked as it runs**
+- Linear probing checks two facts about its links whenever it mends them, and would stop with a
+  panic if one were false. The proof of the counts relies on those checks.
 
 **Only tested**
-- That the keys have each number that was read exactly once, and nothing else. They're compared with
-  a plain Set.
-- That no key in the table is among the misses, and every other number read from `--misses` is.
-- The probe counts. The tables keep one bit for each slot, search in batches and jump over slots
-  that they know are full, and one table stands for others that would be the same. So they're
-  compared with a plain table that stores the keys and walks every probe. So are the clusters.
-- The recommended C, which is compiled for every hash and probing order, and has to take exactly the
-  probes that were reported.
+- The hashes, against separate copies at every size from 2 to 2^32 slots.
+- Jobs that finish in any order: by hand in src/trials.tests, and on real threads with up to 40,000
+  keys or 2^32 slots in test/shared.py. Every count is compared with a plain table's.
+- The clusters and their probe counts, which are compared with a plain table's, up to 2^32 slots.
+- The recommended C. A small interpreter checks its first five slots at every size. If there's a C
+  compiler, it's also compiled for every hash and probing order at five sizes, and for a few at
+  others up to 2^32 slots, and has to take exactly the probes that were reported.
 - Reading the keys, which is done in pieces, and is compared with reading one line at a time.
-- Reading the options, the costs, the weak bits, the explanations, and printing the counts and the
-  verdict. The weak bits come from a sample of up to 4,096 keys, and the explanations are rules of
-  thumb. Neither affects the recommendation.
+- Reading the options, the weak bits, the explanations, and printing the counts and the verdict.
+  The weak bits come from a sample of up to 4,096 keys, and the explanations are rules of thumb.
+  Neither affects the recommendation.
