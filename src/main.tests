@@ -1,4 +1,5 @@
 // These tests run the real main on a simulated machine.
+import sim
 import server/scenarios { CommandResult, run_command }
 
 fn with_tool(scene: fn()) {
@@ -140,5 +141,24 @@ test "input that can't be used is refused" with scenarios {
     ] {
       expect run_command("keys {option}").exit_code == 2
     }
+  })
+}
+
+// A file of these keys, with a comment of this many bytes after each.
+fn padded(keys: [Int], padding: Int) -> Text {
+  keys.map(key => "{key} #{"-".repeat(padding)}\n").join("")
+}
+
+test "a long file that's replaced by a longer one isn't cut to the old one's size" with scenarios {
+  with_tool(() => {
+    scenarios.write_file("keys", padded([1, 2, 3], piece_bytes / 2))
+    (result, _) = sim.pause_at_file_operation(
+      each(1..=4),
+      1m,
+      () => run_command("keys --hash murmur"),
+      _ => io.save("keys", padded([5, 6, 7, 8, 9], piece_bytes / 2)),
+    )
+
+    expect result.stdout.contains("from 1 to 3") or result.stdout.contains("from 5 to 9")
   })
 }
