@@ -73,13 +73,20 @@ fn read_keys(path: Path?, name: Str, notation: Notation) -> Keys {
   Keys.of(given)
 }
 
-// The pieces are parsed on all cores. Those of a long file are read there too.
+// The pieces are parsed on all cores. Those of a long file are read there too. The path is opened
+// only once, since it may name another file by the next time.
 fn read_pieces(path: Path?, notation: Notation) -> Joiner {
-  input = io.reader_or_stdin(path)
-  if path is some(file) and input.size() is some(size) and size > piece_bytes {
-    return read_long_file(io.open(file), size, notation)
+  named = path else return read_stream(io.stdin(), notation)
+  file = io.open(named)
+  input = file.reader()
+  if input.size() is some(size) and size > piece_bytes {
+    return read_long_file(file, size, notation)
   }
 
+  read_stream(input, notation)
+}
+
+fn read_stream(take input: io.Reader, notation: Notation) -> Joiner {
   (joiner, _) = cores.fold_stream(
     input,
     next_piece,
