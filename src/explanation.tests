@@ -1,4 +1,5 @@
-import ./tables
+import random
+import ./tables { Combination }
 
 test "bits are named in ranges" {
   expect bit_ranges(0) == "none"
@@ -19,7 +20,10 @@ test "the picture lines up the keys' bits with those that each hash uses" {
 }
 
 fn clusters_text(hash: Hash, keys: [u64], misses: [u64]) -> Text {
-  combination = tables.Combination { hash, probing: :linear, bits: 7 }
+  text_for(Combination { hash, probing: :linear, bits: 7 }, keys, misses)
+}
+
+fn text_for(combination: Combination, keys: [u64], misses: [u64]) -> Text {
   trial = trials.run_all([combination], KeyList.of(keys), KeyList.of(misses))[0]
   worst_clusters(
     "this table",
@@ -52,4 +56,17 @@ test "aligned keys are explained" {
 
 test "a perfect table has no clusters" {
   expect clusters_text(:low_bits, [1, 2, 3], [4]).contains("There are none")
+}
+
+// The lines about the costliest cluster.
+fn worst_one(combination: Combination, keys: [u64], misses: [u64]) -> Text {
+  copy text_for(combination, keys, misses).cut_text("\n  2. ").0
+}
+
+// They have no common gap and no large pile, and about as many homes as random keys would.
+test "a solid run of uneven timestamps isn't put down to chance" {
+  var rng = random.new(1), times: List<u64> = [1_700_000_000_000]
+  for index in 0..2999 { times.push(times[index] + u64(rng.between(1, 30))) }
+  text = worst_one(Combination { hash: :shift(4), probing: :linear, bits: 12 }, times, [0])
+  expect not text.contains("may be chance")
 }
