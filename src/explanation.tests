@@ -1,5 +1,6 @@
 import random
-import ./tables { Combination }
+import ./plain { plain_home }
+import ./tables { Combination, Probing }
 
 test "bits are named in ranges" {
   expect bit_ranges(0) == "none"
@@ -69,4 +70,24 @@ test "a solid run of uneven timestamps isn't put down to chance" {
   for index in 0..2999 { times.push(times[index] + u64(rng.between(1, 30))) }
   text = worst_one(Combination { hash: :shift(4), probing: :linear, bits: 12 }, times, [0])
   expect not text.contains("may be chance")
+}
+
+test "keys that a hash sends to one stretch of the table are never put down to chance" (
+  hash: Hash,
+  probing: Probing,
+  start: u16,
+  seed: u64,
+) {
+  // A shift needs enough bits left to reach the stretch.
+  if hash is :shift(distance) and distance > 52 { return }
+
+  // These are random but for their homes, so there's no stride to find.
+  var rng = random.new(seed), keys = Set<u64>()
+  while keys.size < 400 {
+    key = rng.next()
+    if (plain_home(hash, key, 12) + Int(start)) % 4096 < 200 { keys.add(key) }
+  }
+
+  expect not worst_one(Combination { hash, probing, bits: 12 }, keys.into_list(), [rng.next()])
+    .contains("may be chance")
 }
