@@ -35,4 +35,6 @@
 - A cluster is a run of full slots, ranked by the probes after the first in the lookups that start
   there. The worst three are shown for the cheapest table that failed, the slowest table, and the
   recommended or nearest one.
+- A cluster with no pattern isn't put down to chance if a random hash would fill its slots that much,
+  or give the keys that few homes, less than once in 10^13 tries.
 - With `--csv`, the message that none passes goes to standard error.

@@ -1,37 +1,74 @@
 // The patterns in a cluster's keys that explain it.
-import ./clusters { Survey }
+import ./clusters { Cluster }
 import ./hashes { SlotBits }
-import ./residents { Residents }
 
 // A random hash gives one slot this many keys less than once in 10^13 slots.
 const beyond_chance = 16
 
+// The natural logarithm of those odds, for counts that depend on the table.
+const log_odds_beyond_chance = 30.0
+
+// The last two name no pattern, and are only given if there's none. They just rule out chance.
 pub type Cause =
   | weak_bits(u64)  // The pile's keys differ only in these bits, which are all weak.
   | canceling_bits(u64)  // They differ in these, which matter one at a time but cancel out.
   | repeated_gap(gap: u64, pairs: Int)  // This many neighbors are the same distance apart.
+  | too_full(by_chance: Int)  // A random hash would put only this many keys in its slots.
+  | too_few_homes  // A random hash would give the table's keys more homes.
+
+// The table that a cluster is in.
+pub data Background { key_count: Size, bits: SlotBits, home_count: Int, weak_bits: u64 }
+
+fn Background.homes_by_chance(self) -> Int { clusters.homes_by_chance(@key_count, @bits) }
 
 // Whether the keys have clearly fewer home slots than a random hash would give them.
-pub fn is_crowded(survey: Survey, key_count: Size, bits: SlotBits) -> Bool {
-  10 * survey.home_count < 9 * clusters.homes_by_chance(key_count, bits)
-}
+fn Background.is_crowded(self) -> Bool { 10 * @home_count < 9 * @homes_by_chance() }
 
+// If this finds nothing, the cluster may be chance.
+//
 // Under a plain mask, even random keys that collide differ only in weak bits. So those take the
 // blame only if the table is crowded, or the pile is too large to be chance.
-pub fn find(residents: Residents, weak_bits: u64, is_table_crowded: Bool) -> List<Cause> {
+pub fn find(cluster: Cluster, background: Background) -> List<Cause> {
   var causes = List<Cause>()
-  if residents.largest_pile is some(pile) {
+  if cluster.residents.largest_pile is some(pile) {
     differing = pile.varying_bits
     is_large = pile.count >= beyond_chance
-    if differing & ~weak_bits == 0 {
-      if is_large or is_table_crowded { causes.push(:weak_bits(differing)) }
+    if differing & ~background.weak_bits == 0 {
+      if is_large or background.is_crowded() { causes.push(:weak_bits(differing)) }
     } else if is_large {
-      causes.push(:canceling_bits(differing & ~weak_bits))
+      causes.push(:canceling_bits(differing & ~background.weak_bits))
     }
   }
 
   // Serial numbers make neighbors that are 1 apart, and a multiplier has gaps of its own that take
   // a key almost exactly around the table.
-  if residents.common_gap is some(gap) { causes.push(:repeated_gap(gap.distance, gap.pairs)) }
+  if cluster.residents.common_gap is some(gap) {
+    causes.push(:repeated_gap(gap.distance, gap.pairs))
+  }
+
+  if causes.is_empty() and against_chance(cluster, background) is some(cause) { causes.push(cause) }
   causes
+}
+
+fn against_chance(cluster: Cluster, background: Background) -> Cause? {
+  (length, key_count) = (cluster.run.length, background.key_count)
+  by_chance = F64(length) * F64(key_count) / F64(1 << background.bits)
+  if is_beyond_chance(max(cluster.residents.count, length), by_chance) {
+    return :too_full(by_chance.round().to_int() else panic("it's under the run's length"))
+  }
+
+  // Double hashing breaks a crowded stretch into short runs, so then only the whole table shows it.
+  // These count the keys whose home is an earlier one's too, and the 1 allows for rounding.
+  sharing_by_chance = F64(key_count - background.homes_by_chance() + 1)
+  if is_beyond_chance(key_count - background.home_count, sharing_by_chance) {
+    return :too_few_homes
+  }
+
+  none
+}
+
+// This is Chernoff's bound on the chance of a count that's so far above the expected one.
+fn is_beyond_chance(count: Int, expected: F64) -> Bool {
+  seen = F64(count)
+  seen > expected and seen * (seen / expected).ln() - (seen - expected) > log_odds_beyond_chance
 }

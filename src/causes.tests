@@ -2,17 +2,25 @@ import random
 import ./hashes { Hash }
 import ./influence { Influence }
 import ./packed { KeyList }
-import ./tables { Combination, Run }
+import ./residents { Residents }
+import ./tables { Combination, Probing, Run }
 
 // The causes of the worst cluster in 1,024 slots.
-fn causes_for(hash: Hash, keys: [u64], misses: [u64] = []) -> List<Cause> {
-  combination = Combination { hash, probing: :linear, bits: 10 }
-  found = clusters.survey(combination, KeyList.of(keys), KeyList.of(misses))
-  find(
-    found.worst[0].residents,
-    Influence.of(hash, 10, keys).weak,
-    is_crowded(found, keys.size, 10),
-  )
+fn causes_for(
+  hash: Hash,
+  keys: [u64],
+  misses: [u64] = [],
+  probing: Probing = :linear,
+) -> List<Cause> {
+  found =
+    clusters.survey(Combination { hash, probing, bits: 10 }, KeyList.of(keys), KeyList.of(misses))
+  weak_bits = Influence.of(hash, 10, keys).weak
+  find(found.worst[0], Background {
+    key_count: keys.size,
+    bits: 10,
+    home_count: found.home_count,
+    weak_bits,
+  })
 }
 
 fn series(step: Int) -> List<u64> { List.filled_by(512, index => u64(index * step)) }
@@ -39,8 +47,41 @@ test "no pattern is read into random keys" {
     .is_empty()
 }
 
+// Half of the slots are full, so a random hash would put 256 keys in these 512.
+test "a solid run with no stride is too full to be chance" {
+  var rng = random.new(1)
+  keys = List.filled_by(512, index => u64(64 * index + rng.below(64)))
+  expect causes_for(:shift(6), keys, [1 << 16]) == [:too_full(256)]
+}
+
+// Each pile has four keys, which one of a random hash's could have too.
+test "small piles all over the table aren't chance" {
+  var rng = random.new(1), keys = List<u64>()
+  for index in 0..400 {
+    high = rng.next() >> 32
+    keys.push((high << 32) | (high ^ u64(index / 4 * 10)))
+  }
+
+  expect causes_for(:xor_shift(32), keys) == [:too_few_homes]
+}
+
+type KeyCount = Int where 1 <= it < 1024
+
+test "chance is never ruled out for random keys" (probing: Probing, count: KeyCount, seed: u64) {
+  var rng = random.new(seed)
+  keys = List.filled_by(count, _ => rng.next())
+
+  // This has the first key's home, so there's always a cluster.
+  miss = keys[0] ^ (u64(1) << 63)
+  expect not causes_for(:low_bits, keys, [miss], probing)
+    .any(cause => cause is :too_full(_) | :too_few_homes)
+}
+
 test "a cluster may have no keys of its own" {
   combination = Combination { hash: :low_bits, probing: :double, bits: 10 }
-  nobody = Residents.of(Run { start: 5, length: 2 }, combination, KeyList.of([1, 1025]))
-  expect find(nobody, 0, true).is_empty() and nobody.largest_pile is none
+  run = Run { start: 5, length: 2 }
+  nobody = Residents.of(run, combination, KeyList.of([1, 1025]))
+  cluster = Cluster { run, extra_hit_probes: 0, extra_miss_probes: 1, residents: nobody }
+  background = Background { key_count: 2, bits: 10, home_count: 1, weak_bits: 0 }
+  expect find(cluster, background).is_empty() and nobody.largest_pile is none
 }

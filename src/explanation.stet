@@ -1,6 +1,6 @@
 // The part of the report that says why keys cluster.
 import unicode
-import ./causes { Cause }
+import ./causes { Background, Cause }
 import ./clusters { Cluster, Survey }
 import ./hashes { Hash, SlotBits }
 import ./influence { Influence }
@@ -68,13 +68,19 @@ pub fn worst_clusters(
   (hash, bits) = (trial.combination.hash, trial.combination.bits)
   survey = clusters.survey(trial.combination, keys, misses)
   weak_bits = Influence.of(hash, bits, influence.sample(keys)).weak
-  is_crowded = causes.is_crowded(survey, keys.count(), bits)
+  background = Background {
+    key_count: keys.count(),
+    bits,
+    home_count: survey.home_count,
+    weak_bits,
+  }
+
   var text = "\nWORST CLUSTERS in {role}: {report.title(trial)}\n"
   for line in spread(survey, bits, pattern) { text.add("  {line}\n") }
   if survey.worst.is_empty() { text.add("  There are none: every lookup took one probe.\n") }
   for index, cluster in survey.worst {
     text.add("  {index + 1}. {headline(cluster, 1 << bits)}\n")
-    found = causes.find(cluster.residents, weak_bits, is_crowded)
+    found = causes.find(cluster, background)
     for line in details(cluster, found, pattern) { text.add("     {line}\n") }
   }
 
@@ -142,6 +148,8 @@ fn cause_text(cause: Cause) -> Text {
       distance = if gap < u64(1) << 32 { "{gap}" } else { "0x{gap.hex(1)}" }
       "Keys that are {distance} apart keep landing together ({pairs.with_noun("pair")})."
     }
+    :too_full(by_chance) => "It's too full to be chance: a random hash would put about {by_chance.with_noun("key")} there."
+    :too_few_homes => "No key pattern stands out, but the table has too few home slots for chance."
   }
 }
 

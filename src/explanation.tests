@@ -70,6 +70,9 @@ test "a solid run of uneven timestamps isn't put down to chance" {
   for index in 0..2999 { times.push(times[index] + u64(rng.between(1, 30))) }
   text = worst_one(Combination { hash: :shift(4), probing: :linear, bits: 12 }, times, [0])
   expect not text.contains("may be chance")
+
+  // The run has 2,901 slots, and 3,000 of the table's 4,096 are full.
+  expect text.contains("too full to be chance: a random hash would put about 2,125 keys there.")
 }
 
 test "keys that a hash sends to one stretch of the table are never put down to chance" (
