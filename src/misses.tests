@@ -46,3 +46,11 @@ test "a made-up miss is never a stored key, even one that would have been drawn"
   misses = made_up_for(keys).list.unpacked()
   expect not Set.of(misses).has_any(Set.of(keys)) and misses.size < 20_000
 }
+
+// The four ends of the range leave no room to continue the pattern.
+test "there are misses even if the keys have every random one that's drawn" {
+  drawn = made_up_for([1, 2, 3]).list.unpacked()[10_000..]
+  ends: List<u64> = [0, (u64(1) << 63) - 1, u64(1) << 63, u64.max_value()]
+  misses = made_up_for(ends + drawn)
+  expect misses.source == :made_up(0) and misses.list.count() == 10_000
+}
