@@ -121,6 +121,7 @@ fn read_long_file(file: io.File, size: Size, notation: Notation) -> Joiner {
 
 fn choose_misses(options: Options, stored: Keys, pattern: Pattern) -> Misses {
   claim if succeeds { model.are_absent(result.list.keys, stored.list.keys) }
+  claim if succeeds { result.list.count() > 0 }
 
   file = options.misses else return misses.made_up(stored, pattern)
   absent = misses.given(stored, read_keys(file.path(), file.text(), options.notation()))

@@ -38,6 +38,10 @@ pub fn made_up(stored: Keys, pattern: Pattern) -> Misses {
   require stored.list.count() > 0
   claim are_absent(result.list.keys, stored.list.keys)
 
+  // Whatever the keys are, none of the random misses is lost.
+  claim result.source is :made_up(continuing)
+    and result.list.count() == continuing + draws_of_each_kind
+
   var rng = random.new(seed), continuing = List<u64>(), strays = List<u64>()
 
   // This moves all the keys to just past the highest one.

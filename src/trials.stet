@@ -67,7 +67,7 @@ pub fn run_all(
   at_once: Int = 1,
 ) -> List<Trial> {
   require at_once > 0
-  proved require model.can_be_measured(keys.keys, misses.keys)
+  proved require model.can_be_measured(keys.keys, misses.keys), misses.count() > 0
   claim result.size == all.size and every at in 0..all.size { result[at].combination == all[at] }
 
   // `run_job` is proved for any job. A proof can't follow its trials through `work_through`, so
