@@ -52,9 +52,17 @@ pub fn made_up(stored: Keys, pattern: Pattern) -> Misses {
   }
 
   var list = absent(stored, KeyList.of(continuing))
-  source = Source.made_up(list.count())
+  continued = list.count()
   list.append(absent(stored, KeyList.of(strays)))
-  Misses { source, list }
+
+  // The keys may have come from this generator and seed too, so each new try has another seed.
+  while list.count() < continued + draws_of_each_kind {
+    rng = random.new(rng.next())
+    more = List.filled_by(continued + draws_of_each_kind - list.count(), _ => rng.next())
+    list.append(absent(stored, KeyList.of(more)))
+  }
+
+  Misses { source: :made_up(continued), list }
 }
 
 // Returns the candidates that aren't stored, in order.

@@ -43,8 +43,10 @@ test "a pattern that wraps around onto itself leaves only random misses" {
 test "a made-up miss is never a stored key, even one that would have been drawn" {
   drawn = made_up_for([1, 2, 3]).list.unpacked()[10_000..]
   keys = drawn[..50] + [1, 2, 3]
-  misses = made_up_for(keys).list.unpacked()
-  expect not Set.of(misses).has_any(Set.of(keys)) and misses.size < 20_000
+  made = made_up_for(keys)
+  misses = made.list.unpacked()
+  expect not Set.of(misses).has_any(Set.of(keys))
+  expect made.source == :made_up(misses.size - 10_000)
 }
 
 // The four ends of the range leave no room to continue the pattern.
