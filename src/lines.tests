@@ -118,3 +118,18 @@ test "ordinary lines are read the quick way" {
     expect bare_key(text, 31, text.size - 1, :decimal) == key
   }
 }
+
+// The plain version shares `parse_line`, so this compares with the keys that were written.
+test "however its lines end, a file is refused or gives every key" (all: List<u64>, size: u8) {
+  var text = "", has_lone_cr = false
+  for key in all {
+    ending = sim.one_of(["\n", "\r\n", "\r"])
+    has_lone_cr = has_lone_cr or ending == "\r"
+    text.add(sim.one_of(["{key}", "{key} # note", "{key}#", "# note{ending}{key}"]) + ending)
+  }
+
+  match in_pieces(text, :decimal, 1 + Int(size)) {
+    :keys(found) => expect found == all
+    :refused(_) => expect has_lone_cr
+  }
+}
