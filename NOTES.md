@@ -24,6 +24,7 @@
 - The same input always gets the same report. Made-up misses use a fixed seed, and may repeat.
 - A negative key is its 64-bit two's complement, so -1 and 0xffffffffffffffff are one key.
 - One bad line, a file with no keys, or a `--misses` file with only stored keys stops the run.
+- Lines end in LF or CR LF. A comment that goes on after a CR is a bad line, since it may hide keys.
 - In a `--misses` file, repeats count once and stored keys are left out. The report counts both.
 - A limit has at most two decimals, and can be reached but not passed. Means are shown rounded up,
   so a table passes just when the mean that's shown does.

@@ -9,12 +9,17 @@ pub table BadKey | message: LogLine {
   not_a_number   | "expected an integer, such as 4096, -7 or 0x7f00 (for hex without 0x, use --hex)"
   not_hex        | "expected a hexadecimal integer, such as 7f00 or 0x7f00"
   too_large      | "the key doesn't fit in 64 bits"
+  lone_cr        | "a line has to end in LF or CR LF, and not in CR alone"
 }
 
 // Returns the key on a line, or none if the line is blank or only a comment. A negative key is its
 // two's complement, as it is when C passes an int64_t to a hash function.
 pub fn parse_line(line: [u8], notation: Notation) -> u64? {
-  word = line[..line.find_or_end('#')].trim()
+  (before, after) = line.cut('#')
+
+  // What follows a CR looks like the next line, and may be a key.
+  if after is some(comment) and comment.trim_end().has('\r') { fail BadKey.lone_cr }
+  word = before.trim()
   if word.is_empty() { return none }
   digits = word.strip_prefix("-") else return parse_unsigned(word, notation)
   magnitude = parse_unsigned(digits, notation)

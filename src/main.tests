@@ -196,7 +196,7 @@ test "whenever a file is replaced, the run is for the whole of the old one or th
 
 test "keys on lines that end in CR alone aren't lost in the first comment" with scenarios {
   with_tool(() => {
-    result = run_command("", input: "16 # first\r32 # second\r48 # third\r")
-    expect result.exit_code == 2 and result.stdout == ""
+    expect run_command("", input: "16 # first\r32 # second\r48 # third\r")
+      == refusal("standard input, line 1: a line has to end in LF or CR LF, and not in CR alone")
   })
 }
