@@ -200,3 +200,17 @@ test "keys on lines that end in CR alone aren't lost in the first comment" with 
       == refusal("standard input, line 1: a line has to end in LF or CR LF, and not in CR alone")
   })
 }
+
+// Low-bits passes with 8 slots and fails with 16, since double hashing's steps depend on the size.
+test "the cheapest table that failed goes by what's being saved" with scenarios {
+  with_tool(() => {
+    scenarios.write_file("absent", "191\n")
+    (saving, title) = each(
+      ("work", "low-bits, double probing, 16 slots"),
+      ("memory", "multiply-top, double probing, 8 slots"),
+    )
+    command = "--misses absent --limit 1.5 --probing double --save {saving}"
+    expect run_command(command, input: "21\n84\n34\n82\n").stdout
+      .contains("the cheapest table that failed: {title}")
+  })
+}
