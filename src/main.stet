@@ -204,11 +204,11 @@ fn fit(options: Options) -> Fitting {
 }
 
 // The verdict comes last, where it's left on the screen.
-fn Fitting.full_report(self) -> Text {
+fn Fitting.full_report(self, saving: Saving) -> Text {
   best = @chosen else verdicts.nearest(@all, @limit)
   slowest = @all.max_by(trial => trial.sum_of_means()) else panic("something is always tried")
   var shown = List<(Str, Trial)>()
-  failure = verdicts.cheapest_failure(@all, @limit)
+  failure = verdicts.cheapest_failure(@all, @limit, saving)
   if failure is some(trial) and trial != best {
     shown.push(("the cheapest table that failed", trial))
   }
@@ -249,7 +249,7 @@ fn main() -> u8 {
   output = if options.csv {
     report.csv(fitting.all, fitting.limit, fitting.chosen)
   } else {
-    fitting.full_report()
+    fitting.full_report(options.save)
   }
 
   io.write_stdout(output) catch e { return io.report(3, "fitting-room: output was lost: {e}") }

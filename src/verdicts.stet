@@ -55,7 +55,14 @@ fn rank(trial: Trial, saving: Saving) -> (Int, Int, Int) {
 }
 
 // This is what the programmer would have liked to use, and often what they use now.
-pub fn cheapest_failure(all: [Trial], limit: Limit) -> Trial? {
+pub fn cheapest_failure(all: [Trial], limit: Limit, saving: Saving) -> Trial? {
+  claim if result is some(failed) { all.has(failed) and not is_within(failed, limit) }
+  claim every other in all {
+    if not is_within(other, limit) {
+      result is some(failed) and not is_cheaper(other, failed, saving)
+    }
+  }
+
   all.filter(trial => not limit.allows(trial)).min_by(trial => rank(trial, :work))
 }
 

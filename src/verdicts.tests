@@ -30,7 +30,8 @@ test "work or memory can come first" {
   ]
   expect recommend(all, two, :work) == all[2]
   expect recommend(all, two, :memory) == all[3]
-  expect cheapest_failure(all, two) == all[0] and cheapest_failure(all[1..], two) is none
+  expect cheapest_failure(all, two, :work) == all[0]
+  expect cheapest_failure(all[1..], two, :work) is none
 }
 
 test "a tie goes to fewer probes, and then to the first" {
