@@ -63,7 +63,7 @@ pub fn cheapest_failure(all: [Trial], limit: Limit, saving: Saving) -> Trial? {
     }
   }
 
-  all.filter(trial => not limit.allows(trial)).min_by(trial => rank(trial, :work))
+  all.filter(trial => not limit.allows(trial)).min_by(trial => rank(trial, saving))
 }
 
 // Returns the trial that's over its limit by the smallest factor.
