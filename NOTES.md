@@ -10,6 +10,15 @@
   table. An option puts the table's size first.
 - **Which keys miss?** A file of keys doesn't say. The programmer can give a second file. Without
   one, the command makes up absent keys, and the report says so.
+- **Should one odd key change the made-up misses?** They continue the stride that all the keys
+  share. Add a sentinel of -1 to 40,000 multiples of 8, and the misses "like your keys" are no longer
+  aligned, which takes low-bits' mean from 2.46 to 1.46. They could follow most keys' stride instead.
+- **Should `--worst` cover every possible miss?** It covers those that were looked up. On a million
+  random keys, a table whose worst made-up miss took 29 probes took 52 for another absent key.
+- **Should a table that's sure to fail be cut short?** It isn't, by rule 1, so an almost full
+  `--slots` can take minutes. Stopping at the limit would be quick, but would give no exact count.
+- **Should more patterns have names?** The report names weak bits, bits that cancel and repeated
+  gaps. Of a dense but uneven range, such as timestamps, it only says that it isn't chance.
 
 ## Rules that must always hold
 1. Every probe count that I'm shown is exactly what that table takes on my keys. None is an

@@ -47,7 +47,8 @@ was lost. `--help` lists the options.
 - **A probe** is a look at one slot, including the one that ends the search. Every key is a hit.
 - **Misses** come from `--misses`. Without it, up to 10,000 are drawn from the keys' own pattern,
   continued past the highest key, and 10,000 more are random. Give your own if you have them, since
-  random ones count heavily against a hash that packs your keys into one solid run.
+  random ones count heavily against a hash that packs your keys into one solid run. Made-up misses
+  are a sample, so another absent key may take more probes than `--worst` allows.
 - **The limit** is a mean number of probes that hits and misses must each meet, and is 3 by default.
 - **Cheapest** means the least arithmetic, and then the fewest slots. `--save memory` swaps those.
   The cost of arithmetic is a rough model and not a timing: 3 for a multiply, 4 for a 128-bit one
@@ -55,7 +56,9 @@ was lost. `--help` lists the options.
 
 On four cores, a million keys take about a tenth of a second, four million take 0.3 to 0.8 seconds
 and 25 to 70 MB, and ten million random ones take 1.3 seconds and 150 MB. A `--slots` that leaves
-only a few slots free is slow, as the real table would be: 65,535 keys in 65,536 slots take 6 seconds.
+only a few slots free is slow, as the real table would be: 65,535 keys in 65,536 slots take 6 seconds,
+and four times as many take a minute. So are keys that were made to defeat double hashing's
+multiplier: 100,000 of those take 20 seconds.
 
 bench/load.py times builds on six large files, and checks that their reports agree. The build uses
 the branch counts in src/main.counts. To take them again, set `STET_CORES=1` and run
@@ -69,7 +72,8 @@ The proofs are about runs that give an answer. That it never crashes or hangs is
 - **The keys** have each number that was read exactly once, where it first appeared, and nothing
   else. Reading those numbers from the text is only tested.
 - **The misses** never include a key that's in the table. With `--misses`, they're all the other
-  numbers that were read from that file, each once. How many are made up, and which, is only tested.
+  numbers that were read from that file, each once. Without it, just 10,000 are the random kind.
+  There's always at least one miss. Which keys are made up is only tested.
 - **Each table's counts** (the lookups, their probes in all and the worst one, for hits and for
   misses) are exactly those of a plain table that stores the keys and walks every probe
   (src/model.stet). That holds for any keys, hash, probing order and size up to 2^32 slots, through
@@ -96,7 +100,9 @@ The proofs are about runs that give an answer. That it never crashes or hangs is
 - The recommended C. A small interpreter checks its first five slots at every size. If there's a C
   compiler, it's also compiled for every hash and probing order at five sizes, and for a few at
   others up to 2^32 slots, and has to take exactly the probes that were reported.
-- Reading the keys, which is done in pieces, and is compared with reading one line at a time.
+- Reading the keys, which is done in pieces, and is compared with reading one line at a time. A file
+  that's replaced by a rename during a run is read whole, as the old one or the new one. One that's
+  written in place meanwhile may not be.
 - Reading the options, the weak bits, the explanations, and printing the counts and the verdict.
   The weak bits come from a sample of up to 4,096 keys, and the explanations are rules of thumb.
   Neither affects the recommendation.
