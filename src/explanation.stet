@@ -148,7 +148,10 @@ fn cause_text(cause: Cause) -> Text {
       distance = if gap < u64(1) << 32 { "{gap}" } else { "0x{gap.hex(1)}" }
       "Keys that are {distance} apart keep landing together ({pairs.with_noun("pair")})."
     }
-    :too_full(by_chance) => "It's too full to be chance: a random hash would put about {by_chance.with_noun("key")} there."
+    :too_full(by_chance) => {
+      keys = by_chance.with_noun("key")
+      "It's too full to be chance: a random hash would put about {keys} there."
+    }
     :too_few_homes => "No key pattern stands out, but the table has too few home slots for chance."
   }
 }
