@@ -30,6 +30,10 @@ expect_text out 'RECOMMENDED'
 expect_exit 1 "$PROGRAM" aligned --hash low-bits --probing linear
 expect_text out 'NONE PASSES'
 
+{ seq 0 8 319992; echo -1; } > sentinel
+expect_exit 1 "$PROGRAM" sentinel --limit 2 --hash low-bits --probing linear --slots 131072
+expect_text out 'mean 2.46'
+
 expect_exit 3 sh -c '"$PROGRAM" keys > /dev/full'
 expect_text err 'output was lost'
 
