@@ -1,6 +1,9 @@
 // These tests run the real main on a simulated machine.
 import sim
+import system { FakeDisk, FakeStdin }
 import server/scenarios { CommandResult, run_command }
+import ./packed { KeyList }
+import ./plain { Dump, plain_regular }
 
 fn with_tool(scene: fn()) {
   files = [("keys", "16\n0x10\n\n32\r\n48"), ("absent", "0x40\n1\n0x10\n1\n")]
@@ -315,4 +318,31 @@ test "with --misses, an odd key neither changes the shift nor misses" with scena
       murmur,linear,256,13,121,185,8,5,15,7,passes
       """
   })
+}
+
+test "the shift and the misses are those without the odd keys, and the table has every key" (
+  dump: Dump,
+) with Stdin = FakeStdin(""), Fs, Disk, FileInfo, FileControl = FakeDisk.new() {
+  all = dump.keys()
+  for key in all { Stdin.input.extend("{key}\n") }
+  fitting = fit(Options {
+    file: none,
+    miss_limit: none,
+    worst: none,
+    hex: false,
+    misses: none,
+    hash: [],
+    probing: [:linear],
+    slots: [1024],
+    csv: false,
+  })
+
+  expect fitting.stored.list.unpacked() == all
+  expect fitting.all.all(trial => trial.hits.lookups == all.size)
+
+  regular = Keys.of(KeyList.of(plain_regular(all)))
+  (pattern, stored) = (Pattern.of(regular.list), Set.of(all))
+  expect fitting.family == hashes.family(pattern.alignment())
+  expect fitting.absent.list.unpacked()
+    == misses.made_up(regular, pattern).list.unpacked().filter(key => not stored.has(key))
 }

@@ -99,3 +99,41 @@ pub fn plain_residents(run: Run, combination: Combination, keys: [u64]) -> Resid
   examples = members.first_items(3).map(member => member.1)
   Residents { count: members.size, examples, largest_pile, common_gap }
 }
+
+// The most low bits that 99 in 100 of some distinct keys share, and the keys that share them.
+pub fn plain_sharing(keys: [u64]) -> (Int, List<u64>) {
+  for bits in reverse 1..64 {
+    for _, group in keys.group_by(key => key % u64(2).pow(bits)) {
+      if 100 * group.size >= 99 * keys.size { return (bits, group) }
+    }
+  }
+
+  (0, keys)
+}
+
+// A file goes by what it would get without its odd keys, and so in the end by one that has none.
+pub fn plain_regular(keys: [u64]) -> List<u64> {
+  (_, others) = plain_sharing(keys)
+  if others.size == keys.size { others } else { plain_regular(others) }
+}
+
+// Evenly spaced keys, with a few strays among them that may or may not be rare enough to be odd.
+pub data Dump { first: u64, step: u8, alignment: Alignment, count: DumpSize, strays: Strays }
+pub type Alignment = Int where 1 <= it <= 55
+pub type DumpSize = Int where 98 <= it <= 400
+pub type Strays = List<Stray> where 1 <= it.size <= 3
+
+// A stray is some strides from the first key, but has one of the shared bits flipped.
+pub data Stray { position: u16, strides: i16, bit: u8 }
+
+pub fn Dump.keys(self) -> List<u64> {
+  stride = u64(@step | 1) << @alignment
+  var keys = List.filled_by(@count, index => @first +% (u64(index) *% stride))
+  for stray in @strays {
+    flipped = u64(1) << (Int(stray.bit) % @alignment)
+    key = (@first +% (u64.wrap(stray.strides) *% stride)) ^ flipped
+    keys.insert(Int(stray.position) % (keys.size + 1), key)
+  }
+
+  Set.of(keys).into_list()
+}
