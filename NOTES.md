@@ -10,9 +10,10 @@
   table. An option puts the table's size first.
 - **Which keys miss?** A file of keys doesn't say. The programmer can give a second file. Without
   one, the command makes up absent keys, and the report says so.
-- **Should one odd key change the made-up misses?** They continue the stride that all the keys
-  share. Add a sentinel of -1 to 40,000 multiples of 8, and the misses "like your keys" are no longer
-  aligned, which takes low-bits' mean from 2.46 to 1.46. They could follow most keys' stride instead.
+- **What if the file without its odd keys has odd keys of its own?** Among 150 multiples of 8, -1
+  and -2, only -1 is odd (N is 1). But without it, -2 would be. The misses and the shift are to be
+  what that shorter file would get, so they leave out -2 as well, and shift-3 is tried. Using the
+  rule just once would give shift-1.
 - **Should `--worst` cover every possible miss?** It covers those that were looked up. On a million
   random keys, a table whose worst made-up miss took 29 probes took 52 for another absent key.
 - **Should a table that's sure to fail be cut short?** It isn't, by rule 1, so an almost full
@@ -28,6 +29,8 @@
 4. A key that I repeat is counted once, and no key of mine is left out.
 5. A lookup that's counted as a miss is for a key that isn't in the table.
 6. The code that I'm told to use builds the very table that was measured.
+7. An odd key is still my key: it's in every table, counts once as a hit, and is never counted as a
+   miss.
 
 ## Other rules that a user would notice
 - The same input always gets the same report. Made-up misses use a fixed seed, and may repeat.
@@ -39,7 +42,8 @@
   so a table passes just when the mean that's shown does.
 - Among equally cheap combinations, the lower hit mean plus miss mean wins, and then the first listed.
 - A table has up to 2^32 slots and always keeps one free. The usual sizes start at 8.
-- The family's plain shift drops the low bits that all keys share, or 4 bits if there are none.
+- The family's plain shift drops the low bits that all but the odd keys share, or 4 bits if there
+  are none.
 - A bit is weak if flipping it changes the home slot of fewer than half of the sampled keys. Bits are
   drawn for the size of the recommended table, or of the one nearest the limit.
 - A cluster is a run of full slots, ranked by the probes after the first in the lookups that start

@@ -149,8 +149,8 @@ fn with_distance(distance: Distance) -> List<Hash> {
   [:shift(distance), :xor_shift(distance), :add_rotate(distance)]
 }
 
-// The hashes to try, cheapest first. `alignment` is how many low bits are the same in every key.
-// The plain shift is fitted to drop just those.
+// The hashes to try, cheapest first. `alignment` is how many low bits are the same in every key
+// but the odd ones. The plain shift is fitted to drop just those.
 pub fn family(alignment: Int) -> List<Hash> {
   fitted = Distance.of(alignment) else 4
   mixers: List<Hash> = [:xor_shift(16), :xor_shift(32), :add_rotate(7), :add_rotate(56)]

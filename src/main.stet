@@ -12,6 +12,8 @@ import ./keys { Keys, Notation }
 import ./lines { Joiner, Piece }
 import ./misses { Misses }
 import ./model
+import ./odd_keys
+import ./packed { KeyList }
 import ./patterns { Pattern }
 import ./report
 import ./tables { Probing }
@@ -119,11 +121,11 @@ fn read_long_file(file: io.File, size: Size, notation: Notation) -> Joiner {
   )
 }
 
-fn choose_misses(options: Options, stored: Keys, pattern: Pattern) -> Misses {
+fn choose_misses(options: Options, stored: Keys, regular: KeyList, pattern: Pattern) -> Misses {
   claim if succeeds { model.are_absent(result.list.keys, stored.list.keys) }
   claim if succeeds { result.list.count() > 0 }
 
-  file = options.misses else return misses.made_up(stored, pattern)
+  file = options.misses else return misses.made_up(stored, regular, pattern)
   absent = misses.given(stored, read_keys(file.path(), file.text(), options.notation()))
   if absent.list.count() == 0 {
     fail BadInput { message: "every key in {file.text()} is in the table, so none can miss" }
@@ -190,8 +192,18 @@ fn fit(options: Options) -> Fitting {
   name = if options.file?.file() is some(file) { "{file.text()}" } else { "standard input" }
   stored = read_keys(options.file?.path(), name, options.notation())
   pattern = Pattern.of(stored.list)
-  absent = choose_misses(options, stored, pattern)
-  family = chosen_or_all(options.hash, hashes.family(pattern.alignment()))
+  odd = odd_keys.find(stored.list)
+
+  // Only the misses and the shift leave out the odd keys, and only then are the others copied.
+  (absent, alignment) = if odd is some(found) {
+    regular = odd_keys.leave_out(stored.list, found)
+    regular_pattern = Pattern.of(regular)
+    (choose_misses(options, stored, regular, regular_pattern), regular_pattern.alignment())
+  } else {
+    (choose_misses(options, stored, stored.list, pattern), pattern.alignment())
+  }
+
+  family = chosen_or_all(options.hash, hashes.family(alignment))
   combinations = trials.combinations(
     choose_sizes(options.slots, stored.list.count()),
     family,

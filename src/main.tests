@@ -343,6 +343,6 @@ test "the shift and the misses are those without the odd keys, and the table has
   regular = Keys.of(KeyList.of(plain_regular(all)))
   (pattern, stored) = (Pattern.of(regular.list), Set.of(all))
   expect fitting.family == hashes.family(pattern.alignment())
-  expect fitting.absent.list.unpacked()
-    == misses.made_up(regular, pattern).list.unpacked().filter(key => not stored.has(key))
+  drawn = misses.made_up(regular, regular.list, pattern).list.unpacked()
+  expect fitting.absent.list.unpacked() == drawn.filter(key => not stored.has(key))
 }

@@ -34,8 +34,10 @@ pub fn given(stored: Keys, take wanted: Keys) -> Misses {
 // Either kind alone would flatter some hash. The next serial numbers fall neatly into the empty
 // part of a table, where a stray key has to walk the whole run of full slots. But it's the next
 // aligned addresses that land on a pile of keys, which random ones mostly avoid.
-pub fn made_up(stored: Keys, pattern: Pattern) -> Misses {
-  require stored.list.count() > 0
+//
+// `regular` is the stored keys without the odd ones, and `pattern` is theirs.
+pub fn made_up(stored: Keys, regular: KeyList, pattern: Pattern) -> Misses {
+  require regular.count() > 0
   claim are_absent(result.list.keys, stored.list.keys)
 
   // Whatever the keys are, none of the random misses is lost.
@@ -44,10 +46,10 @@ pub fn made_up(stored: Keys, pattern: Pattern) -> Misses {
 
   var rng = random.new(seed), continuing = List<u64>(), strays = List<u64>()
 
-  // This moves all the keys to just past the highest one.
+  // This moves all the regular keys to just past the highest one.
   offset = pattern.span +% max(pattern.stride, 1)
   for _ in 0..draws_of_each_kind {
-    continuing.push(stored.list.key(rng.below(stored.list.count())) +% offset)
+    continuing.push(regular.key(rng.below(regular.count())) +% offset)
     strays.push(rng.next())
   }
 

@@ -1,6 +1,11 @@
 fn keys_of(keys: [u64]) -> Keys { Keys.of(KeyList.of(keys)) }
 
-fn made_up_for(keys: [u64]) -> Misses { made_up(keys_of(keys), Pattern.of(KeyList.of(keys))) }
+fn made_up_for(keys: [u64]) -> Misses { made_up_with_odd(keys, []) }
+
+fn made_up_with_odd(keys: [u64], odd: [u64]) -> Misses {
+  regular = KeyList.of(keys)
+  made_up(keys_of(odd + keys), regular, Pattern.of(regular))
+}
 
 fn given_for(stored: [u64], wanted: [u64]) -> Misses { given(keys_of(stored), keys_of(wanted)) }
 
@@ -55,4 +60,13 @@ test "there are misses even if the keys have every random one that's drawn" {
   ends: List<u64> = [0, (u64(1) << 63) - 1, u64(1) << 63, u64.max_value()]
   misses = made_up_for(ends + drawn)
   expect misses.source == :made_up(0) and misses.list.count() == 10_000
+}
+
+test "an odd key is never a miss, even one that would have been drawn" {
+  aligned = List.filled_by(200, index => u64(4096 * index))
+  drawn = made_up_for(aligned).list.unpacked()
+  odd = drawn[10_000]
+  misses = made_up_with_odd(aligned, [odd]).list.unpacked()
+  expect misses.size == 20_000 and not misses.has(odd)
+  expect misses[..19_999] == drawn.filter(key => key != odd)
 }
