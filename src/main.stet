@@ -12,7 +12,7 @@ import ./keys { Keys, Notation }
 import ./lines { Joiner, Piece }
 import ./misses { Misses }
 import ./model
-import ./odd_keys
+import ./odd_keys { OddKeys }
 import ./packed { KeyList }
 import ./patterns { Pattern }
 import ./report
@@ -161,6 +161,7 @@ fn chosen_or_all<T: Key + Copy>(chosen: [T], all: [T]) -> List<T> {
 type Fitting {
   stored: Keys,
   pattern: Pattern,
+  odd: OddKeys?,
   absent: Misses,
   family: List<Hash>,
   all: List<Trial>,
@@ -212,7 +213,7 @@ fn fit(options: Options) -> Fitting {
   all = trials.run_all(combinations, stored.list, absent.list, cores.count())
   limit = options.full_limit()
   chosen = verdicts.recommend(all, limit, options.save)
-  Fitting { stored, pattern, absent, family, all, limit, chosen }
+  Fitting { stored, pattern, odd, absent, family, all, limit, chosen }
 }
 
 // The verdict comes last, where it's left on the screen.
@@ -241,7 +242,7 @@ fn Fitting.full_report(self, saving: Saving) -> Text {
     report.recommendation(best, @all, @limit)
   }
 
-  report.inputs(@stored, @pattern, @absent, @limit)
+  report.inputs(@stored, @pattern, @odd, @absent, @limit)
     + report.probe_counts(@all, @limit)
     + bits
     + clusters

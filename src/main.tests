@@ -346,3 +346,15 @@ test "the shift and the misses are those without the odd keys, and the table has
   drawn = misses.made_up(regular, regular.list, pattern).list.unpacked()
   expect fitting.absent.list.unpacked() == drawn.filter(key => not stored.has(key))
 }
+
+test "the report counts the odd keys, if there are any" with scenarios {
+  with_tool(() => {
+    (command, aligned) = ("--hash murmur --probing linear --slots 256", seq(0, 8, 784))
+    expect run_command(command, input: aligned + "-1\n").stdout.starts_with("""
+      Keys:   100 distinct (0 repeats ignored), from -1 to 784
+      Odd:    1 of them, left out of the pattern (shared low bits: 3)
+      Misses: 20,000 made up (10,000 like your keys, 10,000 random)
+      """)
+    expect run_command(command, input: aligned).stdout.lines()[1].starts_with("Misses:")
+  })
+}

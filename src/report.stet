@@ -2,12 +2,13 @@
 import unicode
 import ./keys { Keys }
 import ./misses { Misses }
+import ./odd_keys { OddKeys }
 import ./patterns { Pattern }
 import ./recipes
 import ./trials { Probes, Trial }
 import ./verdicts { Limit }
 
-pub fn inputs(stored: Keys, pattern: Pattern, absent: Misses, limit: Limit) -> Text {
+pub fn inputs(stored: Keys, pattern: Pattern, odd: OddKeys?, absent: Misses, limit: Limit) -> Text {
   source = match absent.source {
     :given(repeats, present) =>
       "from your file ({repeats.with_noun("repeat")} and {present.with_noun("stored key")} ignored)"
@@ -18,12 +19,18 @@ pub fn inputs(stored: Keys, pattern: Pattern, absent: Misses, limit: Limit) -> T
   }
 
   repeats = stored.repeats.with_noun("repeat")
+  odd_line = if odd is some(found) { "Odd:    {odd_text(found)}\n" } else { "" }
   """
     Keys:   {stored.list.count().with_commas()} distinct ({repeats} ignored), {pattern}
-    Misses: {absent.list.count().with_commas()} {source}
+    {odd_line}Misses: {absent.list.count().with_commas()} {source}
     Limit:  {limit_text(limit)}
 
     """
+}
+
+fn odd_text(odd: OddKeys) -> Text {
+  count = odd.count.with_commas()
+  "{count} of them, left out of the pattern (shared low bits: {odd.shared.count})"
 }
 
 fn limit_text(limit: Limit) -> Text {

@@ -18,6 +18,12 @@ cat serial serial | timeout 300 "$PROGRAM" > out
 expect_line '1,000,000 distinct (1,000,000 repeats ignored), from 1 to 1000000 in steps of 1'
 expect_line 'RECOMMENDED'
 
+# Just one key in 100 is odd.
+{ seq 1 2 19999; seq 4096 4096 4055040000; } | timeout 300 "$PROGRAM" > out
+expect_line 'Keys:   1,000,000 distinct (0 repeats ignored), from 1 to 4055040000'
+expect_line 'Odd:    10,000 of them, left out of the pattern (shared low bits: 12)'
+expect_line 'shift-12'
+
 # Each key of the second series has to pass 500,000 full slots.
 { seq 500000; seq 1099511627777 1099512127776; } > two
 timeout 300 "$PROGRAM" two --csv > out
