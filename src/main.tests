@@ -358,3 +358,48 @@ test "the report counts the odd keys, if there are any" with scenarios {
     expect run_command(command, input: aligned).stdout.lines()[1].starts_with("Misses:")
   })
 }
+
+test "--worst comes with a warning if the misses are made up" with scenarios {
+  with_tool(() => {
+    command = "--hash shift-3 --probing linear --slots 4096 --worst 200"
+    result = run_command(command, input: seq(0, 8, 784) + "-1\n")
+    expect result.exit_code == 0
+    expect result.stdout == """
+      Keys:   100 distinct (0 repeats ignored), from -1 to 784
+      Odd:    1 of them, left out of the pattern (shared low bits: 3)
+      Misses: 20,000 made up (10,000 like your keys, 10,000 random)
+      Limit:  a mean of 3.00 probes for hits and 3.00 for misses, and 200 for any one lookup
+
+      PROBES for each lookup: the mean for hits, the mean for misses, and the worst one
+      Means are rounded up. * meets the limit. Cost is the hash's arithmetic, in rough cycles.
+
+      4,096 slots, 2% full
+      hash     cost   linear hit  miss  worst
+      shift-3     2         1.00  1.66    101*
+
+      INPUT BITS with 4,096 slots, found by flipping each bit of 100 keys
+      # moved at least half of them to another slot, ~ moved fewer, and . moved none.
+      x varies among your keys. Keys that differ only in weak bits (~ and .) tend to collide.
+
+      bit        63            48 47            32 31            16 15             0
+      your keys  xxxxxxxxxxxxxxxx xxxxxxxxxxxxxxxx xxxxxxxxxxxxxxxx xxxxxxxxxxxxxxxx  weak, yet varying
+      shift-3    ................ ................ ................ .############...  0-2, 15-63
+
+      WORST CLUSTERS in the recommended table: shift-3, linear probing, 4,096 slots, 2% full
+        The keys have 100 home slots, where a random hash would give about 99.
+        1. Slots 4095 to 98 (100 in a row, around the end) cost 0 extra probes in hits, and 13,188 in misses.
+           It's home to 100 keys: -1, 0, 8, ...
+           Keys that are 8 apart keep landing together (98 pairs).
+
+      RECOMMENDED: shift-3, linear probing, 4,096 slots, 2% full
+        It's the cheapest that meets the limit, which 1 of 1 combinations did.
+        Hits:   100 probes in 100 lookups, mean 1.00, worst 1
+        Misses: 33,188 probes in 20,000 lookups, mean 1.66, worst 101
+        The misses are made up, so another absent key may take more probes than --worst allows.
+        In C, for a uint64_t key:
+          uint64_t slot = (key >> 3) & 0xfffu;
+          while (holds_another_key(slot)) slot = (slot + 1) & 0xfffu;
+
+      """
+  })
+}
