@@ -403,3 +403,16 @@ test "--worst comes with a warning if the misses are made up" with scenarios {
       """
   })
 }
+
+test "the warning is given just when a report's recommendation met --worst on made-up misses"
+    with scenarios {
+  with_tool(() => {
+    (worst, given, csv) = (each("", " --worst 9"), each("", " --misses absent"), each("", " --csv"))
+    (limit, passes) = each((9, true), (1, false))
+    table = "--hash low-bits --probing linear --slots 8"
+    result = run_command("keys {table} --limit {limit}{worst}{given}{csv}")
+    expect result.exit_code == if passes { 0 } else { 1 }
+    is_due = passes and worst != "" and given == "" and csv == ""
+    expect (result.stdout + result.stderr).count("than --worst allows") == Int(is_due)
+  })
+}
