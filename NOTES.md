@@ -14,8 +14,6 @@
   and -2, only -1 is odd (N is 1). But without it, -2 would be. The misses and the shift are to be
   what that shorter file would get, so they leave out -2 as well, and shift-3 is tried. Using the
   rule just once would give shift-1.
-- **Should `--worst` cover every possible miss?** It covers those that were looked up. On a million
-  random keys, a table whose worst made-up miss took 29 probes took 52 for another absent key.
 - **Should a table that's sure to fail be cut short?** It isn't, by rule 1, so an almost full
   `--slots` can take minutes. Stopping at the limit would be quick, but would give no exact count.
 - **Should more patterns have names?** The report names weak bits, bits that cancel and repeated
@@ -51,4 +49,6 @@
   recommended or nearest one.
 - A cluster with no pattern isn't put down to chance if a random hash would fill its slots that much,
   or give the keys that few homes, less than once in 10^13 tries.
-- With `--csv`, the message that none passes goes to standard error.
+- `--worst` covers just the lookups that were made.
+- With `--csv`, the message that none passes goes to standard error, and neither the `Odd:` line nor
+  the warning about `--worst` is printed.

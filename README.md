@@ -48,13 +48,15 @@ was lost. `--help` lists the options.
 - **Misses** come from `--misses`. Without it, up to 10,000 are drawn from the keys' own pattern,
   continued past the highest key, and 10,000 more are random. Give your own if you have them, since
   random ones count heavily against a hash that packs your keys into one solid run. Made-up misses
-  are a sample, so another absent key may take more probes than `--worst` allows.
+  are a sample, so another absent key may take more probes than `--worst` allows. A recommendation
+  that was made with `--worst` on such misses says so.
 - **Odd keys**, such as a sentinel of -1, are left out of the pattern. Take the largest N from 1 to
   63 for which at least 99 in 100 of the distinct keys have the same low N bits. The other keys are
   odd, and if there's no such N, none is. The made-up misses and the family's plain shift are those
   that the file would get without its odd keys. An odd key still counts everywhere else: it's in
   every table, is a hit, and is never a miss. The rule doesn't notice a sentinel among fewer than
-  100 keys, among keys that share no low bits, or that has the others' low bits.
+  100 keys, among keys that share no low bits, or that has the others' low bits. If there are odd
+  keys, the report's `Odd:` line gives their number and N.
 - **The limit** is a mean number of probes that hits and misses must each meet, and is 3 by default.
 - **Cheapest** means the least arithmetic, and then the fewest slots. `--save memory` swaps those.
   The cost of arithmetic is a rough model and not a timing: 3 for a multiply, 4 for a 128-bit one

@@ -239,7 +239,7 @@ fn Fitting.full_report(self, saving: Saving) -> Text {
   verdict = if @chosen is none {
     report.none_passes(best, @all)
   } else {
-    report.recommendation(best, @all, @limit)
+    report.recommendation(best, @all, @limit, @absent.source)
   }
 
   report.inputs(@stored, @pattern, @odd, @absent, @limit)

@@ -1,7 +1,7 @@
 // The report, in words and columns.
 import unicode
 import ./keys { Keys }
-import ./misses { Misses }
+import ./misses { Misses, Source }
 import ./odd_keys { OddKeys }
 import ./patterns { Pattern }
 import ./recipes
@@ -78,14 +78,20 @@ fn cells(trial: Trial, limit: Limit) -> List<Text> {
   [mean(trial.hits), mean(trial.misses), "{trial.worst()}{mark}"]
 }
 
-pub fn recommendation(chosen: Trial, all: [Trial], limit: Limit) -> Text {
+pub fn recommendation(chosen: Trial, all: [Trial], limit: Limit, source: Source) -> Text {
   passing = all.count(trial => limit.allows(trial))
+  warning = if limit.worst is not none and source is :made_up(_) {
+    "\n  The misses are made up, so another absent key may take more probes than --worst allows."
+  } else {
+    ""
+  }
+
   code = recipes.c_lines(chosen.combination).map(line => "    {line}\n").join("")
   """
 
     RECOMMENDED: {title(chosen)}
       It's the cheapest that meets the limit, which {passing} of {all.size} combinations did.
-    {exact_counts(chosen)}
+    {exact_counts(chosen)}{warning}
       In C, for a uint64_t key:
     {code}
     """
