@@ -34,14 +34,19 @@ expect_text out 'NONE PASSES'
 expect_exit 1 "$PROGRAM" sentinel --limit 2 --hash low-bits --probing linear --slots 131072
 expect_text out 'mean 2.46'
 
-expect_exit 3 sh -c '"$PROGRAM" keys > /dev/full'
-expect_text err 'output was lost'
-
 expect_exit 2 "$PROGRAM" missing
 expect_text err 'no such file or folder'
 
 expect_exit 0 "$PROGRAM" --help
 expect_text out usage
 
-expect_exit 3 sh -c '"$PROGRAM" --help > /dev/full'
-expect_text err 'output was lost'
+# Every kind of output is lost in every way: to a full disk, to a closed stream, and to descriptor
+# 4, which is a pipe whose reader has gone.
+mkfifo pipe
+exec 3<> pipe 4> pipe 3<&-
+for arguments in keys 'keys --csv' 'keys --limit 1' 'keys --limit 1 --csv' --help -h 'keys -h'; do
+  for loss in '> /dev/full' '>&-' '>&4'; do
+    expect_exit 3 sh -c "\"\$PROGRAM\" $arguments $loss"
+    expect_text err 'fitting-room: output was lost'
+  done
+done
