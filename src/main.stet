@@ -253,8 +253,22 @@ fn Fitting.worst_clusters(self, role: Str, trial: Trial) -> Text {
   explanation.worst_clusters(role, trial, @stored.list, @absent.list, @pattern)
 }
 
+fn report_lost_output(error: io.Error) -> u8 {
+  io.report(3, "fitting-room: output was lost: {error}")
+}
+
+// If std/cli printed the help, losing it would exit with 101.
+fn print_help(help: [LogLine]) -> u8 {
+  text = help.map(line => "{line}\n").join("")
+  io.write_stdout(text) catch e { return report_lost_output(e) }
+  0
+}
+
 fn main() -> u8 {
-  options = cli.read<Options>("fitting-room") catch e { return cli.report(e) }
+  options = cli.read<Options>("fitting-room", prints_help: false) catch e {
+    return if e.reason is :help { print_help(e.help) } else { cli.report(e) }
+  }
+
   fitting = fit(options) catch e {
     return io.report(2, "fitting-room: {system.unquoted_line(e.message)}")
   }
@@ -265,7 +279,7 @@ fn main() -> u8 {
     fitting.full_report(options.save)
   }
 
-  io.write_stdout(output) catch e { return io.report(3, "fitting-room: output was lost: {e}") }
+  io.write_stdout(output) catch e { return report_lost_output(e) }
   if fitting.chosen is not none { return 0 }
   if options.csv { io.report(1, "fitting-room: no combination meets the limit") } else { 1 }
 }
