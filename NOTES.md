@@ -1,27 +1,14 @@
 # Notes
 
 ## Open questions about the spec
-- **What is a key?** The spec's examples are addresses and serial numbers, and it speaks of input
-  bits, so a key is a 64-bit integer. Text keys are refused. To try them, feed in the integers that
-  the real program turns them into.
-- **What is "the programmer's limit"?** Taken to be a mean number of probes for each lookup, which
-  hits and misses must each meet. The longest single lookup can be limited as well.
-- **What is "cheapest"?** Taken to be the least arithmetic for each lookup, and then the smallest
-  table. An option puts the table's size first.
-- **Which keys miss?** A file of keys doesn't say. The programmer can give a second file. Without
-  one, the command makes up absent keys, and the report says so.
 - **What if the file without its odd keys has odd keys of its own?** Among 150 multiples of 8, -1
   and -2, only -1 is odd (N is 1). But without it, -2 would be. The misses and the shift are to be
   what that shorter file would get, so they leave out -2 as well, and shift-3 is tried. Using the
-  rule just once would give shift-1.
-- **Should a table that's sure to fail be cut short?** It isn't, by rule 1, so an almost full
-  `--slots` can take minutes. Stopping at the limit would be quick, but would give no exact count.
-- **Should more patterns have names?** The report names weak bits, bits that cancel and repeated
-  gaps. Of a dense but uneven range, such as timestamps, it only says that it isn't chance.
+  rule just once would give shift-1. The `Odd:` line counts only -1.
 
 ## Rules that must always hold
 1. Every probe count that I'm shown is exactly what that table takes on my keys. None is an
-   estimate, and none is cut short.
+   estimate, and none is cut short, even for a table that's sure to fail.
 2. I'm never recommended a combination that broke my limit on these keys.
 3. If nothing meets my limit, I'm told so. If something does, I'm recommended the cheapest.
 4. A key that I repeat is counted once, and no key of mine is left out.
@@ -31,6 +18,10 @@
    miss.
 
 ## Other rules that a user would notice
+- A key is a 64-bit integer. Text keys are refused.
+- The limit is a mean number of probes for each lookup, which hits and misses must each meet.
+- The cheapest has the least arithmetic, and then the smallest table. `--save memory` swaps those.
+- Misses are made up unless they're given, and the report says which.
 - The same input always gets the same report. Made-up misses use a fixed seed, and may repeat.
 - A negative key is its 64-bit two's complement, so -1 and 0xffffffffffffffff are one key.
 - One bad line, a file with no keys, or a `--misses` file with only stored keys stops the run.
@@ -47,6 +38,7 @@
 - A cluster is a run of full slots, ranked by the probes after the first in the lookups that start
   there. The worst three are shown for the cheapest table that failed, the slowest table, and the
   recommended or nearest one.
+- The only patterns that are named are weak bits, bits that cancel and repeated gaps.
 - A cluster with no pattern isn't put down to chance if a random hash would fill its slots that much,
   or give the keys that few homes, less than once in 10^13 tries.
 - `--worst` covers just the lookups that were made.
