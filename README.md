@@ -82,6 +82,9 @@ The proofs are about runs that give an answer. That it never crashes or hangs is
 - **The misses** never include a key that's in the table. With `--misses`, they're all the other
   numbers that were read from that file, each once. Without it, just 10,000 are the random kind.
   There's always at least one miss. Which keys are made up is only tested.
+- **The odd keys.** Whether there are any, how many, and the low bits that the others share are just
+  as the rule says. Leaving them out of the made-up misses and the shift, and out of nothing else,
+  is only tested.
 - **Each table's counts** (the lookups, their probes in all and the worst one, for hits and for
   misses) are exactly those of a plain table that stores the keys and walks every probe
   (src/model.stet). That holds for any keys, hash, probing order and size up to 2^32 slots, through
