@@ -62,6 +62,7 @@ pub fn find(keys: KeyList) -> OddKeys? {
 
   var odd = OddKeys { count: 0, shared: LowBits { count: 0, example: keys.key(0) } }
   while odd.shared.count < max_shared_bits {
+    // The bits so far are common. Only one value of the next can be, so nothing is ever undone.
     invariant odd.shared.are_common(keys.keys)
     invariant odd.count == keys.keys.size - odd.shared.count_in(keys.keys)
 
