@@ -66,7 +66,8 @@ On four cores, a million keys take about a tenth of a second, four million take 
 and 25 to 70 MB, and ten million random ones take 1.3 seconds and 150 MB. A `--slots` that leaves
 only a few slots free is slow, as the real table would be: 65,535 keys in 65,536 slots take 6 seconds,
 and four times as many take a minute. So are keys that were made to defeat double hashing's
-multiplier: 100,000 of those take 20 seconds.
+multiplier: 100,000 of those take 20 seconds. If some keys are odd, the others are briefly copied, so
+ten million can take 200 MB.
 
 bench/load.py times builds on six large files, and checks that their reports agree. The build uses
 the branch counts in src/main.counts. To take them again, set `STET_CORES=1` and run
