@@ -1,10 +1,10 @@
 # Notes
 
 ## Open questions about the spec
-- **What if the file without its odd keys has odd keys of its own?** Among 150 multiples of 8, -1
-  and -2, only -1 is odd (N is 1). But without it, -2 would be. The misses and the shift are to be
-  what that shorter file would get, so they leave out -2 as well, and shift-3 is tried. Using the
-  rule just once would give shift-1. The `Odd:` line counts only -1.
+- **Who gets the blame in a cluster that both the fold and the hash made?** The ticket says not to
+  blame the hash where the fold gave keys one number. So if any of a cluster's keys share a number,
+  only the fold is named, even if that's 2 keys of 1,000. The report then says how many different
+  numbers the cluster has, and the table's count of home slots still shows a poor hash.
 
 ## Rules that must always hold
 1. Every probe count that I'm shown is exactly what that table takes on my keys. None is an
@@ -16,16 +16,20 @@
 6. The code that I'm told to use builds the very table that was measured.
 7. An odd key is still my key: it's in every table, counts once as a hit, and is never counted as a
    miss.
+8. Two texts are the same key only if their bytes are the same. Texts that fold to one number each
+   get a slot, and an absent one is still a miss.
 
 ## Other rules that a user would notice
-- A key is a 64-bit integer. Text keys are refused.
+- A key is a 64-bit integer, or with `--text` a line's bytes.
 - The limit is a mean number of probes for each lookup, which hits and misses must each meet.
 - The cheapest has the least arithmetic, and then the smallest table. `--save memory` swaps those.
 - Misses are made up unless they're given, and the report says which.
 - The same input always gets the same report. Made-up misses use a fixed seed, and may repeat.
 - A negative key is its 64-bit two's complement, so -1 and 0xffffffffffffffff are one key.
 - One bad line, a file with no keys, or a `--misses` file with only stored keys stops the run.
-- Lines end in LF or CR LF. A comment that goes on after a CR is a bad line, since it may hide keys.
+- Lines end in LF or CR LF. Among integers, a comment that goes on after a CR is a bad line, since it
+  may hide keys. In a text, any other CR is part of the key, even at the end of the file, and so is a
+  byte-order mark.
 - In a `--misses` file, repeats count once and stored keys are left out. The report counts both.
 - A limit has at most two decimals, and can be reached but not passed. Means are shown rounded up,
   so a table passes just when the mean that's shown does.
@@ -33,12 +37,21 @@
 - A table has up to 2^32 slots and always keeps one free. The usual sizes start at 8.
 - The family's plain shift drops the low bits that all but the odd keys share, or 4 bits if there
   are none.
+- If the file without its odd keys has odd keys of its own, the misses and the shift leave those out
+  too, but the `Odd:` line doesn't count them. So 150 multiples of 8, -1 and -2 get shift-3, and one
+  odd key.
 - A bit is weak if flipping it changes the home slot of fewer than half of the sampled keys. Bits are
   drawn for the size of the recommended table, or of the one nearest the limit.
 - A cluster is a run of full slots, ranked by the probes after the first in the lookups that start
   there. The worst three are shown for the cheapest table that failed, the slowest table, and the
   recommended or nearest one.
-- The only patterns that are named are weak bits, bits that cancel and repeated gaps.
+- The only patterns that are named are weak bits, bits that cancel and repeated gaps. For text,
+  they're keys or misses that the fold gave one number, and many numbers with one home.
+- With text, the hash is compared with a random hash of the different numbers that the fold made. If
+  any keys share a number, a cluster that other keys overflowed into is put down to neither chance
+  nor the hash.
+- A text of over 100 bytes is shown as about 40 from each end, and its length. Quotes, backslashes
+  and characters that could disturb a terminal are escaped too.
 - A cluster with no pattern isn't put down to chance if a random hash would fill its slots that much,
   or give the keys that few homes, less than once in 10^13 tries.
 - `--worst` covers just the lookups that were made.
