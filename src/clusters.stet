@@ -27,7 +27,7 @@ pub fn homes_by_chance(key_count: Size, bits: SlotBits) -> Int {
 
 pub fn survey(combination: Combination, keys: KeyList, misses: KeyList) -> Survey {
   require 0 < keys.count() < combination.slots()
-  proved require model.can_be_measured(keys.keys, misses.keys)
+  proved require model.can_be_measured(keys.whole(), misses.whole())
 
   (worst, (home_count, varying_slot_bits)) = parallel.both_complete(
     () => worst_clusters(combination, keys, misses),
@@ -40,7 +40,7 @@ pub fn survey(combination: Combination, keys: KeyList, misses: KeyList) -> Surve
 // A trial keeps only its totals, so this builds the table again to find its runs, and then once
 // more to charge each key's probes to its run.
 fn worst_clusters(combination: Combination, keys: KeyList, misses: KeyList) -> List<Cluster> {
-  proved require model.can_be_measured(keys.keys, misses.keys)
+  proved require model.can_be_measured(keys.whole(), misses.whole())
 
   var table = Table.new(combination)
   has_collisions = table.insert(keys, (_, _) => {}).total > 0
@@ -67,7 +67,7 @@ fn worst_clusters(combination: Combination, keys: KeyList, misses: KeyList) -> L
 }
 
 fn extra_miss_probes(edit table: Table, runs: [Run], misses: KeyList) -> List<Int> {
-  proved require table.is_plain() and model.are_absent(misses.keys, table.stored)
+  proved require table.is_plain() and model.are_absent(misses.whole(), table.stored)
 
   var totals = List.filled(runs.size, 0)
   mask = u32(table.combination.slots() - 1)

@@ -38,11 +38,11 @@ pub fn Table.convert(edit self, other: Combination, has_collisions: Bool) -> Boo
   true
 }
 
-pub spec fn are_all_at_home(combination: Combination, stored: [u64]) -> Bool {
+pub spec fn are_all_at_home(combination: Combination, stored: [WholeKey]) -> Bool {
   every key in stored { model.probes(combination, stored, key) == 1 }
 }
 
-pub spec fn take_same_probes(one: Combination, other: Combination, stored: [u64]) -> Bool {
+pub spec fn take_same_probes(one: Combination, other: Combination, stored: [WholeKey]) -> Bool {
   every key in stored {
     model.probes(one, stored, key) == model.probes(other, stored, key)
   }

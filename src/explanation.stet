@@ -63,7 +63,7 @@ pub fn worst_clusters(
   misses: KeyList,
   pattern: Pattern,
 ) -> Text {
-  proved require model.can_be_measured(keys.keys, misses.keys)
+  proved require model.can_be_measured(keys.whole(), misses.whole())
 
   (hash, bits) = (trial.combination.hash, trial.combination.bits)
   survey = clusters.survey(trial.combination, keys, misses)

@@ -1,12 +1,14 @@
 // For proofs only: the plain table that the counts are claimed to be those of. It stores the keys
-// themselves, looks at every slot on the way, and really looks up each hit.
+// themselves, looks at every slot on the way, and really looks up each hit. A key's path comes from
+// its number alone, but two texts with one number are still two keys.
 import ./bitsets { is_set }
 import ./hashes { SlotBits, home_of }
+import ./packed { WholeKey }
 import ./paths { Path }
 import ./tables { Combination, step_factor }
 
 // The key in each full slot.
-pub type Contents = SpecMap<Int, u64>
+pub type Contents = SpecMap<Int, WholeKey>
 
 // A count of steps has 32 bits, so the program never reports a search that gets this far.
 pub const endless = 1 << 32
@@ -17,18 +19,18 @@ pub spec fn step_of(key: u64, bits: SlotBits) -> u64 {
   ((key *% step_factor) >> (64 - bits)) | 1
 }
 
-pub spec fn path_of(combination: Combination, key: u64) -> Path {
+pub spec fn path_of(combination: Combination, key: WholeKey) -> Path {
   Combination { hash, probing, bits } = combination
-  step = if probing is :double { Int(step_of(key, bits)) } else { 0 }
-  Path { probing, bits, home: home_of(hash, key, bits), step }
+  step = if probing is :double { Int(step_of(key.number, bits)) } else { 0 }
+  Path { probing, bits, home: home_of(hash, key.number, bits), step }
 }
 
-pub spec fn holds_another_key(contents: Contents, slot: Int, key: u64) -> Bool {
+pub spec fn holds_another_key(contents: Contents, slot: Int, key: WholeKey) -> Bool {
   0 <= slot < endless and contents.get(slot) is some(found) and found != key
 }
 
 // The first step, from `from` on, that comes to this key or to an empty slot.
-pub spec fn last_step(contents: Contents, path: Path, key: u64, from: Int) -> Int {
+pub spec fn last_step(contents: Contents, path: Path, key: WholeKey, from: Int) -> Int {
   claim result >= from
   decreases endless - from
 
@@ -37,10 +39,10 @@ pub spec fn last_step(contents: Contents, path: Path, key: u64, from: Int) -> In
 }
 
 // The table after the first `count` keys have gone in.
-pub spec fn table_of(combination: Combination, keys: [u64], count: Int) -> Contents {
+pub spec fn table_of(combination: Combination, keys: [WholeKey], count: Int) -> Contents {
   decreases count
 
-  if count <= 0 or count > keys.size { return SpecMap<Int, u64>() }
+  if count <= 0 or count > keys.size { return SpecMap<Int, WholeKey>() }
   (earlier, key) = (table_of(combination, keys, count - 1), keys[count - 1])
   path = path_of(combination, key)
   slot = path.slot(last_step(earlier, path, key, 0))
@@ -48,14 +50,19 @@ pub spec fn table_of(combination: Combination, keys: [u64], count: Int) -> Conte
 }
 
 // How many slots a lookup looks at, once all of the stored keys are in the table.
-pub spec fn probes(combination: Combination, stored: [u64], key: u64) -> Int {
+pub spec fn probes(combination: Combination, stored: [WholeKey], key: WholeKey) -> Int {
   claim result >= 1
 
   1 + last_step(table_of(combination, stored, stored.size), path_of(combination, key), key, 0)
 }
 
 // The probes that the first `count` lookups take in all.
-pub spec fn total_probes(combination: Combination, stored: [u64], keys: [u64], count: Int) -> Int {
+pub spec fn total_probes(
+  combination: Combination,
+  stored: [WholeKey],
+  keys: [WholeKey],
+  count: Int,
+) -> Int {
   decreases count
 
   if count <= 0 or count > keys.size { return 0 }
@@ -63,7 +70,12 @@ pub spec fn total_probes(combination: Combination, stored: [u64], keys: [u64], c
 }
 
 // The most that any of them takes, or 1 if there are none.
-pub spec fn most_probes(combination: Combination, stored: [u64], keys: [u64], count: Int) -> Int {
+pub spec fn most_probes(
+  combination: Combination,
+  stored: [WholeKey],
+  keys: [WholeKey],
+  count: Int,
+) -> Int {
   claim result >= 1
   claim if count <= keys.size {
     every at in 0..count { probes(combination, stored, keys[at]) <= result }
@@ -83,20 +95,20 @@ pub spec fn mirrors(taken: [u64], contents: Contents, bits: SlotBits) -> Bool {
   every slot in 0..1 << bits { is_set(taken, slot) == contents.has(slot) }
 }
 
-pub spec fn are_absent(misses: [u64], stored: [u64]) -> Bool {
+pub spec fn are_absent<K: Exact>(misses: [K], stored: [K]) -> Bool {
   every key in misses { not stored.has(key) }
 }
 
 // The counts are only right for distinct keys, and for misses that aren't among them.
-pub spec fn can_be_measured(keys: [u64], misses: [u64]) -> Bool {
+pub spec fn can_be_measured(keys: [WholeKey], misses: [WholeKey]) -> Bool {
   keys.all_distinct(key => key) and are_absent(misses, keys)
 }
 
 // One pass over some keys, which either fills a table or misses in it.
 pub spec data Lookups {
   combination: Combination,
-  stored: List<u64>,
-  keys: List<u64>,
+  stored: List<WholeKey>,
+  keys: List<WholeKey>,
   inserts: Bool,
 }
 
@@ -132,13 +144,13 @@ pub proof fn search_is_plain(lookups: Lookups, at: Int, steps: u32, was: [u64], 
   if lookups.inserts { hit_retraces_insert(combination, stored, at) }
 }
 
-pub spec fn ends_after(steps: Int, contents: Contents, path: Path, key: u64) -> Bool {
+pub spec fn ends_after(steps: Int, contents: Contents, path: Path, key: WholeKey) -> Bool {
   0 <= steps <= endless
     and (every earlier in 0..steps { holds_another_key(contents, path.slot(earlier), key) })
     and (steps == endless or not holds_another_key(contents, path.slot(steps), key))
 }
 
-pub proof fn last_step_is(steps: Int, contents: Contents, path: Path, key: u64, from: Int) {
+pub proof fn last_step_is(steps: Int, contents: Contents, path: Path, key: WholeKey, from: Int) {
   require 0 <= from <= steps, ends_after(steps, contents, path, key)
   claim last_step(contents, path, key, from) == steps
   decreases steps - from
@@ -146,7 +158,7 @@ pub proof fn last_step_is(steps: Int, contents: Contents, path: Path, key: u64, 
   if from < steps { last_step_is(steps, contents, path, key, from + 1) }
 }
 
-pub proof fn last_step_ends(contents: Contents, path: Path, key: u64, from: Int) {
+pub proof fn last_step_ends(contents: Contents, path: Path, key: WholeKey, from: Int) {
   require 0 <= from <= endless
   require every earlier in 0..from { holds_another_key(contents, path.slot(earlier), key) }
   claim ends_after(last_step(contents, path, key, from), contents, path, key)
@@ -158,13 +170,13 @@ pub proof fn last_step_ends(contents: Contents, path: Path, key: u64, from: Int)
 }
 
 // How many steps one of the keys takes as it goes in.
-pub spec fn insert_steps(combination: Combination, keys: [u64], at: Int) -> Int {
+pub spec fn insert_steps(combination: Combination, keys: [WholeKey], at: Int) -> Int {
   require 0 <= at < keys.size
 
   last_step(table_of(combination, keys, at), path_of(combination, keys[at]), keys[at], 0)
 }
 
-pub proof fn hit_retraces_insert(combination: Combination, keys: [u64], at: Int) {
+pub proof fn hit_retraces_insert(combination: Combination, keys: [WholeKey], at: Int) {
   require 0 <= at < keys.size
   claim probes(combination, keys, keys[at]) == 1 + insert_steps(combination, keys, at)
 
@@ -175,7 +187,12 @@ pub proof fn hit_retraces_insert(combination: Combination, keys: [u64], at: Int)
   last_step_is(steps, table_of(combination, keys, keys.size), path, keys[at], 0)
 }
 
-pub proof fn only_its_keys_are_in(combination: Combination, keys: [u64], count: Int, other: u64) {
+pub proof fn only_its_keys_are_in(
+  combination: Combination,
+  keys: [WholeKey],
+  count: Int,
+  other: WholeKey,
+) {
   require 0 <= count <= keys.size, every at in 0..count { keys[at] != other }
   claim every slot: Int { table_of(combination, keys, count).get(slot) != other }
   decreases count
@@ -183,7 +200,7 @@ pub proof fn only_its_keys_are_in(combination: Combination, keys: [u64], count: 
   if count > 0 { only_its_keys_are_in(combination, keys, count - 1, other) }
 }
 
-pub proof fn keys_stay_put(combination: Combination, keys: [u64], count: Int, later: Int) {
+pub proof fn keys_stay_put(combination: Combination, keys: [WholeKey], count: Int, later: Int) {
   require 0 <= count <= later <= keys.size
   claim every slot: Int {
     if table_of(combination, keys, count).has(slot) {

@@ -218,12 +218,31 @@ pub type KeyList {
   blocks: List<Block> = [],
   ends: List<Size> = [],
   pub readonly keys: ProofOnly<List<u64>> = proof_only([]),
+
+  // If the numbers were folded from texts, claims see those too.
+  pub readonly texts: ProofOnly<List<List<u8>>> = proof_only([]),
 }
   claim @ends.size == @blocks.size and @keys.size == start_in(@ends, @ends.size)
   claim every at in 0..@blocks.size {
     @ends[at] == start_in(@ends, at) + @blocks[at].count
       and @blocks[at].holds(@keys, start_in(@ends, at))
   }
+
+// A key as the programmer's table stores and compares it. An integer has no text.
+pub spec data WholeKey { number: u64, text: List<u8> }
+
+pub spec fn KeyList.whole(self) -> [WholeKey] { paired(@keys, @texts) }
+
+pub spec fn paired(numbers: [u64], texts: [List<u8>]) -> [WholeKey] {
+  opaque
+
+  claim result.size == numbers.size
+  claim every at in 0..numbers.size { result[at].number == numbers[at] }
+  claim every at in 0..min(numbers.size, texts.size) { result[at].text == texts[at] }
+
+  range_list(0, numbers.size)
+    .map(at => WholeKey { number: numbers[at], text: texts.get(at) else [] })
+}
 
 spec fn start_in(ends: [Size], at: Int) -> Int {
   if 0 < at <= ends.size { ends[at - 1] } else { 0 }
@@ -248,6 +267,15 @@ pub fn KeyList.of(keys: [u64]) -> KeyList {
   list
 }
 
+// Each number is what the text in the same place was folded to.
+pub fn KeyList.of_folded(numbers: [u64], texts: ProofOnly<List<List<u8>>>) -> KeyList {
+  claim result.keys == numbers and result.texts == texts
+
+  var list = KeyList.of(numbers)
+  list.texts = texts
+  list
+}
+
 pub fn KeyList.push(edit self, batch: Batch) {
   claim @keys == old @keys + batch.items()
 
@@ -265,7 +293,7 @@ fn KeyList.push_block(edit self, take block: Block) {
 pub fn KeyList.append(edit self, take other: KeyList) {
   claim @keys == old @keys + old other.keys
 
-  KeyList { blocks, ends, keys } = take other
+  KeyList { blocks, ends, keys, .. } = take other
   for at, block in take blocks {
     invariant @keys == old @keys + keys[..start_in(ends, at)]
 
@@ -368,7 +396,7 @@ pub fn KeyList.remove(edit self, unwanted: Unwanted) {
   claim @keys == kept_in(old @keys, 0, old @keys.size, unwanted)
 
   spec was = self
-  KeyList { blocks, ends, keys } = replace(edit self, KeyList())
+  KeyList { blocks, ends, keys, .. } = replace(edit self, KeyList())
   var remaining = List<Block?>()
   for at, block in take blocks {
     invariant remaining.size == at and every done in 0..at { remaining[done] == was.blocks[done] }

@@ -44,19 +44,28 @@ pub fn plain_slot(combination: Combination, key: u64, attempt: Int) -> Int {
 pub data Search { home: Int, slot: Int, probes: Int }
 
 // Only the full slots are kept, so that it can be as large as any real one.
-pub type PlainTable { pub readonly combination: Combination, pub readonly slots: Map<Int, u64> }
+pub type PlainTable {
+  pub readonly combination: Combination,
+  pub readonly slots: Map<Int, (u64, List<u8>)>,
+}
 
 pub fn PlainTable.of(combination: Combination, keys: [u64]) -> PlainTable {
   var table = PlainTable { combination, slots: Map() }
-  for key in keys { table.slots[table.look_up(key).slot] = key }
+  for key in keys { table.insert(key) }
   table
 }
 
-pub fn PlainTable.look_up(self, key: u64) -> Search {
+// A text comes with the number that it was folded to.
+pub fn PlainTable.insert(edit self, key: u64, text: [u8] = []) {
+  @slots[@look_up(key, text).slot] = (key, copy text)
+}
+
+pub fn PlainTable.look_up(self, key: u64, text: [u8] = []) -> Search {
   home = plain_slot(@combination, key, 0)
   for attempt in 0..1 << @combination.bits {
     slot = plain_slot(@combination, key, attempt)
-    if (@slots.get(slot) else key) == key { return Search { home, slot, probes: attempt + 1 } }
+    if @slots.get(slot) is some(found) and (found.0 != key or found.1 != text) { continue }
+    return Search { home, slot, probes: attempt + 1 }
   }
 
   panic("every probing order reaches the empty slot")

@@ -110,7 +110,7 @@ simd fn Area.by_sorting(self, keys: KeyList) -> Residents {
   for offset, end in places {
     if end - start > 1 { numbers.sort_u64s(edit sorted[start..end]) }
     for key in sorted[start..end] {
-      if not walk.add(u32(offset), key) { panic("they're sorted, and no key is repeated") }
+      if not walk.add(u32(offset), key) { panic("they're sorted") }
     }
 
     start = end
@@ -119,7 +119,7 @@ simd fn Area.by_sorting(self, keys: KeyList) -> Residents {
   walk.finish(self)
 }
 
-// One home's keys so far, which have come in rising order.
+// One home's keys so far, which have come in order. Texts may repeat a number.
 data Home { offset: u32, count: u32, first: [u64; example_count], last: u64, varying_bits: u64 }
 
 inline fn Home.of(offset: u32, key: u64) -> Home {
@@ -128,7 +128,7 @@ inline fn Home.of(offset: u32, key: u64) -> Home {
 
 // Returns false if the key is out of order.
 inline fn Home.add(edit self, key: u64, edit gaps: Gaps) -> Bool {
-  if key <= @last { return false }
+  if key < @last { return false }
   gaps.add(@last, key)
   if @count < example_count { @first[@count] = key }
   @count += 1

@@ -50,3 +50,9 @@ test "of two gaps that are as common, the one at the earlier home is named" {
   expect area_of(:low_bits, 0, 8).by_sorting(KeyList.of(keys)).common_gap
     == Gap { distance: 128, pairs: 3 }
 }
+
+test "texts that share a number are each counted" (hash: Hash, start: u8, picks: List<u8>) {
+  numbers = picks.map(pick => u64(pick % 6) * 32)
+  _ = quick_ways(area_of(hash, start % 64, 50), numbers)
+  _ = quick_ways(area_of(hash, start % 64, 50), numbers.sorted())
+}

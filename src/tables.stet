@@ -2,7 +2,8 @@
 //
 // A probe is a look at one slot. A hit ends at its key's slot, and a miss at the first empty one.
 // Nothing is ever removed, so finding a key takes the same probes as inserting it did. The keys are
-// also distinct, so a table only has to remember which slots are taken, at one bit for each.
+// also distinct, so a table only has to remember which slots are taken, at one bit for each. It
+// never compares their numbers, which may repeat if they were folded from texts.
 //
 // A bad hash can take n^2 probes on n keys. To count those exactly without making them all, a
 // search jumps over slots that an earlier one found to be taken, and adds them to its count.
@@ -19,7 +20,7 @@ part proofs/converting
 import masks
 import ./bitsets { is_set, only_grows }
 import ./hashes { Hash, PerKey, SlotBits }
-import ./packed { Batch, BatchCount, KeyList, batch_size }
+import ./packed { Batch, BatchCount, KeyList, WholeKey, batch_size }
 import ./model { Lookups }
 import ./paths { Path, mask_for, triangular, wrapped }
 import ./resuming { Resumes }
@@ -68,8 +69,8 @@ pub data Tally { total: Int = 0, most: Int = 0 }
 pub spec fn Tally.is_exact(
   self,
   combination: Combination,
-  stored: [u64],
-  keys: [u64],
+  stored: [WholeKey],
+  keys: [WholeKey],
   count: Int,
 ) -> Bool {
   count + @total == model.total_probes(combination, stored, keys, count)
@@ -91,7 +92,7 @@ pub type Table {
   // Slot s is bit s % 64 of word s / 64. In a table of under 64 slots, the spare bits are set.
   taken: List<u64>,
 
-  pub readonly stored: ProofOnly<List<u64>> = proof_only([]),
+  pub readonly stored: ProofOnly<List<WholeKey>> = proof_only([]),
 
   // The shortcuts, which never change a count.
   links: List<i32> = [],
@@ -159,11 +160,11 @@ fn Table.empty(combination: Combination, take taken: List<u64>) -> Table {
 // probes. One slot has to stay empty, or a miss would never end.
 pub fn Table.insert(edit self, keys: KeyList, visit: fn([u32], Extras)) -> ignorable Tally {
   require @free_slots > keys.count()
-  proved require @stored.is_empty() and @is_plain() and keys.keys.all_distinct(key => key)
-  claim @combination == old @combination and @stored == keys.keys and @is_plain()
-  claim result.is_exact(@combination, keys.keys, keys.keys, keys.keys.size)
+  proved require @stored.is_empty() and @is_plain() and keys.whole().all_distinct(key => key)
+  claim @combination == old @combination and @stored == keys.whole() and @is_plain()
+  claim result.is_exact(@combination, keys.whole(), keys.whole(), keys.keys.size)
 
-  @stored = keys.keys
+  @stored = proof_only(keys.whole())
   tally = @search(keys, true, visit)
   @free_slots -= keys.count()
   tally
@@ -171,9 +172,9 @@ pub fn Table.insert(edit self, keys: KeyList, visit: fn([u32], Extras)) -> ignor
 
 // Looks up keys that aren't in the table. This edits only the shortcuts.
 pub fn Table.miss(edit self, keys: KeyList, visit: fn([u32], Extras)) -> ignorable Tally {
-  proved require @is_plain() and model.are_absent(keys.keys, @stored)
+  proved require @is_plain() and model.are_absent(keys.whole(), @stored)
   claim @combination == old @combination and @stored == old @stored and @is_plain()
-  claim result.is_exact(@combination, @stored, keys.keys, keys.keys.size)
+  claim result.is_exact(@combination, @stored, keys.whole(), keys.keys.size)
 
   @search(keys, false, visit)
 }
@@ -181,10 +182,10 @@ pub fn Table.miss(edit self, keys: KeyList, visit: fn([u32], Extras)) -> ignorab
 // A large table isn't in the cache. So each batch is hashed a turn early, and its home slots are
 // fetched during the searches of the one before.
 inline fn Table.search(edit self, keys: KeyList, inserts: Bool, visit: fn([u32], Extras)) -> Tally {
-  spec lookups = (old self).lookups(keys.keys, inserts)
+  spec lookups = (old self).lookups(keys.whole(), inserts)
   proved require lookups.are_fair() and lookups.have_reached(0, @taken)
   claim lookups.have_reached(keys.keys.size, @taken)
-  claim result.is_exact(@combination, @stored, keys.keys, keys.keys.size)
+  claim result.is_exact(@combination, @stored, keys.whole(), keys.keys.size)
 
   var starts = [Starts { stretch: proof_only(Stretch { lookups, first: 0 }) }; 2]
   var batch = Batch {}, extras = Extras {}, tally = Tally {}
@@ -211,7 +212,7 @@ inline fn Table.search(edit self, keys: KeyList, inserts: Bool, visit: fn([u32],
 
 simd fn Combination.start(self, batch: Batch, stretch: ProofOnly<Stretch>, edit starts: Starts) {
   proved require stretch.lookups.combination == self and stretch.lookups.are_fair()
-  proved require batch.is_at(stretch.lookups.keys, stretch.first)
+  proved require stretch.starts_with(batch)
   claim starts.count == batch.count and identical(starts.stretch, stretch)
   claim starts.fit(@bits) and starts.are_right()
 

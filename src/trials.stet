@@ -2,7 +2,7 @@
 import parallel
 import ./hashes { Hash, SlotBits }
 import ./model
-import ./packed { KeyList }
+import ./packed { KeyList, WholeKey }
 import ./tables { Combination, Probing, Table, Tally }
 
 // The probes that some lookups took in all, and the most that one of them took.
@@ -11,11 +11,16 @@ pub data Probes { lookups: Int, total: Int, worst: Int } where lookups > 0, tota
 pub data Trial { combination: Combination, hits: Probes, misses: Probes }
 
 // Whether its counts are just those of the plain table, for every one of the hits and the misses.
-pub spec fn Trial.is_exact(self, keys: [u64], misses: [u64]) -> Bool {
+pub spec fn Trial.is_exact(self, keys: [WholeKey], misses: [WholeKey]) -> Bool {
   @hits.are_exact(@combination, keys, keys) and @misses.are_exact(@combination, keys, misses)
 }
 
-pub spec fn Probes.are_exact(self, combination: Combination, stored: [u64], keys: [u64]) -> Bool {
+pub spec fn Probes.are_exact(
+  self,
+  combination: Combination,
+  stored: [WholeKey],
+  keys: [WholeKey],
+) -> Bool {
   @lookups == keys.size
     and @total == model.total_probes(combination, stored, keys, keys.size)
     and @worst == model.most_probes(combination, stored, keys, keys.size)
@@ -67,7 +72,7 @@ pub fn run_all(
   at_once: Int = 1,
 ) -> List<Trial> {
   require at_once > 0
-  proved require model.can_be_measured(keys.keys, misses.keys), misses.count() > 0
+  proved require model.can_be_measured(keys.whole(), misses.whole()), misses.count() > 0
   claim result.size == all.size and every at in 0..all.size { result[at].combination == all[at] }
 
   // `run_job` is proved for any job. A proof can't follow its trials through `work_through`, so
@@ -113,19 +118,19 @@ fn Agenda.record(edit self, found: [Trial]) {
 
 fn run_job(job: Job, keys: KeyList, misses: KeyList) -> List<Trial> {
   require 0 < keys.count() < job.combination.slots(), misses.count() > 0
-  proved require model.can_be_measured(keys.keys, misses.keys)
-  claim every trial in result { trial.is_exact(keys.keys, misses.keys) }
+  proved require model.can_be_measured(keys.whole(), misses.whole())
+  claim every trial in result { trial.is_exact(keys.whole(), misses.whole()) }
 
   var table = Table.new(job.combination), found = List<Trial>()
   hits = Probes.of(table.insert(keys, (_, _) => {}), keys.count())
   found.push(Trial { combination: job.combination, hits, misses: count_misses(edit table, misses) })
   for other in job.others {
-    invariant table.is_plain() and table.stored == keys.keys
-    invariant hits.are_exact(table.combination, keys.keys, keys.keys)
+    invariant table.is_plain() and table.stored == keys.whole()
+    invariant hits.are_exact(table.combination, keys.whole(), keys.whole())
 
     spec was = table.combination
     if table.convert(other, has_collisions: hits.worst > 1) {
-      proof same_probes_add_up(other, was, keys.keys, keys.keys.size)
+      proof same_probes_add_up(other, was, keys.whole(), keys.keys.size)
       found.push(Trial { combination: other, hits, misses: count_misses(edit table, misses) })
     }
   }
@@ -133,7 +138,7 @@ fn run_job(job: Job, keys: KeyList, misses: KeyList) -> List<Trial> {
   found
 }
 
-proof fn same_probes_add_up(one: Combination, other: Combination, keys: [u64], count: Int) {
+proof fn same_probes_add_up(one: Combination, other: Combination, keys: [WholeKey], count: Int) {
   require tables.take_same_probes(one, other, keys)
   claim model.total_probes(one, keys, keys, count) == model.total_probes(other, keys, keys, count)
   claim model.most_probes(one, keys, keys, count) == model.most_probes(other, keys, keys, count)

@@ -2,8 +2,11 @@ import sim
 import ./plain { PlainTable }
 
 fn plain_probes(table: PlainTable, keys: [u64]) -> Probes {
-  counts = keys.map(key => table.look_up(key).probes)
-  Probes { lookups: keys.size, total: counts.sum(), worst: counts.max() else panic("no keys") }
+  summed(keys.map(key => table.look_up(key).probes))
+}
+
+fn summed(counts: [Int]) -> Probes {
+  Probes { lookups: counts.size, total: counts.sum(), worst: counts.max() else panic("no keys") }
 }
 
 test "each trial has the counts of its plain table" (hash: Hash, others: List<u64>) {
@@ -120,4 +123,26 @@ test "costs, which decide what's cheapest" {
     == "low-bits 1, shift-6 2, xor-shift-16 3, xor-shift-32 3, add-rotate-7 3, add-rotate-56 3, "
       + "multiply-low 4, multiply-top 4, multiply-rotate 5, multiply-fold 6, xor-multiply 6, murmur 13"
   expect combinations([8], [:multiply_top], Probing.all).map(tried => tried.cost()) == [4, 5, 9]
+}
+
+// Each of the numbers stands for a text of its own.
+fn compare_texts_with_plain(all: [Combination], keys: [u64], misses: [u64]) {
+  for trial in run_all(all, KeyList.of(keys), KeyList.of(misses)) {
+    var table = PlainTable.of(trial.combination, [])
+    for at, key in keys { table.insert(key, "key {at}") }
+    hits = List.filled_by(keys.size, at => table.look_up(keys[at], "key {at}").probes)
+    missed = List.filled_by(misses.size, at => table.look_up(misses[at], "miss {at}").probes)
+    expect table.slots.size == keys.size
+    expect trial.hits == summed(hits) and trial.misses == summed(missed)
+  }
+}
+
+test "texts that share a number each get a slot, and an absent one still misses" (
+  hash: Hash,
+  numbers: [u64; 5],
+  picks: List<u8>,
+) {
+  keys = [numbers[0]] + picks.map(pick => numbers[pick % 4])
+  all = combinations(usual_sizes(keys.size) + usual_sizes(64 * keys.size), [hash], Probing.all)
+  compare_texts_with_plain(all, keys, numbers)
 }

@@ -4,7 +4,13 @@ part of tables
 // A batch's place in a pass over some keys.
 spec data Stretch { lookups: Lookups, first: Int }
 
-spec fn Table.lookups(self, keys: [u64], inserts: Bool) -> Lookups {
+spec fn Stretch.starts_with(self, batch: Batch) -> Bool {
+  0 <= @first
+    and @first + batch.count <= @lookups.keys.size
+    and every k in 0..batch.count { batch.keys[k] == @lookups.keys[@first + k].number }
+}
+
+spec fn Table.lookups(self, keys: [WholeKey], inserts: Bool) -> Lookups {
   Lookups { combination: @combination, stored: @stored, keys, inserts }
 }
 

@@ -44,7 +44,7 @@ proof fn words_fold_as_slots_do(was: [u64], now: [u64], large: SlotBits, small: 
 proof fn folded_table_is_plain(
   large: Combination,
   small: Combination,
-  stored: [u64],
+  stored: [WholeKey],
   was: [u64],
   now: [u64],
 ) {
@@ -75,14 +75,19 @@ proof fn folded_table_is_plain(
 }
 
 // Whether a key looks at the same slots in both tables, but for folding, as far as it has to go.
-spec fn is_path_folded(large: Combination, small: Combination, stored: [u64], at: Int) -> Bool {
+spec fn is_path_folded(
+  large: Combination,
+  small: Combination,
+  stored: [WholeKey],
+  at: Int,
+) -> Bool {
   0 <= at < stored.size and every step in 0..model.insert_steps(large, stored, at) + 1 {
     model.path_of(small, stored[at]).slot(step)
       == wrapped(model.path_of(large, stored[at]).slot(step), small.bits)
   }
 }
 
-proof fn path_folds(large: Combination, small: Combination, stored: [u64], at: Int) {
+proof fn path_folds(large: Combination, small: Combination, stored: [WholeKey], at: Int) {
   require 0 <= at < stored.size, small.hash == large.hash
   require small.bits == large.bits or small.bits < large.bits and small.hash.keeps_low_bits()
   require small == large
@@ -93,7 +98,7 @@ proof fn path_folds(large: Combination, small: Combination, stored: [u64], at: I
   (path, folded) = (model.path_of(large, stored[at]), model.path_of(small, stored[at]))
   model.hit_retraces_insert(large, stored, at)
   if small.bits < large.bits {
-    hashes.low_bits_are_kept(large.hash, stored[at], large.bits, small.bits)
+    hashes.low_bits_are_kept(large.hash, stored[at].number, large.bits, small.bits)
   }
 
   prove every step in 0..model.insert_steps(large, stored, at) + 1 {
@@ -117,7 +122,7 @@ spec fn are_folded_apart(contents: model.Contents, large: SlotBits, small: SlotB
 }
 
 // Whether the small table has what the large one has so far, in the slots that will end up full.
-spec fn are_alike(large: Combination, small: Combination, stored: [u64], count: Int) -> Bool {
+spec fn are_alike(large: Combination, small: Combination, stored: [WholeKey], count: Int) -> Bool {
   full = model.table_of(large, stored, stored.size)
   (in_large, in_small) =
     (model.table_of(large, stored, count), model.table_of(small, stored, count))
@@ -133,7 +138,7 @@ spec fn are_alike(large: Combination, small: Combination, stored: [u64], count: 
     }
 }
 
-proof fn keys_go_in_alike(large: Combination, small: Combination, stored: [u64], count: Int) {
+proof fn keys_go_in_alike(large: Combination, small: Combination, stored: [WholeKey], count: Int) {
   spec full = model.table_of(large, stored, stored.size)
 
   require 0 <= count <= stored.size, are_folded_apart(full, large.bits, small.bits)
@@ -152,7 +157,7 @@ proof fn keys_go_in_alike(large: Combination, small: Combination, stored: [u64],
   }
 }
 
-proof fn key_goes_in_alike(large: Combination, small: Combination, stored: [u64], at: Int) {
+proof fn key_goes_in_alike(large: Combination, small: Combination, stored: [WholeKey], at: Int) {
   spec full = model.table_of(large, stored, stored.size)
 
   require 0 <= at < stored.size, are_folded_apart(full, large.bits, small.bits)
