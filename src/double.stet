@@ -3,6 +3,9 @@
 //
 // The rounds see the table as it was before the batch. Slots are never freed, so a key that then
 // finds its slot taken by an earlier one in the batch just carries on from there.
+//
+// Texts that fold to one number all take the same path, which rounds would walk again for each. So
+// once searches get far, each one starts where the last on its path stopped.
 part of tables
 
 pub const step_factor: u64 = 0xd6e8_feb8_6659_fd93
@@ -17,7 +20,63 @@ simd fn fill_steps(batch: Batch, bits: SlotBits, edit steps: PerKey) {
   }
 }
 
-simd fn Table.search_double(
+// A batch's searches are far if they take more steps than this on average. A good hash takes 7 in a
+// table that's 7/8 full.
+const far_mean_steps = 16
+
+fn Table.search_double(
+  edit self,
+  starts: Starts,
+  later: PerKey,
+  inserts: Bool,
+  edit extra: PerKey,
+) {
+  proved require @is_ready(starts, 0, inserts) and @combination.probing is :double
+  claim @has_searched(starts, inserts, extra)
+
+  if @are_searches_far {
+    @search_from_stops(starts, inserts, edit extra)
+  } else {
+    @search_in_rounds(starts, later, inserts, edit extra)
+    @are_searches_far = extra[..starts.count].sum(steps => Int(steps)) > far_mean_steps * batch_size
+  }
+}
+
+// For a home and a step size, how many steps the last long insert took.
+type Stops = Map<(u32, u32), u32>
+
+spec fn are_stops_right(stops: Stops, taken: [u64], bits: SlotBits) -> Bool {
+  every start, steps in stops {
+    Path { probing: :double, bits, home: start.0, step: start.1 }.is_full_before(steps, taken)
+  }
+}
+
+fn Table.search_from_stops(edit self, starts: Starts, inserts: Bool, edit extra: PerKey) {
+  proved require @is_ready(starts, 0, inserts) and @combination.probing is :double
+  claim @has_searched(starts, inserts, extra)
+
+  for k in 0..starts.count {
+    invariant @is_ready(starts, k, inserts) and starts.are_counted(k, extra)
+
+    spec was = @taken
+    extra[k] = @find_from_stop(starts.homes[k], starts.steps[k], inserts)
+    proof next_search(starts, k, extra[k], was, @taken)
+  }
+}
+
+inline fn Table.find_from_stop(edit self, home: u32, step: u32, inserts: Bool) -> u32 {
+  spec path = Path { probing: :double, bits: (old self).combination.bits, home, step }
+  claim path.is_search(result, inserts, old @taken, @taken)
+
+  passed = @stops.get((home, step)) else 0
+  from = u32.wrap(u64(home) + u64(passed) * u64(step)) & @mask
+  proof paths.mask_wraps(home + path.offset(passed), @combination.bits)
+  steps = @search_from(proof_only(path), from, passed, step, inserts)
+  if inserts and steps > far_mean_steps { @stops[(home, step)] = steps }
+  steps
+}
+
+simd fn Table.search_in_rounds(
   edit self,
   starts: Starts,
   later: PerKey,
@@ -42,7 +101,7 @@ simd fn Table.search_double(
     @taken.prefetch(Int(later[k]))
     spec was = @taken
     spec path = double_path(starts, k, @combination.bits)
-    extra[k] = @insert_from(proof_only(path), slots[k], extra[k], starts.steps[k])
+    extra[k] = @search_from(proof_only(path), slots[k], extra[k], starts.steps[k], true)
     proof bitsets.taking_sets_one_bit(path.slot(extra[k]), true, was, @taken)
     proof next_search(starts, k, extra[k], was, @taken)
   }
@@ -207,17 +266,18 @@ inline fn Table.list_moved(
   count
 }
 
-// Goes on from a slot to the first that's free, and takes that. Returns the search's steps in all.
-inline fn Table.insert_from(
+// Goes on from a slot to the first that's free. Returns the search's steps in all.
+inline fn Table.search_from(
   edit self,
   path: ProofOnly<Path>,
   from: u32,
   steps_so_far: u32,
   step: u32,
+  inserts: Bool,
 ) -> u32 {
   proved require path.probing is :double and path.bits == @combination.bits and path.step == step
   proved require from == path.slot(steps_so_far) and path.is_full_before(steps_so_far, @taken)
-  claim path.is_search(result, true, old @taken, @taken)
+  claim path.is_search(result, inserts, old @taken, @taken)
 
   var slot = from, steps = steps_so_far
   while @is_taken(slot) {
@@ -228,6 +288,6 @@ inline fn Table.insert_from(
     steps += 1
   }
 
-  @take_slot(slot)
+  if inserts { @take_slot(slot) }
   steps
 }

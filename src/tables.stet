@@ -97,12 +97,16 @@ pub type Table {
   // The shortcuts, which never change a count.
   links: List<i32> = [],
   resumes: Resumes = Resumes(),
-  are_searches_far: Bool = false,  // Whether many in the last batch were.
+  stops: Stops = Map(),
+
+  // Whether many in the last batch were, or for double hashing, in any batch so far.
+  are_searches_far: Bool = false,
 }
   claim @mask == mask_for(@combination.bits) and @taken.size == word_count(@combination.bits)
   claim are_spare_bits_set(@taken, @combination.bits)
   claim @links.is_empty() or are_links_right(@links, @taken)
   claim are_resumes_right(@resumes, @taken, @combination.bits)
+  claim are_stops_right(@stops, @taken, @combination.bits)
 
 // Whether just the slots are taken that the stored keys fill in the plain table.
 pub spec fn Table.is_plain(self) -> Bool {

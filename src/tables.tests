@@ -169,3 +169,10 @@ test "a triangle reaches itself, however large" {
   expect first_triangle_reaching(triangle(n)) == n
   expect first_triangle_reaching(triangle(n) + 1) == n + 1
 }
+
+test "double hashing remembers where the keys with one number stopped" {
+  var table = Table.new(Combination { hash: :murmur, probing: :double, bits: each(10, 32) })
+  probes = table.searches(List.filled(1000, u64(5)), true).map(search => search.1)
+  expect probes == List.filled_by(1000, at => at + 1)
+  expect table.stops.values() == [999] and table.searches([5], false)[0].1 == 1001
+}

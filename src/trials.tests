@@ -146,3 +146,13 @@ test "texts that share a number each get a slot, and an absent one still misses"
   all = combinations(usual_sizes(keys.size) + usual_sizes(64 * keys.size), [hash], Probing.all)
   compare_texts_with_plain(all, keys, numbers)
 }
+
+// Under low-bits, the first three numbers have one home and different steps.
+test "many batches of texts with a few numbers take the plain table's probes" {
+  numbers: List<u64> = [7, 7 + (1 << 40), 7 + (1 << 63), 2047, 900]
+  share = each(1, 3)
+  keys = List.filled_by(1500, at => if at % share == 0 { numbers[at % 4] } else { u64(at * at) })
+  misses = List.filled_by(600, at => if at % 2 == 0 { numbers[at % 5] } else { u64(at) })
+  all = combinations([11, 12], [each(Hash.low_bits, Hash.murmur)], Probing.all)
+  compare_texts_with_plain(all, keys, misses)
+}
