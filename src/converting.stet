@@ -11,6 +11,7 @@ pub fn Table.convert(edit self, other: Combination, has_collisions: Bool) -> Boo
     @is_plain() and take_same_probes(@combination, was.combination, @stored)
   }
 
+  if other.folding != @combination.folding { return false }
   if other.hash != @combination.hash or other.bits > @combination.bits { return false }
   if has_collisions and other.probing != @combination.probing { return false }
   stored = @combination.slots() - @free_slots

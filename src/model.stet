@@ -20,7 +20,7 @@ pub spec fn step_of(key: u64, bits: SlotBits) -> u64 {
 }
 
 pub spec fn path_of(combination: Combination, key: WholeKey) -> Path {
-  Combination { hash, probing, bits } = combination
+  Combination { hash, probing, bits, .. } = combination
   step = if probing is :double { Int(step_of(key.number, bits)) } else { 0 }
   Path { probing, bits, home: home_of(hash, key.number, bits), step }
 }

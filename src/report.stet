@@ -46,10 +46,11 @@ pub fn probe_counts(all: [Trial], limit: Limit) -> Text {
   )
   for same_size in all.chunks_by(trial => trial.combination.bits) {
     var rows = List<List<Text>>()
-    for same_hash in same_size.chunks_by(trial => trial.combination.hash) {
+    for same_hash in same_size.chunks_by(trial => trial.combination.hash_name()) {
       if rows.is_empty() { rows.push(headings(same_hash)) }
-      hash = same_hash[0].combination.hash
-      rows.push(["{hash}", "{hash.cost()}"] + same_hash.flat_map(trial => cells(trial, limit)))
+      tried = same_hash[0].combination
+      labels: List<Text> = ["{tried.hash_name()}", "{tried.hash_cost()}"]
+      rows.push(labels + same_hash.flat_map(trial => cells(trial, limit)))
     }
 
     alignments = List.filled_by(rows[0].size, column => column_alignment(column))
@@ -109,7 +110,8 @@ pub fn none_passes(nearest: Trial, all: [Trial]) -> Text {
 }
 
 pub fn title(trial: Trial) -> Text {
-  "{trial.combination.hash}, {trial.combination.probing.name} probing, {size_and_load(trial)}"
+  tried = trial.combination
+  "{tried.hash_name()}, {tried.probing.name} probing, {size_and_load(trial)}"
 }
 
 fn exact_counts(trial: Trial) -> Text {
@@ -145,7 +147,7 @@ pub fn csv(all: [Trial], limit: Limit, chosen: Trial?) -> Text {
       "fails"
     }
 
-    text.add("{tried.hash},{tried.probing.name},{tried.slots()},{tried.cost()},")
+    text.add("{tried.hash_name()},{tried.probing.name},{tried.slots()},{tried.cost()},")
     for probes in [trial.hits, trial.misses] {
       text.add("{probes.lookups},{probes.total},{probes.worst},")
     }

@@ -19,6 +19,7 @@ part proofs/converting
 
 import masks
 import ./bitsets { is_set, only_grows }
+import ./folds { Folding, HashName }
 import ./hashes { Hash, PerKey, SlotBits }
 import ./packed { Batch, BatchCount, KeyList, WholeKey, batch_size }
 import ./model { Lookups }
@@ -32,11 +33,16 @@ pub table Probing | cost: u8 {
   double          | 5  // Go in equal steps, whose size is a second hash of the key.
 }
 
-pub data Combination { hash: Hash, probing: Probing, bits: SlotBits }
+// Only texts have a folding. A table is given the numbers that it made.
+pub data Combination { hash: Hash, probing: Probing, bits: SlotBits, folding: Folding? = none }
 
 pub fn Combination.slots(self) -> Int { 1 << @bits }
 
-pub fn Combination.cost(self) -> Int { Int(@hash.cost()) + Int(@probing.cost) }
+pub fn Combination.hash_name(self) -> HashName { HashName { fold: @folding?.fold, hash: @hash } }
+
+pub fn Combination.hash_cost(self) -> Int { (@folding?.cost() else 0) + Int(@hash.cost()) }
+
+pub fn Combination.cost(self) -> Int { @hash_cost() + Int(@probing.cost) }
 
 // Where the searches for a batch of keys start, and for double hashing, how far they step.
 data Starts {
