@@ -12,6 +12,7 @@ const seed = 1  // This is fixed, so that the same keys always get the same repo
 pub type Source =
   | given(repeats: Size, present: Size)  // These count the lines that were left out.
   | made_up(continuing: Size)            // The others are random.
+  | with_x                               // These are made up too, from texts.
 
 pub data Misses { list: KeyList, source: Source }
 

@@ -16,6 +16,7 @@ pub fn inputs(stored: Keys, pattern: Pattern, odd: OddKeys?, absent: Misses, lim
       strays = absent.list.count() - continuing
       "made up ({continuing.with_commas()} like your keys, {strays.with_commas()} random)"
     }
+    :with_x => "made up (your keys with an x added)"
   }
 
   repeats = stored.repeats.with_noun("repeat")
@@ -81,7 +82,7 @@ fn cells(trial: Trial, limit: Limit) -> List<Text> {
 
 pub fn recommendation(chosen: Trial, all: [Trial], limit: Limit, source: Source) -> Text {
   passing = all.count(trial => limit.allows(trial))
-  warning = if limit.worst is not none and source is :made_up(_) {
+  warning = if limit.worst is not none and source is :made_up(_) | :with_x {
     "\n  The misses are made up, so another absent key may take more probes than --worst allows."
   } else {
     ""

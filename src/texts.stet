@@ -1,0 +1,102 @@
+// Text keys: how they're read, and the absent ones that each table is asked for.
+import ./misses { Source }
+import ./model { are_absent }
+
+// Returns each line that isn't empty, without its LF or CR LF.
+pub fn lines_in(file: [u8]) -> List<[u8]> {
+  var lines = List<[u8]>(), rest = file
+  while not rest.is_empty() {
+    (before, after) = rest.cut('\n')
+    line = if after is none { before } else { before.strip_suffix("\r") else before }
+    if not line.is_empty() { lines.push(line) }
+    rest = after else break
+  }
+
+  lines
+}
+
+// The distinct keys, in the order of their first appearance, which is the order of insertion.
+pub type Texts { pub readonly distinct: Set<List<u8>>, pub readonly repeats: Size }
+
+pub fn Texts.of(lines: [[u8]]) -> Texts {
+  // Texts are one key just if their bytes are the same. None is lost, and none is made up.
+  claim every text: List<u8> {
+    result.distinct.has(text) == (any line in lines { line == text })
+  }
+
+  claim result.distinct.size + result.repeats == lines.size
+
+  var distinct = Set<List<u8>>()
+  for line in lines { distinct.add(line) }
+  Texts { repeats: lines.size - distinct.size, distinct }
+}
+
+// These are in bytes, and the mean is rounded up.
+pub data Lengths { shortest: Size, longest: Size, mean: Size }
+
+pub fn Texts.lengths(self) -> Lengths {
+  require not @distinct.is_empty()
+
+  var shortest = @distinct.key_at(0).size, longest = 0, total = 0
+  for text in @distinct {
+    (shortest, longest) = (min(shortest, text.size), max(longest, text.size))
+    total += text.size
+  }
+
+  Lengths { shortest, longest, mean: total.ceil_div(@distinct.size) }
+}
+
+pub data TextMisses { list: List<List<u8>>, source: Source }
+
+// Takes the misses from the programmer's own keys.
+pub fn given_misses(stored: Texts, take wanted: Texts) -> TextMisses {
+  // No stored key is counted as a miss, and every other key is, in order.
+  claim result.list == (old wanted.distinct.keys()).filter(text => not stored.distinct.has(text))
+  claim are_absent(result.list, stored.distinct.keys())
+
+  Texts { distinct, repeats } = take wanted
+  count = distinct.size
+  var list = distinct.into_list()
+  list.retain(text => not stored.distinct.has(text))
+  TextMisses { source: :given(repeats, count - list.size), list }
+}
+
+const max_sample = 10_000
+
+pub fn made_up_misses(stored: Texts) -> TextMisses {
+  require not stored.distinct.is_empty()
+  claim are_absent(result.list, stored.distinct.keys()) and not result.list.is_empty()
+
+  var list = List<List<u8>>(), at_end = Padder { side: :end }, at_start = Padder { side: :start }
+  stride = stored.distinct.size.ceil_div(max_sample)
+  for at in 0..stored.distinct.size by stride {
+    list.push(at_end.make_absent(stored.distinct.key_at(at), stored))
+    list.push(at_start.make_absent(stored.distinct.key_at(at), stored))
+  }
+
+  TextMisses { list, source: :with_x }
+}
+
+type Side = start | end
+
+// Adds x's on one side. Among keys such as x, xx, xxx and so on, each would have to try all the
+// longer ones, so `needed` has how many x's it took for the keys that were met on the way.
+type Padder { side: Side, needed: Map<List<u8>, Int> = Map() }
+
+fn Padder.make_absent(edit self, key: [u8], stored: Texts) -> List<u8> {
+  claim not stored.distinct.has(result)
+
+  var text = @padded(key, 1), met = List<List<u8>>()
+  while stored.distinct.has(text) {
+    longer = @padded(text, @needed.get(text) else 1)
+    met.push(replace(edit text, longer))
+  }
+
+  for shorter in met { @needed[shorter] = text.size - shorter.size }
+  text
+}
+
+fn Padder.padded(self, text: [u8], count: Int) -> List<u8> {
+  padding = "x".repeat(count)
+  if @side is :end { concat([text, padding]) } else { concat([padding, text]) }
+}
