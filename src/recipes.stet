@@ -1,12 +1,24 @@
 // A combination as C, to paste into the programmer's own table. test/recipes.py compiles these, and
 // checks that they take the probes that were reported.
+import ./folds { Fold, fnv_factor, fnv_start, fx_factor }
 import ./hashes { Hash, SlotBits, golden_ratio, murmur_first, murmur_second, rustc_factor }
 import ./tables { Combination, step_factor }
 
-// Returns statements that take a uint64_t `key`, and leave `slot` at that key or at an empty slot.
+// What the statements take.
+pub fn c_inputs(combination: Combination) -> Str {
+  if combination.folding is none {
+    "a uint64_t key"
+  } else {
+    "const unsigned char *text and size_t length"
+  }
+}
+
+// Returns statements that leave `slot` at the key or at an empty slot.
 pub fn c_lines(combination: Combination) -> List<Text> {
   bits = combination.bits
-  var lines = home_lines(combination.hash, bits)
+  var lines = List<Text>()
+  if combination.folding is some(folding) { lines = fold_lines(folding.fold) }
+  lines.append(home_lines(combination.hash, bits))
   step = match combination.probing {
     :linear => "1"
     :quadratic => {
@@ -21,6 +33,36 @@ pub fn c_lines(combination: Combination) -> List<Text> {
 
   lines.push("while (holds_another_key(slot)) slot = (slot + {step}) & {mask_of(bits)};")
   lines
+}
+
+// These read a byte at a time, so that they stay inside the text, in either byte order.
+fn fold_lines(fold: Fold) -> List<Text> {
+  match fold {
+    :first_8 => [
+      "uint64_t key = 0;",
+      "for (size_t i = 0; i < 8 && i < length; i++) key |= (uint64_t)text[i] << (8 * i);",
+    ]
+    :last_8 => [
+      "uint64_t key = 0;",
+      "for (size_t i = 0; i < 8 && i < length; i++) key = (key << 8) | text[length - 1 - i];",
+    ]
+    :fx => [
+      "uint64_t key = 0;",
+      `for (size_t at = 0; at < length; at += 8) {`,
+      "  uint64_t word = 0;",
+      "  for (size_t i = 0; i < 8 && at + i < length; i++) word |= (uint64_t)text[at + i] << (8 * i);",
+      "  key = (((key << 5) | (key >> 59)) ^ word) * {literal(fx_factor)};",
+      `}`,
+    ]
+    :times_31 => [
+      "uint64_t key = 0;",
+      "for (size_t i = 0; i < length; i++) key = key * 31 + text[i];",
+    ]
+    :fnv_1a => [
+      "uint64_t key = {literal(fnv_start)};",
+      "for (size_t i = 0; i < length; i++) key = (key ^ text[i]) * {literal(fnv_factor)};",
+    ]
+  }
 }
 
 fn home_lines(hash: Hash, bits: SlotBits) -> List<Text> {

@@ -1,4 +1,5 @@
 // These run the C in a small interpreter, so they need no compiler and can try every size.
+import ./folds { Folding }
 import ./plain { plain_slot }
 import ./tables { Probing }
 
@@ -107,4 +108,12 @@ test "the C looks at the plain table's slots, in a table of any size" (
       machine.run(next_slot)
     }
   }
+}
+
+test "the C for a text folds it, and goes on as for an integer" (hash: Hash, probing: Probing) {
+  bare = Combination { hash, probing, bits: 12 }
+  lines = c_lines(Combination { ..bare, folding: Folding { fold: :times_31, mean_length: 5 } })
+  expect lines[0] == "uint64_t key = 0;"
+  expect lines[1] == "for (size_t i = 0; i < length; i++) key = key * 31 + text[i];"
+  expect lines[2..] == c_lines(bare)
 }

@@ -94,7 +94,7 @@ pub fn recommendation(chosen: Trial, all: [Trial], limit: Limit, source: Source)
     RECOMMENDED: {title(chosen)}
       It's the cheapest that meets the limit, which {passing} of {all.size} combinations did.
     {exact_counts(chosen)}{warning}
-      In C, for a uint64_t key:
+      In C, for {recipes.c_inputs(chosen.combination)}:
     {code}
     """
 }
