@@ -8,6 +8,7 @@ import ./model
 import ./packed { KeyList }
 import ./patterns { Pattern }
 import ./report
+import ./residents { Residents }
 import ./trials { Trial }
 
 // With fewer keys than this, their homes could share low bits by chance.
@@ -118,26 +119,24 @@ fn headline(cluster: Cluster, slots: Int) -> Text {
 }
 
 fn details(cluster: Cluster, found: [Cause], pattern: Pattern) -> List<Text> {
-  all = cluster.residents
-  if all.count == 0 {
+  if cluster.residents.count == 0 {
     return ["It's filled by keys that overflowed from elsewhere."]
   }
 
-  home_to = "It's home to {all.count.with_noun("key")}"
-  var lines: List<Text> = [
-    match all.largest_pile {
-      some(pile) => {
-        sharing = "{pile.count.with_commas()} of which share slot {pile.home}"
-        "{home_to}, {sharing}: {examples(pile.examples, pile.count, pattern)}"
-      }
-      none => "{home_to}: {examples(all.examples, all.count, pattern)}"
-    },
-  ]
-  if found.is_empty() {
-    lines.push("No key pattern stands out, so it may be chance.")
-  }
+  [home_line(cluster.residents, keys => keys.map(key => pattern.key_text(key)))]
+    + cause_lines(found)
+}
 
-  lines + found.map(cause => cause_text(cause))
+pub fn home_line(all: Residents, show: fn([u64]) -> List<Text>) -> Text {
+  home_to = "It's home to {all.count.with_noun("key")}"
+  pile = all.largest_pile else return "{home_to}: {examples(show(all.examples), all.count)}"
+  sharing = "{pile.count.with_commas()} of which share slot {pile.home}"
+  "{home_to}, {sharing}: {examples(show(pile.examples), pile.count)}"
+}
+
+pub fn cause_lines(found: [Cause]) -> List<Text> {
+  if found.is_empty() { return ["No key pattern stands out, so it may be chance."] }
+  found.map(cause => cause_text(cause))
 }
 
 fn cause_text(cause: Cause) -> Text {
@@ -156,8 +155,8 @@ fn cause_text(cause: Cause) -> Text {
   }
 }
 
-fn examples(keys: [u64], out_of: Int, pattern: Pattern) -> Text {
-  shown = keys.map(key => pattern.key_text(key)).join(", ")
+pub fn examples(keys: [Text], out_of: Int) -> Text {
+  shown = keys.join(", ")
   if out_of > keys.size { "{shown}, ..." } else { shown }
 }
 
