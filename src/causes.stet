@@ -13,10 +13,11 @@ pub type Cause =
   | weak_bits(u64)  // The pile's keys differ only in these bits, which are all weak.
   | canceling_bits(u64)  // They differ in these, which matter one at a time but cancel out.
   | repeated_gap(gap: u64, pairs: Int)  // This many neighbors are the same distance apart.
+  | one_home(numbers: Int)  // The pile has this many texts, each with a number of its own.
   | too_full(by_chance: Int)  // A random hash would put only this many keys in its slots.
   | too_few_homes  // A random hash would give the table's keys more homes.
 
-// The table that a cluster is in.
+// The table that a cluster is in. Texts that share a number count as one key, as they do to a hash.
 pub data Background { key_count: Size, bits: SlotBits, home_count: Int, weak_bits: u64 }
 
 fn Background.homes_by_chance(self) -> Int { clusters.homes_by_chance(@key_count, @bits) }
@@ -48,6 +49,15 @@ pub fn find(cluster: Cluster, background: Background) -> List<Cause> {
 
   if causes.is_empty() and against_chance(cluster, background) is some(cause) { causes.push(cause) }
   causes
+}
+
+// The same, for a cluster of texts that each have a number of their own. It names no bits or gaps.
+pub fn find_for_texts(cluster: Cluster, background: Background) -> List<Cause> {
+  if cluster.residents.largest_pile is some(pile) and pile.count >= beyond_chance {
+    return [:one_home(pile.count)]
+  }
+
+  if against_chance(cluster, background) is some(cause) { [cause] } else { [] }
 }
 
 fn against_chance(cluster: Cluster, background: Background) -> Cause? {

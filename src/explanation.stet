@@ -76,25 +76,45 @@ pub fn worst_clusters(
     weak_bits,
   }
 
+  clusters_section(role, trial, spread(survey, bits, pattern), survey.worst, cluster => {
+    home = home_line(cluster.residents, shown => shown.map(key => pattern.key_text(key)))
+    [home] + cause_lines(causes.find(cluster, background))
+  })
+}
+
+// `overview` is about the whole table, and `details` about a cluster that's home to some keys.
+pub fn clusters_section(
+  role: Str,
+  trial: Trial,
+  overview: [Text],
+  worst: [Cluster],
+  details: fn(Cluster) -> List<Text>,
+) -> Text {
   var text = "\nWORST CLUSTERS in {role}: {report.title(trial)}\n"
-  for line in spread(survey, bits, pattern) { text.add("  {line}\n") }
-  if survey.worst.is_empty() { text.add("  There are none: every lookup took one probe.\n") }
-  for index, cluster in survey.worst {
-    text.add("  {index + 1}. {headline(cluster, 1 << bits)}\n")
-    found = causes.find(cluster, background)
-    for line in details(cluster, found, pattern) { text.add("     {line}\n") }
+  for line in overview { text.add("  {line}\n") }
+  if worst.is_empty() { text.add("  There are none: every lookup took one probe.\n") }
+  for index, cluster in worst {
+    text.add("  {index + 1}. {headline(cluster, trial.combination.slots())}\n")
+    if cluster.residents.count == 0 {
+      text.add("     It's filled by keys that overflowed from elsewhere.\n")
+    } else {
+      for line in details(cluster) { text.add("     {line}\n") }
+    }
   }
 
   text
 }
 
+// The keys make this many different numbers.
+pub fn home_count_line(survey: Survey, number_count: Size, bits: SlotBits) -> Text {
+  by_chance = clusters.homes_by_chance(number_count, bits)
+  homes = survey.home_count.with_noun("home slot")
+  "The keys have {homes}, where a random hash would give about {by_chance.with_commas()}."
+}
+
 // Says how well the keys' homes cover the whole table.
 fn spread(survey: Survey, bits: SlotBits, pattern: Pattern) -> List<Text> {
-  by_chance = clusters.homes_by_chance(pattern.count, bits)
-  homes = survey.home_count.with_noun("home slot")
-  var lines: List<Text> = [
-    "The keys have {homes}, where a random hash would give about {by_chance.with_commas()}.",
-  ]
+  var lines: List<Text> = [home_count_line(survey, pattern.count, bits)]
   stuck = survey.varying_slot_bits.trailing_zeros()
   if pattern.count >= enough_to_judge and 0 < stuck < bits {
     aligned = "The keys share their low {pattern.alignment().with_noun("bit")}, and their"
@@ -118,15 +138,6 @@ fn headline(cluster: Cluster, slots: Int) -> Text {
   "{place} cost {hits} in hits, and {cluster.extra_miss_probes.with_commas()} in misses."
 }
 
-fn details(cluster: Cluster, found: [Cause], pattern: Pattern) -> List<Text> {
-  if cluster.residents.count == 0 {
-    return ["It's filled by keys that overflowed from elsewhere."]
-  }
-
-  [home_line(cluster.residents, keys => keys.map(key => pattern.key_text(key)))]
-    + cause_lines(found)
-}
-
 pub fn home_line(all: Residents, show: fn([u64]) -> List<Text>) -> Text {
   home_to = "It's home to {all.count.with_noun("key")}"
   pile = all.largest_pile else return "{home_to}: {examples(show(all.examples), all.count)}"
@@ -147,6 +158,7 @@ fn cause_text(cause: Cause) -> Text {
       distance = if gap < u64(1) << 32 { "{gap}" } else { "0x{gap.hex(1)}" }
       "Keys that are {distance} apart keep landing together ({pairs.with_noun("pair")})."
     }
+    :one_home(numbers) => "This hash gives {numbers.with_commas()} different numbers that one home."
     :too_full(by_chance) => {
       keys = by_chance.with_noun("key")
       "It's too full to be chance: a random hash would put about {keys} there."

@@ -2,12 +2,15 @@
 // they fold to, so it names none of those, nor their bits or gaps.
 import parallel
 import unicode
+import ./causes { Background }
+import ./clusters { Cluster }
 import ./explanation
 import ./folded { Folded }
 import ./quoting
 import ./residents
-import ./sharing { Sharing }
+import ./sharing { Group, Sharing }
 import ./texts { Texts }
+import ./trials { Trial }
 
 pub fn folds_section(each_fold: [Folded], stored: Texts) -> Text {
   var rows: List<List<Text>> = [["fold", "numbers", "largest group with one number"]]
@@ -32,7 +35,68 @@ fn fold_row(numbers: Folded, stored: Texts) -> List<Text> {
   ["{numbers.folding.fold.label}", found.number_count.with_commas(), largest]
 }
 
-fn members(group: sharing.Group, numbers: Folded, stored: Texts) -> Text {
+// `role` says why this table is shown, as in "the slowest table".
+pub fn worst_clusters(role: Str, trial: Trial, numbers: Folded, stored: Texts) -> Text {
+  (hash, bits) = (trial.combination.hash, trial.combination.bits)
+  survey = clusters.survey(trial.combination, numbers.keys, numbers.misses)
+  Sharing { number_count, groups } = Sharing.of(numbers.keys, numbers.misses)
+  background = Background {
+    key_count: number_count,
+    bits,
+    home_count: survey.home_count,
+    weak_bits: 0,
+  }
+
+  var overview = List<Text>()
+  if number_count < stored.distinct.size {
+    (keys, made) = (stored.distinct.size.with_noun("key"), number_count.with_noun("number"))
+    overview.push("The fold gave the {keys} only {made}, so they can have no more homes than that.")
+  }
+
+  overview.push(explanation.home_count_line(survey, number_count, bits))
+  explanation.clusters_section(role, trial, overview, survey.worst, cluster => {
+    here = groups.filter(group => {
+      (hash.home(group.number, bits) - cluster.run.start).floor_mod(1 << bits) < cluster.run.length
+    })
+
+    home = explanation.home_line(cluster.residents, shown => keys_with(shown, numbers, stored))
+    [home] + cause_lines(cluster, here, background, numbers, stored)
+  })
+}
+
+// `here` has the groups whose home is in the cluster.
+fn cause_lines(
+  cluster: Cluster,
+  here: [Group],
+  background: Background,
+  numbers: Folded,
+  stored: Texts,
+) -> List<Text> {
+  var lines = List<Text>()
+  (count, misses) = (cluster.residents.count, here.sum(group => group.misses))
+  if sharing.largest(here) is some(largest) {
+    shown = members(largest, numbers, stored)
+    lines.push("The fold gave {largest.keys.with_commas()} of them one number: {shown}")
+    if largest.keys < count {
+      made = count - here.sum(group => group.keys - 1)
+      lines.push("In all, the {count.with_noun("key")} make {made.with_noun("different number")}.")
+    }
+  } else if background.key_count < stored.distinct.size and count < cluster.run.length {
+    // Those may be a group's, so there's no telling that the fold had no part in it.
+    lines.push("Keys that overflowed from elsewhere fill the rest of it.")
+  } else {
+    found = causes.find_for_texts(cluster, background)
+    if misses == 0 or not found.is_empty() { lines = explanation.cause_lines(found) }
+  }
+
+  if misses > 0 {
+    lines.push("The fold gave {misses.with_noun("miss", "misses")} the same number as a key here.")
+  }
+
+  lines
+}
+
+fn members(group: Group, numbers: Folded, stored: Texts) -> Text {
   wanted = List.filled(min(group.keys, residents.example_count), group.number)
   explanation.examples(keys_with(wanted, numbers, stored), group.keys)
 }

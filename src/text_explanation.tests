@@ -1,4 +1,6 @@
-import ./folds { Fold, Folding }
+import ./folds { Fold, Folding, HashName }
+import ./hashes { Hash }
+import ./tables { Probing }
 
 fn texts_in(file: Str) -> Texts { Texts.of(texts.lines_in(file)) }
 
@@ -21,4 +23,75 @@ test "each fold has its count of numbers, and its largest group" {
     fnv-1a          8  none
 
     """
+}
+
+// The clusters in 128 slots.
+fn clusters_text(label: Str, keys: Str, misses: Str, probing: Probing = :linear) -> Text {
+  name = HashName.read(label) else panic("{label} isn't a name")
+  stored = texts_in(keys)
+  numbers = folded_by(name.fold else panic("{label} has no fold"), stored, misses)
+  trial = folded.run_all([numbers], [7], [name], [probing])[0]
+  worst_clusters("this table", trial, numbers, stored)
+}
+
+fn numbered(prefix: Str, count: Size) -> Text {
+  List.filled_by(count, at => "{prefix}{at}\n").join("")
+}
+
+// A "/" is 47, and a "0" is 48.
+test "keys that share a number are put down to the fold" {
+  expect clusters_text("first-8+low-bits", numbered("/static/", 20) + "0", "/static/x") == """
+
+    WORST CLUSTERS in this table: first-8+low-bits, linear probing, 128 slots, 16% full
+      The fold gave the 21 keys only 2 numbers, so they can have no more homes than that.
+      The keys have 2 home slots, where a random hash would give about 2.
+      1. Slots 47 to 67 (21 in a row) cost 209 extra probes in hits, and 21 in misses.
+         It's home to 21 keys, 20 of which share slot 47: "/static/0", "/static/1", "/static/2", ...
+         The fold gave 20 of them one number: "/static/0", "/static/1", "/static/2", ...
+         In all, the 21 keys make 2 different numbers.
+         The fold gave 1 miss the same number as a key here.
+
+    """
+}
+
+test "a pile of different numbers is put down to the hash, without their bits or gaps" {
+  expect clusters_text("first-8+low-bits", numbered("/", 20), "z") == """
+
+    WORST CLUSTERS in this table: first-8+low-bits, linear probing, 128 slots, 15% full
+      The keys have 1 home slot, where a random hash would give about 19.
+      1. Slots 47 to 66 (20 in a row) cost 190 extra probes in hits, and 0 in misses.
+         It's home to 20 keys, 20 of which share slot 47: "/0", "/1", "/2", ...
+         This hash gives 20 different numbers that one home.
+
+    """
+}
+
+test "no group is put down to chance or the hash, however small" (hash: Hash, count: u8) {
+  keys = numbered("/static/", 2 + count % 100)
+  for probing in Probing.all {
+    (_, some(found)) = clusters_text("first-8+{hash}", keys, "z", probing).cut_text("  1. ")
+      else panic("they collide")
+    expect found.contains("The fold gave {2 + count % 100} of them one number")
+    expect not ["chance", "hash", "bit", "apart"].any(word => found.contains(word))
+  }
+}
+
+test "a miss that has a key's number isn't put down to chance, but one that doesn't may be" {
+  expect clusters_text("times-31+murmur", "Aa", "BB\nC#").ends_with("""
+    It's home to 1 key: "Aa"
+         The fold gave 2 misses the same number as a key here.
+
+    """)
+  expect clusters_text("first-8+low-bits", "Aa", "Ab").contains("may be chance")
+}
+
+// The sixth key of the group goes to slot 47 + 15, and a "?" is 63.
+test "a cluster that a group overflowed into isn't put down to chance" {
+  text = clusters_text("first-8+low-bits", numbered("/static/", 6) + "?", ">", :quadratic)
+  expect text.ends_with("""
+    2. Slots 62 to 63 (2 in a row) cost 0 extra probes in hits, and 2 in misses.
+         It's home to 1 key: "?"
+         Keys that overflowed from elsewhere fill the rest of it.
+
+    """)
 }
