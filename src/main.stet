@@ -53,6 +53,10 @@ Options is cli.Cli {
 // Input that can't be used, with the message for the user.
 type BadInput { message: Text }
 
+fn Options.input_name(self) -> Text {
+  if @file?.file() is some(file) { "{file.text()}" } else { "standard input" }
+}
+
 fn Options.notation(self) -> Notation {
   if @hex { :hex } else { :decimal }
 }
@@ -157,18 +161,41 @@ fn chosen_or_all<T: Key + Copy>(chosen: [T], all: [T]) -> List<T> {
   Set.of(if chosen.is_empty() { all } else { chosen }).into_list()
 }
 
-// What was tried, and what came of it.
-type Fitting {
+type IntegerInput {
   stored: Keys,
   pattern: Pattern,
   odd: OddKeys?,
   absent: Misses,
   family: List<Hash>,
-  all: List<Trial>,
-  limit: Limit,
-  chosen: Trial?,
 }
   claim model.are_absent(@absent.list.keys, @stored.list.keys)
+
+fn try_integers(options: Options) -> (IntegerInput, List<Trial>) {
+  stored = read_keys(options.file?.path(), options.input_name(), options.notation())
+  pattern = Pattern.of(stored.list)
+  odd = odd_keys.find(stored.list)
+
+  // Only the misses and the shift leave out the odd keys, and only then are the others copied.
+  (absent, alignment) = if odd is some(found) {
+    regular = odd_keys.leave_out(stored.list, found)
+    regular_pattern = Pattern.of(regular)
+    (choose_misses(options, stored, regular, regular_pattern), regular_pattern.alignment())
+  } else {
+    (choose_misses(options, stored, stored.list, pattern), pattern.alignment())
+  }
+
+  family = chosen_or_all(options.hash, hashes.family(alignment))
+  combinations = trials.combinations(
+    choose_sizes(options.slots, stored.list.count()),
+    family,
+    chosen_or_all(options.probing, Probing.all),
+  )
+  all = trials.run_all(combinations, stored.list, absent.list, cores.count())
+  (IntegerInput { stored, pattern, odd, absent, family }, all)
+}
+
+// What was tried, and what came of it.
+type Fitting { input: IntegerInput, all: List<Trial>, limit: Limit, chosen: Trial? }
 
 fn fit(options: Options) -> Fitting {
   // The verdict is for the limit on the command line, and covers every trial in the report.
@@ -190,30 +217,10 @@ fn fit(options: Options) -> Fitting {
     }
   }
 
-  name = if options.file?.file() is some(file) { "{file.text()}" } else { "standard input" }
-  stored = read_keys(options.file?.path(), name, options.notation())
-  pattern = Pattern.of(stored.list)
-  odd = odd_keys.find(stored.list)
-
-  // Only the misses and the shift leave out the odd keys, and only then are the others copied.
-  (absent, alignment) = if odd is some(found) {
-    regular = odd_keys.leave_out(stored.list, found)
-    regular_pattern = Pattern.of(regular)
-    (choose_misses(options, stored, regular, regular_pattern), regular_pattern.alignment())
-  } else {
-    (choose_misses(options, stored, stored.list, pattern), pattern.alignment())
-  }
-
-  family = chosen_or_all(options.hash, hashes.family(alignment))
-  combinations = trials.combinations(
-    choose_sizes(options.slots, stored.list.count()),
-    family,
-    chosen_or_all(options.probing, Probing.all),
-  )
-  all = trials.run_all(combinations, stored.list, absent.list, cores.count())
+  (input, all) = try_integers(options)
   limit = options.full_limit()
   chosen = verdicts.recommend(all, limit, options.save)
-  Fitting { stored, pattern, odd, absent, family, all, limit, chosen }
+  Fitting { input, all, limit, chosen }
 }
 
 // The verdict comes last, where it's left on the screen.
@@ -231,25 +238,29 @@ fn Fitting.full_report(self, saving: Saving) -> Text {
     (if @chosen is none { "the table nearest the limit" } else { "the recommended table" }, best)
   )
 
-  (clusters, bits) = parallel.both_complete(
-    () => parallel.map(shown, ((role, trial)) => @worst_clusters(role, trial)).join(""),
-    () => explanation.input_bits(@family, best.combination.bits, @stored.list, @pattern),
+  (clusters, overview) = parallel.both_complete(
+    () => parallel.map(shown, ((role, trial)) => @input.worst_clusters(role, trial)).join(""),
+    () => @input.overview(best.combination.bits),
   )
 
   verdict = if @chosen is none {
     report.none_passes(best, @all)
   } else {
-    report.recommendation(best, @all, @limit, @absent.source)
+    report.recommendation(best, @all, @limit, @input.absent.source)
   }
 
-  report.inputs(@stored, @pattern, @odd, @absent, @limit)
-    + report.probe_counts(@all, @limit)
-    + bits
-    + clusters
-    + verdict
+  @input.heading(@limit) + report.probe_counts(@all, @limit) + overview + clusters + verdict
 }
 
-fn Fitting.worst_clusters(self, role: Str, trial: Trial) -> Text {
+fn IntegerInput.heading(self, limit: Limit) -> Text {
+  report.inputs(@stored, @pattern, @odd, @absent, limit)
+}
+
+fn IntegerInput.overview(self, bits: SlotBits) -> Text {
+  explanation.input_bits(@family, bits, @stored.list, @pattern)
+}
+
+fn IntegerInput.worst_clusters(self, role: Str, trial: Trial) -> Text {
   explanation.worst_clusters(role, trial, @stored.list, @absent.list, @pattern)
 }
 

@@ -337,14 +337,14 @@ test "the shift and the misses are those without the odd keys, and the table has
     csv: false,
   })
 
-  expect fitting.stored.list.unpacked() == all
+  expect fitting.input.stored.list.unpacked() == all
   expect fitting.all.all(trial => trial.hits.lookups == all.size)
 
   regular = Keys.of(KeyList.of(plain_regular(all)))
   (pattern, stored) = (Pattern.of(regular.list), Set.of(all))
-  expect fitting.family == hashes.family(pattern.alignment())
+  expect fitting.input.family == hashes.family(pattern.alignment())
   drawn = misses.made_up(regular, regular.list, pattern).list.unpacked()
-  expect fitting.absent.list.unpacked() == drawn.filter(key => not stored.has(key))
+  expect fitting.input.absent.list.unpacked() == drawn.filter(key => not stored.has(key))
 }
 
 test "the report counts the odd keys, if there are any" with scenarios {
