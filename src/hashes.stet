@@ -174,17 +174,13 @@ pub Hash is Shown {
   }
 }
 
-pub Hash is FromText {
-  misfit = "must be a name from the report, such as multiply-top, or shift-N, xor-shift-N or add-rotate-N with N from 1 to 63"
-
-  fn read(text: Str) -> Hash? {
-    (_, ending) = text.cut_last('-')
-    candidates = if ending?.to_int() is some(number) {
-      with_distance(try Distance.of(number))
-    } else {
-      without_distance
-    }
-
-    candidates.first_where(hash => "{hash}" == text)
+pub fn Hash.read(text: Str) -> Hash? {
+  (_, ending) = text.cut_last('-')
+  candidates = if ending?.to_int() is some(number) {
+    with_distance(try Distance.of(number))
+  } else {
+    without_distance
   }
+
+  candidates.first_where(hash => "{hash}" == text)
 }

@@ -6,8 +6,8 @@ import ./sieves
 pub type Notation = decimal | hex
 
 pub table BadKey | message: LogLine {
-  not_a_number   | "expected an integer, such as 4096, -7 or 0x7f00 (for hex without 0x, use --hex)"
-  not_hex        | "expected a hexadecimal integer, such as 7f00 or 0x7f00"
+  not_a_number   | "expected an integer, such as 4096, -7 or 0x7f00 (for hex without 0x, use --hex, and for text, --text)"
+  not_hex        | "expected a hexadecimal integer, such as 7f00 or 0x7f00 (for text, use --text)"
   too_large      | "the key doesn't fit in 64 bits"
   lone_cr        | "a line has to end in LF or CR LF, and not in CR alone"
 }

@@ -7,34 +7,43 @@ import io
 import parallel
 import system
 import ./explanation
+import ./folded { Folded }
+import ./folds { Folding, HashName }
 import ./hashes { Hash, SlotBits }
 import ./keys { Keys, Notation }
 import ./lines { Joiner, Piece }
-import ./misses { Misses }
+import ./misses { Misses, Source }
 import ./model
 import ./odd_keys { OddKeys }
 import ./packed { KeyList }
 import ./patterns { Pattern }
 import ./report
 import ./tables { Probing }
+import ./text_explanation
+import ./texts { TextMisses, Texts }
 import ./trials { Trial }
 import ./verdicts { Limit, Mean, Saving, Worst, is_cheaper, is_within }
 
 // Tries cheap hash functions on your keys, and recommends the cheapest that meets your limit.
 // Exits with 0 if one does, 1 if none does, 2 for bad input and 3 if the output was lost.
 data Options {
-  file: cli.FileOrDash?,   // 64-bit integers, one on each line (default: standard input)
+  file: cli.FileOrDash?,   // 64-bit integers or texts, one on each line (default: standard input)
   limit: Mean = 3,         // the most probes for each lookup on average, for hits and for misses
   miss_limit: Mean?,       // a different limit for misses
   worst: Worst?,           // the most probes for any one lookup
   save: Saving = :work,    // what "cheapest" puts first
   hex: Bool,               // read keys as hexadecimal even without 0x
+  text: Bool,              // take each line's bytes as a key
   misses: cli.File?,       // absent keys to look up (default: made up from your keys)
-  hash: List<Hash>,        // try only this hash, such as multiply-top or shift-3
+  hash: List<HashName>,    // try only this hash, such as shift-3, or fx+murmur with --text
   probing: List<Probing>,  // try only this probing order
   slots: List<Slots>,      // try only this table size
   csv: Bool,               // print every table's exact totals in place of the report
 }
+  where not (hex and text), "--hex can't be used with --text",
+    not text or hash.all(name => name.fold is not none),
+    "with --text, --hash needs a fold before the hash, as in fx+multiply-top",
+    text or hash.all(name => name.fold is none), "--hash only takes a fold with --text"
 
 type Slots = Int
   where 2 <= it <= 1 << 32 and it.is_power_of_two(), "has to be a power of two from 2 to 4294967296"
@@ -52,6 +61,12 @@ Options is cli.Cli {
 
 // Input that can't be used, with the message for the user.
 type BadInput { message: Text }
+
+fn no_keys(name: Str) -> BadInput { BadInput { message: "{name} has no keys" } }
+
+fn no_misses(name: Str) -> BadInput {
+  BadInput { message: "every key in {name} is in the table, so none can miss" }
+}
 
 fn Options.input_name(self) -> Text {
   if @file?.file() is some(file) { "{file.text()}" } else { "standard input" }
@@ -75,7 +90,7 @@ fn read_keys(path: Path?, name: Str, notation: Notation) -> Keys {
     }
   }
 
-  if given.count() == 0 { fail BadInput { message: "{name} has no keys" } }
+  if given.count() == 0 { fail no_keys(name) }
   Keys.of(given)
 }
 
@@ -131,10 +146,24 @@ fn choose_misses(options: Options, stored: Keys, regular: KeyList, pattern: Patt
 
   file = options.misses else return misses.made_up(stored, regular, pattern)
   absent = misses.given(stored, read_keys(file.path(), file.text(), options.notation()))
-  if absent.list.count() == 0 {
-    fail BadInput { message: "every key in {file.text()} is in the table, so none can miss" }
-  }
+  if absent.list.count() == 0 { fail no_misses(file.text()) }
+  absent
+}
 
+fn read_texts(path: Path?, name: Str) -> Texts {
+  file = io.reader_or_stdin(path).read_all() catch e { fail BadInput { message: "{e}" } }
+  given = Texts.of(texts.lines_in(file))
+  if given.distinct.is_empty() { fail no_keys(name) }
+  given
+}
+
+fn choose_text_misses(options: Options, stored: Texts) -> TextMisses {
+  claim if succeeds { model.are_absent(result.list, stored.distinct.keys()) }
+  claim if succeeds { result.list.size > 0 }
+
+  file = options.misses else return texts.made_up_misses(stored)
+  absent = texts.given_misses(stored, read_texts(file.path(), file.text()))
+  if absent.list.is_empty() { fail no_misses(file.text()) }
   absent
 }
 
@@ -161,6 +190,8 @@ fn chosen_or_all<T: Key + Copy>(chosen: [T], all: [T]) -> List<T> {
   Set.of(if chosen.is_empty() { all } else { chosen }).into_list()
 }
 
+type Input = integers(IntegerInput) | texts(TextInput)
+
 type IntegerInput {
   stored: Keys,
   pattern: Pattern,
@@ -170,7 +201,7 @@ type IntegerInput {
 }
   claim model.are_absent(@absent.list.keys, @stored.list.keys)
 
-fn try_integers(options: Options) -> (IntegerInput, List<Trial>) {
+fn try_integers(options: Options) -> (Input, List<Trial>) {
   stored = read_keys(options.file?.path(), options.input_name(), options.notation())
   pattern = Pattern.of(stored.list)
   odd = odd_keys.find(stored.list)
@@ -184,18 +215,33 @@ fn try_integers(options: Options) -> (IntegerInput, List<Trial>) {
     (choose_misses(options, stored, stored.list, pattern), pattern.alignment())
   }
 
-  family = chosen_or_all(options.hash, hashes.family(alignment))
+  family = chosen_or_all(options.hash.map(name => name.hash), hashes.family(alignment))
   combinations = trials.combinations(
     choose_sizes(options.slots, stored.list.count()),
     family,
     chosen_or_all(options.probing, Probing.all),
   )
   all = trials.run_all(combinations, stored.list, absent.list, cores.count())
-  (IntegerInput { stored, pattern, odd, absent, family }, all)
+  (:integers(IntegerInput { stored, pattern, odd, absent, family }), all)
+}
+
+type TextInput { stored: Texts, absent: TextMisses, each_fold: List<Folded> }
+
+fn try_texts(options: Options) -> (Input, List<Trial>) {
+  stored = read_texts(options.file?.path(), options.input_name())
+  absent = choose_text_misses(options, stored)
+  sizes = choose_sizes(options.slots, stored.distinct.size)
+  family = chosen_or_all(options.hash, folds.family())
+  mean_length = stored.lengths().mean
+  each_fold = Set.of(family.filter_map(name => name.fold))
+    .map(fold => Folded.of(Folding { fold, mean_length }, stored, absent.list))
+  orders = chosen_or_all(options.probing, Probing.all)
+  all = folded.run_all(each_fold, sizes, family, orders, cores.count())
+  (:texts(TextInput { stored, absent, each_fold }), all)
 }
 
 // What was tried, and what came of it.
-type Fitting { input: IntegerInput, all: List<Trial>, limit: Limit, chosen: Trial? }
+type Fitting { input: Input, all: List<Trial>, limit: Limit, chosen: Trial? }
 
 fn fit(options: Options) -> Fitting {
   // The verdict is for the limit on the command line, and covers every trial in the report.
@@ -217,7 +263,7 @@ fn fit(options: Options) -> Fitting {
     }
   }
 
-  (input, all) = try_integers(options)
+  (input, all) = if options.text { try_texts(options) } else { try_integers(options) }
   limit = options.full_limit()
   chosen = verdicts.recommend(all, limit, options.save)
   Fitting { input, all, limit, chosen }
@@ -246,22 +292,43 @@ fn Fitting.full_report(self, saving: Saving) -> Text {
   verdict = if @chosen is none {
     report.none_passes(best, @all)
   } else {
-    report.recommendation(best, @all, @limit, @input.absent.source)
+    report.recommendation(best, @all, @limit, @input.source_of_misses())
   }
 
   @input.heading(@limit) + report.probe_counts(@all, @limit) + overview + clusters + verdict
 }
 
-fn IntegerInput.heading(self, limit: Limit) -> Text {
-  report.inputs(@stored, @pattern, @odd, @absent, limit)
+fn Input.source_of_misses(self) -> Source {
+  match self {
+    :integers(input) => input.absent.source
+    :texts(input) => input.absent.source
+  }
 }
 
-fn IntegerInput.overview(self, bits: SlotBits) -> Text {
-  explanation.input_bits(@family, bits, @stored.list, @pattern)
+fn Input.heading(self, limit: Limit) -> Text {
+  match self {
+    :integers(input) => report.inputs(input.stored, input.pattern, input.odd, input.absent, limit)
+    :texts(input) => report.text_inputs(input.stored, input.absent, limit)
+  }
 }
 
-fn IntegerInput.worst_clusters(self, role: Str, trial: Trial) -> Text {
-  explanation.worst_clusters(role, trial, @stored.list, @absent.list, @pattern)
+fn Input.overview(self, bits: SlotBits) -> Text {
+  match self {
+    :integers(input) => explanation.input_bits(input.family, bits, input.stored.list, input.pattern)
+    :texts(input) => text_explanation.folds_section(input.each_fold, input.stored)
+  }
+}
+
+fn Input.worst_clusters(self, role: Str, trial: Trial) -> Text {
+  match self {
+    :integers(input) =>
+      explanation.worst_clusters(role, trial, input.stored.list, input.absent.list, input.pattern)
+    :texts(input) => {
+      numbers = input.each_fold.first_where(other => other.folding == trial.combination.folding)
+        else panic("each trial is of one of the folds")
+      text_explanation.worst_clusters(role, trial, numbers, input.stored)
+    }
+  }
 }
 
 fn report_lost_output(error: io.Error) -> u8 {

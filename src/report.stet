@@ -5,28 +5,47 @@ import ./misses { Misses, Source }
 import ./odd_keys { OddKeys }
 import ./patterns { Pattern }
 import ./recipes
+import ./texts { TextMisses, Texts }
 import ./trials { Probes, Trial }
 import ./verdicts { Limit }
 
 pub fn inputs(stored: Keys, pattern: Pattern, odd: OddKeys?, absent: Misses, limit: Limit) -> Text {
-  source = match absent.source {
+  odd_line = if odd is some(found) { "Odd:    {odd_text(found)}\n" } else { "" }
+  """
+    Keys:   {count_text(stored.list.count(), stored.repeats)}, {pattern}
+    {odd_line}Misses: {misses_text(absent.list.count(), absent.source)}
+    Limit:  {limit_text(limit)}
+
+    """
+}
+
+pub fn text_inputs(stored: Texts, absent: TextMisses, limit: Limit) -> Text {
+  lengths = stored.lengths()
+  range = "from {lengths.shortest.with_commas()} to {lengths.longest.with_commas()}"
+  """
+    Keys:   {count_text(stored.distinct.size, stored.repeats)}, text with lengths {range}
+    Misses: {misses_text(absent.list.size, absent.source)}
+    Limit:  {limit_text(limit)}
+
+    """
+}
+
+fn count_text(distinct: Size, repeats: Size) -> Text {
+  "{distinct.with_commas()} distinct ({repeats.with_noun("repeat")} ignored)"
+}
+
+fn misses_text(count: Size, source: Source) -> Text {
+  origin = match source {
     :given(repeats, present) =>
       "from your file ({repeats.with_noun("repeat")} and {present.with_noun("stored key")} ignored)"
     :made_up(continuing) => {
-      strays = absent.list.count() - continuing
+      strays = count - continuing
       "made up ({continuing.with_commas()} like your keys, {strays.with_commas()} random)"
     }
     :with_x => "made up (your keys with an x added)"
   }
 
-  repeats = stored.repeats.with_noun("repeat")
-  odd_line = if odd is some(found) { "Odd:    {odd_text(found)}\n" } else { "" }
-  """
-    Keys:   {stored.list.count().with_commas()} distinct ({repeats} ignored), {pattern}
-    {odd_line}Misses: {absent.list.count().with_commas()} {source}
-    Limit:  {limit_text(limit)}
-
-    """
+  "{count.with_commas()} {origin}"
 }
 
 fn odd_text(odd: OddKeys) -> Text {
