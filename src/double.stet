@@ -42,8 +42,10 @@ fn Table.search_double(
   }
 }
 
-// For a home and a step size, how many steps the last long insert took.
+// For a home and a step size, how many steps the last long search took.
 type Stops = Map<(u32, u32), u32>
+
+const steps_worth_remembering = 128
 
 spec fn are_stops_right(stops: Stops, taken: [u64], bits: SlotBits) -> Bool {
   every start, steps in stops {
@@ -72,7 +74,7 @@ inline fn Table.find_from_stop(edit self, home: u32, step: u32, inserts: Bool) -
   from = u32.wrap(u64(home) + u64(passed) * u64(step)) & @mask
   proof paths.mask_wraps(home + path.offset(passed), @combination.bits)
   steps = @search_from(proof_only(path), from, passed, step, inserts)
-  if inserts and steps > far_mean_steps { @stops[(home, step)] = steps }
+  if steps > steps_worth_remembering { @stops[(home, step)] = steps }
   steps
 }
 

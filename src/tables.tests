@@ -175,4 +175,5 @@ test "double hashing remembers where the keys with one number stopped" {
   probes = table.searches(List.filled(1000, u64(5)), true).map(search => search.1)
   expect probes == List.filled_by(1000, at => at + 1)
   expect table.stops.values() == [999] and table.searches([5], false)[0].1 == 1001
+  expect table.stops.values() == [1000]
 }
