@@ -72,7 +72,7 @@ pub HashName is Shown {
 }
 
 pub HashName is FromText {
-  misfit = "must be a name from the report, such as multiply-top, or shift-N, xor-shift-N or add-rotate-N with N from 1 to 63"
+  misfit = "must be a name from the report, such as multiply-top, or shift-N, xor-shift-N or add-rotate-N with N from 1 to 63, and with --text follows a fold, as in fx+multiply-top"
 
   fn read(text: Str) -> HashName? {
     (label, some(rest)) = text.cut('+')
