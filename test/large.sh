@@ -36,3 +36,18 @@ timeout 300 "$PROGRAM" --csv < two | cmp - out
 expect_line 'bad, line 1000001: expected an integer'
 cat bad | "$PROGRAM" 2> out && exit 1
 expect_line 'standard input, line 1000001: expected an integer'
+
+# Both first-8 and last-8 give all these paths one number, and so one path with any probing order.
+seq 1000000 | sed 's|.*|/srv/www/&/index.html|' > paths
+timeout 100 "$PROGRAM" paths --text --csv > out
+for order in linear,2097152,14 quadratic,2097152,15 double,2097152,19; do
+  expect_line "first-8+murmur,$order,1000000,500000500000,1000000,20000,"
+  expect_line "last-8+murmur,$order,1000000,500000500000,1000000,20000,"
+done
+
+# A million misses have that number too.
+sed 's|www/|www/0|' paths > absent
+timeout 100 "$PROGRAM" --text --misses absent < paths > out
+expect_line '1,000,000 distinct (0 repeats ignored), text with lengths from 21 to 27'
+expect_line 'cost 499,999,500,000 extra probes in hits, and 1,000,000,000,000 in misses'
+expect_line 'The fold gave 1,000,000 of them one number: "/srv/www/1/index.html"'

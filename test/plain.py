@@ -3,6 +3,7 @@
 ALL_BITS = (1 << 64) - 1
 GOLDEN = 0x9E3779B97F4A7C15
 ORDERS = ["linear", "quadratic", "double"]
+FOLDS = ["first-8", "last-8", "fx", "times-31", "fnv-1a"]
 
 
 def rotated_right(number, distance):
@@ -13,6 +14,20 @@ def murmur(key):
     for factor in 0xFF51AFD7ED558CCD, 0xC4CEB9FE1A85EC53:
         key = (key ^ key >> 33) * factor & ALL_BITS
     return key ^ key >> 33
+
+
+def fold(name, text):
+    if name in ("first-8", "last-8"):
+        return int.from_bytes(text[:8] if name == "first-8" else text[-8:], "little")
+    number = 0xCBF29CE484222325 if name == "fnv-1a" else 0
+    if name == "fx":
+        for at in range(0, len(text), 8):
+            word = int.from_bytes(text[at : at + 8], "little")
+            number = (rotated_right(number, 64 - 5) ^ word) * 0x517CC1B727220A95 & ALL_BITS
+        return number
+    for byte in text:
+        number = (number * 31 + byte if name == "times-31" else (number ^ byte) * 0x100000001B3) & ALL_BITS
+    return number
 
 
 def home(name, key, bits):
@@ -36,10 +51,12 @@ def home(name, key, bits):
 def build(name, order, bits, keys):
     """Returns the key in each full slot, and a function from a key to its home, slot and probes."""
     table = {}
+    fold_name, _, hash_name = name.rpartition("+")
 
     def look_up(key):
-        start = slot = home(name, key, bits)
-        probes, double_step = 1, (key * 0xD6E8FEB86659FD93 & ALL_BITS) >> 64 - bits | 1
+        number = fold(fold_name, key) if fold_name else key
+        start = slot = home(hash_name, number, bits)
+        probes, double_step = 1, (number * 0xD6E8FEB86659FD93 & ALL_BITS) >> 64 - bits | 1
         while table.get(slot, key) != key:
             step = 1 if order == "linear" else probes if order == "quadratic" else double_step
             slot, probes = (slot + step) % (1 << bits), probes + 1

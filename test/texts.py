@@ -1,0 +1,143 @@
+#!/usr/bin/env python3
+"""Compares the counts, folds and clusters for awkward text keys with a plain table's. Then it
+compiles the C that's recommended for each fold, and builds a real table of the texts with it.
+"""
+import collections
+import csv
+import itertools
+import os
+import random
+import re
+import shutil
+import subprocess
+import sys
+
+sys.dont_write_bytecode = True
+import plain
+
+COUNTS = "hits hit_probes worst_hit misses miss_probes worst_miss".split()
+HEADLINE = r"(?m)^  \d\. Slots? (\d+)(?: to (\d+))?.* cost (\d+) extra probes? in hits and (\d+) in misses"
+FAMILY = [f"{fold}+{name}" for fold in plain.FOLDS for name in ("low-bits", "multiply-top", "murmur")]
+BITS = 11
+
+HARNESS = r"""
+#include <stdint.h>
+#include <stdio.h>
+#include <stdlib.h>
+#include <string.h>
+#include <sys/mman.h>
+#include <unistd.h>
+static const struct text { const char *bytes; size_t length; } keys[] = {%s}, misses[] = {%s}, *table[%d];
+typedef uint64_t finder(const unsigned char *text, size_t length);
+static long probes, page_size;
+static unsigned char *page;
+
+#define COUNT(array) (sizeof array / sizeof *array)
+#define holds_another_key(slot) \
+  (probes++, table[slot] && (table[slot]->length != length || memcmp(table[slot]->bytes, text, length)))
+
+/* Neither of the page's neighbors can be read. */
+static void make_page(void) {
+  page_size = sysconf(_SC_PAGESIZE);
+  page = mmap(0, 3 * page_size, PROT_NONE, MAP_PRIVATE | MAP_ANONYMOUS, -1, 0);
+  if (page == MAP_FAILED || mprotect(page += page_size, page_size, PROT_READ | PROT_WRITE)) abort();
+}
+
+/* The key goes at each end of the page in turn, so reading a byte outside it crashes. */
+static uint64_t slot_for(finder find, struct text key) {
+  uint64_t slot = find(memcpy(page, key.bytes, key.length), key.length);
+  probes = 0;
+  if (slot != find(memcpy(page + page_size - key.length, key.bytes, key.length), key.length)) abort();
+  return slot;
+}
+
+static void look_up(finder find, const struct text *wanted, size_t count) {
+  long total = 0, worst = 0;
+  for (size_t i = 0; i < count; i++) {
+    slot_for(find, wanted[i]);
+    total += probes;
+    if (probes > worst) worst = probes;
+  }
+  printf("%%zu %%ld %%ld ", count, total, worst);
+}
+
+static void measure(finder find) {
+  memset(table, 0, sizeof table);
+  for (size_t i = 0; i < COUNT(keys); i++) table[slot_for(find, keys[i])] = &keys[i];
+  look_up(find, keys, COUNT(keys));
+  look_up(find, misses, COUNT(misses));
+  printf("\n");
+}
+"""
+
+
+def run(options):
+    arguments = f"keys --text --limit 99999 {options}".split()
+    return subprocess.check_output([os.environ["PROGRAM"], *arguments], encoding="utf-8")
+
+
+def made_absent(key, before, after):
+    while key in stored:
+        key = before + key + after
+    return key
+
+
+# Any bytes, of every length around a word's. Then groups for first-8, last-8, times-31 and fx.
+rng = random.Random(3)
+any_byte = [byte for byte in range(256) if byte != 10]
+lines = [bytes(rng.choices(any_byte, k=1 + index % 26)) for index in range(500)] + [b"\xff" * 1000]
+lines += [b"/static/%d/index.html" % index for index in range(350)]
+lines += [b"user%06d" % index for index in range(300)]
+lines += [b"".join(parts) for parts in itertools.product([b"Aa", b"BB"], repeat=5)]
+lines += [b"a" + filler * count for filler in (b"\0", b"x") for count in range(12)] + lines[::9]
+rng.shuffle(lines)
+with open("keys", "wb") as file:
+    file.writelines(line + b"\r\n" for line in lines)
+
+stored = dict.fromkeys(lines)
+keys = list(stored)
+misses = [made_absent(key, *padding) for key in keys for padding in ((b"", b"x"), (b"x", b""))]
+
+rows = csv.DictReader(run(f"--csv --slots {1 << BITS} --slots {2 << BITS}").splitlines())
+reported = {(row["hash"], row["probing"], int(row["slots"])): [int(row[n]) for n in COUNTS] for row in rows}
+cases = list(itertools.product(FAMILY, plain.ORDERS))
+for (name, order), bits in itertools.product(cases, [BITS, BITS + 1]):
+    found, expected = reported[name, order, 1 << bits], plain.counts(name, order, bits, keys, misses)
+    assert found == expected, f"{name}, {order}, {bits} bits: reported {found}, but expected {expected}"
+
+finders = ""
+for index, (name, order) in enumerate(cases):
+    report = run(f"--hash {name} --probing {order} --slots {1 << BITS}")
+    found = [
+        [int(first), int(last or first), int(in_hits), int(in_misses)]
+        for first, last, in_hits, in_misses in re.findall(HEADLINE, report.replace(",", ""))
+    ]
+    expected = plain.worst_clusters(name, order, BITS, keys, misses)
+    assert found == expected, f"{name}, {order}: reported {found}, but expected {expected}"
+
+    fold = name.split("+")[0]
+    groups = collections.Counter(plain.fold(fold, key) for key in keys)
+    largest = f"{max(groups.values())} keys" if len(groups) < len(keys) else "none"
+    assert re.search(f"\n{fold} +{len(groups):,}  {largest}", report), f"{fold} is wrong in {report}"
+
+    code = report.split("In C, for const unsigned char *text and size_t length:")[1]
+    finders += f"static uint64_t find_{index}(const unsigned char *text, size_t length) {{{code}return slot;\n}}\n"
+
+if not shutil.which("cc"):
+    with open(os.environ["SKIP_FILE"], "w") as reason:
+        reason.write("there's no C compiler, so the C wasn't tried")
+    sys.exit(0)
+
+
+def in_c(texts):
+    return ",".join('{"%s", %d}' % ("".join(f"\\{byte:03o}" for byte in text), len(text)) for text in texts)
+
+
+source = HARNESS % (in_c(keys), in_c(misses), 1 << BITS) + finders
+source += "int main(void) {\nmake_page();\n" + "".join(f"measure(find_{i});\n" for i in range(len(cases))) + "}\n"
+subprocess.run(["cc", "-Wall", "-Werror", "-xc", "-o", "real", "-"], input=source, text=True, check=True)
+measured = subprocess.check_output(["./real"], text=True).splitlines()
+assert len(measured) == len(cases)
+for (name, order), line in zip(cases, measured):
+    found, taken = reported[name, order, 1 << BITS], [int(count) for count in line.split()]
+    assert found == taken, f"{name}, {order}: reported {found}, but C took {taken}"
