@@ -27,7 +27,7 @@ pub fn homes_by_chance(key_count: Size, bits: SlotBits) -> Int {
 
 pub fn survey(combination: Combination, keys: KeyList, misses: KeyList) -> Survey {
   require 0 < keys.count() < combination.slots()
-  proved require model.can_be_measured(keys.whole(), misses.whole())
+  proved require model.can_be_measured(keys, misses)
 
   (worst, (home_count, varying_slot_bits)) = parallel.both_complete(
     () => worst_clusters(combination, keys, misses),
@@ -40,7 +40,7 @@ pub fn survey(combination: Combination, keys: KeyList, misses: KeyList) -> Surve
 // A trial keeps only its totals, so this builds the table again to find its runs, and then once
 // more to charge each key's probes to its run.
 fn worst_clusters(combination: Combination, keys: KeyList, misses: KeyList) -> List<Cluster> {
-  proved require model.can_be_measured(keys.whole(), misses.whole())
+  proved require model.can_be_measured(keys, misses)
 
   var table = Table.new(combination)
   has_collisions = table.insert(keys, (_, _) => {}).total > 0

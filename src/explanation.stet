@@ -64,7 +64,7 @@ pub fn worst_clusters(
   misses: KeyList,
   pattern: Pattern,
 ) -> Text {
-  proved require model.can_be_measured(keys.whole(), misses.whole())
+  proved require model.can_be_measured(keys, misses)
 
   (hash, bits) = (trial.combination.hash, trial.combination.bits)
   survey = clusters.survey(trial.combination, keys, misses)

@@ -14,7 +14,7 @@ pub type Folded {
   pub readonly keys: KeyList,
   pub readonly misses: KeyList,
 }
-  claim model.can_be_measured(@keys.whole(), @misses.whole()) and @misses.keys.size > 0
+  claim model.can_be_measured(@keys, @misses) and @misses.keys.size > 0
 
 pub fn Folded.of(folding: Folding, stored: Texts, absent: [List<u8>]) -> Folded {
   proved require model.are_absent(absent, stored.distinct.keys()) and absent.size > 0

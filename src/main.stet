@@ -233,8 +233,11 @@ fn try_texts(options: Options) -> (Input, List<Trial>) {
   sizes = choose_sizes(options.slots, stored.distinct.size)
   family = chosen_or_all(options.hash, folds.family())
   mean_length = stored.lengths().mean
-  each_fold = Set.of(family.filter_map(name => name.fold))
-    .map(fold => Folded.of(Folding { fold, mean_length }, stored, absent.list))
+  var each_fold = List<Folded>()
+  for fold in Set.of(family.filter_map(name => name.fold)) {
+    each_fold.push(Folded.of(Folding { fold, mean_length }, stored, absent.list))
+  }
+
   orders = chosen_or_all(options.probing, Probing.all)
   all = folded.run_all(each_fold, sizes, family, orders, cores.count())
   (:texts(TextInput { stored, absent, each_fold }), all)

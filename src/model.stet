@@ -3,7 +3,7 @@
 // its number alone, but two texts with one number are still two keys.
 import ./bitsets { is_set }
 import ./hashes { SlotBits, home_of }
-import ./packed { WholeKey }
+import ./packed { KeyList, WholeKey }
 import ./paths { Path }
 import ./tables { Combination, step_factor }
 
@@ -100,8 +100,8 @@ pub spec fn are_absent<K: Exact>(misses: [K], stored: [K]) -> Bool {
 }
 
 // The counts are only right for distinct keys, and for misses that aren't among them.
-pub spec fn can_be_measured(keys: [WholeKey], misses: [WholeKey]) -> Bool {
-  keys.all_distinct(key => key) and are_absent(misses, keys)
+pub spec fn can_be_measured(keys: KeyList, misses: KeyList) -> Bool {
+  keys.whole().all_distinct(key => key) and are_absent(misses.whole(), keys.whole())
 }
 
 // One pass over some keys, which either fills a table or misses in it.

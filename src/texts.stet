@@ -56,7 +56,9 @@ pub fn given_misses(stored: Texts, take wanted: Texts) -> TextMisses {
 
   Texts { distinct, repeats } = take wanted
   count = distinct.size
+  spec all = distinct.keys()
   var list = distinct.into_list()
+  prove list == all
   list.retain(text => not stored.distinct.has(text))
   TextMisses { source: :given(repeats, count - list.size), list }
 }

@@ -72,7 +72,7 @@ pub fn run_all(
   at_once: Int = 1,
 ) -> List<Trial> {
   require at_once > 0
-  proved require model.can_be_measured(keys.whole(), misses.whole()), misses.count() > 0
+  proved require model.can_be_measured(keys, misses), misses.count() > 0
   claim result.size == all.size and every at in 0..all.size { result[at].combination == all[at] }
 
   // `run_job` is proved for any job. A proof can't follow its trials through `work_through`, so
@@ -118,7 +118,7 @@ fn Agenda.record(edit self, found: [Trial]) {
 
 fn run_job(job: Job, keys: KeyList, misses: KeyList) -> List<Trial> {
   require 0 < keys.count() < job.combination.slots(), misses.count() > 0
-  proved require model.can_be_measured(keys.whole(), misses.whole())
+  proved require model.can_be_measured(keys, misses)
   claim every trial in result { trial.is_exact(keys.whole(), misses.whole()) }
 
   var table = Table.new(job.combination), found = List<Trial>()
