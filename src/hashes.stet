@@ -69,6 +69,8 @@ pub proof fn low_bits_are_kept(hash: Hash, key: u64, large: SlotBits, small: Slo
 
   (wide, narrow) = ((u64(1) << large) - 1, (u64(1) << small) - 1)
   prove every mixed: u64 { (mixed & wide) & narrow == mixed & narrow }
+
+  // So each hash that ends in a mask can be masked again.
   prove hash.slot(key, small) == hash.slot(key, large) & narrow
   paths.mask_wraps(home_of(hash, key, large), small)
 }

@@ -140,6 +140,8 @@ pub proof fn search_is_plain(lookups: Lookups, at: Int, steps: u32, was: [u64], 
   (contents, path) = (table_of(combination, stored, count), path_of(combination, key))
   only_its_keys_are_in(combination, stored, count, key)
   last_step_is(steps, contents, path, key, 0)
+
+  // Only the slot where the search ends can change, in the bits as in the plain table.
   bitsets.taking_sets_one_bit(path.slot(steps), lookups.inserts, was, now)
   if lookups.inserts { hit_retraces_insert(combination, stored, at) }
 }

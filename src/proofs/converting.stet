@@ -30,6 +30,7 @@ proof fn words_fold_as_slots_do(was: [u64], now: [u64], large: SlotBits, small: 
     wrapped(slot, small) / 64 == slot / 64 % words and wrapped(slot, small) % 64 == slot % 64
   }
 
+  // No taken slot is lost, and below, none is made up.
   prove every slot in 0..1 << large {
     if is_set(was, slot) { is_set(now, wrapped(slot, small)) }
   }
