@@ -472,8 +472,8 @@ test "any line is a text key, and any hash can follow a fold" with scenarios {
     input =
       "name\r\nname\nName\n name\nname \n\n\r\n \n# not a comment\n1\n01\n0x1\ncafé crème brûlée"
         + "\na\rb\nexactly8\nsixteen bytes ok\nseventeen bytes!!"
-    options = "--hash first-8+xor-shift-16 --hash last-8+multiply-fold --hash fx+shift-20 --hash times-31+multiply-top"
-      + " --hash fnv-1a+low-bits --slots 16 --limit 3 --miss-limit 8"
+    options = "--hash first-8+xor-shift-16 --hash last-8+multiply-fold --hash fx+shift-20"
+      + " --hash times-31+multiply-top --hash fnv-1a+low-bits --slots 16 --limit 3 --miss-limit 8"
     expect text_rows(options, input) == """
       first-8+xor-shift-16,linear,16,4,14,52,8,28,265,15,fails
       first-8+xor-shift-16,quadratic,16,5,14,34,5,28,200,14,recommended

@@ -32,6 +32,7 @@ fn escaped(char: Char) -> Text {
     '"' | '\\' => "\\{char}"
     '\t' => `\t`
     '\r' => `\r`
+    '\u{feff}' => `\u{feff}`  // A file's byte-order mark is part of its first key.
     _ if not char.is_unsafe_to_print() => "{char}"
     _ if code < 0x80 => "\\x{code.hex(2)}"
     else => "\\u\{{code.hex(1)}}"

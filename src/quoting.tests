@@ -2,6 +2,7 @@ test "control characters and invalid bytes are escaped" {
   expect quoted(" café #1 ") == `" café #1 "`
   expect quoted(`a"b\x00`) == `"a\"b\\x00"`
   expect quoted("\0\t\r\u{1b}[m\u{7f}\u{9b}\u{202e}") == `"\x00\t\r\x1b[m\x7f\u{9b}\u{202e}"`
+  expect quoted("\u{feff}a") == `"\u{feff}a"`
   expect quoted([0x9b, 'z', 0xc3]) == `"\x9bz\xc3"`
 }
 
