@@ -50,8 +50,8 @@
 - With text, the hash is compared with a random hash of the different numbers that the fold made. If
   any keys share a number, a cluster that other keys overflowed into is put down to neither chance
   nor the hash.
-- A text of over 100 bytes is shown as about 40 from each end, and its length. Quotes, backslashes
-  and characters that could disturb a terminal are escaped too.
+- A text of over 100 bytes is shown as about 40 from each end, and its length. Quotes, backslashes,
+  byte-order marks and characters that could disturb a terminal are escaped too.
 - A cluster with no pattern isn't put down to chance if a random hash would fill its slots that much,
   or give the keys that few homes, less than once in 10^13 tries.
 - `--worst` covers just the lookups that were made.

@@ -32,6 +32,8 @@ More ways to run it:
     tmp/main addresses.txt --hash multiply-top --probing linear --slots 8192   # look into one table
     seq 32 64 191936 > absent.txt
     tmp/main addresses.txt --misses absent.txt --csv                           # all exact totals
+    seq -f 'user%06g' 3000 > names.txt
+    tmp/main names.txt --text                                                  # text keys
 
 It exits with 0 if it recommends something, 1 if nothing passes, 2 for bad input and 3 if its output
 was lost. `--help` lists the options.
@@ -62,12 +64,44 @@ was lost. `--help` lists the options.
   The cost of arithmetic is a rough model and not a timing: 3 for a multiply, 4 for a 128-bit one
   and 1 for anything else. Quadratic probing adds 1, and double hashing 5.
 
-On four cores, a million keys take about a tenth of a second, four million take 0.3 to 0.8 seconds
-and 25 to 70 MB, and ten million random ones take 1.3 seconds and 150 MB. A `--slots` that leaves
-only a few slots free is slow, as the real table would be: 65,535 keys in 65,536 slots take 6 seconds,
-and four times as many take a minute. So are keys that were made to defeat double hashing's
-multiplier: 100,000 of those take 20 seconds. If some keys are odd, the others are briefly copied, so
-ten million can take 200 MB.
+## Text keys
+With `--text`, each line's bytes are a key, without its LF or CR LF, valid UTF-8 or not. Nothing is
+trimmed, `#` is ordinary, empty lines are skipped and no key is odd. `--misses` is read likewise.
+
+A **fold** turns a key into a 64-bit number, which the hash and double hashing's step then use. Bytes
+are unsigned, and arithmetic wraps. A word is up to 8 bytes, the first lowest, with zeros above. L is
+the distinct keys' mean length in bytes, rounded up. The fold's cost adds to the hash's.
+
+| Fold | Number | Cost |
+|-|-|-|
+| first-8 | the first 8 bytes (or all), as a word | 1 |
+| last-8 | the last 8 bytes (or all), as a word | 1 |
+| fx | from 0, for each word: h = ((h rotated left 5) xor word) × 0x517cc1b727220a95 | 5 × (L/8, rounded up) |
+| times-31 | from 0, for each byte: h = h × 31 + byte | 3L |
+| fnv-1a | from 0xcbf29ce484222325, for each byte: h = (h xor byte) × 0x100000001b3 | 4L |
+
+Each is tried with low-bits, multiply-top and murmur, and `--hash` takes any fold joined to any hash,
+as in `fx+shift-20`. Texts that fold to one number each get a slot, and an absent one is still a miss.
+In place of the input bits, the report gives each fold's count of different numbers, and the largest
+group of keys that share one. The C takes `const unsigned char *text` and `size_t length`, and your
+`holds_another_key` has to compare those bytes, and not the folded number.
+
+**Made-up misses.** With n distinct keys in the file's order, take the first and every k-th after it,
+where k is n/10,000, rounded up. Each gives two misses: itself with `x` added at the end, and itself
+with `x` added at the start, each as many times as makes it absent. They may repeat. Real misses are
+better, so give `--misses` if you can. An added `x` can flatter a fold or wrong it, and so can the
+sample: of a million serial ids, it takes only those that end in the same two digits.
+
+## Speed
+On four cores, a million integers take about a tenth of a second, four million take 0.3 to 0.8
+seconds and 25 to 70 MB, and ten million random ones take 1.3 seconds and 150 MB. A `--slots` that
+leaves only a few slots free is slow, as the real table would be: 65,535 keys in 65,536 slots take 6
+seconds, and four times as many take a minute. So are keys that were made to defeat double hashing's
+multiplier: 100,000 of those take 20 seconds. If some keys are odd, the others are briefly copied,
+so ten million can take 200 MB.
+
+A million short paths take about a second and 150 MB, even if a fold gives them all one number. Ten
+million take 11 seconds and 1.3 GB.
 
 bench/load.py times builds on six large files, and checks that their reports agree. The build uses
 the branch counts in src/main.counts. To take them again, set `STET_CORES=1` and run
@@ -78,9 +112,14 @@ takes about a quarter of an hour.
 The proofs are about runs that give an answer. That it never crashes or hangs is only tested.
 
 **Proved**
-- **The keys** have each number that was read exactly once, where it first appeared, and nothing
+- **Integer keys** have each number that was read exactly once, where it first appeared, and nothing
   else. Reading those numbers from the text is only tested.
-- **The misses** never include a key that's in the table. With `--misses`, they're all the other
+- **Text keys** have each line that was read exactly once, going by its bytes, and nothing else.
+  Their misses never include a key, there's always at least one, and with `--misses` they're all the
+  other lines that were read, each once. Folding loses no key and no miss, whatever their numbers.
+  Splitting the lines, the keys' order, which misses are made up and the folds' arithmetic are only
+  tested.
+- **Integer misses** never include a key that's in the table. With `--misses`, they're all the other
   numbers that were read from that file, each once. Without it, just 10,000 are the random kind.
   There's always at least one miss. Which keys are made up is only tested.
 - **The odd keys.** Whether there are any, how many, and the low bits that the others share are just
@@ -90,7 +129,8 @@ The proofs are about runs that give an answer. That it never crashes or hangs is
   misses) are exactly those of a plain table that stores the keys and walks every probe
   (src/model.stet). That holds for any keys, hash, probing order and size up to 2^32 slots, through
   every shortcut, and whichever tables one stands for. Every caller is proved to pass distinct keys
-  and absent misses. The proof stops in two places:
+  and absent misses. That table compares whole texts, so this covers those that fold to one number.
+  The proof stops in two places:
   - It takes a key's home from the program's own hash, and its double-hashing step from the
     program's multiplier. That those are the ones that are named is only tested.
   - It ends with the counts that a job returns, and starts again where they're looked up by their
@@ -112,7 +152,11 @@ The proofs are about runs that give an answer. That it never crashes or hangs is
 - The recommended C. A small interpreter checks its first five slots at every size. If there's a C
   compiler, it's also compiled for every hash and probing order at five sizes, and for a few at
   others up to 2^32 slots, and has to take exactly the probes that were reported.
-- Reading the keys, which is done in pieces, and is compared with reading one line at a time. A file
+- The C for text. If there's a C compiler, test/texts.py compiles it for each fold with three hashes
+  and every probing order. It has to take the reported probes, with unreadable memory on each side of
+  the key in turn. That script also compares the counts, the folds' groups and the clusters with a
+  plain table's.
+- Reading integers, which is done in pieces, and is compared with reading one line at a time. A file
   that's replaced by a rename during a run is read whole, as the old one or the new one. One that's
   written in place meanwhile may not be.
 - Reading the options, the weak bits, the explanations, and printing the counts and the verdict.
