@@ -6,6 +6,9 @@ fn texts_in(file: Str) -> Texts { Texts.of(texts.lines_in(file)) }
 
 fn folded_by(fold: Fold, stored: Texts, misses: Str) -> Folded {
   absent = texts.given_misses(stored, texts_in(misses))
+
+  // The command refuses these before it folds anything.
+  expect not stored.distinct.is_empty() and not absent.list.is_empty()
   Folded.of(Folding { fold, mean_length: stored.lengths().mean }, stored, absent.list)
 }
 
