@@ -1,10 +1,7 @@
 # Notes
 
 ## Open questions about the spec
-- **Who gets the blame in a cluster that both the fold and the hash made?** The ticket says not to
-  blame the hash where the fold gave keys one number. So if any of a cluster's keys share a number,
-  only the fold is named, even if that's 2 keys of 1,000. The report then says how many different
-  numbers the cluster has, and the table's count of home slots still shows a poor hash.
+None.
 
 ## Rules that must always hold
 1. Every probe count that I'm shown is exactly what that table takes on my keys. None is an
@@ -16,8 +13,9 @@
 6. The code that I'm told to use builds the very table that was measured.
 7. An odd key is still my key: it's in every table, counts once as a hit, and is never counted as a
    miss.
-8. Two texts are the same key only if their bytes are the same. Texts that fold to one number each
-   get a slot, and an absent one is still a miss.
+8. Two texts are the same key only if their bytes are the same, or with `--ignore-case` differ only
+   in A to Z against a to z. Texts that fold to one number each get a slot, and an absent one is
+   still a miss.
 
 ## Other rules that a user would notice
 - A key is a 64-bit integer, or with `--text` a line's bytes.
@@ -31,6 +29,10 @@
   may hide keys. In a text, any other CR is part of the key, even at the end of the file, and so is a
   byte-order mark.
 - In a `--misses` file, repeats count once and stored keys are left out. The report counts both.
+- `--ignore-case` covers the misses too. In a `--misses` file, another spelling of a key is a stored
+  key, and one of an earlier line is a repeat. A made-up miss gets x's until it's no key in any case.
+- With `--ignore-case`, the C reads A to Z as a to z itself, whatever the locale, and has a comment
+  that `holds_another_key` must too.
 - A limit has at most two decimals, and can be reached but not passed. Means are shown rounded up,
   so a table passes just when the mean that's shown does.
 - Among equally cheap combinations, the lower hit mean plus miss mean wins, and then the first listed.
@@ -48,8 +50,10 @@
 - The only patterns that are named are weak bits, bits that cancel and repeated gaps. For text,
   they're keys or misses that the fold gave one number, and many numbers with one home.
 - With text, the hash is compared with a random hash of the different numbers that the fold made. If
-  any keys share a number, a cluster that other keys overflowed into is put down to neither chance
-  nor the hash.
+  any keys share a number, a cluster that other keys overflowed into is neither put down to chance
+  nor said to be beyond it.
+- With text, the hash is named whenever the keys of the shared slot on a cluster's "It's home to" line
+  make 16 or more different numbers. That comes next, before any lines about the fold or overflow.
 - A text of over 100 bytes is shown as about 40 from each end, and its length. Quotes, backslashes,
   byte-order marks and characters that could disturb a terminal are escaped too.
 - A cluster with no pattern isn't put down to chance if a random hash would fill its slots that much,
