@@ -13,7 +13,7 @@ pub type Cause =
   | weak_bits(u64)  // The pile's keys differ only in these bits, which are all weak.
   | canceling_bits(u64)  // They differ in these, which matter one at a time but cancel out.
   | repeated_gap(gap: u64, pairs: Int)  // This many neighbors are the same distance apart.
-  | one_home(numbers: Int)  // The pile has this many texts, each with a number of its own.
+  | one_home(numbers: Int)  // The pile's texts make this many different numbers.
   | too_full(by_chance: Int)  // A random hash would put only this many keys in its slots.
   | too_few_homes  // A random hash would give the table's keys more homes.
 
@@ -51,16 +51,12 @@ pub fn find(cluster: Cluster, background: Background) -> List<Cause> {
   causes
 }
 
-// The same, for a cluster of texts that each have a number of their own. It names no bits or gaps.
-pub fn find_for_texts(cluster: Cluster, background: Background) -> List<Cause> {
-  if cluster.residents.largest_pile is some(pile) and pile.count >= beyond_chance {
-    return [:one_home(pile.count)]
-  }
-
-  if against_chance(cluster, background) is some(cause) { [cause] } else { [] }
+// The hash's part in a pile of texts that make this many different numbers.
+pub fn for_pile_of_texts(numbers: Int) -> Cause? {
+  if numbers >= beyond_chance { :one_home(numbers) } else { none }
 }
 
-fn against_chance(cluster: Cluster, background: Background) -> Cause? {
+pub fn against_chance(cluster: Cluster, background: Background) -> Cause? {
   (length, key_count) = (cluster.run.length, background.key_count)
   by_chance = F64(length) * F64(key_count) / F64(1 << background.bits)
   if is_beyond_chance(max(cluster.residents.count, length), by_chance) {

@@ -150,7 +150,7 @@ pub fn cause_lines(found: [Cause]) -> List<Text> {
   found.map(cause => cause_text(cause))
 }
 
-fn cause_text(cause: Cause) -> Text {
+pub fn cause_text(cause: Cause) -> Text {
   match cause {
     :weak_bits(mask) => "Those differ only in {bit_names(mask)}, which this hash barely uses."
     :canceling_bits(mask) => "Those differ in {bit_names(mask)}, in ways that cancel out."

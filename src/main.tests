@@ -614,3 +614,46 @@ test "a report on text keys that was counted by hand" with scenarios {
       """
   })
 }
+
+test "a cluster that both the hash and the fold made names both" with scenarios {
+  with_tool(() => {
+    input = List.filled_by(16, at => "item-{at.zero_pad(3)}\n").join("") + "item-007b\n"
+    result = run_command("--text --hash first-8+low-bits --probing linear --slots 32", input: input)
+    expect result.exit_code == 1
+    expect result.stdout == """
+      Keys:   17 distinct (0 repeats ignored), text with lengths from 8 to 9
+      Misses: 34 made up (your keys with an x added)
+      Limit:  a mean of 3.00 probes for hits and 3.00 for misses
+
+      PROBES for each lookup: the mean for hits, the mean for misses, and the worst one
+      Means are rounded up. * meets the limit. Cost is the hash's arithmetic, in rough cycles.
+
+      32 slots, 53% full
+      hash              cost   linear hit   miss  worst
+      first-8+low-bits     2         9.00  10.50     18
+
+      FOLDS of your 17 keys: how many different numbers each one makes
+      Keys with one number collide in every table, whichever hash follows the fold.
+
+      fold     numbers  largest group with one number
+      first-8       16  2 keys: "item-007", "item-007b"
+
+      WORST CLUSTERS in the table nearest the limit: first-8+low-bits, linear probing, 32 slots, 53% full
+        The fold gave the 17 keys only 16 numbers, so they can have no more homes than that.
+        The keys have 1 home slot, where a random hash would give about 13.
+        1. Slots 9 to 25 (17 in a row) cost 136 extra probes in hits, and 323 in misses.
+           It's home to 17 keys, 17 of which share slot 9: "item-000", "item-010", "item-001", ...
+           This hash gives 16 different numbers that one home.
+           The fold gave 2 of them one number: "item-007", "item-007b"
+           In all, the 17 keys make 16 different numbers.
+           The fold gave 17 misses the same number as a key here.
+
+      NONE PASSES: no combination meets the limit on these keys (1 tried).
+        Raise the limit, or try a larger table with --slots.
+        The nearest, which still breaks it, is first-8+low-bits, linear probing, 32 slots, 53% full.
+        Hits:   153 probes in 17 lookups, mean 9.00, worst 17
+        Misses: 357 probes in 34 lookups, mean 10.50, worst 18
+
+      """
+  })
+}

@@ -2,10 +2,11 @@
 // they fold to, so it names none of those, nor their bits or gaps.
 import parallel
 import unicode
-import ./causes { Background }
+import ./causes { Background, Cause }
 import ./clusters { Cluster }
 import ./explanation
 import ./folded { Folded }
+import ./hashes { Hash }
 import ./quoting
 import ./residents
 import ./sharing { Group, Sharing }
@@ -60,7 +61,7 @@ pub fn worst_clusters(role: Str, trial: Trial, numbers: Folded, stored: Texts) -
     })
 
     home = explanation.home_line(cluster.residents, shown => keys_with(shown, numbers, stored))
-    [home] + cause_lines(cluster, here, background, numbers, stored)
+    [home] + cause_lines(cluster, here, hash, background, numbers, stored)
   })
 }
 
@@ -68,24 +69,37 @@ pub fn worst_clusters(role: Str, trial: Trial, numbers: Folded, stored: Texts) -
 fn cause_lines(
   cluster: Cluster,
   here: [Group],
+  hash: Hash,
   background: Background,
   numbers: Folded,
   stored: Texts,
 ) -> List<Text> {
   var lines = List<Text>()
+  if cluster.residents.largest_pile is some(pile) {
+    in_pile = here.filter(group => hash.home(group.number, background.bits) == pile.home)
+    if causes.for_pile_of_texts(different_numbers(pile.count, in_pile)) is some(cause) {
+      lines.push(explanation.cause_text(cause))
+    }
+  }
+
   (count, misses) = (cluster.residents.count, here.sum(group => group.misses))
   if sharing.largest(here) is some(largest) {
     shown = members(largest, numbers, stored)
     lines.push("The fold gave {largest.keys.with_commas()} of them one number: {shown}")
     if largest.keys < count {
-      made = count - here.sum(group => group.keys - 1)
+      made = different_numbers(count, here)
       lines.push("In all, the {count.with_noun("key")} make {made.with_noun("different number")}.")
     }
   } else if background.key_count < stored.distinct.size and count < cluster.run.length {
     // Those may be a group's, so there's no telling that the fold had no part in it.
     lines.push("Keys that overflowed from elsewhere fill the rest of it.")
-  } else {
-    found = causes.find_for_texts(cluster, background)
+  } else if lines.is_empty() {
+    found: List<Cause> = if causes.against_chance(cluster, background) is some(cause) {
+      [cause]
+    } else {
+      []
+    }
+
     if misses == 0 or not found.is_empty() { lines = explanation.cause_lines(found) }
   }
 
@@ -94,6 +108,11 @@ fn cause_lines(
   }
 
   lines
+}
+
+// How many numbers some keys make, given all the groups among them.
+fn different_numbers(key_count: Int, groups: [Group]) -> Int {
+  key_count - groups.sum(group => group.keys - 1)
 }
 
 fn members(group: Group, numbers: Folded, stored: Texts) -> Text {

@@ -98,3 +98,31 @@ test "a cluster that a group overflowed into isn't put down to chance" {
 
     """)
 }
+
+// The keys that start with "0" are in the same cluster, but have the next home.
+test "the hash is named with the fold once the shared slot's own keys make 16 numbers" {
+  (numbers, neighbors) = (each(15, 16, 17), each("", numbered("0", 5), numbered("0static/", 5)))
+  keys = numbered("/", numbers - 1) + numbered("/static/", 9) + neighbors
+  lines = clusters_text("first-8+low-bits", keys, "z").lines().map(line => copy line.trim())
+  expect lines[5].contains("{numbers + 8} of which share slot 47")
+  if numbers < 16 {
+    expect lines[6].starts_with("The fold gave 9 of them one number")
+  } else {
+    expect lines[6] == "This hash gives {numbers} different numbers that one home."
+    expect lines[7].starts_with("The fold gave 9 of them one number")
+  }
+}
+
+test "the hash isn't named for another slot than the one that's shown" {
+  text = clusters_text("first-8+low-bits", numbered("/static/", 30) + numbered("0", 20), "z")
+  expect text.contains("50 keys, 30 of which share slot 47") and not text.contains("This hash")
+}
+
+test "the hash is named for its pile in a cluster that a group overflowed into" {
+  keys = numbered("/static/", 100) + numbered("A", 16)
+  expect clusters_text("first-8+low-bits", keys, "z", :quadratic).contains("""
+    16 of which share slot 65: "A0", "A1", "A2", ...
+         This hash gives 16 different numbers that one home.
+         Keys that overflowed from elsewhere fill the rest of it.
+    """)
+}
