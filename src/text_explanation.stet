@@ -135,5 +135,5 @@ fn keys_with(wanted: [u64], numbers: Folded, stored: Texts) -> List<Text> {
     }
   })
 
-  places.map(place => quoting.quoted(stored.distinct.key_at(place else panic("it's some key's"))))
+  places.map(place => quoting.quoted(stored.spelling(place else panic("it's some key's"))))
 }

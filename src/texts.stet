@@ -16,19 +16,41 @@ pub fn lines_in(file: [u8]) -> List<[u8]> {
 }
 
 // The distinct keys, in the order of their first appearance, which is the order of insertion.
-pub type Texts { pub readonly distinct: Set<List<u8>>, pub readonly repeats: Size }
+// If case is ignored, they're kept in lower case, which is how the folds and the tables see them.
+pub type Texts {
+  pub readonly distinct: Set<List<u8>>,
+  pub readonly repeats: Size,
+  pub readonly ignore_case: Bool,
+  spellings: List<List<u8>>,  // Each key's first line, if case is ignored.
+}
 
-pub fn Texts.of(lines: [[u8]]) -> Texts {
-  // Texts are one key just if their bytes are the same. None is lost, and none is made up.
+pub fn Texts.of(lines: [[u8]], ignore_case: Bool = false) -> Texts {
+  // No key is lost, and none is made up.
   claim every text: List<u8> {
-    result.distinct.has(text) == (any line in lines { line == text })
+    result.distinct.has(text) == (any line in lines { key_for(line, ignore_case) == text })
   }
 
   claim result.distinct.size + result.repeats == lines.size
 
-  var distinct = Set<List<u8>>()
-  for line in lines { distinct.add(line) }
-  Texts { repeats: lines.size - distinct.size, distinct }
+  var distinct = Set<List<u8>>(), spellings = List<List<u8>>()
+  for line in lines {
+    if not ignore_case {
+      distinct.add(line)
+    } else if distinct.put(line.lower_ascii()) {
+      spellings.push(line)
+    }
+  }
+
+  Texts { repeats: lines.size - distinct.size, distinct, ignore_case, spellings }
+}
+
+spec fn key_for(line: [u8], ignore_case: Bool) -> [u8] {
+  if ignore_case { line.lower_ascii() } else { line }
+}
+
+// The key at this place in `distinct`, as the file first had it.
+pub fn Texts.spelling(self, at: Int) -> [u8] {
+  if @ignore_case { @spellings[at] } else { @distinct.key_at(at) }
 }
 
 // These are in bytes, and the mean is rounded up.
@@ -50,11 +72,13 @@ pub data TextMisses { list: List<List<u8>>, source: Source }
 
 // Takes the misses from the programmer's own keys.
 pub fn given_misses(stored: Texts, take wanted: Texts) -> TextMisses {
+  require wanted.ignore_case == stored.ignore_case
+
   // No stored key is counted as a miss, and every other key is, in order.
   claim result.list == (old wanted.distinct.keys()).filter(text => not stored.distinct.has(text))
   claim are_absent(result.list, stored.distinct.keys())
 
-  Texts { distinct, repeats } = take wanted
+  Texts { distinct, repeats, .. } = take wanted
   count = distinct.size
   spec all = distinct.keys()
   var list = distinct.into_list()

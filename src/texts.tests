@@ -1,5 +1,7 @@
 fn texts_in(file: [u8]) -> Texts { Texts.of(lines_in(file)) }
 
+fn ignoring_case(file: [u8]) -> Texts { Texts.of(lines_in(file), ignore_case: true) }
+
 fn joined(texts: [List<u8>]) -> Text { texts.map(text => text.utf8_lossy()).join("|") }
 
 test "a key is all of a line but its LF or CR LF" {
@@ -47,4 +49,24 @@ test "misses are made from the first key and every k-th after it" {
   absent = made_up_misses(texts_in(List.filled_by(count, at => "{at}\n{at}\n").join("")))
   expect joined(absent.list)
     == List.filled_by(taken, at => "{at * stride}x|x{at * stride}").join("|")
+}
+
+test "with case ignored, a key keeps the place and the spelling of its first line" {
+  found = ignoring_case("Host\netag\nhost\nÉ\nETag\né\nHOST\nAccept")
+  expect joined(found.distinct.keys()) == "host|etag|É|é|accept" and found.repeats == 3
+  expect joined(List.filled_by(5, at => copy found.spelling(at))) == "Host|etag|É|é|Accept"
+}
+
+test "of all the bytes, only A to Z are taken for others" {
+  length = each(1, 8, 70)
+  lines = List.filled_by(256, byte => List.filled(length, u8(byte)))
+  found = Texts.of(lines.map(line => line[..]), ignore_case: true)
+  expect found.repeats == 26
+  expect List.filled_by(230, at => copy found.spelling(at)) == lines[..97] + lines[123..]
+}
+
+test "with case ignored, no miss is another spelling of a key" {
+  absent = given_misses(ignoring_case("a\nB"), ignoring_case("D\nA\nb\nc\nd"))
+  expect joined(absent.list) == "d|c" and absent.source == :given(1, 2)
+  expect joined(made_up_misses(ignoring_case("a\nAX\nXa")).list) == "axx|xxa|axx|xax|xax|xxa"
 }
