@@ -17,6 +17,7 @@ pub type Folded {
   claim model.can_be_measured(@keys, @misses) and @misses.keys.size > 0
 
 pub fn Folded.of(folding: Folding, stored: Texts, absent: [List<u8>]) -> Folded {
+  require folding.ignore_case == stored.ignore_case
   proved require model.are_absent(absent, stored.distinct.keys()) and absent.size > 0
   claim result.folding == folding
 

@@ -43,17 +43,20 @@ inline fn word(bytes: [u8]) -> u64 {
   number
 }
 
-// A fold of keys that have this many bytes on average, rounded up.
-pub data Folding { fold: Fold, mean_length: Size }
+// A fold of keys that have this many bytes on average, rounded up. If case is ignored, our keys are
+// in lower case already, but the programmer's fold has to lower each byte that it reads.
+pub data Folding { fold: Fold, mean_length: Size, ignore_case: Bool = false }
 
 // This is in the same rough cycles as a hash's cost.
 pub fn Folding.cost(self) -> Int {
-  match @fold {
-    :first_8 | :last_8 => 1
-    :fx => 5 * @mean_length.ceil_div(8)
-    :times_31 => 3 * @mean_length
-    :fnv_1a => 4 * @mean_length
+  (arithmetic, bytes_read) = match @fold {
+    :first_8 | :last_8 => (1, min(@mean_length, 8))
+    :fx => (5 * @mean_length.ceil_div(8), @mean_length)
+    :times_31 => (3 * @mean_length, @mean_length)
+    :fnv_1a => (4 * @mean_length, @mean_length)
   }
+
+  if @ignore_case { arithmetic + bytes_read } else { arithmetic }
 }
 
 // What `--hash` takes and the report shows: "murmur" for integers, and "fx+murmur" for texts.

@@ -18,6 +18,12 @@ test "a fold's cost goes by the keys' mean length" {
   expect Fold.all.map(fold => Folding { fold, mean_length }.cost()) == costs
 }
 
+test "ignoring case adds the mean length, but at most 8 for first-8 and last-8" {
+  (mean_length, costs) =
+    each((7, [8, 8, 12, 28, 35]), (8, [9, 9, 13, 32, 40]), (9, [9, 9, 19, 36, 45]))
+  expect Fold.all.map(fold => Folding { fold, mean_length, ignore_case: true }.cost()) == costs
+}
+
 test "a hash can be asked for by its name, with a fold or without" (name: HashName) {
   expect HashName.read("{name}") == name
 }

@@ -1,6 +1,6 @@
 // A combination as C, to paste into the programmer's own table. test/recipes.py compiles these, and
 // checks that they take the probes that were reported.
-import ./folds { Fold, fnv_factor, fnv_start, fx_factor }
+import ./folds { Folding, fnv_factor, fnv_start, fx_factor }
 import ./hashes { Hash, SlotBits, golden_ratio, murmur_first, murmur_second, rustc_factor }
 import ./tables { Combination, step_factor }
 
@@ -17,7 +17,14 @@ pub fn c_inputs(combination: Combination) -> Str {
 pub fn c_lines(combination: Combination) -> List<Text> {
   bits = combination.bits
   var lines = List<Text>()
-  if combination.folding is some(folding) { lines = fold_lines(folding.fold) }
+  if combination.folding is some(folding) {
+    if folding.ignore_case {
+      lines.push("/* This reads A to Z (65 to 90) as a to z, and so must holds_another_key. */")
+    }
+
+    lines.append(fold_lines(folding))
+  }
+
   lines.append(home_lines(combination.hash, bits))
   step = match combination.probing {
     :linear => "1"
@@ -36,33 +43,39 @@ pub fn c_lines(combination: Combination) -> List<Text> {
 }
 
 // These read a byte at a time, so that they stay inside the text, in either byte order.
-fn fold_lines(fold: Fold) -> List<Text> {
-  match fold {
+fn fold_lines(folding: Folding) -> List<Text> {
+  match folding.fold {
     :first_8 => [
       "uint64_t key = 0;",
-      "for (size_t i = 0; i < 8 && i < length; i++) key |= (uint64_t)text[i] << (8 * i);",
+      "for (size_t i = 0; i < 8 && i < length; i++) key |= (uint64_t){byte_at("i", folding)} << (8 * i);",
     ]
     :last_8 => [
       "uint64_t key = 0;",
-      "for (size_t i = 0; i < 8 && i < length; i++) key = (key << 8) | text[length - 1 - i];",
+      "for (size_t i = 0; i < 8 && i < length; i++) key = (key << 8) | {byte_at("length - 1 - i", folding)};",
     ]
     :fx => [
       "uint64_t key = 0;",
       `for (size_t at = 0; at < length; at += 8) {`,
       "  uint64_t word = 0;",
-      "  for (size_t i = 0; i < 8 && at + i < length; i++) word |= (uint64_t)text[at + i] << (8 * i);",
+      "  for (size_t i = 0; i < 8 && at + i < length; i++) word |= (uint64_t){byte_at("at + i", folding)} << (8 * i);",
       "  key = (((key << 5) | (key >> 59)) ^ word) * {literal(fx_factor)};",
       `}`,
     ]
     :times_31 => [
       "uint64_t key = 0;",
-      "for (size_t i = 0; i < length; i++) key = key * 31 + text[i];",
+      "for (size_t i = 0; i < length; i++) key = key * 31 + {byte_at("i", folding)};",
     ]
     :fnv_1a => [
       "uint64_t key = {literal(fnv_start)};",
-      "for (size_t i = 0; i < length; i++) key = (key ^ text[i]) * {literal(fnv_factor)};",
+      "for (size_t i = 0; i < length; i++) key = (key ^ {byte_at("i", folding)}) * {literal(fnv_factor)};",
     ]
   }
+}
+
+// C's tolower won't do, since some locales have it change other bytes.
+fn byte_at(index: Str, folding: Folding) -> Text {
+  byte = "text[{index}]"
+  if folding.ignore_case { "({byte} + 32u * ({byte} - 65u < 26))" } else { byte }
 }
 
 fn home_lines(hash: Hash, bits: SlotBits) -> List<Text> {

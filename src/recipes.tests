@@ -117,3 +117,15 @@ test "the C for a text folds it, and goes on as for an integer" (hash: Hash, pro
   expect lines[1] == "for (size_t i = 0; i < length; i++) key = key * 31 + text[i];"
   expect lines[2..] == c_lines(bare)
 }
+
+test "the C that ignores case lowers each byte, and says that the comparison must too" {
+  bare = Combination { hash: :murmur, probing: :double, bits: 12 }
+  folding = Folding { fold: :times_31, mean_length: 5, ignore_case: true }
+  lines = c_lines(Combination { ..bare, folding })
+  expect lines[..3].join("\n") == """
+    /* This reads A to Z (65 to 90) as a to z, and so must holds_another_key. */
+    uint64_t key = 0;
+    for (size_t i = 0; i < length; i++) key = key * 31 + (text[i] + 32u * (text[i] - 65u < 26));
+    """
+  expect lines[3..] == c_lines(bare)
+}
