@@ -34,6 +34,7 @@ data Options {
   save: Saving = :work,    // what "cheapest" puts first
   hex: Bool,               // read keys as hexadecimal even without 0x
   text: Bool,              // take each line's bytes as a key
+  ignore_case: Bool,       // with --text, read A to Z as a to z
   misses: cli.File?,       // absent keys to look up (default: made up from your keys)
   hash: List<HashName>,    // try only this hash, such as shift-3, or fx+murmur with --text
   probing: List<Probing>,  // try only this probing order
@@ -41,6 +42,7 @@ data Options {
   csv: Bool,               // print every table's exact totals in place of the report
 }
   where not (hex and text), "--hex can't be used with --text",
+    text or not ignore_case, "--ignore-case can only be used with --text",
     not text or hash.all(name => name.fold is not none),
     "with --text, --hash needs a fold before the hash, as in fx+multiply-top",
     text or hash.all(name => name.fold is none), "--hash only takes a fold with --text"
@@ -150,9 +152,9 @@ fn choose_misses(options: Options, stored: Keys, regular: KeyList, pattern: Patt
   absent
 }
 
-fn read_texts(path: Path?, name: Str) -> Texts {
+fn read_texts(path: Path?, name: Str, ignore_case: Bool) -> Texts {
   file = io.reader_or_stdin(path).read_all() catch e { fail BadInput { message: "{e}" } }
-  given = Texts.of(texts.lines_in(file))
+  given = Texts.of(texts.lines_in(file), ignore_case)
   if given.distinct.is_empty() { fail no_keys(name) }
   given
 }
@@ -162,7 +164,7 @@ fn choose_text_misses(options: Options, stored: Texts) -> TextMisses {
   claim if succeeds { result.list.size > 0 }
 
   file = options.misses else return texts.made_up_misses(stored)
-  absent = texts.given_misses(stored, read_texts(file.path(), file.text()))
+  absent = texts.given_misses(stored, read_texts(file.path(), file.text(), stored.ignore_case))
   if absent.list.is_empty() { fail no_misses(file.text()) }
   absent
 }
@@ -228,14 +230,15 @@ fn try_integers(options: Options) -> (Input, List<Trial>) {
 type TextInput { stored: Texts, absent: TextMisses, each_fold: List<Folded> }
 
 fn try_texts(options: Options) -> (Input, List<Trial>) {
-  stored = read_texts(options.file?.path(), options.input_name())
+  stored = read_texts(options.file?.path(), options.input_name(), options.ignore_case)
   absent = choose_text_misses(options, stored)
   sizes = choose_sizes(options.slots, stored.distinct.size)
   family = chosen_or_all(options.hash, folds.family())
   mean_length = stored.lengths().mean
   var each_fold = List<Folded>()
   for fold in Set.of(family.filter_map(name => name.fold)) {
-    each_fold.push(Folded.of(Folding { fold, mean_length }, stored, absent.list))
+    folding = Folding { fold, mean_length, ignore_case: stored.ignore_case }
+    each_fold.push(Folded.of(folding, stored, absent.list))
   }
 
   orders = chosen_or_all(options.probing, Probing.all)

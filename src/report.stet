@@ -22,8 +22,9 @@ pub fn inputs(stored: Keys, pattern: Pattern, odd: OddKeys?, absent: Misses, lim
 pub fn text_inputs(stored: Texts, absent: TextMisses, limit: Limit) -> Text {
   lengths = stored.lengths()
   range = "from {lengths.shortest.with_commas()} to {lengths.longest.with_commas()}"
+  ignoring = if stored.ignore_case { ", ignoring case" } else { "" }
   """
-    Keys:   {count_text(stored.distinct.size, stored.repeats)}, text with lengths {range}
+    Keys:   {count_text(stored.distinct.size, stored.repeats)}, text with lengths {range}{ignoring}
     Misses: {misses_text(absent.list.size, absent.source)}
     Limit:  {limit_text(limit)}
 

@@ -39,6 +39,7 @@ expect_text err 'no such file or folder'
 
 expect_exit 0 "$PROGRAM" --help
 expect_text out usage
+expect_text out --ignore-case
 
 # Every kind of output is lost in every way: to a full disk, to a closed stream, and to descriptor
 # 4, which is a pipe whose reader has gone.
