@@ -51,3 +51,8 @@ timeout 100 "$PROGRAM" --text --misses absent < paths > out
 expect_line '1,000,000 distinct (0 repeats ignored), text with lengths from 21 to 27'
 expect_line 'cost 499,999,500,000 extra probes in hits, and 1,000,000,000,000 in misses'
 expect_line 'The fold gave 1,000,000 of them one number: "/srv/www/1/index.html"'
+
+# Each path comes in capitals first, and then as a repeat.
+tr a-z A-Z < paths | cat - paths | timeout 100 "$PROGRAM" --text --ignore-case > out
+expect_line '1,000,000 distinct (1,000,000 repeats ignored), text with lengths from 21 to 27, ignoring case'
+expect_line 'The fold gave 1,000,000 of them one number: "/SRV/WWW/1/INDEX.HTML"'

@@ -1,6 +1,8 @@
 #!/usr/bin/env python3
 """Compares the counts, folds and clusters for awkward text keys with a plain table's. Then it
 compiles the C that's recommended for each fold, and builds a real table of the texts with it.
+
+ignore_case.sh runs this again with --ignore-case.
 """
 import collections
 import csv
@@ -18,9 +20,12 @@ import plain
 COUNTS = "hits hit_probes worst_hit misses miss_probes worst_miss".split()
 HEADLINE = r"(?m)^  \d\. Slots? (\d+)(?: to (\d+))?.* cost (\d+) extra probes? in hits and (\d+) in misses"
 FAMILY = [f"{fold}+{name}" for fold in plain.FOLDS for name in ("low-bits", "multiply-top", "murmur")]
+PILE = r"share slot (\d+): .*\n(?: +This hash gives (\d+) different numbers)?"
 BITS = 11
+IGNORE_CASE = "--ignore-case" in sys.argv
 
 HARNESS = r"""
+#include <ctype.h>
 #include <stdint.h>
 #include <stdio.h>
 #include <stdlib.h>
@@ -33,8 +38,16 @@ static long probes, page_size;
 static unsigned char *page;
 
 #define COUNT(array) (sizeof array / sizeof *array)
-#define holds_another_key(slot) \
-  (probes++, table[slot] && (table[slot]->length != length || memcmp(table[slot]->bytes, text, length)))
+#define holds_another_key(slot) (probes++, table[slot] && !is_same(table[slot], text, length))
+
+static int is_same(const struct text *key, const unsigned char *text, size_t length) {
+  if (key->length != length) return 0;
+  for (size_t i = 0; i < length; i++) {
+    unsigned char byte = key->bytes[i];
+    if (IGNORE_CASE ? tolower(byte) != tolower(text[i]) : byte != text[i]) return 0;
+  }
+  return 1;
+}
 
 /* Neither of the page's neighbors can be read. */
 static void make_page(void) {
@@ -72,12 +85,16 @@ static void measure(finder find) {
 
 
 def run(options):
-    arguments = f"keys --text --limit 99999 {options}".split()
+    arguments = f"keys --text --limit 99999 {options}".split() + sys.argv[1:]
     return subprocess.check_output([os.environ["PROGRAM"], *arguments], encoding="utf-8")
 
 
+def key_for(text):
+    return text.lower() if IGNORE_CASE else text
+
+
 def made_absent(key, before, after):
-    while key in stored:
+    while key_for(key) in stored:
         key = before + key + after
     return key
 
@@ -90,13 +107,17 @@ lines += [b"/static/%d/index.html" % index for index in range(350)]
 lines += [b"user%06d" % index for index in range(300)]
 lines += [b"".join(parts) for parts in itertools.product([b"Aa", b"BB"], repeat=5)]
 lines += [b"a" + filler * count for filler in (b"\0", b"x") for count in range(12)] + lines[::9]
+lines += [line.swapcase() for line in lines[::5]] + [b"AX", b"Xa"]
 rng.shuffle(lines)
 with open("keys", "wb") as file:
     file.writelines(line + b"\r\n" for line in lines)
 
-stored = dict.fromkeys(lines)
-keys = list(stored)
-misses = [made_absent(key, *padding) for key in keys for padding in ((b"", b"x"), (b"x", b""))]
+# The plain table takes keys, and the C takes them as they were spelled.
+stored = {}
+for line in lines:
+    stored.setdefault(key_for(line), line)
+spelled_misses = [made_absent(line, *padding) for line in stored.values() for padding in ((b"", b"x"), (b"x", b""))]
+keys, misses = list(stored), [key_for(miss) for miss in spelled_misses]
 
 rows = csv.DictReader(run(f"--csv --slots {1 << BITS} --slots {2 << BITS}").splitlines())
 reported = {(row["hash"], row["probing"], int(row["slots"])): [int(row[n]) for n in COUNTS] for row in rows}
@@ -115,10 +136,15 @@ for index, (name, order) in enumerate(cases):
     expected = plain.worst_clusters(name, order, BITS, keys, misses)
     assert found == expected, f"{name}, {order}: reported {found}, but expected {expected}"
 
-    fold = name.split("+")[0]
+    fold, finisher = name.split("+")
     groups = collections.Counter(plain.fold(fold, key) for key in keys)
     largest = f"{max(groups.values())} keys" if len(groups) < len(keys) else "none"
     assert re.search(f"\n{fold} +{len(groups):,}  {largest}", report), f"{fold} is wrong in {report}"
+
+    numbers_at = collections.Counter(plain.home(finisher, number, BITS) for number in groups)
+    for slot, blamed in re.findall(PILE, report.replace(",", "")):
+        numbers = numbers_at[int(slot)]
+        assert blamed == (str(numbers) if numbers >= 16 else ""), f"slot {slot} has {numbers} numbers: {report}"
 
     code = report.split("In C, for const unsigned char *text and size_t length:")[1]
     finders += f"static uint64_t find_{index}(const unsigned char *text, size_t length) {{{code}return slot;\n}}\n"
@@ -133,7 +159,8 @@ def in_c(texts):
     return ",".join('{"%s", %d}' % ("".join(f"\\{byte:03o}" for byte in text), len(text)) for text in texts)
 
 
-source = HARNESS % (in_c(keys), in_c(misses), 1 << BITS) + finders
+source = f"#define IGNORE_CASE {int(IGNORE_CASE)}\n"
+source += HARNESS % (in_c(stored.values()), in_c(spelled_misses), 1 << BITS) + finders
 source += "int main(void) {\nmake_page();\n" + "".join(f"measure(find_{i});\n" for i in range(len(cases))) + "}\n"
 subprocess.run(["cc", "-Wall", "-Werror", "-xc", "-o", "real", "-"], input=source, text=True, check=True)
 measured = subprocess.check_output(["./real"], text=True).splitlines()
