@@ -19,6 +19,9 @@ pub type Folded {
 pub fn Folded.of(folding: Folding, stored: Texts, absent: [List<u8>]) -> Folded {
   require folding.ignore_case == stored.ignore_case
   proved require model.are_absent(absent, stored.distinct.keys()) and absent.size > 0
+
+  // So no miss is another spelling of a key, and no fold reads a capital that it should ignore.
+  proved require texts.are_normalized(absent, stored.ignore_case)
   claim result.folding == folding
 
   // Every key and every miss is there, in order, whatever its number.

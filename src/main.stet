@@ -161,6 +161,7 @@ fn read_texts(path: Path?, name: Str, ignore_case: Bool) -> Texts {
 
 fn choose_text_misses(options: Options, stored: Texts) -> TextMisses {
   claim if succeeds { model.are_absent(result.list, stored.distinct.keys()) }
+  claim if succeeds { texts.are_normalized(result.list, stored.ignore_case) }
   claim if succeeds { result.list.size > 0 }
 
   file = options.misses else return texts.made_up_misses(stored)

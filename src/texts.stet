@@ -23,6 +23,7 @@ pub type Texts {
   pub readonly ignore_case: Bool,
   spellings: List<List<u8>>,  // Each key's first line, if case is ignored.
 }
+  claim are_normalized(@distinct.keys(), @ignore_case)
 
 pub fn Texts.of(lines: [[u8]], ignore_case: Bool = false) -> Texts {
   // No key is lost, and none is made up.
@@ -31,6 +32,7 @@ pub fn Texts.of(lines: [[u8]], ignore_case: Bool = false) -> Texts {
   }
 
   claim result.distinct.size + result.repeats == lines.size
+  claim result.ignore_case == ignore_case
 
   var distinct = Set<List<u8>>(), spellings = List<List<u8>>()
   for line in lines {
@@ -46,6 +48,33 @@ pub fn Texts.of(lines: [[u8]], ignore_case: Bool = false) -> Texts {
 
 spec fn key_for(line: [u8], ignore_case: Bool) -> [u8] {
   if ignore_case { line.lower_ascii() } else { line }
+}
+
+// The harm: texts that differ in anything but the case of A to Z are never taken for one key. This
+// spells the rule out, and so doesn't rely on what `lower_ascii` does.
+pub proof fn only_case_is_ignored(one: [u8], other: [u8]) {
+  claim (key_for(one, false) == key_for(other, false)) == (one == other)
+  claim (key_for(one, true) == key_for(other, true))
+    == (one.size == other.size
+      and every at in 0..one.size { is_same_but_for_case(one[at], other[at]) })
+}
+
+spec fn is_same_but_for_case(one: u8, other: u8) -> Bool {
+  one == other
+    or ('A' <= one <= 'Z' and other == one + 32)
+    or ('A' <= other <= 'Z' and one == other + 32)
+}
+
+// Whether the texts are lowered already, if they need to be. Comparing the bytes of two such texts
+// is then the same as comparing them as the programmer's table does.
+pub spec fn are_normalized(all: [List<u8>], ignore_case: Bool) -> Bool {
+  if ignore_case {
+    every text in all { has_no_capitals(text) }
+  }
+}
+
+spec fn has_no_capitals(text: [u8]) -> Bool {
+  every byte in text { not ('A' <= byte <= 'Z') }
 }
 
 // The key at this place in `distinct`, as the file first had it.
@@ -77,6 +106,7 @@ pub fn given_misses(stored: Texts, take wanted: Texts) -> TextMisses {
   // No stored key is counted as a miss, and every other key is, in order.
   claim result.list == (old wanted.distinct.keys()).filter(text => not stored.distinct.has(text))
   claim are_absent(result.list, stored.distinct.keys())
+  claim are_normalized(result.list, stored.ignore_case)
 
   Texts { distinct, repeats, .. } = take wanted
   count = distinct.size
@@ -92,6 +122,7 @@ const max_sample = 10_000
 pub fn made_up_misses(stored: Texts) -> TextMisses {
   require not stored.distinct.is_empty()
   claim are_absent(result.list, stored.distinct.keys()) and not result.list.is_empty()
+  claim are_normalized(result.list, stored.ignore_case)
 
   var list = List<List<u8>>(), at_end = Padder { side: :end }, at_start = Padder { side: :start }
   stride = stored.distinct.size.ceil_div(max_sample)
@@ -111,6 +142,7 @@ type Padder { side: Side, needed: Map<List<u8>, Int> = Map() }
 
 fn Padder.make_absent(edit self, key: [u8], stored: Texts) -> List<u8> {
   claim not stored.distinct.has(result)
+  claim if has_no_capitals(key) { has_no_capitals(result) }
 
   var text = @padded(key, 1), met = List<List<u8>>()
   while stored.distinct.has(text) {
