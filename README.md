@@ -34,6 +34,7 @@ More ways to run it:
     tmp/main addresses.txt --misses absent.txt --csv                           # all exact totals
     seq -f 'user%06g' 3000 > names.txt
     tmp/main names.txt --text                                                  # text keys
+    tmp/main names.txt --text --ignore-case                                    # Host is host
 
 It exits with 0 if it recommends something, 1 if nothing passes, 2 for bad input and 3 if its output
 was lost. `--help` lists the options.
@@ -92,6 +93,16 @@ with `x` added at the start, each as many times as makes it absent. They may rep
 better, so give `--misses` if you can. An added `x` can flatter a fold or wrong it, and so can the
 sample: of a million serial ids, it takes only those that end in the same two digits.
 
+**Ignoring case.** With `--text --ignore-case`, texts that differ only in A to Z against a to z are
+one key, and the later ones are repeats. Every other byte stays as it is, so `É` and `é` still
+differ. No miss, given or made up, is another spelling of a key. The report shows each key as you
+first spelled it. Every fold reads A to Z as a to z, which adds L to its cost, or at most 8 for
+first-8 and last-8. The C does that too, and your `holds_another_key` has to compare the same way.
+
+**Who's blamed for a cluster.** The fold is named if it gave some of the cluster's keys one number.
+The hash is named if the keys of the shared slot that's shown make 16 or more different numbers. A
+cluster may name both.
+
 ## Speed
 On four cores, a million integers take about a tenth of a second, four million take 0.3 to 0.8
 seconds and 25 to 70 MB, and ten million random ones take 1.3 seconds and 150 MB. A `--slots` that
@@ -101,7 +112,8 @@ multiplier: 100,000 of those take 20 seconds. If some keys are odd, the others a
 so ten million can take 200 MB.
 
 A million short paths take about a second and 150 MB, even if a fold gives them all one number. Ten
-million take 11 seconds and 1.3 GB.
+million take 11 seconds and 1.3 GB. `--ignore-case` keeps each key's spelling too, so those take
+200 MB and 1.8 GB.
 
 bench/load.py times builds on six large files, and checks that their reports agree. The build uses
 the branch counts in src/main.counts. To take them again, set `STET_CORES=1` and run
@@ -119,6 +131,10 @@ The proofs are about runs that give an answer. That it never crashes or hangs is
   other lines that were read, each once. Folding loses no key and no miss, whatever their numbers.
   Splitting the lines, the keys' order, which misses are made up and the folds' arithmetic are only
   tested.
+- **With case ignored,** all of that holds of the lines in lower case. Two lines are one key just if
+  they differ in nothing but the case of A to Z, no miss is another spelling of a key, and no fold is
+  given a letter from A to Z. That `--ignore-case` turns this on, and which spelling is shown, is
+  only tested.
 - **Integer misses** never include a key that's in the table. With `--misses`, they're all the other
   numbers that were read from that file, each once. Without it, just 10,000 are the random kind.
   There's always at least one miss. Which keys are made up is only tested.
@@ -155,7 +171,8 @@ The proofs are about runs that give an answer. That it never crashes or hangs is
 - The C for text. If there's a C compiler, test/texts.py compiles it for each fold with three hashes
   and every probing order. It has to take the reported probes, with unreadable memory on each side of
   the key in turn. That script also compares the counts, the folds' groups and the clusters with a
-  plain table's.
+  plain table's. test/ignore_case.sh does it all again with `--ignore-case`, and gives the C keys in
+  mixed case.
 - Reading integers, which is done in pieces, and is compared with reading one line at a time. A file
   that's replaced by a rename during a run is read whole, as the old one or the new one. One that's
   written in place meanwhile may not be.
