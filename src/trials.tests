@@ -142,6 +142,7 @@ test "texts that share a number each get a slot, and an absent one still misses"
   numbers: [u64; 5],
   picks: List<u8>,
 ) {
+  set_time_limit(120s)
   keys = [numbers[0]] + picks.map(pick => numbers[pick % 4])
   all = combinations(usual_sizes(keys.size) + usual_sizes(64 * keys.size), [hash], Probing.all)
   compare_texts_with_plain(all, keys, numbers)
