@@ -123,42 +123,40 @@ takes about a quarter of an hour.
 ## How far to trust it
 The proofs are about runs that give an answer. That it never crashes or hangs is only tested.
 
+Each rule below is proved of one step, such as dropping repeats or filling a table. That the command
+gives each step the right file, keys and options is only tested. So are reading the lines and the
+numbers on them, and printing the results.
+
 **Proved**
-- **Integer keys** have each number that was read exactly once, where it first appeared, and nothing
-  else. Reading those numbers from the text is only tested.
-- **Text keys** have each line that was read exactly once, going by its bytes, and nothing else.
-  Their misses never include a key, there's always at least one, and with `--misses` they're all the
-  other lines that were read, each once. Folding loses no key and no miss, whatever their numbers.
-  Splitting the lines, the keys' order, which misses are made up and the folds' arithmetic are only
-  tested.
-- **With case ignored,** all of that holds of the lines in lower case. Two lines are one key just if
-  they differ in nothing but the case of A to Z, no miss is another spelling of a key, and no fold is
-  given a letter from A to Z. That `--ignore-case` turns this on, and which spelling is shown, is
-  only tested.
-- **Integer misses** never include a key that's in the table. With `--misses`, they're all the other
-  numbers that were read from that file, each once. Without it, just 10,000 are the random kind.
-  There's always at least one miss. Which keys are made up is only tested.
-- **The odd keys.** Whether there are any, how many, and the low bits that the others share are just
-  as the rule says. Leaving them out of the made-up misses and the shift, and out of nothing else,
+- **Integer keys.** Each number that was read is a key exactly once, in the order of first
+  appearance. Nothing else is a key.
+- **Text keys.** Each line that was read is a key exactly once, and nothing else is. Two lines are
+  one key just if their bytes are the same. No key or miss is lost by folding to the same number as
+  another. The keys' order is only tested.
+- **With case ignored,** two lines are one key just if they differ only in A to Z against a to z. No
+  miss is another spelling of a key, and the folds see both in lower case. Which spelling is shown
   is only tested.
-- **Each table's counts** (the lookups, their probes in all and the worst one, for hits and for
-  misses) are exactly those of a plain table that stores the keys and walks every probe
-  (src/model.stet). That holds for any keys, hash, probing order and size up to 2^32 slots, through
-  every shortcut, and whichever tables one stands for. Every caller is proved to pass distinct keys
-  and absent misses. That table compares whole texts, so this covers those that fold to one number.
-  The proof stops in two places:
-  - It takes a key's home from the program's own hash, and its double-hashing step from the
-    program's multiplier. That those are the ones that are named is only tested.
-  - It ends with the counts that a job returns, and starts again where they're looked up by their
-    combination. Passing them between the cores, by `parallel.work_through`, is only tested.
-- **The recommendation.** Given the measured counts and the limit on the command line, the
-  combination that's chosen is one that was tried, and its exact totals meet the limit. No other that
-  meets it is cheaper, and none is chosen only if every one broke it. Which combinations are tried,
-  and what each costs, is only tested.
+- **Misses,** integer or text, are never keys in the table, and there's always at least one. With
+  `--misses`, each of that file's keys that isn't in the table is a miss exactly once. Without it,
+  integers get at least 10,000. Which ones are made up, and that 10,000 are random, is only tested.
+- **Odd keys.** Whether there are any, how many, and the low bits that the others share are just as
+  the rule says. Leaving them out of the made-up misses and the shift, and out of nothing else, is
+  only tested.
+- **Each table's counts** of lookups, total probes and the worst lookup are exact, for hits and for
+  misses. They're those of a plain table that stores whole keys and walks every probe
+  (src/model.stet). That holds for any keys, including texts that fold to one number, and for any
+  hash, probing order and size up to 2^32 slots. Two things are only tested:
+  - That a table's fold, hash and double-hashing step are the ones that are named. The plain table
+    uses the program's own arithmetic for those.
+  - Collecting the counts from the cores that built the tables.
+- **The recommendation** is a combination that was tried, and its measured counts meet your limit.
+  No other that meets it is cheaper. There's no recommendation only if every one broke the limit.
+  Which combinations are tried, and what each costs, is only tested.
 
 **Checked as it runs**
-- Linear probing checks two facts about its links whenever it mends them, and would stop with a
-  panic if one were false. The proof of the counts relies on those checks.
+- Linear and quadratic probing share a shortcut over long runs of full slots. It checks two facts
+  whenever it's updated, and would stop the program if one were false. The proof of the counts
+  relies on those checks.
 
 **Only tested**
 - The hashes, against separate copies at every size from 2 to 2^32 slots.
@@ -176,6 +174,5 @@ The proofs are about runs that give an answer. That it never crashes or hangs is
 - Reading integers, which is done in pieces, and is compared with reading one line at a time. A file
   that's replaced by a rename during a run is read whole, as the old one or the new one. One that's
   written in place meanwhile may not be.
-- Reading the options, the weak bits, the explanations, and printing the counts and the verdict.
-  The weak bits come from a sample of up to 4,096 keys, and the explanations are rules of thumb.
-  Neither affects the recommendation.
+- The exit codes, the weak bits and the explanations. The weak bits come from a sample of up to
+  4,096 keys, and the explanations are rules of thumb. Neither affects the recommendation.
