@@ -785,3 +785,36 @@ test "a report that ignores case says so, and shows each key's first spelling" w
       """
   })
 }
+
+test "a second file of misses doesn't replace the first" with scenarios {
+  with_tool(() => {
+    scenarios.write_file("a", seq(129, 1, 200))
+    scenarios.write_file("b", seq(101, 1, 127))
+    result = run_command("--misses a --misses b", input: seq(1, 1, 100))
+    expect result.exit_code == 2 and result.stdout == ""
+    expect result.stderr.lines()[0].contains("--misses")
+  })
+}
+
+test "an option that takes one value can't be repeated, even with the same one" with scenarios {
+  with_tool(() => {
+    (option, first, other) = each(
+      ("--misses", "absent", "keys"),
+      ("--limit", "1.1", "5"),
+      ("--miss-limit", "3", "5"),
+      ("--worst", "2", "9"),
+      ("--save", "work", "memory"),
+    )
+    again = option + each(" ", "=") + each(first, other)
+    result = run_command("{option} {first} --csv {again}", input: "1\n2\n3\n")
+    expect result.exit_code == 2 and result.stdout == ""
+    expect result.stderr.lines()[0].contains("{option} was given twice")
+  })
+}
+
+test "--hash, --probing and --slots can be repeated" with scenarios {
+  with_tool(() => {
+    lists = "--hash murmur --hash shift-4 --probing linear --probing double --slots 8 --slots 16"
+    expect run_command("keys --csv {lists}").stdout.lines().size == 1 + 2 * 2 * 2
+  })
+}
