@@ -16,6 +16,7 @@ None.
 8. Two texts are the same key only if their bytes are the same, or with `--ignore-case` differ only
    in A to Z against a to z. Texts that fold to one number each get a slot, and an absent one is
    still a miss.
+9. No limit or file of misses that I give is silently dropped.
 
 ## Other rules that a user would notice
 - A key is a 64-bit integer, or with `--text` a line's bytes.

@@ -37,7 +37,8 @@ More ways to run it:
     tmp/main names.txt --text --ignore-case                                    # Host is host
 
 It exits with 0 if it recommends something, 1 if nothing passes, 2 for bad input and 3 if its output
-was lost. `--help` lists the options.
+was lost. `--help` lists the options. Only `--hash`, `--probing` and `--slots` can be repeated, and
+repeating any other is bad input.
 
 ## What it measures
 - **Keys** are 64-bit integers, one on each line: decimal, negative, or hex after `0x` (`--hex`

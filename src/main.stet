@@ -350,7 +350,7 @@ fn print_help(help: [LogLine]) -> u8 {
 }
 
 fn main() -> u8 {
-  options = cli.read<Options>("fitting-room", prints_help: false) catch e {
+  options = cli.read<Options>("fitting-room", reject_repeats: true, prints_help: false) catch e {
     return if e.reason is :help { print_help(e.help) } else { cli.report(e) }
   }
 
