@@ -818,3 +818,57 @@ test "--hash, --probing and --slots can be repeated" with scenarios {
     expect run_command("keys --csv {lists}").stdout.lines().size == 1 + 2 * 2 * 2
   })
 }
+
+// UTF-16 with its mark, for ASCII text.
+fn utf_16(text: Str, is_big_endian: Bool) -> List<u8> {
+  units = [u16(0xfeff)] + text.bytes.map(byte => u16(byte))
+  units.flat_map(unit => copy (if is_big_endian { unit.be_bytes() } else { unit.le_bytes() })[..])
+}
+
+// Which of these words each line of standard error has.
+fn warning_words(stderr: Str) -> List<Text> {
+  words: List<Text> = ["UTF-16", "byte-order mark", "CR line endings"]
+  stderr.lines().map(line => words.filter(word => line.contains(word)).join(" and "))
+}
+
+test "text that's likely misread is measured as it is, with a warning" with scenarios {
+  with_tool(() => {
+    (file, count, words) = each(
+      (copy "Host\rAccept\rCookie\r".bytes, 1, "CR line endings"),
+      (utf_16("Host\r\nhost\r\nAccept\r\n", false), 4, "UTF-16"),
+      (utf_16("Host\nhost\nAccept\n", true), 3, "UTF-16"),
+      (copy "\u{feff}Host\nhost\nAccept\n".bytes, 3, "byte-order mark"),
+    )
+    scenarios.write_file("headers", file)
+    result = run_command("headers --text --ignore-case")
+    expect result.exit_code == 0 and result.stdout.starts_with("Keys:   {count} distinct")
+    expect warning_words(result.stderr) == [words] and result.stderr.contains("headers")
+  })
+}
+
+test "a warning leaves the CSV as it is" with scenarios {
+  with_tool(() => {
+    options = "--text --csv --hash fnv-1a+low-bits --probing linear --slots 8"
+    result = run_command(options, input: "Host\rAccept\rCookie\r")
+    expect result.exit_code == 0
+    expect result.stdout.lines()[1..] == ["fnv-1a+low-bits,linear,8,77,1,1,1,2,2,1,recommended"]
+    expect warning_words(result.stderr) == ["CR line endings"]
+    expect result.stderr.contains("standard input")
+  })
+}
+
+test "misses that are likely misread get a warning too" with scenarios {
+  with_tool(() => {
+    scenarios.write_file("absent.txt", "\u{feff}Host\r\nETag\r\nAccept\r\n")
+    options = "--text --csv --hash fx+multiply-top --slots 8 --misses absent.txt"
+    result = run_command(options, input: "Host\r\nAccept\r\nCookie\r\n")
+    expect result.exit_code == 0
+    expect result.stdout.lines()[1..] == [
+      "fx+multiply-top,linear,8,9,3,3,1,2,3,2,recommended",
+      "fx+multiply-top,quadratic,8,10,3,3,1,2,3,2,passes",
+      "fx+multiply-top,double,8,14,3,3,1,2,3,2,passes",
+    ]
+    expect warning_words(result.stderr) == ["byte-order mark"]
+    expect result.stderr.contains("absent.txt")
+  })
+}
