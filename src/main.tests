@@ -872,3 +872,48 @@ test "misses that are likely misread get a warning too" with scenarios {
     expect result.stderr.contains("absent.txt")
   })
 }
+
+// Returns a file made of marks, parts of marks and line endings, and the warning that it's due.
+fn any_text_file(key: Str) -> (List<u8>, Text?) {
+  starts: List<(List<u8>, Text?)> = [
+    ([0xff, 0xfe], "UTF-16"),
+    ([0xfe, 0xff], "UTF-16"),
+    ([0xff, 0xfe, 0xef, 0xbb, 0xbf], "UTF-16"),
+    ([0xef, 0xbb, 0xbf], "byte-order mark"),
+    ([0xef, 0xbb, 0xbf, 0xff, 0xfe], "byte-order mark"),
+    ([], none),
+    ([0xff], none),
+    ([0xfe, 0xfe], none),
+    ([0xef, 0xbb], none),
+    ([' ', 0xff, 0xfe], none),
+    ([' ', 0xef, 0xbb, 0xbf], none),
+  ]
+  (start, for_start) = starts[Sim.below(starts.size)]
+  endings = List.filled_by(1 + Sim.below(3), _ => sim.one_of(["", "\r", "\r", "\n", "\r\n"]))
+  are_all_cr = endings.has("\r") and endings.all(ending => ending == "" or ending == "\r")
+  for_endings: Text? = if are_all_cr { "CR line endings" } else { none }
+  (concat([start, endings.map(ending => "{key}{ending}").join("")]), for_start else for_endings)
+}
+
+test "each input gets just the warning that it's due, whatever the verdict" (
+  is_csv: Bool,
+  passes: Bool,
+) with scenarios {
+  files = [("stored.txt", any_text_file("key")), ("absent.txt", any_text_file("miss"))]
+  with_tool(() => {
+    for (name, (bytes, _)) in files { scenarios.write_file(name, bytes) }
+
+    // Each line's eighth byte is ASCII, if it has one, so every lookup starts at slot 0.
+    options = "--text --hash first-8+shift-63 --slots 8 --limit {if passes { 9 } else { 1 }}"
+      + if is_csv { " --csv" } else { "" }
+    result = run_command("stored.txt --misses absent.txt {options}")
+    expect result.exit_code == if passes { 0 } else { 1 }
+    for (name, (_, due)) in files {
+      about_it = result.stderr.lines().filter(line => line.contains(name)).join("\n")
+      expect warning_words(about_it) == if due is some(words) { [words] } else { [] }
+    }
+
+    expect result.stderr.lines().size
+      == files.count(file => file.1.1 is not none) + Int(is_csv and not passes)
+  })
+}
