@@ -29,6 +29,7 @@ None.
 - Lines end in LF or CR LF. Among integers, a comment that goes on after a CR is a bad line, since it
   may hide keys. In a text, any other CR is part of the key, even at the end of the file, and so is a
   byte-order mark.
+- A run that ends in bad input or lost output gives no warning about misread text.
 - In a `--misses` file, repeats count once and stored keys are left out. The report counts both.
 - `--ignore-case` covers the misses too. In a `--misses` file, another spelling of a key is a stored
   key, and one of an earlier line is a repeat. A made-up miss gets x's until it's no key in any case.

@@ -70,6 +70,17 @@ repeating any other is bad input.
 With `--text`, each line's bytes are a key, without its LF or CR LF, valid UTF-8 or not. Nothing is
 trimmed, `#` is ordinary, empty lines are skipped and no key is odd. `--misses` is read likewise.
 
+A file that was probably meant to be read another way is still read like that. But after the report
+or CSV, standard error has one warning for each such input, for the first of these that fits:
+
+| The input | The warning's words |
+|-|-|
+| begins with the bytes FF FE or FE FF | UTF-16 |
+| begins with EF BB BF | byte-order mark |
+| has a CR but no LF | CR line endings |
+
+Only these are noticed. UTF-16 without its mark isn't, and nor is a file that mixes CR alone with LF.
+
 A **fold** turns a key into a 64-bit number, which the hash and double hashing's step then use. Bytes
 are unsigned, and arithmetic wraps. A word is up to 8 bytes, the first lowest, with zeros above. L is
 the distinct keys' mean length in bytes, rounded up. The fold's cost adds to the hash's.

@@ -20,7 +20,7 @@ import ./patterns { Pattern }
 import ./report
 import ./tables { Probing }
 import ./text_explanation
-import ./texts { TextMisses, Texts }
+import ./texts { Misreading, TextMisses, Texts }
 import ./trials { Trial }
 import ./verdicts { Limit, Mean, Saving, Worst, is_cheaper, is_within }
 
@@ -152,20 +152,22 @@ fn choose_misses(options: Options, stored: Keys, regular: KeyList, pattern: Patt
   absent
 }
 
-fn read_texts(path: Path?, name: Str, ignore_case: Bool) -> Texts {
+fn read_texts(path: Path?, name: Str, ignore_case: Bool, edit warnings: List<Text>) -> Texts {
   file = io.reader_or_stdin(path).read_all() catch e { fail BadInput { message: "{e}" } }
+  if Misreading.of(file) is some(found) { warnings.push("{name} {found.message}") }
   given = Texts.of(texts.lines_in(file), ignore_case)
   if given.distinct.is_empty() { fail no_keys(name) }
   given
 }
 
-fn choose_text_misses(options: Options, stored: Texts) -> TextMisses {
+fn choose_text_misses(options: Options, stored: Texts, edit warnings: List<Text>) -> TextMisses {
   claim if succeeds { model.are_absent(result.list, stored.distinct.keys()) }
   claim if succeeds { texts.are_normalized(result.list, stored.ignore_case) }
   claim if succeeds { result.list.size > 0 }
 
   file = options.misses else return texts.made_up_misses(stored)
-  absent = texts.given_misses(stored, read_texts(file.path(), file.text(), stored.ignore_case))
+  wanted = read_texts(file.path(), file.text(), stored.ignore_case, edit warnings)
+  absent = texts.given_misses(stored, wanted)
   if absent.list.is_empty() { fail no_misses(file.text()) }
   absent
 }
@@ -228,11 +230,13 @@ fn try_integers(options: Options) -> (Input, List<Trial>) {
   (:integers(IntegerInput { stored, pattern, odd, absent, family }), all)
 }
 
-type TextInput { stored: Texts, absent: TextMisses, each_fold: List<Folded> }
+type TextInput { stored: Texts, absent: TextMisses, each_fold: List<Folded>, warnings: List<Text> }
 
 fn try_texts(options: Options) -> (Input, List<Trial>) {
-  stored = read_texts(options.file?.path(), options.input_name(), options.ignore_case)
-  absent = choose_text_misses(options, stored)
+  var warnings = List<Text>()
+  stored =
+    read_texts(options.file?.path(), options.input_name(), options.ignore_case, edit warnings)
+  absent = choose_text_misses(options, stored, edit warnings)
   sizes = choose_sizes(options.slots, stored.distinct.size)
   family = chosen_or_all(options.hash, folds.family())
   mean_length = stored.lengths().mean
@@ -244,7 +248,7 @@ fn try_texts(options: Options) -> (Input, List<Trial>) {
 
   orders = chosen_or_all(options.probing, Probing.all)
   all = folded.run_all(each_fold, sizes, family, orders, cores.count())
-  (:texts(TextInput { stored, absent, each_fold }), all)
+  (:texts(TextInput { stored, absent, each_fold, warnings }), all)
 }
 
 // What was tried, and what came of it.
@@ -365,6 +369,12 @@ fn main() -> u8 {
   }
 
   io.write_stdout(output) catch e { return report_lost_output(e) }
+  if fitting.input is :texts(input) {
+    for warning in input.warnings {
+      Log.line("fitting-room: warning: {system.unquoted_line(warning)}")
+    }
+  }
+
   if fitting.chosen is not none { return 0 }
   if options.csv { io.report(1, "fitting-room: no combination meets the limit") } else { 1 }
 }

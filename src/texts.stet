@@ -15,6 +15,19 @@ pub fn lines_in(file: [u8]) -> List<[u8]> {
   lines
 }
 
+// Signs that a file's lines aren't the keys that the programmer meant.
+pub table Misreading | message: Str {
+  utf_16             | "looks like UTF-16, but was read as bytes, so the keys may not be yours"
+  byte_order_mark    | "begins with a byte-order mark, which was read as part of its first line"
+  cr_endings         | "seems to have CR line endings, but no LF, so it was read as one line"
+}
+
+pub fn Misreading.of(file: [u8]) -> Misreading? {
+  if file.starts_with([0xff, 0xfe]) or file.starts_with([0xfe, 0xff]) { return :utf_16 }
+  if file.starts_with([0xef, 0xbb, 0xbf]) { return :byte_order_mark }
+  if not file.has('\n') and file.has('\r') { :cr_endings } else { none }
+}
+
 // The distinct keys, in the order of their first appearance, which is the order of insertion.
 // If case is ignored, they're kept in lower case, which is how the folds and the tables see them.
 pub type Texts {

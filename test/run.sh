@@ -51,3 +51,12 @@ for arguments in keys 'keys --csv' 'keys --limit 1' 'keys --limit 1 --csv' --hel
     expect_text err 'fitting-room: output was lost'
   done
 done
+
+# A warning comes after the output, and losing it doesn't change the exit code.
+printf 'Host\rAccept\r' > headers
+"$PROGRAM" headers --text 2>&1 | tail -n 1 > out
+expect_text out 'warning: headers seems to have CR line endings'
+for loss in '2> /dev/full' '2>&-' '2>&4'; do
+  expect_exit 0 sh -c "\"\$PROGRAM\" headers --text $loss"
+  expect_text out 'RECOMMENDED'
+done
