@@ -56,3 +56,10 @@ expect_line 'The fold gave 1,000,000 of them one number: "/srv/www/1/index.html"
 tr a-z A-Z < paths | cat - paths | timeout 100 "$PROGRAM" --text --ignore-case > out
 expect_line '1,000,000 distinct (1,000,000 repeats ignored), text with lengths from 21 to 27, ignoring case'
 expect_line 'The fold gave 1,000,000 of them one number: "/SRV/WWW/1/INDEX.HTML"'
+
+# In the smallest table, the next ids wrap around into a long run with a few holes, each from a home
+# of its own. Quadratic probing takes thousands of steps to get out.
+mkfifo next
+timeout 100 sh -c 'seq 14000001 28000000 > next' &
+seq 14000000 | awk 'NR % 5000' | timeout 100 "$PROGRAM" --misses next --csv > out
+expect_line 'low-bits,quadratic,16777216,2,13997200,13997200,1,14000000,33565572630,'
