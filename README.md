@@ -117,11 +117,22 @@ cluster may name both.
 
 ## Speed
 On four cores, a million integers take about a tenth of a second, four million take 0.3 to 0.8
-seconds and 25 to 70 MB, and ten million random ones take 1.3 seconds and 150 MB. A `--slots` that
-leaves only a few slots free is slow, as the real table would be: 65,535 keys in 65,536 slots take 6
-seconds, and four times as many take a minute. So are keys that were made to defeat double hashing's
-multiplier: 100,000 of those take 20 seconds. If some keys are odd, the others are briefly copied,
-so ten million can take 200 MB.
+seconds and 25 to 70 MB, and ten million random ones take 1.3 seconds and 150 MB. If some keys are
+odd, the others are briefly copied, so ten million can take 200 MB. With as many `--misses`, 3.5
+million serial ids take under 2 seconds, and 14 million take 8 to 10 seconds and 350 MB.
+
+These are the slow cases that are known:
+- A `--slots` that leaves only a few slots free, as the real table would be. 65,535 keys in 65,536
+  slots take 4 seconds, and four times as many take half a minute.
+- Keys that were made to defeat double hashing's multiplier. 100,000 of those take 20 seconds.
+- Quadratic probing, if millions of misses in no order land among serial ids with some deleted. With
+  14 million of each, shuffled ids as misses take 14 seconds, and random misses 24.
+- Quadratic probing, if millions of the keys themselves land in a long run whose holes they always
+  step over. The ids up to 12 million without the multiples of 3, and then 4 million in steps of 3
+  from 2^24 + 1, take 35 seconds.
+
+For the last two, four times the input takes up to eight times as long. `--probing linear --probing
+double` avoids them.
 
 A million short paths take about a second and 150 MB, even if a fold gives them all one number. Ten
 million take 11 seconds and 1.3 GB. `--ignore-case` keeps each key's spelling too, so those take

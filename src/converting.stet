@@ -27,7 +27,7 @@ pub fn Table.convert(edit self, other: Combination, has_collisions: Bool) -> Boo
     }
 
     fold_down(edit @taken, words, proof_only(other.bits))
-    (@links, @resumes, @stops) = ([], Resumes(), Map())
+    (@links, @resumes, @sweeps, @stops) = ([], Resumes(), Map(), Map())
     proof words_fold_as_slots_do(was.taken, @taken, was.combination.bits, other.bits)
   }
 

@@ -1,5 +1,6 @@
 // Quadratic probing. A near search makes a word's probes at once, through a mask. A far one resumes
-// the last search from its home, or else jumps over the run of full slots there.
+// the last search from its home, or else jumps over the run of full slots there. A miss that's
+// still long after that is left to a sweep.
 part of tables
 
 // A search that takes more steps than this has left the masked words, wherever it started.
@@ -159,6 +160,7 @@ inline fn Table.find_far(edit self, home: u32, inserts: Bool) -> u32 {
   proved require home < 1 << @combination.bits
   claim path.is_search(result, inserts, old @taken, @taken)
 
+  if not inserts and @swept_steps(home) is some(from) { return @walk(home, from, inserts).0 }
   if @resumes.find(home) is some(place) {
     (steps, _) = @walk(home, @resumes.steps_at(place), inserts)
     @resumes.update(place, steps + u32(Int(inserts)))
@@ -188,7 +190,12 @@ inline fn Table.walk(edit self, home: u32, from: u32, inserts: Bool) -> (u32, In
 
     // A jump costs several looks, and most runs are too short to repay it.
     if looks & 31 == 6 {
-      steps = @steps_past_run(proof_only(path), slot, steps)
+      steps = if not inserts and looks > looks_worth_sweeping and @combination.bits >= 6 {
+        @sweep(home)
+      } else {
+        @steps_past_run(proof_only(path), slot, steps)
+      }
+
       slot = @quadratic_slot(home, steps)
     }
   }

@@ -9,11 +9,13 @@
 // search jumps over slots that an earlier one found to be taken, and adds them to its count.
 part linear
 part quadratic
+part sweeping
 part double
 part converting
 part proofs/batches
 part proofs/linear
 part proofs/quadratic
+part proofs/sweeping
 part proofs/double
 part proofs/converting
 
@@ -103,6 +105,7 @@ pub type Table {
   // The shortcuts, which never change a count.
   links: List<i32> = [],
   resumes: Resumes = Resumes(),
+  sweeps: Sweeps = Map(),
   stops: Stops = Map(),
 
   // Whether many in the last batch were, or for double hashing, in any batch so far.
@@ -112,6 +115,7 @@ pub type Table {
   claim are_spare_bits_set(@taken, @combination.bits)
   claim @links.is_empty() or are_links_right(@links, @taken)
   claim are_resumes_right(@resumes, @taken, @combination.bits)
+  claim are_sweeps_right(@sweeps, @taken, @combination.bits)
   claim are_stops_right(@stops, @taken, @combination.bits)
 
 // Whether just the slots are taken that the stored keys fill in the plain table.

@@ -146,6 +146,34 @@ test "links and resumed searches take the plain table's probes" {
   ).are_searches_far
 }
 
+type HoleSpacing = Int where 2 <= it <= 3000
+
+// Some misses are swept for, and others come to a word that has been swept already.
+test "misses in a long run with holes take the plain table's probes" (
+  spacing: HoleSpacing,
+  start: u16,
+  seed: u8,
+) {
+  var rng = random.new(seed)
+  keys = List.filled_by(7000, at => u64(Int(start) + at)).filter(key => key % u64(spacing) != 0)
+  misses = List.filled_by(200, _ => u64((1 << 50) + Int(start) + rng.below(1000)))
+  _ = compare_with_plain(
+    Combination { hash: :low_bits, probing: :quadratic, bits: 13 },
+    keys,
+    misses,
+  )
+}
+
+// No word is full, and the searches from most homes never come to one of these holes.
+test "a sweep goes around the end of a table of any size" {
+  set_time_limit(120s)
+  bits = each(13, 32)
+  keys = List.filled_by(7000, at => u64((1 << bits) + at - 1000)).filter(key => key % 45 != 0)
+  misses = keys[800..1100].map(key => key + (1 << 50))
+  combination = Combination { hash: :low_bits, probing: :quadratic, bits }
+  expect compare_with_plain(combination, keys, misses).sweeps.has(u32((1 << (bits - 6)) - 1))
+}
+
 // With 2^32 slots, it's the 32-bit arithmetic itself that wraps around, and not the mask.
 test "runs around the end of the largest tables take the plain table's probes" {
   set_time_limit(120s)
