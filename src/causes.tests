@@ -54,6 +54,26 @@ test "a solid run with no stride is too full to be chance" {
   expect causes_for(:shift(6), keys, [1 << 16]) == [:too_full(256)]
 }
 
+// A random hash puts all 200 keys in these 200 of 256 slots once in 10^21 tries.
+test "a run that's most of the table can be too full to be chance" {
+  expect cause_against_chance(200, 8, home_count: 200, length: 200, count: 200) == :too_full(156)
+}
+
+fn cause_against_chance(
+  key_count: Size,
+  bits: SlotBits,
+  home_count: Int,
+  length: Int,
+  count: Int,
+) -> Cause? {
+  residents = Residents { count, examples: [], largest_pile: none, common_gap: none }
+  run = Run { start: 0, length }
+  against_chance(
+    Cluster { run, extra_hit_probes: 0, extra_miss_probes: 1, residents },
+    Background { key_count, bits, home_count, weak_bits: 0 },
+  )
+}
+
 // Each pile has four keys, which one of a random hash's could have too.
 test "small piles all over the table aren't chance" {
   var rng = random.new(1), keys = List<u64>()

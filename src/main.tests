@@ -917,3 +917,18 @@ test "each input gets just the warning that it's due, whatever the verdict" (
       == files.count(file => file.1.1 is not none) + Int(is_csv and not passes)
   })
 }
+
+test "clusters aren't put down to chance in a table with too few home slots for it" with scenarios {
+  with_tool(() => {
+    (options, input) = each(
+      ("--text", List.filled_by(1000, at => "var{at + 1}\n").join("")),
+      ("--text", seq(1, 1, 5000)),
+      ("--probing double", seq(0, 100, 39_900)),
+    )
+    (_, some(section)) = run_command(options, input: input).stdout.cut_text("the recommended table")
+      else panic("some table passes")
+    expect section.count(
+      "No key pattern stands out, but the table has too few home slots for chance.\n"
+    ) == 3
+  })
+}
