@@ -74,6 +74,66 @@ fn cause_against_chance(
   )
 }
 
+// The exact chance of each count from 0 to `key_count`, when each key in turn may add one to it.
+fn chances_of_counts(key_count: Size, chance_of_adding: fn(Int) -> F64) -> List<F64> {
+  var chances = List.filled(key_count + 1, 0.0)
+  chances[0] = 1.0
+  for placed in 0..key_count {
+    for count in reverse 0..=placed {
+      moved = chances[count] * chance_of_adding(count)
+      chances[count + 1] += moved
+      chances[count] -= moved
+    }
+  }
+
+  chances
+}
+
+// README.md says that the odds are estimated to within a tenth.
+fn expect_ruled_out_just_if_rare(is_ruled_out: Bool, chance: F64) {
+  expect if is_ruled_out { chance < 1.1e-13 } else { chance > 0.9e-13 }
+}
+
+fn check_every_home_count(key_count: Size, bits: SlotBits) {
+  chances = chances_of_counts(key_count, homes => 1.0 - F64(homes) / F64(1 << bits))
+  var as_few = 0.0
+  for home_count in 1..=key_count {
+    as_few += chances[home_count]
+    cause = cause_against_chance(key_count, bits, home_count, length: 1, count: 1)
+    expect cause is none or cause == :too_few_homes
+    expect_ruled_out_just_if_rare(cause is not none, as_few)
+  }
+}
+
+fn check_every_fullness(key_count: Size, bits: SlotBits, length: Int) {
+  chances = chances_of_counts(key_count, _ => F64(length) / F64(1 << bits))
+  var as_many = 0.0
+  for count in reverse length..=key_count {
+    as_many += chances[count]
+    cause = cause_against_chance(key_count, bits, home_count: key_count, length, count)
+    expect cause is none or cause is some(:too_full(_))
+    expect_ruled_out_just_if_rare(cause is not none, as_many)
+  }
+}
+
+test "chance is ruled out just if the exact odds are under 1 in 10^13" (
+  key_count: KeyCount,
+  wanted_bits: SlotBits,
+  spare: u16,
+) {
+  for bits in [key_count.bit_width(), max(wanted_bits, key_count.bit_width())] {
+    check_every_home_count(key_count, bits)
+    check_every_fullness(key_count, bits, length: 1 + Int(spare) % key_count)
+    check_every_fullness(key_count, bits, length: key_count - Int(spare) % key_count)
+  }
+}
+
+test "the odds are as close for thousands of keys" {
+  bits = each(13, 14, 20, 32)
+  check_every_home_count(5000, bits)
+  check_every_fullness(5000, bits, length: each(3, 2500))
+}
+
 // Each pile has four keys, which one of a random hash's could have too.
 test "small piles all over the table aren't chance" {
   var rng = random.new(1), keys = List<u64>()
