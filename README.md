@@ -115,6 +115,16 @@ first-8 and last-8. The C does that too, and your `holds_another_key` has to com
 The hash is named if the keys of the shared slot that's shown make 16 or more different numbers. A
 cluster may name both.
 
+## Chance
+A cluster with no pattern "may be chance", unless a random hash would do one of these less than once
+in 10^13 tries:
+- Put as many keys' homes in the cluster's slots. If keys overflowed into it, that's taken to be one
+  for each slot, which can only favor chance.
+- Give the table's keys as few home slots.
+
+The odds are estimates, and near that limit they're within a tenth of the exact ones. So chance is
+always ruled out below 0.9 in 10^13, and never above 1.1 in 10^13.
+
 ## Speed
 On four cores, a million integers take about a tenth of a second, four million take 0.3 to 0.8
 seconds and 25 to 70 MB, and ten million random ones take 1.3 seconds and 150 MB. If some keys are
@@ -197,5 +207,7 @@ numbers on them, and printing the results.
 - Reading integers, which is done in pieces, and is compared with reading one line at a time. A file
   that's replaced by a rename during a run is read whole, as the old one or the new one. One that's
   written in place meanwhile may not be.
+- The odds of chance, against the exact ones for up to 5,000 keys in up to 2^32 slots, and against
+  the normal curve for 2^31 keys.
 - The exit codes, the weak bits and the explanations. The weak bits come from a sample of up to
   4,096 keys, and the explanations are rules of thumb. Neither affects the recommendation.

@@ -1,12 +1,10 @@
 // The patterns in a cluster's keys that explain it.
 import ./clusters { Cluster }
 import ./hashes { SlotBits }
+import ./odds
 
 // A random hash gives one slot this many keys less than once in 10^13 slots.
 const beyond_chance = 16
-
-// The natural logarithm of those odds, for counts that depend on the table.
-const log_odds_beyond_chance = 30.0
 
 // The last two name no pattern, and are only given if there's none. They just rule out chance.
 pub type Cause =
@@ -57,24 +55,13 @@ pub fn for_pile_of_texts(numbers: Int) -> Cause? {
 }
 
 pub fn against_chance(cluster: Cluster, background: Background) -> Cause? {
-  (length, key_count) = (cluster.run.length, background.key_count)
-  by_chance = F64(length) * F64(key_count) / F64(1 << background.bits)
-  if is_beyond_chance(max(cluster.residents.count, length), by_chance) {
+  Background { key_count, bits, home_count, .. } = background
+  length = cluster.run.length
+  if odds.is_too_full(max(cluster.residents.count, length), length, key_count, bits) {
+    by_chance = F64(length) * F64(key_count) / F64(1 << bits)
     return :too_full(by_chance.round().to_int() else panic("it's under the run's length"))
   }
 
   // Double hashing breaks a crowded stretch into short runs, so then only the whole table shows it.
-  // These count the keys whose home is an earlier one's too, and the 1 allows for rounding.
-  sharing_by_chance = F64(key_count - background.homes_by_chance() + 1)
-  if is_beyond_chance(key_count - background.home_count, sharing_by_chance) {
-    return :too_few_homes
-  }
-
-  none
-}
-
-// This is Chernoff's bound on the chance of a count that's so far above the expected one.
-fn is_beyond_chance(count: Int, expected: F64) -> Bool {
-  seen = F64(count)
-  seen > expected and seen * (seen / expected).ln() - (seen - expected) > log_odds_beyond_chance
+  if odds.are_too_few_homes(home_count, key_count, bits) { :too_few_homes } else { none }
 }

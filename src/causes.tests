@@ -134,6 +134,16 @@ test "the odds are as close for thousands of keys" {
   check_every_fullness(5000, bits, length: each(3, 2500))
 }
 
+// A random hash gives 2^31 keys 1,689,937,949 homes on average, give or take 15,329, and puts half
+// of them in half of the slots, give or take 23,170. The limit is 7.35 times that far away.
+test "the odds keep their precision in the largest table" {
+  (key_count, homes, half) = (1 << 31, 1_689_937_949, 1 << 30)
+  expect cause_against_chance(key_count, 32, homes - 112_000, length: 1, count: 1) is none
+  expect cause_against_chance(key_count, 32, homes - 113_000, length: 1, count: 1) == :too_few_homes
+  expect not odds.is_too_full(half + 170_000, 1 << 31, key_count, 32)
+  expect odds.is_too_full(half + 171_000, 1 << 31, key_count, 32)
+}
+
 // Each pile has four keys, which one of a random hash's could have too.
 test "small piles all over the table aren't chance" {
   var rng = random.new(1), keys = List<u64>()
