@@ -932,3 +932,52 @@ test "clusters aren't put down to chance in a table with too few home slots for 
     ) == 3
   })
 }
+
+// What the `Keys:` line says after its counts.
+fn shown_range(report: Str) -> Text { copy (report.lines()[0].cut_text("ignored), ").1 else "") }
+
+test "integer keys are shown as the file has them" with scenarios {
+  with_tool(() => {
+    (options, input, range) = each(
+      ("", "1700000000000\n", "only 1700000000000"),
+      ("", seq(-100, 1, -1), "from -100 to -1 in steps of 1"),
+      ("", "0x1000\n0x1100\n0x1200\n", "from 0x1000 to 0x1200 in steps of 256"),
+      ("--hex", "10\n20\n", "from 0x10 to 0x20"),
+      ("--hex", "-a\n", "only -0xa"),
+      ("", "1\n2\n0X2\n", "from 0x1 to 0x2"),
+      ("--misses absent", "5 # -0x5\n18446744073709551615\n", "from 5 to 18446744073709551615"),
+      ("", "-0\n18446744073709551615\n", "from -1 to 0"),
+      ("", "18446744073709551613\n0\n3\n", "from 0 to 18446744073709551613"),
+      ("", "-9223372036854775808\n1\n", "from -9223372036854775808 to 1"),
+      ("", "-1\n0x8000000000000000\n", "from -0x8000000000000000 to -0x1"),
+    )
+    expect shown_range(run_command("--hash murmur --slots 256 {options}", input: input).stdout)
+      == range
+  })
+}
+
+test "a cluster's timestamps are in decimal, though a comment has hex" with scenarios {
+  with_tool(() => {
+    input = "# from 0x18bcfe56800, in ms since 1970-01-01\n"
+      + seq(1_700_000_000_000, 1000, 1_700_000_011_000)
+    result = run_command("--hash low-bits --probing linear --slots 32 --limit 1.5", input: input)
+    expect result.exit_code == 1
+    expect shown_range(result.stdout) == "from 1700000000000 to 1700000011000 in steps of 1000"
+    expect result.stdout.lines().filter(line => line.contains("It's home")).map(line => line.trim())
+      == [
+        "It's home to 3 keys, 3 of which share slot 16: 1700000002000, 1700000006000, 1700000010000",
+        "It's home to 3 keys, 3 of which share slot 0: 1700000000000, 1700000004000, 1700000008000",
+        "It's home to 3 keys, 3 of which share slot 8: 1700000001000, 1700000005000, 1700000009000",
+      ]
+  })
+}
+
+test "a mixed file is shown in one notation" with scenarios {
+  with_tool(() => {
+    input = "-1\n0x1000\n0x1010\n4128\n0x1100\n0x1200\n"
+    result = run_command("--hash low-bits --probing linear --slots 16", input: input)
+    expect result.exit_code == 1 and shown_range(result.stdout) == "from -0x1 to 0x1200"
+    expect result.stdout.contains("5 of which share slot 0: 0x1000, 0x1010, 0x1020, ...\n")
+    expect result.stdout.contains("Misses: 64,553 probes in 20,000 lookups")
+  })
+}
