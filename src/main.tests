@@ -981,3 +981,79 @@ test "a mixed file is shown in one notation" with scenarios {
     expect result.stdout.contains("Misses: 64,553 probes in 20,000 lookups")
   })
 }
+
+// A key's line. With a minus sign, the key is the number's two's complement.
+data Written { number: u64, has_minus: Bool, prefix: Prefix, has_comment: Bool }
+
+table Prefix | text: Str {
+  bare       | ""
+  lower      | "0x"
+  upper      | "0X"
+}
+
+fn Written.magnitude(self) -> u64 {
+  if @has_minus { min(@number, 1 << 63) } else { @number }
+}
+
+fn Written.key(self) -> u64 {
+  if @has_minus { u64(0) -% @magnitude() } else { @magnitude() }
+}
+
+fn Written.line(self, has_hex_option: Bool) -> Text {
+  digits = if has_hex_option or @prefix is not :bare {
+    @magnitude().hex(1)
+  } else {
+    "{@magnitude()}"
+  }
+
+  comment = if @has_comment { " # -0x1" } else { "" }
+  "{if @has_minus { "-" } else { "" }}{@prefix.text}{digits}{comment}\n"
+}
+
+// Most lines are plain, so that one of the marked ones often decides how all are shown.
+test "every key in a report is one of the file's, in the notation that the rule gives" (
+  numbers: List<u64>,
+  marked: [Written; 2],
+  has_hex_option: Bool,
+) with scenarios {
+  var lines = numbers.first_items(30).map(number => {
+    Written { number, has_minus: false, prefix: :bare, has_comment: false }
+  })
+
+  for line in marked { lines.insert(Sim.below(lines.size + 1), line) }
+  is_hex = has_hex_option or lines.any(line => line.prefix is not :bare)
+  is_signed = lines.any(line => line.has_minus)
+  sign_bit: u64 = if is_signed { 1 << 63 } else { 0 }
+  in_order = Set.of(lines.map(line => line.key())).into_list().sorted_by(key => key ^ sign_bit)
+  shown = in_order.map(key => {
+    (sign, magnitude) = if key & sign_bit != 0 { ("-", u64(0) -% key) } else { ("", key) }
+    if is_hex { "{sign}0x{magnitude.hex(1)}" } else { "{sign}{magnitude}" }
+  })
+
+  var step: u64 = 0
+  for key in in_order { step = step.gcd(key -% in_order[0]) }
+  is_series = every at in 1..in_order.size { in_order[at] -% in_order[at - 1] == step }
+  ends = "from {shown[0]} to {shown[shown.size - 1]}"
+  range = match shown.size {
+    1 => "only {shown[0]}"
+    2 => ends
+    _ if is_series => "{ends} in steps of {step}"
+    _ if step > 1 => "{ends}, all a multiple of {step} apart"
+    else => ends
+  }
+
+  with_tool(() => {
+    // Some number in this range isn't a key.
+    scenarios.write_file("absent", List.filled_by(40, number => "-0x{number}\n").join(""))
+    options = "--misses absent --hash low-bits --probing linear --slots 64"
+      + if has_hex_option { " --hex" } else { "" }
+    input = lines.map(line => line.line(has_hex_option)).join("")
+    report = run_command(options, input: input).stdout
+    expect shown_range(report) == range
+    for line in report.lines().filter(line => line.contains("It's home to")) {
+      for example in (line.cut_text(": ").1 else "").split_text(", ") {
+        expect example == "..." or shown.has(example)
+      }
+    }
+  })
+}
