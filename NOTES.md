@@ -25,6 +25,9 @@ None.
 - Misses are made up unless they're given, and the report says which.
 - The same input always gets the same report. Made-up misses use a fixed seed, and may repeat.
 - A negative key is its 64-bit two's complement, so -1 and 0xffffffffffffffff are one key.
+- Hex is shown in lower case, and no key has leading zeros. A key written as -0 has a minus sign.
+- Steps are in decimal, and so are gaps under 2^32, whatever the keys' notation. Larger gaps are hex.
+- How keys are shown changes no made-up miss, nor which keys are a cluster's examples.
 - One bad line, a file with no keys, or a `--misses` file with only stored keys stops the run.
 - Lines end in LF or CR LF. Among integers, a comment that goes on after a CR is a bad line, since it
   may hide keys. In a text, any other CR is part of the key, even at the end of the file, and so is a

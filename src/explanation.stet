@@ -4,6 +4,7 @@ import ./causes { Background, Cause }
 import ./clusters { Cluster, Survey }
 import ./hashes { Hash, SlotBits }
 import ./influence { Influence }
+import ./keys { Style }
 import ./model
 import ./packed { KeyList }
 import ./patterns { Pattern }
@@ -63,6 +64,7 @@ pub fn worst_clusters(
   keys: KeyList,
   misses: KeyList,
   pattern: Pattern,
+  style: Style,
 ) -> Text {
   proved require model.can_be_measured(keys, misses)
 
@@ -77,7 +79,7 @@ pub fn worst_clusters(
   }
 
   clusters_section(role, trial, spread(survey, bits, pattern), survey.worst, cluster => {
-    home = home_line(cluster.residents, shown => shown.map(key => pattern.key_text(key)))
+    home = home_line(cluster.residents, shown => shown.map(key => style.key_text(key)))
     [home] + cause_lines(causes.find(cluster, background))
   })
 }

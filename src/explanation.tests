@@ -32,6 +32,7 @@ fn text_for(combination: Combination, keys: [u64], misses: [u64]) -> Text {
     KeyList.of(keys),
     KeyList.of(misses),
     Pattern.of(KeyList.of(keys)),
+    Style {},
   )
 }
 

@@ -39,6 +39,35 @@ fn parse_unsigned(word: [u8], notation: Notation) -> u64 {
   fail if notation is :hex { BadKey.not_hex } else { BadKey.not_a_number }
 }
 
+// How a file's keys are shown, which goes by how they were written. If it's signed, those of 2^63
+// or more are negative.
+pub data Style { is_hex: Bool = false, is_signed: Bool = false }
+
+// The line has to have a key.
+pub fn Style.of(line: [u8]) -> Style {
+  word = line.trim_start()
+  after_sign = word.strip_prefix("-")
+  digits = after_sign else word
+  Style {
+    is_hex: digits.starts_with("0x") or digits.starts_with("0X"),
+    is_signed: after_sign is not none,
+  }
+}
+
+pub fn Style.join(edit self, other: Style) {
+  (@is_hex, @is_signed) = (@is_hex or other.is_hex, @is_signed or other.is_signed)
+}
+
+pub fn Style.key_text(self, key: u64) -> Text {
+  (sign, magnitude) = if @is_signed and Int.wrap(key) < 0 {
+    ("-", u64(0) -% key)
+  } else {
+    ("", key)
+  }
+
+  if @is_hex { "{sign}0x{magnitude.hex(1)}" } else { "{sign}{magnitude}" }
+}
+
 // The distinct keys, in the order of their first appearance, which is the order of insertion.
 pub type Keys { pub readonly list: KeyList, pub readonly repeats: Size }
   claim @list.keys.all_distinct(key => key)

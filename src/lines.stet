@@ -1,7 +1,7 @@
 // Reads a file of keys that has been cut into pieces at any bytes, so that each piece can be read
 // on a core of its own. Lines that are just a number are read eight digits at a time.
 import masks
-import ./keys { BadKey, Notation }
+import ./keys { BadKey, Notation, Style }
 import ./packed { Batch, KeyList, batch_size }
 
 pub data BadLine { number: Int, problem: BadKey }
@@ -10,6 +10,7 @@ pub data BadLine { number: Int, problem: BadKey }
 type Lines {
   packed: KeyList = KeyList(),
   last: Batch = Batch {},  // It's never full.
+  style: Style = Style {},
   count: Int = 0,
   problem: BadKey? = none,  // If there's one, it's on the last line that was counted.
 }
@@ -39,18 +40,20 @@ pub fn Joiner.add(edit self, take piece: Piece) {
   @unfinished.extend(piece.start)
   Rest { lines, unfinished } = (take piece.rest) else return
   @end_line()
-  Lines { packed, last, count, problem } = take lines
+  Lines { packed, last, style, count, problem } = take lines
   @lines.pack()
   @lines.packed.append(packed)
   (@lines.last, @lines.problem, @unfinished) = (last, problem, unfinished)
+  @lines.style.join(style)
   @lines.count += count
   @lines.check()
 }
 
-pub fn Joiner.finish(take self) -> KeyList {
+pub fn Joiner.finish(take self) -> (KeyList, Style) {
   @end_line()
   @lines.pack()
-  take @lines.packed
+  @lines.style.join(Style { is_hex: @notation is :hex })
+  (take @lines.packed, @lines.style)
 }
 
 const byte_order_mark: [u8; 3] = [0xef, 0xbb, 0xbf]
@@ -76,6 +79,7 @@ simd fn Lines.of(bytes: [u8], from: Size, notation: Notation) -> Lines {
       lines.count += 1
       if bare_key(bytes, start, end, notation) is some(key) {
         lines.add(key)
+        if bytes[start + 1] == 'x' { lines.style.is_hex = true }
       } else {
         lines.add_slowly(bytes[start..end], notation)
         if lines.problem is not none { return lines }
@@ -108,7 +112,9 @@ fn Lines.add_slowly(edit self, line: [u8], notation: Notation) {
     return
   }
 
-  if found is some(key) { @add(key) }
+  key = found else return
+  @add(key)
+  @style.join(Style.of(line))
 }
 
 fn Lines.pack(edit self) {

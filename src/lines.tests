@@ -1,19 +1,20 @@
 import sim
 
-type Outcome = keys(List<u64>) | refused(BadLine)
+type Outcome = keys(List<u64>, Style) | refused(BadLine)
 
 // The plain version reads one line at a time.
 fn plainly(text: [u8], notation: Notation) -> Outcome {
-  var all = List<u64>()
+  var all = List<u64>(), marks = List<u8>()
   for index, line in (text.strip_prefix([0xef, 0xbb, 0xbf]) else text).lines() {
     found = keys.parse_line(line, notation) catch problem {
       return :refused(BadLine { number: index + 1, problem })
     }
 
     if found is some(key) { all.push(key) }
+    marks.extend(line.cut('#').0.lower_ascii())
   }
 
-  :keys(all)
+  :keys(all, Style { is_hex: notation is :hex or marks.has('x'), is_signed: marks.has('-') })
 }
 
 fn in_pieces(text: [u8], notation: Notation, piece_size: Int) -> Outcome {
@@ -22,7 +23,8 @@ fn in_pieces(text: [u8], notation: Notation, piece_size: Int) -> Outcome {
     joiner.add(Piece.of(bytes, notation)) catch bad { return :refused(bad) }
   }
 
-  :keys((joiner.finish() catch bad { return :refused(bad) }).unpacked())
+  (list, style) = joiner.finish() catch bad { return :refused(bad) }
+  :keys(list.unpacked(), style)
 }
 
 fn any_line(key: u64) -> Text {
@@ -103,9 +105,15 @@ test "long files keep their order, and their line numbers" {
   text = List.filled_by(3000, index => "{index * index}\n").join("")
   piece_size = each(777, 5000, 100_000)
   expect in_pieces(text, :decimal, piece_size)
-    == :keys(List.filled_by(3000, index => u64(index * index)))
+    == :keys(List.filled_by(3000, index => u64(index * index)), Style {})
   expect in_pieces(text + "x\n" + text, :decimal, piece_size)
     == :refused(BadLine { number: 3001, problem: :not_a_number })
+}
+
+test "one line anywhere in a long file sets the style" {
+  (line, plain) = (each("0x7", "0X7", "-7", " -0x0", "7 # -0x7"), "1234\n".repeat(1000))
+  text = each("{line}\n{plain}", "{plain}{line}\n{plain}", "{plain}{line}")
+  expect in_pieces(text, :decimal, each(777, 5001)) == plainly(text, :decimal)
 }
 
 test "ordinary lines are read the quick way" {
@@ -129,7 +137,7 @@ test "however its lines end, a file is refused or gives every key" (all: List<u6
   }
 
   match in_pieces(text, :decimal, 1 + Int(size)) {
-    :keys(found) => expect found == all
+    :keys(found, _) => expect found == all
     :refused(_) => expect has_lone_cr
   }
 }

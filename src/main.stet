@@ -10,7 +10,7 @@ import ./explanation
 import ./folded { Folded }
 import ./folds { Folding, HashName }
 import ./hashes { Hash, SlotBits }
-import ./keys { Keys, Notation }
+import ./keys { Keys, Notation, Style }
 import ./lines { Joiner, Piece }
 import ./misses { Misses, Source }
 import ./model
@@ -84,8 +84,8 @@ fn Options.full_limit(self) -> Limit {
 
 const piece_bytes = 1 << 19
 
-fn read_keys(path: Path?, name: Str, notation: Notation) -> Keys {
-  given = read_pieces(path, notation).finish() catch e {
+fn read_keys(path: Path?, name: Str, notation: Notation) -> (Keys, Style) {
+  (given, style) = read_pieces(path, notation).finish() catch e {
     fail match e {
       lines.BadLine(bad) => BadInput { message: "{name}, line {bad.number}: {bad.problem.message}" }
       io.Error(error) => BadInput { message: "{error}" }
@@ -93,7 +93,7 @@ fn read_keys(path: Path?, name: Str, notation: Notation) -> Keys {
   }
 
   if given.count() == 0 { fail no_keys(name) }
-  Keys.of(given)
+  (Keys.of(given), style)
 }
 
 // The pieces are parsed on all cores. Those of a long file are read there too. The path is opened
@@ -147,7 +147,8 @@ fn choose_misses(options: Options, stored: Keys, regular: KeyList, pattern: Patt
   claim if succeeds { result.list.count() > 0 }
 
   file = options.misses else return misses.made_up(stored, regular, pattern)
-  absent = misses.given(stored, read_keys(file.path(), file.text(), options.notation()))
+  (wanted, _) = read_keys(file.path(), file.text(), options.notation())
+  absent = misses.given(stored, wanted)
   if absent.list.count() == 0 { fail no_misses(file.text()) }
   absent
 }
@@ -200,6 +201,7 @@ type Input = integers(IntegerInput) | texts(TextInput)
 type IntegerInput {
   stored: Keys,
   pattern: Pattern,
+  style: Style,
   odd: OddKeys?,
   absent: Misses,
   family: List<Hash>,
@@ -207,7 +209,7 @@ type IntegerInput {
   claim model.are_absent(@absent.list.keys, @stored.list.keys)
 
 fn try_integers(options: Options) -> (Input, List<Trial>) {
-  stored = read_keys(options.file?.path(), options.input_name(), options.notation())
+  (stored, style) = read_keys(options.file?.path(), options.input_name(), options.notation())
   pattern = Pattern.of(stored.list)
   odd = odd_keys.find(stored.list)
 
@@ -227,7 +229,7 @@ fn try_integers(options: Options) -> (Input, List<Trial>) {
     chosen_or_all(options.probing, Probing.all),
   )
   all = trials.run_all(combinations, stored.list, absent.list, cores.count())
-  (:integers(IntegerInput { stored, pattern, odd, absent, family }), all)
+  (:integers(IntegerInput { stored, pattern, style, odd, absent, family }), all)
 }
 
 type TextInput { stored: Texts, absent: TextMisses, each_fold: List<Folded>, warnings: List<Text> }
@@ -318,7 +320,8 @@ fn Input.source_of_misses(self) -> Source {
 
 fn Input.heading(self, limit: Limit) -> Text {
   match self {
-    :integers(input) => report.inputs(input.stored, input.pattern, input.odd, input.absent, limit)
+    :integers(input) =>
+      report.inputs(input.stored, input.pattern, input.style, input.odd, input.absent, limit)
     :texts(input) => report.text_inputs(input.stored, input.absent, limit)
   }
 }
@@ -332,8 +335,9 @@ fn Input.overview(self, bits: SlotBits) -> Text {
 
 fn Input.worst_clusters(self, role: Str, trial: Trial) -> Text {
   match self {
-    :integers(input) =>
-      explanation.worst_clusters(role, trial, input.stored.list, input.absent.list, input.pattern)
+    :integers(input) => explanation.worst_clusters(
+      role, trial, input.stored.list, input.absent.list, input.pattern, input.style,
+    )
     :texts(input) => {
       numbers = input.each_fold.first_where(other => other.folding == trial.combination.folding)
         else panic("each trial is of one of the folds")

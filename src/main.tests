@@ -18,7 +18,7 @@ test "a key is counted once, however it's written" with scenarios {
   with_tool(() => {
     result = run_command("keys --misses absent")
     expect result.stdout.starts_with(
-      "Keys:   3 distinct (1 repeat ignored), from 16 to 48 in steps"
+      "Keys:   3 distinct (1 repeat ignored), from 0x10 to 0x30 in steps"
     )
     expect run_command("--hex - --misses absent", input: "10\n0x10\n20\n30\n") == result
   })

@@ -1,11 +1,11 @@
 // What some keys have in common: their range, their spacing and the bits that they share.
 import parallel
+import ./keys { Style }
 import ./packed { Batch, KeyList }
 
 pub data Pattern {
   count: Size,
 
-  // The keys are read as signed numbers if that puts them closer together, as with -5 to 5.
   is_signed: Bool,
   lowest: u64,
   span: u64,  // The highest key is this far above the lowest.
@@ -14,20 +14,21 @@ pub data Pattern {
   varying_bits: u64,
 }
 
-// The keys have to be distinct.
-pub fn Pattern.of(keys: KeyList) -> Pattern {
+// The keys have to be distinct. Unless `as_signed` says, they're read as signed numbers if that
+// puts them closer together, as with -5 to 5.
+pub fn Pattern.of(keys: KeyList, as_signed: Bool? = none) -> Pattern {
   require keys.count() > 0
 
   bounds = Bounds.around(keys)
   unsigned_span = bounds.high - bounds.low
   signed_span = u64.wrap(bounds.signed_high -% bounds.signed_low)
-  is_signed = signed_span < unsigned_span
+  is_signed = as_signed else (signed_span < unsigned_span)
   lowest = if is_signed { u64.wrap(bounds.signed_low) } else { bounds.low }
   Pattern {
     count: keys.count(),
     is_signed,
     lowest,
-    span: min(signed_span, unsigned_span),
+    span: if is_signed { signed_span } else { unsigned_span },
     stride: stride_of(keys, lowest, bounds.varying_bits),
     varying_bits: bounds.varying_bits,
   }
@@ -135,17 +136,12 @@ pub fn Pattern.alignment(self) -> Int { @varying_bits.trailing_zeros() }
 // Whether the keys go up in equal steps with none left out. Any two keys would, so it takes three.
 pub fn Pattern.is_series(self) -> Bool { @count >= 3 and @span / @stride == u64(@count - 1) }
 
-// Small keys are usually counts or ids, and large ones addresses or packed fields.
-pub fn Pattern.key_text(self, key: u64) -> Text {
-  if @is_signed { return "{Int.wrap(key)}" }
-  if @lowest + @span < u64(1) << 32 { "{key}" } else { "0x{key.hex(1)}" }
-}
-
-pub Pattern is Shown {
-  fn text(self) -> Text {
-    if @count == 1 { return "only {@key_text(@lowest)}" }
-    range = "from {@key_text(@lowest)} to {@key_text(@lowest +% @span)}"
-    if @is_series() { return "{range} in steps of {@stride}" }
-    if @stride > 1 and @count >= 3 { "{range}, all a multiple of {@stride} apart" } else { range }
-  }
+// The range and steps of the keys as they're shown. The pattern's own may be for the other sign.
+pub fn Pattern.describe(self, keys: KeyList, style: Style) -> Text {
+  shown = if @is_signed == style.is_signed { self } else { Pattern.of(keys, style.is_signed) }
+  Pattern { count, lowest, span, stride, .. } = shown
+  if count == 1 { return "only {style.key_text(lowest)}" }
+  range = "from {style.key_text(lowest)} to {style.key_text(lowest +% span)}"
+  if shown.is_series() { return "{range} in steps of {stride}" }
+  if stride > 1 and count >= 3 { "{range}, all a multiple of {stride} apart" } else { range }
 }

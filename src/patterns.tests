@@ -1,14 +1,20 @@
-fn described(keys: [u64]) -> Text { "{Pattern.of(KeyList.of(keys))}" }
+fn described(keys: [u64], style: Style = Style {}) -> Text {
+  Pattern.of(KeyList.of(keys)).describe(KeyList.of(keys), style)
+}
+
+const hex = Style { is_hex: true }
+const signed = Style { is_signed: true }
 
 test "patterns in words" {
   expect described([7]) == "only 7"
   expect described([9, 3]) == "from 3 to 9"
   expect described([30, 10, 20]) == "from 10 to 30 in steps of 10"
   expect described([1, 2, 5]) == "from 1 to 5"
-  expect described([0x7f00_0000_0008, 0x7f00_0000_0048, 0x7f00_0000_0108])
+  expect described([0x7f00_0000_0008, 0x7f00_0000_0048, 0x7f00_0000_0108], hex)
     == "from 0x7f0000000008 to 0x7f0000000108, all a multiple of 64 apart"
-  expect described([u64.wrap(-3), 0, 3]) == "from -3 to 3 in steps of 3"
-  expect described([0, u64(1) << 63]) == "from 0x0 to 0x8000000000000000"
+  expect described([u64.wrap(-3), 0, 3], signed) == "from -3 to 3 in steps of 3"
+  expect described([0, u64(1) << 63], hex) == "from 0x0 to 0x8000000000000000"
+  expect described([u64.wrap(-3), 0, 3]) == "from 0 to 18446744073709551613"
 }
 
 test "alignment counts shared low bits, even if they aren't zero" {
@@ -40,5 +46,5 @@ test "the stride is the largest that divides every gap" (start: u64, step: u16, 
 test "one key at the end of a long list changes the pattern" {
   keys = List.filled_by(40_000, index => u64(24 * index))
   expect described(keys) == "from 0 to 959976 in steps of 24"
-  expect described(keys + [u64.wrap(-6)]) == "from -6 to 959976, all a multiple of 6 apart"
+  expect described(keys + [u64.wrap(-6)], signed) == "from -6 to 959976, all a multiple of 6 apart"
 }

@@ -1,6 +1,6 @@
 // The report, in words and columns.
 import unicode
-import ./keys { Keys }
+import ./keys { Keys, Style }
 import ./misses { Misses, Source }
 import ./odd_keys { OddKeys }
 import ./patterns { Pattern }
@@ -9,10 +9,17 @@ import ./texts { TextMisses, Texts }
 import ./trials { Probes, Trial }
 import ./verdicts { Limit }
 
-pub fn inputs(stored: Keys, pattern: Pattern, odd: OddKeys?, absent: Misses, limit: Limit) -> Text {
+pub fn inputs(
+  stored: Keys,
+  pattern: Pattern,
+  style: Style,
+  odd: OddKeys?,
+  absent: Misses,
+  limit: Limit,
+) -> Text {
   odd_line = if odd is some(found) { "Odd:    {odd_text(found)}\n" } else { "" }
   """
-    Keys:   {count_text(stored.list.count(), stored.repeats)}, {pattern}
+    Keys:   {count_text(stored.list.count(), stored.repeats)}, {pattern.describe(stored.list, style)}
     {odd_line}Misses: {misses_text(absent.list.count(), absent.source)}
     Limit:  {limit_text(limit)}
 
