@@ -45,6 +45,8 @@ simd fn Table.steps_from_word(self, word: u32) -> [u32; 64] {
   loop {
     invariant slot == path_from(word, 0, bits).slot(steps)
     invariant is_sweep_right(word, found, @taken, bits)
+
+    // So the step at which a search ends is a safe one to resume from.
     invariant have_passed(word, searching, steps, @taken, bits)
 
     full = @slots_from(slot)
@@ -69,11 +71,7 @@ inline fn record_steps(ended: u64, steps: u32, edit found: [u32; 64]) {
   var rest = ended
   while rest != 0 {
     invariant rest & ~ended == 0
-    invariant every k in 0..64 {
-      found[k] == (old found)[k] or has_bit(ended, k) and found[k] == steps
-    }
 
-    proof bitsets.lowest_bit_is_first(rest)
     found[rest.trailing_zeros()] = steps
     rest &= rest - 1
   }

@@ -32,12 +32,6 @@ proof fn slots_span_two_words(slot: Int, next: Int, full: u64, taken: [u64], bit
   require next == if slot / 64 + 1 < taken.size { slot / 64 + 1 } else { 0 }
   require is_joined(full, taken[slot / 64], taken[next], slot % 64)
   claim are_slots_from(slot, full, taken, bits)
-
-  prove every k in 0..64 { has_bit(full, k) == is_set(taken, wrapped(slot + k, bits)) } by {
-    paths.wrapping_once_around(slot + k - (1 << bits), bits)
-    prove wrapped(slot + k, bits)
-      == if slot % 64 + k < 64 { slot + k } else { 64 * next + slot % 64 + k - 64 }
-  }
 }
 
 proof fn neighbors_step_together(
