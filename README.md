@@ -44,10 +44,10 @@ repeating any other is bad input.
 - **Keys** are 64-bit integers, one on each line: decimal, negative, or hex after `0x` (`--hex`
   makes that optional). Blank lines and `#` comments are skipped. Keys go in in the file's order,
   and a repeated one counts once.
-- **Keys are shown** in hex if you give `--hex` or any key in the file has `0x` or `0X`, and otherwise
-  in decimal. If any has a minus sign, those of 2^63 or more are shown as negative, as in -100 or
-  -0x1. So a mixed file is shown in one notation. Repeats count for this, but comments and `--misses`
-  don't. The range and steps on the `Keys:` line are those of the keys as they're shown.
+- **Keys are shown** in hex if you give `--hex` or any key in the file has `0x` or `0X`, and
+  otherwise in decimal. If any has a minus sign, those of 2^63 or more are shown as negative, as in
+  -100 or -0x1. So a mixed file is shown in one notation. Repeats count for this, but comments and
+  `--misses` don't. The range and steps on the `Keys:` line are those of the keys as they're shown.
 - **Hashes.** There are twelve, from a plain mask to MurmurHash3's finalizer (src/hashes.stet).
   `--hash` also takes `shift-N`, `xor-shift-N` and `add-rotate-N` for any N from 1 to 63.
 - **Tables** have the three smallest power-of-two sizes that are at most 7/8 full, with linear,
@@ -211,6 +211,9 @@ numbers on them, and printing the results.
 - Reading integers, which is done in pieces, and is compared with reading one line at a time. A file
   that's replaced by a rename during a run is read whole, as the old one or the new one. One that's
   written in place meanwhile may not be.
+- That a repeated option is refused, the warnings about misread text, and the notation that keys are
+  shown in.
+- That serial ids with many misses are quick, in test/serial_ids.py and test/large.sh.
 - The odds of chance, against the exact ones for up to 5,000 keys in up to 2^32 slots, and against
   the normal curve for 2^31 keys.
 - The exit codes, the weak bits and the explanations. The weak bits come from a sample of up to
