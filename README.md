@@ -66,7 +66,10 @@ repeating any other is bad input.
   100 keys, among keys that share no low bits, or that has the others' low bits. If there are odd
   keys, the report's `Odd:` line gives their number and N.
 - **The limit** is a mean number of probes that hits and misses must each meet, and is 3 by default.
+  It has at most two decimals, and can be reached but not passed. Means are shown rounded up, so a
+  table passes just when the mean that's shown does.
 - **Cheapest** means the least arithmetic, and then the fewest slots. `--save memory` swaps those.
+  Ties go to the lower hit mean plus miss mean, and then to the first that's listed.
   The cost of arithmetic is a rough model and not a timing: 3 for a multiply, 4 for a 128-bit one
   and 1 for anything else. Quadratic probing adds 1, and double hashing 5.
 
@@ -114,10 +117,6 @@ one key, and the later ones are repeats. Every other byte stays as it is, so `É
 differ. No miss, given or made up, is another spelling of a key. The report shows each key as you
 first spelled it. Every fold reads A to Z as a to z, which adds L to its cost, or at most 8 for
 first-8 and last-8. The C does that too, and your `holds_another_key` has to compare the same way.
-
-**Who's blamed for a cluster.** The fold is named if it gave some of the cluster's keys one number.
-The hash is named if the keys of the shared slot that's shown make 16 or more different numbers. A
-cluster may name both.
 
 ## Chance
 A cluster with no pattern "may be chance", unless a random hash would do one of these less than once
