@@ -1057,3 +1057,282 @@ test "every key in a report is one of the file's, in the notation that the rule 
     }
   })
 }
+
+// A file with one of these keys on each line.
+fn file_of(keys: [Int]) -> Text { keys.map(key => "{key}\n").join("") }
+
+test "a report on a hex file with a mark, comments, signs and CR LF" with scenarios {
+  with_tool(() => {
+    scenarios.write_file(
+      "handles.txt",
+      "\u{feff}# open handles\r\n10\r\n0X20\r\n\r\n  30 # spare\r\n-10\r\n0x010\r\n",
+    )
+    scenarios.write_file("absent.txt", "40\n50\n20\n40\n")
+    options = "--hex --misses absent.txt --hash shift-4 --probing quadratic --slots 8"
+    result = run_command("handles.txt {options}")
+    expect result.exit_code == 0
+    expect result.stdout == """
+      Keys:   4 distinct (1 repeat ignored), from -0x10 to 0x30, all a multiple of 16 apart
+      Misses: 2 from your file (1 repeat and 1 stored key ignored)
+      Limit:  a mean of 3.00 probes for hits and 3.00 for misses
+
+      PROBES for each lookup: the mean for hits, the mean for misses, and the worst one
+      Means are rounded up. * meets the limit. Cost is the hash's arithmetic, in rough cycles.
+
+      8 slots, 50% full
+      hash     cost   quadratic hit  miss  worst
+      shift-4     2            1.00  1.00      1*
+
+      INPUT BITS with 8 slots, found by flipping each bit of 4 keys
+      # moved at least half of them to another slot, ~ moved fewer, and . moved none.
+      x varies among your keys. Keys that differ only in weak bits (~ and .) tend to collide.
+
+      bit        63            48 47            32 31            16 15             0
+      your keys  xxxxxxxxxxxxxxxx xxxxxxxxxxxxxxxx xxxxxxxxxxxxxxxx xxxxxxxxxxxx0000  weak, yet varying
+      shift-4    ................ ................ ................ .........###....  7-63
+
+      WORST CLUSTERS in the recommended table: shift-4, quadratic probing, 8 slots, 50% full
+        The keys have 4 home slots, where a random hash would give about 3.
+        There are none: every lookup took one probe.
+
+      RECOMMENDED: shift-4, quadratic probing, 8 slots, 50% full
+        It's the cheapest that meets the limit, which 1 of 1 combinations did.
+        Hits:   4 probes in 4 lookups, mean 1.00, worst 1
+        Misses: 2 probes in 2 lookups, mean 1.00, worst 1
+        In C, for a uint64_t key:
+          uint64_t slot = (key >> 4) & 0x7u;
+          uint64_t step = 1;
+          while (holds_another_key(slot)) slot = (slot + step++) & 0x7u;
+
+      """
+  })
+}
+
+test "a report explains the cheapest table that failed, the slowest and the recommended one"
+    with scenarios {
+  with_tool(() => {
+    scenarios.write_file(
+      "absent.txt",
+      "0x1400000014\n0x1500000015\n0x1600000016\n0x1700000017\n0x100000000\n0x100000002\n",
+    )
+    input = List.filled_by(20, at => "0x{(at * 0x1_0000_0001).hex(1)}\n").join("")
+    options = "--misses absent.txt --hash low-bits --hash xor-shift-32 --hash multiply-top"
+      + " --probing linear --slots 64 --limit 2"
+    result = run_command(options, input: input)
+    expect result.exit_code == 0
+    expect result.stdout == """
+      Keys:   20 distinct (0 repeats ignored), from 0x0 to 0x1300000013 in steps of 4294967297
+      Misses: 6 from your file (0 repeats and 0 stored keys ignored)
+      Limit:  a mean of 2.00 probes for hits and 2.00 for misses
+
+      PROBES for each lookup: the mean for hits, the mean for misses, and the worst one
+      Means are rounded up. * meets the limit. Cost is the hash's arithmetic, in rough cycles.
+
+      64 slots, 31% full
+      hash          cost   linear hit   miss  worst
+      low-bits         1         1.00   7.34     21
+      xor-shift-32     3        10.50  20.34     21
+      multiply-top     4         1.00   1.34      2*
+
+      INPUT BITS with 64 slots, found by flipping each bit of 20 keys
+      # moved at least half of them to another slot, ~ moved fewer, and . moved none.
+      x varies among your keys. Keys that differ only in weak bits (~ and .) tend to collide.
+
+      bit           63            48 47            32 31            16 15             0
+      your keys     0000000000000000 00000000000xxxxx 0000000000000000 00000000000xxxxx  weak, yet varying
+      low-bits      ................ ................ ................ ..........######  32-36
+      xor-shift-32  ................ ..........###### ................ ..........######  none
+      multiply-top  ################ ##############~# ################ ################  33
+
+      WORST CLUSTERS in the cheapest table that failed: low-bits, linear probing, 64 slots, 31% full
+        The keys have 20 home slots, where a random hash would give about 17.
+        1. Slots 0 to 19 (20 in a row) cost 0 extra probes in hits, and 38 in misses.
+           It's home to 20 keys: 0x0, 0x100000001, 0x200000002, ...
+           Keys that are 0x100000001 apart keep landing together (19 pairs).
+
+      WORST CLUSTERS in the slowest table: xor-shift-32, linear probing, 64 slots, 31% full
+        The keys have 1 home slot, where a random hash would give about 17.
+        1. Slots 0 to 19 (20 in a row) cost 190 extra probes in hits, and 116 in misses.
+           It's home to 20 keys, 20 of which share slot 0: 0x0, 0x100000001, 0x200000002, ...
+           Those differ in bits 0-4, 32-36, in ways that cancel out.
+           Keys that are 0x100000001 apart keep landing together (19 pairs).
+
+      WORST CLUSTERS in the recommended table: multiply-top, linear probing, 64 slots, 31% full
+        The keys have 20 home slots, where a random hash would give about 17.
+        1. Slot 31 cost 0 extra probes in hits, and 1 in misses.
+           It's home to 1 key: 0xd0000000d
+           No key pattern stands out, so it may be chance.
+        2. Slot 46 cost 0 extra probes in hits, and 1 in misses.
+           It's home to 1 key: 0xf0000000f
+           No key pattern stands out, so it may be chance.
+
+      RECOMMENDED: multiply-top, linear probing, 64 slots, 31% full
+        It's the cheapest that meets the limit, which 1 of 3 combinations did.
+        Hits:   20 probes in 20 lookups, mean 1.00, worst 1
+        Misses: 8 probes in 6 lookups, mean 1.34, worst 2
+        In C, for a uint64_t key:
+          uint64_t slot = (key * 0x9e3779b97f4a7c15u) >> 58;
+          while (holds_another_key(slot)) slot = (slot + 1) & 0x3fu;
+
+      """
+  })
+}
+
+// There's one key in each 64, so shift-6 packs them into one run, and yet no gap is common.
+test "a report on a run that's too full to be chance" with scenarios {
+  with_tool(() => {
+    scenarios.write_file("absent.txt", "16384\n12800\n")
+    keys = [
+      30, 102, 141, 242, 317, 339, 395, 456, 514, 627, 677, 711, 796, 878, 931, 982, 1037, 1121,
+      1179, 1219, 1313, 1378, 1432, 1493, 1575, 1637, 1711, 1739, 1835, 1905, 1951, 2006, 2079,
+      2172, 2211, 2251, 2342, 2368, 2469, 2535, 2584, 2676, 2742, 2788, 2871, 2937, 2964, 3037,
+      3111, 3169, 3205, 3274, 3333, 3451, 3491, 3580, 3627, 3666, 3737, 3784, 3892, 3929, 4024,
+      4067, 4119, 4205, 4279, 4329, 4377, 4457, 4492, 4551, 4637, 4707, 4766, 4815, 4906, 4950,
+      5029, 5114, 5123, 5189, 5293, 5322, 5412, 5481, 5506, 5609, 5668, 5737, 5779, 5876, 5897,
+      5989, 6040, 6136, 6181, 6225, 6304, 6384, 6420, 6506, 6529, 6638, 6661, 6778, 6805, 6894,
+      6958, 7013, 7052, 7160, 7194, 7286, 7322, 7374, 7431, 7495, 7559, 7637, 7699, 7749, 7870,
+      7903, 7977, 8004, 8079, 8165, 8244, 8281, 8381, 8409, 8478, 8568, 8628, 8702, 8708, 8796,
+      8885, 8952, 8991, 9078, 9115, 9215, 9240, 9284, 9348, 9440, 9504, 9567, 9626, 9693, 9781,
+      9825, 9874, 9961, 9990, 10088, 10126, 10227, 10245, 10367, 10417, 10443, 10551, 10586, 10645,
+      10731, 10789, 10876, 10920, 10997, 11035, 11106, 11179, 11250, 11327, 11337, 11427, 11480,
+      11525, 11634, 11664, 11746, 11783, 11861, 11963, 12028, 12083, 12145, 12187, 12224, 12315,
+      12372, 12417, 12512, 12558, 12658, 12720, 12764,
+    ]
+    options = "--misses absent.txt --hash shift-6 --probing linear --slots 256"
+    result = run_command(options, input: file_of(keys))
+    expect result.exit_code == 1
+    expect result.stdout == """
+      Keys:   200 distinct (0 repeats ignored), from 30 to 12764
+      Misses: 2 from your file (0 repeats and 0 stored keys ignored)
+      Limit:  a mean of 3.00 probes for hits and 3.00 for misses
+
+      PROBES for each lookup: the mean for hits, the mean for misses, and the worst one
+      Means are rounded up. * meets the limit. Cost is the hash's arithmetic, in rough cycles.
+
+      256 slots, 78% full
+      hash     cost   linear hit    miss  worst
+      shift-6     2         1.00  101.00    201
+
+      INPUT BITS with 256 slots, found by flipping each bit of 200 keys
+      # moved at least half of them to another slot, ~ moved fewer, and . moved none.
+      x varies among your keys. Keys that differ only in weak bits (~ and .) tend to collide.
+
+      bit        63            48 47            32 31            16 15             0
+      your keys  0000000000000000 0000000000000000 0000000000000000 00xxxxxxxxxxxxxx  weak, yet varying
+      shift-6    ................ ................ ................ ..########......  0-5
+
+      WORST CLUSTERS in the table nearest the limit: shift-6, linear probing, 256 slots, 78% full
+        The keys have 200 home slots, where a random hash would give about 139.
+        1. Slots 0 to 199 (200 in a row) cost 0 extra probes in hits, and 200 in misses.
+           It's home to 200 keys: 30, 102, 141, ...
+           It's too full to be chance: a random hash would put about 156 keys there.
+
+      NONE PASSES: no combination meets the limit on these keys (1 tried).
+        Raise the limit, or try a larger table with --slots.
+        The nearest, which still breaks it, is shift-6, linear probing, 256 slots, 78% full.
+        Hits:   200 probes in 200 lookups, mean 1.00, worst 1
+        Misses: 202 probes in 2 lookups, mean 101.00, worst 201
+
+      """
+  })
+}
+
+test "--save memory takes the smallest table that meets every part of the limit" with scenarios {
+  with_tool(() => {
+    scenarios.write_file("absent.txt", seq(1002, 2, 1028))
+    keys = [
+      1001, 1004, 1008, 1013, 1016, 1020, 1025, 1028, 1032, 1037, 1040, 1044, 1049, 1052, 1056,
+      1061, 1064, 1068, 1073, 1076, 1080, 1085, 1088, 1092,
+    ]
+    options = "--misses absent.txt --hash low-bits --hash multiply-top --hash murmur"
+      + " --save memory --limit 1.5 --miss-limit 4 --worst 5"
+    expect linear_rows(options, file_of(keys)) == """
+      low-bits,linear,32,1,24,40,3,9,22,4,fails
+      multiply-top,linear,32,4,24,31,3,9,16,4,recommended
+      murmur,linear,32,13,24,34,4,9,36,14,fails
+      low-bits,linear,64,1,24,27,2,9,13,3,passes
+      multiply-top,linear,64,4,24,26,2,9,10,2,passes
+      murmur,linear,64,13,24,26,2,9,12,3,passes
+      low-bits,linear,128,1,24,24,1,9,9,1,passes
+      multiply-top,linear,128,4,24,24,1,9,9,1,passes
+      murmur,linear,128,13,24,25,2,9,12,3,passes
+      """
+  })
+}
+
+test "a report shortens long texts, and escapes awkward ones" with scenarios {
+  with_tool(() => {
+    scenarios.write_file("absent.txt", "4\n0\n")
+    folder = "/srv/app/" + "deep/".repeat(20)
+    input = "{folder}a.css\n{folder}b.css\n/srv/app/\"q\"\t\\\n/srv/app/\u{1b}[m\n6\n"
+    shortened = `"/srv/app/deep/deep/deep/deep/deep/deep/d"..."deep/deep/deep/deep/deep/deep/deep/`
+    examples = [
+      shortened + `a.css" (114 bytes)`,
+      shortened + `b.css" (114 bytes)`,
+      `"/srv/app/\"q\"\t\\"`,
+      "...",
+    ].join(", ")
+    options = "--misses absent.txt --hash first-8+low-bits --probing quadratic --slots 16 --limit 4"
+    result = run_command("--text {options}", input: input)
+    expect result.exit_code == 0
+    expect result.stdout == """
+      Keys:   5 distinct (0 repeats ignored), text with lengths from 1 to 114
+      Misses: 2 from your file (0 repeats and 0 stored keys ignored)
+      Limit:  a mean of 4.00 probes for hits and 4.00 for misses
+
+      PROBES for each lookup: the mean for hits, the mean for misses, and the worst one
+      Means are rounded up. * meets the limit. Cost is the hash's arithmetic, in rough cycles.
+
+      16 slots, 31% full
+      hash              cost   quadratic hit  miss  worst
+      first-8+low-bits     2            2.20  1.50      4*
+
+      FOLDS of your 5 keys: how many different numbers each one makes
+      Keys with one number collide in every table, whichever hash follows the fold.
+
+      fold     numbers  largest group with one number
+      first-8        2  4 keys: {examples}
+
+      WORST CLUSTERS in the recommended table: first-8+low-bits, quadratic probing, 16 slots, 31% full
+        The fold gave the 5 keys only 2 numbers, so they can have no more homes than that.
+        The keys have 2 home slots, where a random hash would give about 2.
+        1. Slots 15 to 0 (2 in a row, around the end) cost 6 extra probes in hits, and 1 in misses.
+           It's home to 4 keys, 4 of which share slot 15: {examples}
+           The fold gave 4 of them one number: {examples}
+
+      RECOMMENDED: first-8+low-bits, quadratic probing, 16 slots, 31% full
+        It's the cheapest that meets the limit, which 1 of 1 combinations did.
+        Hits:   11 probes in 5 lookups, mean 2.20, worst 4
+        Misses: 3 probes in 2 lookups, mean 1.50, worst 2
+        In C, for const unsigned char *text and size_t length:
+          uint64_t key = 0;
+          for (size_t i = 0; i < 8 && i < length; i++) key |= (uint64_t)text[i] << (8 * i);
+          uint64_t slot = key & 0xfu;
+          uint64_t step = 1;
+          while (holds_another_key(slot)) slot = (slot + step++) & 0xfu;
+
+      """
+  })
+}
+
+test "a comment that goes on after a CR is refused on its own line" with scenarios {
+  with_tool(() => {
+    expect run_command("", input: "# ids\n1\n2 # second\r3 # third\n")
+      == refusal("standard input, line 3: a line has to end in LF or CR LF, and not in CR alone")
+  })
+}
+
+test "every size needs a spare slot, and repeats take none" with scenarios {
+  with_tool(() => {
+    expect run_command("--slots 16 --slots 4", input: "1\n2\n3\n4\n4\n")
+      == refusal("--slots 4 is too small: 4 keys need a slot each and one to spare")
+  })
+}
+
+test "with --ignore-case, misses that are all other spellings of keys are refused" with scenarios {
+  with_tool(() => {
+    scenarios.write_file("absent.txt", "HOST\naccept\n")
+    expect run_command("--text --ignore-case --misses absent.txt", input: "Host\nAccept\n")
+      == refusal("every key in absent.txt is in the table, so none can miss")
+  })
+}
