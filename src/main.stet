@@ -1,6 +1,7 @@
 // fitting-room [KEYS]
 //
-// Reads the command line and the keys, and prints the report. No other module does input or output.
+// Reads the command line, prints the answer and chooses the exit code. The only other module that
+// does input or output is reading.stet.
 import cli
 import cores
 import io
@@ -11,16 +12,16 @@ import ./folded { Folded }
 import ./folds { Folding, HashName }
 import ./hashes { Hash, SlotBits }
 import ./keys { Keys, Notation, Style }
-import ./lines { Joiner, Piece }
 import ./misses { Misses, Source }
 import ./model
 import ./odd_keys { OddKeys }
 import ./packed { KeyList }
 import ./patterns { Pattern }
+import ./reading { BadInput, Files, InputFile }
 import ./report
 import ./tables { Probing }
 import ./text_explanation
-import ./texts { Misreading, TextMisses, Texts }
+import ./texts { TextMisses, Texts }
 import ./trials { Trial }
 import ./verdicts { Limit, Mean, Saving, Worst, is_cheaper, is_within }
 
@@ -61,17 +62,11 @@ Options is cli.Cli {
   slots as "--slots N"
 }
 
-// Input that can't be used, with the message for the user.
-type BadInput { message: Text }
-
-fn no_keys(name: Str) -> BadInput { BadInput { message: "{name} has no keys" } }
-
-fn no_misses(name: Str) -> BadInput {
-  BadInput { message: "every key in {name} is in the table, so none can miss" }
-}
-
-fn Options.input_name(self) -> Text {
-  if @file?.file() is some(file) { "{file.text()}" } else { "standard input" }
+fn Options.files(self) -> Files {
+  Files {
+    keys: if @file?.file() is some(file) { InputFile.named(file) } else { InputFile.standard() },
+    misses: @misses.map(file => InputFile.named(file)),
+  }
 }
 
 fn Options.notation(self) -> Notation {
@@ -82,95 +77,28 @@ fn Options.full_limit(self) -> Limit {
   Limit { hit_mean: @limit, miss_mean: @miss_limit else @limit, worst: @worst }
 }
 
-const piece_bytes = 1 << 19
-
-fn read_keys(path: Path?, name: Str, notation: Notation) -> (Keys, Style) {
-  (given, style) = read_pieces(path, notation).finish() catch e {
-    fail match e {
-      lines.BadLine(bad) => BadInput { message: "{name}, line {bad.number}: {bad.problem.message}" }
-      io.Error(error) => BadInput { message: "{error}" }
-    }
-  }
-
-  if given.count() == 0 { fail no_keys(name) }
-  (Keys.of(given), style)
-}
-
-// The pieces are parsed on all cores. Those of a long file are read there too. The path is opened
-// only once, since it may name another file by the next time.
-fn read_pieces(path: Path?, notation: Notation) -> Joiner {
-  named = path else return read_stream(io.stdin(), notation)
-  file = io.open(named)
-  input = file.reader()
-  if input.size() is some(size) and size > piece_bytes {
-    return read_long_file(file, size, notation)
-  }
-
-  read_stream(input, notation)
-}
-
-fn read_stream(take input: io.Reader, notation: Notation) -> Joiner {
-  (joiner, _) = cores.fold_stream(
-    input,
-    next_piece,
-    :in_order,
-    Joiner(notation),
-    bytes => Piece.of(bytes, notation),
-    (edit joiner, take piece) => joiner.add(piece),
-  )
-
-  joiner
-}
-
-fn next_piece(edit input: io.Reader) -> List<u8>? {
-  var bytes = try input.next()
-  while bytes.size < piece_bytes and input.next() is some(more) { bytes.extend(more) }
-  bytes
-}
-
-fn read_long_file(file: io.File, size: Size, notation: Notation) -> Joiner {
-  cores.fold(
-    List.filled_by(size.ceil_div(piece_bytes), index => index * piece_bytes),
-    :in_order,
-    Joiner(notation),
-    at => {
-      // If the file has become shorter, someone is writing it.
-      bytes = file.read_exact(at, min(piece_bytes, size - at)) else fail file.error(:busy)
-      Piece.of(bytes, notation)
-    },
-    (edit joiner, take piece) => joiner.add(piece),
-  )
-}
-
 fn choose_misses(options: Options, stored: Keys, regular: KeyList, pattern: Pattern) -> Misses {
   claim if succeeds { model.are_absent(result.list.keys, stored.list.keys) }
   claim if succeeds { result.list.count() > 0 }
 
-  file = options.misses else return misses.made_up(stored, regular, pattern)
-  (wanted, _) = read_keys(file.path(), file.text(), options.notation())
+  file = options.files().misses else return misses.made_up(stored, regular, pattern)
+  (wanted, _) = file.read_integers(options.notation())
   absent = misses.given(stored, wanted)
-  if absent.list.count() == 0 { fail no_misses(file.text()) }
+  if absent.list.count() == 0 { fail file.no_misses() }
   absent
 }
 
-fn read_texts(path: Path?, name: Str, ignore_case: Bool, edit warnings: List<Text>) -> Texts {
-  file = io.reader_or_stdin(path).read_all() catch e { fail BadInput { message: "{e}" } }
-  if Misreading.of(file) is some(found) { warnings.push("{name} {found.message}") }
-  given = Texts.of(texts.lines_in(file), ignore_case)
-  if given.distinct.is_empty() { fail no_keys(name) }
-  given
-}
+// Returns the misses, and any warning about their file.
+fn choose_text_misses(file: InputFile?, stored: Texts) -> (TextMisses, Text?) {
+  claim if succeeds { model.are_absent(result.0.list, stored.distinct.keys()) }
+  claim if succeeds { texts.are_normalized(result.0.list, stored.ignore_case) }
+  claim if succeeds { result.0.list.size > 0 }
 
-fn choose_text_misses(options: Options, stored: Texts, edit warnings: List<Text>) -> TextMisses {
-  claim if succeeds { model.are_absent(result.list, stored.distinct.keys()) }
-  claim if succeeds { texts.are_normalized(result.list, stored.ignore_case) }
-  claim if succeeds { result.list.size > 0 }
-
-  file = options.misses else return texts.made_up_misses(stored)
-  wanted = read_texts(file.path(), file.text(), stored.ignore_case, edit warnings)
+  given = file else return (texts.made_up_misses(stored), none)
+  (wanted, warning) = given.read_texts(stored.ignore_case)
   absent = texts.given_misses(stored, wanted)
-  if absent.list.is_empty() { fail no_misses(file.text()) }
-  absent
+  if absent.list.is_empty() { fail given.no_misses() }
+  (absent, warning)
 }
 
 fn choose_sizes(wanted: [Slots], key_count: Size) -> List<SlotBits> {
@@ -209,7 +137,7 @@ type IntegerInput {
   claim model.are_absent(@absent.list.keys, @stored.list.keys)
 
 fn try_integers(options: Options) -> (Input, List<Trial>) {
-  (stored, style) = read_keys(options.file?.path(), options.input_name(), options.notation())
+  (stored, style) = options.files().keys.read_integers(options.notation())
   pattern = Pattern.of(stored.list)
   odd = odd_keys.find(stored.list)
 
@@ -235,10 +163,10 @@ fn try_integers(options: Options) -> (Input, List<Trial>) {
 type TextInput { stored: Texts, absent: TextMisses, each_fold: List<Folded>, warnings: List<Text> }
 
 fn try_texts(options: Options) -> (Input, List<Trial>) {
-  var warnings = List<Text>()
-  stored =
-    read_texts(options.file?.path(), options.input_name(), options.ignore_case, edit warnings)
-  absent = choose_text_misses(options, stored, edit warnings)
+  files = options.files()
+  (stored, about_keys) = files.keys.read_texts(options.ignore_case)
+  (absent, about_misses) = choose_text_misses(files.misses, stored)
+  warnings = [about_keys, about_misses].filter_map(warning => warning)
   sizes = choose_sizes(options.slots, stored.distinct.size)
   family = chosen_or_all(options.hash, folds.family())
   mean_length = stored.lengths().mean

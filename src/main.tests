@@ -4,6 +4,7 @@ import system { FakeDisk, FakeStdin }
 import server/scenarios { CommandResult, run_command }
 import ./packed { KeyList }
 import ./plain { Dump, plain_regular }
+import ./reading { piece_bytes }
 
 fn with_tool(scene: fn()) {
   files = [("keys", "16\n0x10\n\n32\r\n48"), ("absent", "0x40\n1\n0x10\n1\n")]
