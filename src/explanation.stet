@@ -2,11 +2,9 @@
 import unicode
 import ./causes { Background, Cause }
 import ./clusters { Cluster, Survey }
-import ./hashes { Hash, SlotBits }
+import ./hashes { SlotBits }
 import ./influence { Influence }
-import ./keys { Style }
-import ./model
-import ./packed { KeyList }
+import ./integer_input { IntegerInput }
 import ./patterns { Pattern }
 import ./report
 import ./residents { Residents }
@@ -16,16 +14,16 @@ import ./trials { Trial }
 const enough_to_judge = 16
 
 // Draws a row of 64 bits for the keys, and one for each hash.
-pub fn input_bits(family: [Hash], bits: SlotBits, keys: KeyList, pattern: Pattern) -> Text {
-  sample = influence.sample(keys)
+pub fn input_bits(input: IntegerInput, bits: SlotBits) -> Text {
+  sample = influence.sample(input.stored.list)
   ruler = [63, 47, 31, 15].map(high => "{high}" + "{high - 15}".pad_start(14)).join(" ")
   var rows: List<List<Text>> = [
     ["bit", ruler],
-    ["your keys", strip(bit => key_symbol(pattern, bit)), "weak, yet varying"],
+    ["your keys", strip(bit => key_symbol(input.pattern, bit)), "weak, yet varying"],
   ]
-  for hash in family {
+  for hash in input.family {
     effect = Influence.of(hash, bits, sample)
-    wasted = bit_ranges(effect.weak & pattern.varying_bits)
+    wasted = bit_ranges(effect.weak & input.pattern.varying_bits)
     rows.push(["{hash}", strip(bit => effect_symbol(effect, bit)), wasted])
   }
 
@@ -58,18 +56,10 @@ fn effect_symbol(effect: Influence, bit: u64) -> Char {
 }
 
 // `role` says why this table is shown, as in "the slowest table".
-pub fn worst_clusters(
-  role: Str,
-  trial: Trial,
-  keys: KeyList,
-  misses: KeyList,
-  pattern: Pattern,
-  style: Style,
-) -> Text {
-  proved require model.can_be_measured(keys, misses)
-
+pub fn worst_clusters(role: Str, trial: Trial, input: IntegerInput) -> Text {
+  keys = input.stored.list
   (hash, bits) = (trial.combination.hash, trial.combination.bits)
-  survey = clusters.survey(trial.combination, keys, misses)
+  survey = clusters.survey(trial.combination, keys, input.absent.list)
   weak_bits = Influence.of(hash, bits, influence.sample(keys)).weak
   background = Background {
     key_count: keys.count(),
@@ -78,8 +68,8 @@ pub fn worst_clusters(
     weak_bits,
   }
 
-  clusters_section(role, trial, spread(survey, bits, pattern), survey.worst, cluster => {
-    home = home_line(cluster.residents, shown => shown.map(key => style.key_text(key)))
+  clusters_section(role, trial, spread(survey, bits, input.pattern), survey.worst, cluster => {
+    home = home_line(cluster.residents, shown => shown.map(key => input.style.key_text(key)))
     [home] + cause_lines(causes.find(cluster, background))
   })
 }

@@ -1,4 +1,7 @@
 import random
+import ./hashes { Hash }
+import ./integer_input { input_of }
+import ./packed { KeyList }
 import ./plain { plain_home }
 import ./tables { Combination, Probing }
 
@@ -11,13 +14,12 @@ test "bits are named in ranges" {
 
 test "the picture lines up the keys' bits with those that each hash uses" {
   keys = List.filled_by(64, index => u64(0x1_0000 + 16 * index))
-  expect input_bits([:low_bits, :shift(4)], 7, KeyList.of(keys), Pattern.of(KeyList.of(keys)))
-    .contains("""
-      bit        63            48 47            32 31            16 15             0
-      your keys  0000000000000000 0000000000000000 0000000000000001 000000xxxxxx0000  weak, yet varying
-      low-bits   ................ ................ ................ .........#######  7-9
-      shift-4    ................ ................ ................ .....#######....  none
-      """)
+  expect input_bits(input_of(keys, [0], [:low_bits, :shift(4)]), 7).contains("""
+    bit        63            48 47            32 31            16 15             0
+    your keys  0000000000000000 0000000000000000 0000000000000001 000000xxxxxx0000  weak, yet varying
+    low-bits   ................ ................ ................ .........#######  7-9
+    shift-4    ................ ................ ................ .....#######....  none
+    """)
 }
 
 fn clusters_text(hash: Hash, keys: [u64], misses: [u64]) -> Text {
@@ -26,14 +28,7 @@ fn clusters_text(hash: Hash, keys: [u64], misses: [u64]) -> Text {
 
 fn text_for(combination: Combination, keys: [u64], misses: [u64]) -> Text {
   trial = trials.run_all([combination], KeyList.of(keys), KeyList.of(misses))[0]
-  worst_clusters(
-    "this table",
-    trial,
-    KeyList.of(keys),
-    KeyList.of(misses),
-    Pattern.of(KeyList.of(keys)),
-    Style {},
-  )
+  worst_clusters("this table", trial, input_of(keys, misses, [combination.hash]))
 }
 
 // Slots 0 and 64 get 8 keys each, which take 0 + 1 + … + 7 extra probes.

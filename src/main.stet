@@ -3,25 +3,21 @@
 // Reads the command line, prints the answer and chooses the exit code. The only other module that
 // does input or output is reading.stet.
 import cli
-import cores
 import io
 import parallel
 import system
+import ./choices { Choices, Slots }
 import ./explanation
-import ./folded { Folded }
-import ./folds { Folding, HashName }
-import ./hashes { Hash, SlotBits }
-import ./keys { Keys, Notation, Style }
-import ./misses { Misses, Source }
-import ./model
-import ./odd_keys { OddKeys }
-import ./packed { KeyList }
-import ./patterns { Pattern }
-import ./reading { BadInput, Files, InputFile }
+import ./folds { HashName }
+import ./hashes { SlotBits }
+import ./integer_input { IntegerInput }
+import ./keys { Notation }
+import ./misses { Source }
+import ./reading { Files, InputFile }
 import ./report
 import ./tables { Probing }
 import ./text_explanation
-import ./texts { TextMisses, Texts }
+import ./text_input { TextInput }
 import ./trials { Trial }
 import ./verdicts { Limit, Mean, Saving, Worst, is_cheaper, is_within }
 
@@ -48,9 +44,6 @@ data Options {
     "with --text, --hash needs a fold before the hash, as in fx+multiply-top",
     text or hash.all(name => name.fold is none), "--hash only takes a fold with --text"
 
-type Slots = Int
-  where 2 <= it <= 1 << 32 and it.is_power_of_two(), "has to be a power of two from 2 to 4294967296"
-
 Options is cli.Cli {
   file as "KEYS",
   limit as "--limit MEAN",
@@ -73,113 +66,13 @@ fn Options.notation(self) -> Notation {
   if @hex { :hex } else { :decimal }
 }
 
+fn Options.choices(self) -> Choices { Choices { hashes: @hash, orders: @probing, slots: @slots } }
+
 fn Options.full_limit(self) -> Limit {
   Limit { hit_mean: @limit, miss_mean: @miss_limit else @limit, worst: @worst }
 }
 
-fn choose_misses(options: Options, stored: Keys, regular: KeyList, pattern: Pattern) -> Misses {
-  claim if succeeds { model.are_absent(result.list.keys, stored.list.keys) }
-  claim if succeeds { result.list.count() > 0 }
-
-  file = options.files().misses else return misses.made_up(stored, regular, pattern)
-  (wanted, _) = file.read_integers(options.notation())
-  absent = misses.given(stored, wanted)
-  if absent.list.count() == 0 { fail file.no_misses() }
-  absent
-}
-
-// Returns the misses, and any warning about their file.
-fn choose_text_misses(file: InputFile?, stored: Texts) -> (TextMisses, Text?) {
-  claim if succeeds { model.are_absent(result.0.list, stored.distinct.keys()) }
-  claim if succeeds { texts.are_normalized(result.0.list, stored.ignore_case) }
-  claim if succeeds { result.0.list.size > 0 }
-
-  given = file else return (texts.made_up_misses(stored), none)
-  (wanted, warning) = given.read_texts(stored.ignore_case)
-  absent = texts.given_misses(stored, wanted)
-  if absent.list.is_empty() { fail given.no_misses() }
-  (absent, warning)
-}
-
-fn choose_sizes(wanted: [Slots], key_count: Size) -> List<SlotBits> {
-  if wanted.min() is some(slots) and slots <= key_count {
-    fail BadInput {
-      message: "--slots {slots} is too small: {key_count} keys need a slot each and one to spare",
-    }
-  }
-
-  if not wanted.is_empty() {
-    return Set.of(wanted).into_list().sorted().map(slots => SlotBits(slots.trailing_zeros()))
-  }
-
-  sizes = trials.usual_sizes(key_count)
-  if sizes.is_empty() {
-    fail BadInput { message: "there are too many keys for 2^32 slots" }
-  }
-
-  sizes
-}
-
-fn chosen_or_all<T: Key + Copy>(chosen: [T], all: [T]) -> List<T> {
-  Set.of(if chosen.is_empty() { all } else { chosen }).into_list()
-}
-
 type Input = integers(IntegerInput) | texts(TextInput)
-
-type IntegerInput {
-  stored: Keys,
-  pattern: Pattern,
-  style: Style,
-  odd: OddKeys?,
-  absent: Misses,
-  family: List<Hash>,
-}
-  claim model.are_absent(@absent.list.keys, @stored.list.keys)
-
-fn try_integers(options: Options) -> (Input, List<Trial>) {
-  (stored, style) = options.files().keys.read_integers(options.notation())
-  pattern = Pattern.of(stored.list)
-  odd = odd_keys.find(stored.list)
-
-  // Only the misses and the shift leave out the odd keys, and only then are the others copied.
-  (absent, alignment) = if odd is some(found) {
-    regular = odd_keys.leave_out(stored.list, found)
-    regular_pattern = Pattern.of(regular)
-    (choose_misses(options, stored, regular, regular_pattern), regular_pattern.alignment())
-  } else {
-    (choose_misses(options, stored, stored.list, pattern), pattern.alignment())
-  }
-
-  family = chosen_or_all(options.hash.map(name => name.hash), hashes.family(alignment))
-  combinations = trials.combinations(
-    choose_sizes(options.slots, stored.list.count()),
-    family,
-    chosen_or_all(options.probing, Probing.all),
-  )
-  all = trials.run_all(combinations, stored.list, absent.list, cores.count())
-  (:integers(IntegerInput { stored, pattern, style, odd, absent, family }), all)
-}
-
-type TextInput { stored: Texts, absent: TextMisses, each_fold: List<Folded>, warnings: List<Text> }
-
-fn try_texts(options: Options) -> (Input, List<Trial>) {
-  files = options.files()
-  (stored, about_keys) = files.keys.read_texts(options.ignore_case)
-  (absent, about_misses) = choose_text_misses(files.misses, stored)
-  warnings = [about_keys, about_misses].filter_map(warning => warning)
-  sizes = choose_sizes(options.slots, stored.distinct.size)
-  family = chosen_or_all(options.hash, folds.family())
-  mean_length = stored.lengths().mean
-  var each_fold = List<Folded>()
-  for fold in Set.of(family.filter_map(name => name.fold)) {
-    folding = Folding { fold, mean_length, ignore_case: stored.ignore_case }
-    each_fold.push(Folded.of(folding, stored, absent.list))
-  }
-
-  orders = chosen_or_all(options.probing, Probing.all)
-  all = folded.run_all(each_fold, sizes, family, orders, cores.count())
-  (:texts(TextInput { stored, absent, each_fold, warnings }), all)
-}
 
 // What was tried, and what came of it.
 type Fitting { input: Input, all: List<Trial>, limit: Limit, chosen: Trial? }
@@ -204,7 +97,14 @@ fn fit(options: Options) -> Fitting {
     }
   }
 
-  (input, all) = if options.text { try_texts(options) } else { try_integers(options) }
+  (input, all) = if options.text {
+    (read, tried) = text_input.try_all(options.files(), options.ignore_case, options.choices())
+    (Input.texts(read), tried)
+  } else {
+    (read, tried) = integer_input.try_all(options.files(), options.notation(), options.choices())
+    (Input.integers(read), tried)
+  }
+
   limit = options.full_limit()
   chosen = verdicts.recommend(all, limit, options.save)
   Fitting { input, all, limit, chosen }
@@ -248,29 +148,23 @@ fn Input.source_of_misses(self) -> Source {
 
 fn Input.heading(self, limit: Limit) -> Text {
   match self {
-    :integers(input) =>
-      report.inputs(input.stored, input.pattern, input.style, input.odd, input.absent, limit)
-    :texts(input) => report.text_inputs(input.stored, input.absent, limit)
+    :integers(input) => report.integer_inputs(input, limit)
+    :texts(input) => report.text_inputs(input, limit)
   }
 }
 
 fn Input.overview(self, bits: SlotBits) -> Text {
   match self {
-    :integers(input) => explanation.input_bits(input.family, bits, input.stored.list, input.pattern)
+    :integers(input) => explanation.input_bits(input, bits)
     :texts(input) => text_explanation.folds_section(input.each_fold, input.stored)
   }
 }
 
 fn Input.worst_clusters(self, role: Str, trial: Trial) -> Text {
   match self {
-    :integers(input) => explanation.worst_clusters(
-      role, trial, input.stored.list, input.absent.list, input.pattern, input.style,
-    )
-    :texts(input) => {
-      numbers = input.each_fold.first_where(other => other.folding == trial.combination.folding)
-        else panic("each trial is of one of the folds")
-      text_explanation.worst_clusters(role, trial, numbers, input.stored)
-    }
+    :integers(input) => explanation.worst_clusters(role, trial, input)
+    :texts(input) =>
+      text_explanation.worst_clusters(role, trial, input.numbers_for(trial), input.stored)
   }
 }
 

@@ -1,9 +1,7 @@
 // These tests run the real main on a simulated machine.
 import sim
-import system { FakeDisk, FakeStdin }
 import server/scenarios { CommandResult, run_command }
-import ./packed { KeyList }
-import ./plain { Dump, plain_regular }
+import ./hashes { Hash }
 import ./reading { piece_bytes }
 
 fn with_tool(scene: fn()) {
@@ -319,36 +317,6 @@ test "with --misses, an odd key neither changes the shift nor misses" with scena
       murmur,linear,256,13,121,185,8,5,15,7,passes
       """
   })
-}
-
-test "the shift and the misses are those without the odd keys, and the table has every key" (
-  dump: Dump,
-) with Stdin = FakeStdin(""), Fs, Disk, FileInfo, FileControl = FakeDisk.new() {
-  all = dump.keys()
-  for key in all { Stdin.input.extend("{key}\n") }
-  fitting = fit(Options {
-    file: none,
-    miss_limit: none,
-    worst: none,
-    hex: false,
-    text: false,
-    ignore_case: false,
-    misses: none,
-    hash: [],
-    probing: [:linear],
-    slots: [1024],
-    csv: false,
-  })
-
-  :integers(input) = fitting.input else panic("there's no --text")
-  expect input.stored.list.unpacked() == all
-  expect fitting.all.all(trial => trial.hits.lookups == all.size)
-
-  regular = Keys.of(KeyList.of(plain_regular(all)))
-  (pattern, stored) = (Pattern.of(regular.list), Set.of(all))
-  expect input.family == hashes.family(pattern.alignment())
-  drawn = misses.made_up(regular, regular.list, pattern).list.unpacked()
-  expect input.absent.list.unpacked() == drawn.filter(key => not stored.has(key))
 }
 
 test "the report counts the odd keys, if there are any" with scenarios {

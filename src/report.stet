@@ -1,38 +1,33 @@
 // The report, in words and columns.
 import unicode
-import ./keys { Keys, Style }
-import ./misses { Misses, Source }
+import ./integer_input { IntegerInput }
+import ./misses { Source }
 import ./odd_keys { OddKeys }
-import ./patterns { Pattern }
 import ./recipes
-import ./texts { TextMisses, Texts }
+import ./text_input { TextInput }
 import ./trials { Probes, Trial }
 import ./verdicts { Limit }
 
-pub fn inputs(
-  stored: Keys,
-  pattern: Pattern,
-  style: Style,
-  odd: OddKeys?,
-  absent: Misses,
-  limit: Limit,
-) -> Text {
-  odd_line = if odd is some(found) { "Odd:    {odd_text(found)}\n" } else { "" }
+pub fn integer_inputs(input: IntegerInput, limit: Limit) -> Text {
+  stored = input.stored
+  range = input.pattern.describe(stored.list, input.style)
+  odd_line = if input.odd is some(found) { "Odd:    {odd_text(found)}\n" } else { "" }
   """
-    Keys:   {count_text(stored.list.count(), stored.repeats)}, {pattern.describe(stored.list, style)}
-    {odd_line}Misses: {misses_text(absent.list.count(), absent.source)}
+    Keys:   {count_text(stored.list.count(), stored.repeats)}, {range}
+    {odd_line}Misses: {misses_text(input.absent.list.count(), input.absent.source)}
     Limit:  {limit_text(limit)}
 
     """
 }
 
-pub fn text_inputs(stored: Texts, absent: TextMisses, limit: Limit) -> Text {
+pub fn text_inputs(input: TextInput, limit: Limit) -> Text {
+  stored = input.stored
   lengths = stored.lengths()
   range = "from {lengths.shortest.with_commas()} to {lengths.longest.with_commas()}"
   ignoring = if stored.ignore_case { ", ignoring case" } else { "" }
   """
     Keys:   {count_text(stored.distinct.size, stored.repeats)}, text with lengths {range}{ignoring}
-    Misses: {misses_text(absent.list.size, absent.source)}
+    Misses: {misses_text(input.absent.list.size, input.absent.source)}
     Limit:  {limit_text(limit)}
 
     """
