@@ -4,20 +4,15 @@
 // does input or output is reading.stet.
 import cli
 import io
-import parallel
 import system
 import ./choices { Choices, Slots }
-import ./explanation
+import ./fittings { Fitting, Input }
 import ./folds { HashName }
-import ./hashes { SlotBits }
-import ./integer_input { IntegerInput }
+import ./integer_input
 import ./keys { Notation }
-import ./misses { Source }
 import ./reading { Files, InputFile }
-import ./report
 import ./tables { Probing }
-import ./text_explanation
-import ./text_input { TextInput }
+import ./text_input
 import ./trials { Trial }
 import ./verdicts { Limit, Mean, Saving, Worst, is_cheaper, is_within }
 
@@ -72,100 +67,48 @@ fn Options.full_limit(self) -> Limit {
   Limit { hit_mean: @limit, miss_mean: @miss_limit else @limit, worst: @worst }
 }
 
-type Input = integers(IntegerInput) | texts(TextInput)
-
-// What was tried, and what came of it.
-type Fitting { input: Input, all: List<Trial>, limit: Limit, chosen: Trial? }
-
-fn fit(options: Options) -> Fitting {
+fn fit(take all: List<Trial>, options: Options) -> Fitting {
   // The verdict is for the limit on the command line, and covers every trial in the report.
-  claim if succeeds {
-    result.limit.hit_mean == options.limit
-      and result.limit.miss_mean == (options.miss_limit else options.limit)
-      and result.limit.worst == options.worst
-  }
+  claim result.all == old all
+  claim result.limit.hit_mean == options.limit
+    and result.limit.miss_mean == (options.miss_limit else options.limit)
+    and result.limit.worst == options.worst
 
-  claim if succeeds and result.chosen is some(chosen) {
+  claim if result.chosen is some(chosen) {
     result.all.has(chosen) and is_within(chosen, result.limit)
   }
 
-  claim if succeeds {
-    every other in result.all {
-      if is_within(other, result.limit) {
-        result.chosen is some(chosen) and not is_cheaper(other, chosen, options.save)
-      }
+  claim every other in result.all {
+    if is_within(other, result.limit) {
+      result.chosen is some(chosen) and not is_cheaper(other, chosen, options.save)
     }
-  }
-
-  (input, all) = if options.text {
-    (read, tried) = text_input.try_all(options.files(), options.ignore_case, options.choices())
-    (Input.texts(read), tried)
-  } else {
-    (read, tried) = integer_input.try_all(options.files(), options.notation(), options.choices())
-    (Input.integers(read), tried)
   }
 
   limit = options.full_limit()
   chosen = verdicts.recommend(all, limit, options.save)
-  Fitting { input, all, limit, chosen }
+  Fitting { all, limit, saving: options.save, chosen }
 }
 
-// The verdict comes last, where it's left on the screen.
-fn Fitting.full_report(self, saving: Saving) -> Text {
-  best = @chosen else verdicts.nearest(@all, @limit)
-  slowest = @all.max_by(trial => trial.sum_of_means()) else panic("something is always tried")
-  var shown = List<(Str, Trial)>()
-  failure = verdicts.cheapest_failure(@all, @limit, saving)
-  if failure is some(trial) and trial != best {
-    shown.push(("the cheapest table that failed", trial))
-  }
-
-  if slowest != best and failure != slowest { shown.push(("the slowest table", slowest)) }
-  shown.push(
-    (if @chosen is none { "the table nearest the limit" } else { "the recommended table" }, best)
-  )
-
-  (clusters, overview) = parallel.both_complete(
-    () => parallel.map(shown, ((role, trial)) => @input.worst_clusters(role, trial)).join(""),
-    () => @input.overview(best.combination.bits),
-  )
-
-  verdict = if @chosen is none {
-    report.none_passes(best, @all)
+// Returns the exit code, or fails with bad input before anything is printed.
+fn run(options: Options) -> u8 {
+  if options.text {
+    (input, all) = text_input.try_all(options.files(), options.ignore_case, options.choices())
+    print_answer(input, fit(all, options), options.csv)
   } else {
-    report.recommendation(best, @all, @limit, @input.source_of_misses())
-  }
-
-  @input.heading(@limit) + report.probe_counts(@all, @limit) + overview + clusters + verdict
-}
-
-fn Input.source_of_misses(self) -> Source {
-  match self {
-    :integers(input) => input.absent.source
-    :texts(input) => input.absent.source
+    (input, all) = integer_input.try_all(options.files(), options.notation(), options.choices())
+    print_answer(input, fit(all, options), options.csv)
   }
 }
 
-fn Input.heading(self, limit: Limit) -> Text {
-  match self {
-    :integers(input) => report.integer_inputs(input, limit)
-    :texts(input) => report.text_inputs(input, limit)
+fn print_answer(input: any Input, fitting: Fitting, as_csv: Bool) -> u8 {
+  output = if as_csv { fitting.csv() } else { fitting.full_report(input) }
+  io.write_stdout(output) catch e { return report_lost_output(e) }
+  for warning in input.file_warnings() {
+    Log.line("fitting-room: warning: {system.unquoted_line(warning)}")
   }
-}
 
-fn Input.overview(self, bits: SlotBits) -> Text {
-  match self {
-    :integers(input) => explanation.input_bits(input, bits)
-    :texts(input) => text_explanation.folds_section(input.each_fold, input.stored)
-  }
-}
-
-fn Input.worst_clusters(self, role: Str, trial: Trial) -> Text {
-  match self {
-    :integers(input) => explanation.worst_clusters(role, trial, input)
-    :texts(input) =>
-      text_explanation.worst_clusters(role, trial, input.numbers_for(trial), input.stored)
-  }
+  if fitting.chosen is not none { return 0 }
+  if as_csv { io.report(1, "fitting-room: no combination meets the limit") } else { 1 }
 }
 
 fn report_lost_output(error: io.Error) -> u8 {
@@ -184,23 +127,7 @@ fn main() -> u8 {
     return if e.reason is :help { print_help(e.help) } else { cli.report(e) }
   }
 
-  fitting = fit(options) catch e {
-    return io.report(2, "fitting-room: {system.unquoted_line(e.message)}")
+  run(options) catch e {
+    io.report(2, "fitting-room: {system.unquoted_line(e.message)}")
   }
-
-  output = if options.csv {
-    report.csv(fitting.all, fitting.limit, fitting.chosen)
-  } else {
-    fitting.full_report(options.save)
-  }
-
-  io.write_stdout(output) catch e { return report_lost_output(e) }
-  if fitting.input is :texts(input) {
-    for warning in input.warnings {
-      Log.line("fitting-room: warning: {system.unquoted_line(warning)}")
-    }
-  }
-
-  if fitting.chosen is not none { return 0 }
-  if options.csv { io.report(1, "fitting-room: no combination meets the limit") } else { 1 }
 }
