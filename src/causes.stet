@@ -3,9 +3,6 @@ import ./clusters { Cluster }
 import ./hashes { SlotBits }
 import ./odds
 
-// A random hash gives one slot this many keys less than once in 10^13 slots.
-const beyond_chance = 16
-
 // The last two name no pattern, and are only given if there's none. They just rule out chance.
 pub type Cause =
   | weak_bits(u64)  // The pile's keys differ only in these bits, which are all weak.
@@ -18,7 +15,7 @@ pub type Cause =
 // The table that a cluster is in. Texts that share a number count as one key, as they do to a hash.
 pub data Background { key_count: Size, bits: SlotBits, home_count: Int, weak_bits: u64 }
 
-fn Background.homes_by_chance(self) -> Int { clusters.homes_by_chance(@key_count, @bits) }
+pub fn Background.homes_by_chance(self) -> Int { odds.homes_by_chance(@key_count, @bits) }
 
 // Whether the keys have clearly fewer home slots than a random hash would give them.
 fn Background.is_crowded(self) -> Bool { 10 * @home_count < 9 * @homes_by_chance() }
@@ -31,7 +28,7 @@ pub fn find(cluster: Cluster, background: Background) -> List<Cause> {
   var causes = List<Cause>()
   if cluster.residents.largest_pile is some(pile) {
     differing = pile.varying_bits
-    is_large = pile.count >= beyond_chance
+    is_large = odds.is_pile_too_large(pile.count)
     if differing & ~background.weak_bits == 0 {
       if is_large or background.is_crowded() { causes.push(:weak_bits(differing)) }
     } else if is_large {
@@ -51,15 +48,14 @@ pub fn find(cluster: Cluster, background: Background) -> List<Cause> {
 
 // The hash's part in a pile of texts that make this many different numbers.
 pub fn for_pile_of_texts(numbers: Int) -> Cause? {
-  if numbers >= beyond_chance { :one_home(numbers) } else { none }
+  if odds.is_pile_too_large(numbers) { :one_home(numbers) } else { none }
 }
 
 pub fn against_chance(cluster: Cluster, background: Background) -> Cause? {
   Background { key_count, bits, home_count, .. } = background
   length = cluster.run.length
   if odds.is_too_full(max(cluster.residents.count, length), length, key_count, bits) {
-    by_chance = F64(length) * F64(key_count) / F64(1 << bits)
-    return :too_full(by_chance.round().to_int() else panic("it's under the run's length"))
+    return :too_full(odds.keys_by_chance(length, key_count, bits))
   }
 
   // Double hashing breaks a crowded stretch into short runs, so then only the whole table shows it.

@@ -2,7 +2,6 @@
 // takes the blame for every probe after the first in the lookups that start inside it.
 import parallel
 import ./blame { Blame }
-import ./hashes { SlotBits }
 import ./model
 import ./packed { KeyList, batch_size }
 import ./residents { Residents }
@@ -16,13 +15,6 @@ pub data Survey {
   worst: List<Cluster>,
   home_count: Int,         // How many slots are some key's home.
   varying_slot_bits: Int,  // The bits in which those slots differ.
-}
-
-// How many home slots a random hash would be expected to give the keys.
-pub fn homes_by_chance(key_count: Size, bits: SlotBits) -> Int {
-  slots = F64(1 << bits)
-  expected = slots * (1.0 - (1.0 - 1.0 / slots).pow(F64(key_count)))
-  expected.round().to_int() else panic("it's at most the number of slots")
 }
 
 pub fn survey(combination: Combination, keys: KeyList, misses: KeyList) -> Survey {

@@ -68,10 +68,16 @@ pub fn worst_clusters(role: Str, trial: Trial, input: IntegerInput) -> Text {
     weak_bits,
   }
 
-  clusters_section(role, trial, spread(survey, bits, input.pattern), survey.worst, cluster => {
-    home = home_line(cluster.residents, shown => shown.map(key => input.style.key_text(key)))
-    [home] + cause_lines(causes.find(cluster, background))
-  })
+  clusters_section(
+    role,
+    trial,
+    spread(survey, background, input.pattern),
+    survey.worst,
+    cluster => {
+      home = home_line(cluster.residents, shown => shown.map(key => input.style.key_text(key)))
+      [home] + cause_lines(causes.find(cluster, background))
+    },
+  )
 }
 
 // `overview` is about the whole table, and `details` about a cluster that's home to some keys.
@@ -97,18 +103,17 @@ pub fn clusters_section(
   text
 }
 
-// The keys make this many different numbers.
-pub fn home_count_line(survey: Survey, number_count: Size, bits: SlotBits) -> Text {
-  by_chance = clusters.homes_by_chance(number_count, bits)
-  homes = survey.home_count.with_noun("home slot")
-  "The keys have {homes}, where a random hash would give about {by_chance.with_commas()}."
+pub fn home_count_line(background: Background) -> Text {
+  homes = background.home_count.with_noun("home slot")
+  by_chance = background.homes_by_chance().with_commas()
+  "The keys have {homes}, where a random hash would give about {by_chance}."
 }
 
 // Says how well the keys' homes cover the whole table.
-fn spread(survey: Survey, bits: SlotBits, pattern: Pattern) -> List<Text> {
-  var lines: List<Text> = [home_count_line(survey, pattern.count, bits)]
+fn spread(survey: Survey, background: Background, pattern: Pattern) -> List<Text> {
+  var lines: List<Text> = [home_count_line(background)]
   stuck = survey.varying_slot_bits.trailing_zeros()
-  if pattern.count >= enough_to_judge and 0 < stuck < bits {
+  if pattern.count >= enough_to_judge and 0 < stuck < background.bits {
     aligned = "The keys share their low {pattern.alignment().with_noun("bit")}, and their"
     subject = if pattern.alignment() > 0 { aligned } else { "Their" }
     lines.push("{subject} homes are all a multiple of {1 << stuck} slots apart.")

@@ -1,9 +1,29 @@
-// Whether a random hash would do as badly less than once in 10^13 tries. At about those odds, each
-// estimate is up to a tenth too high. Chances are kept as natural logarithms.
+// What a random hash would do with the keys. An outcome is beyond chance if it would do as badly
+// less than once in 10^13 tries. At about those odds, each estimate is up to a tenth too high.
+// Chances are kept as natural logarithms.
 import math { pi }
 import ./hashes { SlotBits }
 
 const log_beyond_chance = -13.0 * 10.0.ln()
+
+// The same limit as a count: one slot is home to this many keys less than once in 10^13 slots.
+const pile_beyond_chance = 16
+
+// How many home slots a random hash would be expected to give the keys.
+pub fn homes_by_chance(key_count: Size, bits: SlotBits) -> Int {
+  slots = F64(1 << bits)
+  expected = slots * (1.0 - (1.0 - 1.0 / slots).pow(F64(key_count)))
+  expected.round().to_int() else panic("it's at most the number of slots")
+}
+
+// How many of the keys it would be expected to give a home in one stretch of slots.
+pub fn keys_by_chance(length: Int, key_count: Size, bits: SlotBits) -> Int {
+  expected = F64(length) * F64(key_count) / F64(1 << bits)
+  expected.round().to_int() else panic("it's under the stretch's length")
+}
+
+// For a hash that gives this many keys one home.
+pub fn is_pile_too_large(count: Int) -> Bool { count >= pile_beyond_chance }
 
 // For a hash that gives this many of the keys a home in one stretch of slots, or more.
 pub fn is_too_full(count: Int, length: Int, key_count: Size, bits: SlotBits) -> Bool {

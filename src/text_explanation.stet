@@ -54,7 +54,7 @@ pub fn worst_clusters(role: Str, trial: Trial, numbers: Folded, stored: Texts) -
     overview.push("The fold gave the {keys} only {made}, so they can have no more homes than that.")
   }
 
-  overview.push(explanation.home_count_line(survey, number_count, bits))
+  overview.push(explanation.home_count_line(background))
   explanation.clusters_section(role, trial, overview, survey.worst, cluster => {
     here = groups.filter(group => {
       (hash.home(group.number, bits) - cluster.run.start).floor_mod(1 << bits) < cluster.run.length
