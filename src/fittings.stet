@@ -1,7 +1,7 @@
 // Puts the report together from its sections, for either kind of key.
 import parallel
-import ./explanation
 import ./hashes { SlotBits }
+import ./integer_explanation
 import ./integer_input { IntegerInput }
 import ./misses { Source }
 import ./report
@@ -63,10 +63,10 @@ pub trait Input {
 IntegerInput is Input {
   fn heading(self, limit: Limit) -> Text { report.integer_inputs(self, limit) }
 
-  fn overview(self, bits: SlotBits) -> Text { explanation.input_bits(self, bits) }
+  fn overview(self, bits: SlotBits) -> Text { integer_explanation.input_bits(self, bits) }
 
   fn worst_clusters(self, role: Str, trial: Trial) -> Text {
-    explanation.worst_clusters(role, trial, self)
+    integer_explanation.worst_clusters(role, trial, self)
   }
 
   fn source_of_misses(self) -> Source { @absent.source }
