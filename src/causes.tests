@@ -1,5 +1,4 @@
 import random
-import ./hashes { Hash }
 import ./influence { Influence }
 import ./packed { KeyList }
 import ./residents { Residents }
@@ -14,13 +13,8 @@ fn causes_for(
 ) -> List<Cause> {
   found =
     clusters.survey(Combination { hash, probing, bits: 10 }, KeyList.of(keys), KeyList.of(misses))
-  weak_bits = Influence.of(hash, 10, keys).weak
-  find(found.worst[0], Background {
-    key_count: keys.size,
-    bits: 10,
-    home_count: found.home_count,
-    weak_bits,
-  })
+  background = Background { key_count: keys.size, bits: 10, home_count: found.home_count }
+  for_integers(found.worst[0], background, Influence.of(hash, 10, keys).weak)
 }
 
 fn series(step: Int) -> List<u64> { List.filled_by(512, index => u64(index * step)) }
@@ -70,7 +64,7 @@ fn cause_against_chance(
   run = Run { start: 0, length }
   against_chance(
     Cluster { run, extra_hit_probes: 0, extra_miss_probes: 1, residents },
-    Background { key_count, bits, home_count, weak_bits: 0 },
+    Background { key_count, bits, home_count },
   )
 }
 
@@ -122,6 +116,6 @@ test "a cluster may have no keys of its own" {
   run = Run { start: 5, length: 2 }
   nobody = Residents.of(run, combination, KeyList.of([1, 1025]))
   cluster = Cluster { run, extra_hit_probes: 0, extra_miss_probes: 1, residents: nobody }
-  background = Background { key_count: 2, bits: 10, home_count: 1, weak_bits: 0 }
-  expect find(cluster, background).is_empty() and nobody.largest_pile is none
+  background = Background { key_count: 2, bits: 10, home_count: 1 }
+  expect for_integers(cluster, background, weak_bits: 0).is_empty() and nobody.largest_pile is none
 }

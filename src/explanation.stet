@@ -3,15 +3,18 @@ import ./causes { Background, Cause }
 import ./clusters { Cluster }
 import ./report
 import ./residents { Residents }
+import ./sharing { Group }
 import ./trials { Trial }
 
-// `overview` is about the whole table, and `details` about a cluster that's home to some keys.
+// `role` says why this table is shown, as in "the slowest table", and `overview` is about all of
+// it. `show` gives the keys that have some numbers, as the programmer knows them.
 pub fn clusters_section(
   role: Str,
   trial: Trial,
   overview: [Text],
   worst: [Cluster],
-  details: fn(Cluster) -> List<Text>,
+  causes_of: fn(Cluster) -> List<Cause>,
+  show: fn([u64]) -> List<Text>,
 ) -> Text {
   var text = "\nWORST CLUSTERS in {role}: {report.title(trial)}\n"
   for line in overview { text.add("  {line}\n") }
@@ -21,7 +24,8 @@ pub fn clusters_section(
     if cluster.residents.count == 0 {
       text.add("     It's filled by keys that overflowed from elsewhere.\n")
     } else {
-      for line in details(cluster) { text.add("     {line}\n") }
+      text.add("     {home_line(cluster.residents, show)}\n")
+      for line in cause_lines(causes_of(cluster), show) { text.add("     {line}\n") }
     }
   }
 
@@ -47,19 +51,19 @@ fn headline(cluster: Cluster, slots: Int) -> Text {
   "{place} cost {hits} in hits, and {cluster.extra_miss_probes.with_commas()} in misses."
 }
 
-pub fn home_line(all: Residents, show: fn([u64]) -> List<Text>) -> Text {
+fn home_line(all: Residents, show: fn([u64]) -> List<Text>) -> Text {
   home_to = "It's home to {all.count.with_noun("key")}"
   pile = all.largest_pile else return "{home_to}: {examples(show(all.examples), all.count)}"
   sharing = "{pile.count.with_commas()} of which share slot {pile.home}"
   "{home_to}, {sharing}: {examples(show(pile.examples), pile.count)}"
 }
 
-pub fn cause_lines(found: [Cause]) -> List<Text> {
+fn cause_lines(found: [Cause], show: fn([u64]) -> List<Text>) -> List<Text> {
   if found.is_empty() { return ["No key pattern stands out, so it may be chance."] }
-  found.map(cause => cause_text(cause))
+  found.map(cause => cause_text(cause, show))
 }
 
-pub fn cause_text(cause: Cause) -> Text {
+fn cause_text(cause: Cause, show: fn([u64]) -> List<Text>) -> Text {
   match cause {
     :weak_bits(mask) => "Those differ only in {bit_names(mask)}, which this hash barely uses."
     :canceling_bits(mask) => "Those differ in {bit_names(mask)}, in ways that cancel out."
@@ -68,6 +72,13 @@ pub fn cause_text(cause: Cause) -> Text {
       "Keys that are {distance} apart keep landing together ({pairs.with_noun("pair")})."
     }
     :one_home(numbers) => "This hash gives {numbers.with_commas()} different numbers that one home."
+    :one_number(group) =>
+      "The fold gave {group.keys.with_commas()} of them one number: {members(group, show)}"
+    :few_numbers(keys, numbers) =>
+      "In all, the {keys.with_noun("key")} make {numbers.with_noun("different number")}."
+    :overflow => "Keys that overflowed from elsewhere fill the rest of it."
+    :misses_like_keys(count) =>
+      "The fold gave {count.with_noun("miss", "misses")} the same number as a key here."
     :too_full(by_chance) => {
       keys = by_chance.with_noun("key")
       "It's too full to be chance: a random hash would put about {keys} there."
@@ -76,7 +87,11 @@ pub fn cause_text(cause: Cause) -> Text {
   }
 }
 
-pub fn examples(keys: [Text], out_of: Int) -> Text {
+pub fn members(group: Group, show: fn([u64]) -> List<Text>) -> Text {
+  examples(show(List.filled(min(group.keys, residents.example_count), group.number)), group.keys)
+}
+
+fn examples(keys: [Text], out_of: Int) -> Text {
   shown = keys.join(", ")
   if out_of > keys.size { "{shown}, ..." } else { shown }
 }

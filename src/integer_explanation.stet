@@ -54,31 +54,19 @@ fn effect_symbol(effect: Influence, bit: u64) -> Char {
   if effect.dead & bit != 0 { '.' } else if effect.weak & bit != 0 { '~' } else { '#' }
 }
 
-// `role` says why this table is shown, as in "the slowest table".
 pub fn worst_clusters(role: Str, trial: Trial, input: IntegerInput) -> Text {
   keys = input.stored.list
   (hash, bits) = (trial.combination.hash, trial.combination.bits)
   survey = clusters.survey(trial.combination, keys, input.absent.list)
   weak_bits = Influence.of(hash, bits, influence.sample(keys)).weak
-  background = Background {
-    key_count: keys.count(),
-    bits,
-    home_count: survey.home_count,
-    weak_bits,
-  }
-
+  background = Background { key_count: keys.count(), bits, home_count: survey.home_count }
   explanation.clusters_section(
     role,
     trial,
     spread(survey, background, input.pattern),
     survey.worst,
-    cluster => {
-      home = explanation.home_line(
-        cluster.residents,
-        shown => shown.map(key => input.style.key_text(key)),
-      )
-      [home] + explanation.cause_lines(causes.find(cluster, background))
-    },
+    causes_of: cluster => causes.for_integers(cluster, background, weak_bits),
+    show: shown => shown.map(key => input.style.key_text(key)),
   )
 }
 
