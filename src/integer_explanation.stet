@@ -66,7 +66,7 @@ pub fn worst_clusters(role: Str, trial: Trial, input: IntegerInput) -> Text {
     spread(survey, background, input.pattern),
     survey.worst,
     causes_of: cluster => causes.for_integers(cluster, background, weak_bits),
-    show: shown => shown.map(key => input.style.key_text(key)),
+    show: shown => shown.map(key => input.notation.key_text(key)),
   )
 }
 

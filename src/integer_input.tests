@@ -7,7 +7,7 @@ pub fn input_of(keys: [u64], misses: [u64], family: [Hash]) -> IntegerInput {
   IntegerInput {
     stored: Keys.of(KeyList.of(keys)),
     pattern: Pattern.of(KeyList.of(keys)),
-    style: Style {},
+    notation: Notation {},
     odd: none,
     absent: Misses { list: KeyList.of(misses), source: :given(0, 0) },
     family,

@@ -3,7 +3,8 @@ import ./bitsets { Positions }
 import ./packed { KeyList, kept_in }
 import ./sieves
 
-pub type Notation = decimal | hex
+// How a key without 0x is read.
+pub type Radix = decimal | hex
 
 pub table BadKey | message: LogLine {
   not_a_number   | "expected an integer, such as 4096, -7 or 0x7f00 (for hex without 0x, use --hex, and for text, --text)"
@@ -14,51 +15,51 @@ pub table BadKey | message: LogLine {
 
 // Returns the key on a line, or none if the line is blank or only a comment. A negative key is its
 // two's complement, as it is when C passes an int64_t to a hash function.
-pub fn parse_line(line: [u8], notation: Notation) -> u64? {
+pub fn parse_line(line: [u8], radix: Radix) -> u64? {
   (before, after) = line.cut('#')
 
   // What follows a CR looks like the next line, and may be a key.
   if after is some(comment) and comment.trim_end().has('\r') { fail BadKey.lone_cr }
   word = before.trim()
   if word.is_empty() { return none }
-  digits = word.strip_prefix("-") else return parse_unsigned(word, notation)
-  magnitude = parse_unsigned(digits, notation)
+  digits = word.strip_prefix("-") else return parse_unsigned(word, radix)
+  magnitude = parse_unsigned(digits, radix)
   if magnitude > u64(1) << 63 { fail BadKey.too_large }
   u64(0) -% magnitude
 }
 
-fn parse_unsigned(word: [u8], notation: Notation) -> u64 {
+fn parse_unsigned(word: [u8], radix: Radix) -> u64 {
   after_prefix = word.strip_prefix("0x") else word.strip_prefix("0X")
   digits = after_prefix else word
-  radix = if after_prefix is not none or notation is :hex { 16 } else { 10 }
-  if digits.parse_digits_u64(radix) is some(key) { return key }
-  if not digits.is_empty() and digits.all(digit => digit.to_digit(radix) is not none) {
+  base = if after_prefix is not none or radix is :hex { 16 } else { 10 }
+  if digits.parse_digits_u64(base) is some(key) { return key }
+  if not digits.is_empty() and digits.all(digit => digit.to_digit(base) is not none) {
     fail BadKey.too_large
   }
 
-  fail if notation is :hex { BadKey.not_hex } else { BadKey.not_a_number }
+  fail if radix is :hex { BadKey.not_hex } else { BadKey.not_a_number }
 }
 
 // How a file's keys are shown, which goes by how they were written. If it's signed, those of 2^63
 // or more are negative.
-pub data Style { is_hex: Bool = false, is_signed: Bool = false }
+pub data Notation { is_hex: Bool = false, is_signed: Bool = false }
 
 // The line has to have a key.
-pub fn Style.of(line: [u8]) -> Style {
+pub fn Notation.of(line: [u8]) -> Notation {
   word = line.trim_start()
   after_sign = word.strip_prefix("-")
   digits = after_sign else word
-  Style {
+  Notation {
     is_hex: digits.starts_with("0x") or digits.starts_with("0X"),
     is_signed: after_sign is not none,
   }
 }
 
-pub fn Style.join(edit self, other: Style) {
+pub fn Notation.join(edit self, other: Notation) {
   (@is_hex, @is_signed) = (@is_hex or other.is_hex, @is_signed or other.is_signed)
 }
 
-pub fn Style.key_text(self, key: u64) -> Text {
+pub fn Notation.key_text(self, key: u64) -> Text {
   (sign, magnitude) = if @is_signed and Int.wrap(key) < 0 {
     ("-", u64(0) -% key)
   } else {

@@ -1,7 +1,7 @@
 // Reads a file of keys that has been cut into pieces at any bytes, so that each piece can be read
 // on a core of its own. Lines that are just a number are read eight digits at a time.
 import masks
-import ./keys { BadKey, Notation, Style }
+import ./keys { BadKey, Notation, Radix }
 import ./packed { Batch, KeyList, batch_size }
 
 pub data BadLine { number: Int, problem: BadKey }
@@ -10,7 +10,7 @@ pub data BadLine { number: Int, problem: BadKey }
 type Lines {
   packed: KeyList = KeyList(),
   last: Batch = Batch {},  // It's never full.
-  style: Style = Style {},
+  notation: Notation = Notation {},
   count: Int = 0,
   problem: BadKey? = none,  // If there's one, it's on the last line that was counted.
 }
@@ -20,11 +20,11 @@ pub type Piece { start: List<u8>, rest: Rest? }
 
 type Rest { lines: Lines, unfinished: List<u8> }
 
-pub fn Piece.of(bytes: [u8], notation: Notation) -> Piece {
+pub fn Piece.of(bytes: [u8], radix: Radix) -> Piece {
   (some(first), some(last)) = (bytes.find('\n'), bytes.find_last('\n'))
     else return Piece { start: copy bytes, rest: none }
   rest = Rest {
-    lines: Lines.of(bytes[..=last], first + 1, notation),
+    lines: Lines.of(bytes[..=last], first + 1, radix),
     unfinished: copy bytes[last + 1..],
   }
 
@@ -32,28 +32,28 @@ pub fn Piece.of(bytes: [u8], notation: Notation) -> Piece {
 }
 
 // Joins the pieces, in order, and reads the lines that were cut.
-pub type Joiner { notation: Notation, lines: Lines = Lines {}, unfinished: List<u8> = [] }
+pub type Joiner { radix: Radix, lines: Lines = Lines {}, unfinished: List<u8> = [] }
 
-pub fn Joiner.new(notation: Notation) -> Joiner { Joiner { notation } }
+pub fn Joiner.new(radix: Radix) -> Joiner { Joiner { radix } }
 
 pub fn Joiner.add(edit self, take piece: Piece) {
   @unfinished.extend(piece.start)
   Rest { lines, unfinished } = (take piece.rest) else return
   @end_line()
-  Lines { packed, last, style, count, problem } = take lines
+  Lines { packed, last, notation, count, problem } = take lines
   @lines.pack()
   @lines.packed.append(packed)
   (@lines.last, @lines.problem, @unfinished) = (last, problem, unfinished)
-  @lines.style.join(style)
+  @lines.notation.join(notation)
   @lines.count += count
   @lines.check()
 }
 
-pub fn Joiner.finish(take self) -> (KeyList, Style) {
+pub fn Joiner.finish(take self) -> (KeyList, Notation) {
   @end_line()
   @lines.pack()
-  @lines.style.join(Style { is_hex: @notation is :hex })
-  (take @lines.packed, @lines.style)
+  @lines.notation.join(Notation { is_hex: @radix is :hex })
+  (take @lines.packed, @lines.notation)
 }
 
 const byte_order_mark: [u8; 3] = [0xef, 0xbb, 0xbf]
@@ -61,7 +61,7 @@ const byte_order_mark: [u8; 3] = [0xef, 0xbb, 0xbf]
 fn Joiner.end_line(edit self) {
   is_marked = @lines.count == 0 and @unfinished.starts_with(byte_order_mark)
   @lines.count += 1
-  @lines.add_slowly(@unfinished[(if is_marked { byte_order_mark.size } else { 0 })..], @notation)
+  @lines.add_slowly(@unfinished[(if is_marked { byte_order_mark.size } else { 0 })..], @radix)
   @lines.check()
 }
 
@@ -70,18 +70,18 @@ fn Lines.check(self) {
 }
 
 // Reads the lines from `from` on, which all end in LF.
-simd fn Lines.of(bytes: [u8], from: Size, notation: Notation) -> Lines {
+simd fn Lines.of(bytes: [u8], from: Size, radix: Radix) -> Lines {
   var lines = Lines {}, start = from
   for at in from..bytes.size by 64 {
     var ends = line_ends(bytes, at)
     while ends != 0 {
       end = at + ends.trailing_zeros()
       lines.count += 1
-      if bare_key(bytes, start, end, notation) is some(key) {
+      if bare_key(bytes, start, end, radix) is some(key) {
         lines.add(key)
-        if bytes[start + 1] == 'x' { lines.style.is_hex = true }
+        if bytes[start + 1] == 'x' { lines.notation.is_hex = true }
       } else {
-        lines.add_slowly(bytes[start..end], notation)
+        lines.add_slowly(bytes[start..end], radix)
         if lines.problem is not none { return lines }
       }
 
@@ -106,15 +106,15 @@ inline fn Lines.add(edit self, key: u64) {
   if @last.count == batch_size { @pack() }
 }
 
-fn Lines.add_slowly(edit self, line: [u8], notation: Notation) {
-  found = keys.parse_line(line, notation) catch problem {
+fn Lines.add_slowly(edit self, line: [u8], radix: Radix) {
+  found = keys.parse_line(line, radix) catch problem {
     @problem = problem
     return
   }
 
   key = found else return
   @add(key)
-  @style.join(Style.of(line))
+  @notation.join(Notation.of(line))
 }
 
 fn Lines.pack(edit self) {
@@ -127,13 +127,13 @@ const max_loaded = 24
 
 // Returns the key on a line that has nothing else, not even a sign. It may return none for such a
 // line too, and `parse_line` then has the last word.
-inline fn bare_key(bytes: [u8], start: Size, line_end: Size, notation: Notation) -> u64? {
+inline fn bare_key(bytes: [u8], start: Size, line_end: Size, radix: Radix) -> u64? {
   if line_end < max_loaded + 1 { return none }
   end = if bytes[line_end - 1] == '\r' { line_end - 1 } else { line_end }
   loaded = bytes[end - max_loaded..end]
   length = end - start
   if length > 2 and bytes.load_be16(start) == 0x3078 { return hex_key(loaded, length - 2) }  // 0x
-  if notation is :hex { hex_key(loaded, length) } else { decimal_key(loaded, length) }
+  if radix is :hex { hex_key(loaded, length) } else { decimal_key(loaded, length) }
 }
 
 inline fn decimal_key(loaded: [u8], length: Int) -> u64? {

@@ -1,12 +1,12 @@
 import sim
 
-type Outcome = keys(List<u64>, Style) | refused(BadLine)
+type Outcome = keys(List<u64>, Notation) | refused(BadLine)
 
 // The plain version reads one line at a time.
-fn plainly(text: [u8], notation: Notation) -> Outcome {
+fn plainly(text: [u8], radix: Radix) -> Outcome {
   var all = List<u64>(), marks = List<u8>()
   for index, line in (text.strip_prefix([0xef, 0xbb, 0xbf]) else text).lines() {
-    found = keys.parse_line(line, notation) catch problem {
+    found = keys.parse_line(line, radix) catch problem {
       return :refused(BadLine { number: index + 1, problem })
     }
 
@@ -14,17 +14,17 @@ fn plainly(text: [u8], notation: Notation) -> Outcome {
     marks.extend(line.cut('#').0.lower_ascii())
   }
 
-  :keys(all, Style { is_hex: notation is :hex or marks.has('x'), is_signed: marks.has('-') })
+  :keys(all, Notation { is_hex: radix is :hex or marks.has('x'), is_signed: marks.has('-') })
 }
 
-fn in_pieces(text: [u8], notation: Notation, piece_size: Int) -> Outcome {
-  var joiner = Joiner(notation)
+fn in_pieces(text: [u8], radix: Radix, piece_size: Int) -> Outcome {
+  var joiner = Joiner(radix)
   for bytes in text.chunks(piece_size) {
-    joiner.add(Piece.of(bytes, notation)) catch bad { return :refused(bad) }
+    joiner.add(Piece.of(bytes, radix)) catch bad { return :refused(bad) }
   }
 
-  (list, style) = joiner.finish() catch bad { return :refused(bad) }
-  :keys(list.unpacked(), style)
+  (list, notation) = joiner.finish() catch bad { return :refused(bad) }
+  :keys(list.unpacked(), notation)
 }
 
 fn any_line(key: u64) -> Text {
@@ -46,7 +46,7 @@ fn any_line(key: u64) -> Text {
 
 test "any file is read as it is line by line, wherever it's cut" (
   all: List<u64>,
-  notation: Notation,
+  radix: Radix,
   size: u8,
   is_marked: Bool,
 ) {
@@ -54,29 +54,29 @@ test "any file is read as it is line by line, wherever it's cut" (
   for key in all { text.extend(any_line(key)) }
   text.truncate(max(text.size - Sim.below(3), 0))
   for piece_size in [1 + Int(size), 100_000] {
-    expect in_pieces(text, notation, piece_size) == plainly(text, notation)
+    expect in_pieces(text, radix, piece_size) == plainly(text, radix)
   }
 }
 
 // The lines before it are there so that the quick way can load its words.
-fn expect_plain_answer(line: [u8], notation: Notation) {
+fn expect_plain_answer(line: [u8], radix: Radix) {
   text = concat(["1\n2\n# a comment that's long enough\n", line, "\n3\n"])
-  expect in_pieces(text, notation, 1000) == plainly(text, notation)
+  expect in_pieces(text, radix, 1000) == plainly(text, radix)
 }
 
 test "any byte at any place in a number is treated as it is line by line" {
-  (number, notation) = each(
-    ("12345678901234567890", Notation.decimal),
-    ("0x0123456789abcDEF", Notation.decimal),
-    ("fedcba987", Notation.hex),
-    ("7", Notation.decimal),
-    ("0x7", Notation.hex),
+  (number, radix) = each(
+    ("12345678901234567890", Radix.decimal),
+    ("0x0123456789abcDEF", Radix.decimal),
+    ("fedcba987", Radix.hex),
+    ("7", Radix.decimal),
+    ("0x7", Radix.hex),
   )
   for at in 0..number.size {
     for byte in 0..256 {
       var line = copy number.bytes
       line[at] = u8(byte)
-      expect_plain_answer(line, notation)
+      expect_plain_answer(line, radix)
     }
   }
 }
@@ -98,19 +98,19 @@ test "the ends of the range, and lines that are nearly numbers" {
     "0x0x1",
     "\u{feff}1",
   )
-  expect_plain_answer(line, each(Notation.all))
+  expect_plain_answer(line, each(Radix.all))
 }
 
 test "long files keep their order, and their line numbers" {
   text = List.filled_by(3000, index => "{index * index}\n").join("")
   piece_size = each(777, 5000, 100_000)
   expect in_pieces(text, :decimal, piece_size)
-    == :keys(List.filled_by(3000, index => u64(index * index)), Style {})
+    == :keys(List.filled_by(3000, index => u64(index * index)), Notation {})
   expect in_pieces(text + "x\n" + text, :decimal, piece_size)
     == :refused(BadLine { number: 3001, problem: :not_a_number })
 }
 
-test "one line anywhere in a long file sets the style" {
+test "one line anywhere in a long file sets the notation" {
   (line, plain) = (each("0x7", "0X7", "-7", " -0x0", "7 # -0x7"), "1234\n".repeat(1000))
   text = each("{line}\n{plain}", "{plain}{line}\n{plain}", "{plain}{line}")
   expect in_pieces(text, :decimal, each(777, 5001)) == plainly(text, :decimal)

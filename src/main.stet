@@ -9,7 +9,7 @@ import ./choices { Choices, Slots }
 import ./fittings { Fitting, Input }
 import ./folds { HashName }
 import ./integer_input
-import ./keys { Notation }
+import ./keys { Radix }
 import ./reading { Files, InputFile }
 import ./tables { Probing }
 import ./text_input
@@ -57,7 +57,7 @@ fn Options.files(self) -> Files {
   }
 }
 
-fn Options.notation(self) -> Notation {
+fn Options.radix(self) -> Radix {
   if @hex { :hex } else { :decimal }
 }
 
@@ -95,7 +95,7 @@ fn run(options: Options) -> u8 {
     (input, all) = text_input.try_all(options.files(), options.ignore_case, options.choices())
     print_answer(input, fit(all, options), options.csv)
   } else {
-    (input, all) = integer_input.try_all(options.files(), options.notation(), options.choices())
+    (input, all) = integer_input.try_all(options.files(), options.radix(), options.choices())
     print_answer(input, fit(all, options), options.csv)
   }
 }

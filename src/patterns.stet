@@ -1,6 +1,6 @@
 // What some keys have in common: their range, their spacing and the bits that they share.
 import parallel
-import ./keys { Style }
+import ./keys { Notation }
 import ./packed { Batch, KeyList }
 
 pub data Pattern {
@@ -137,11 +137,11 @@ pub fn Pattern.alignment(self) -> Int { @varying_bits.trailing_zeros() }
 pub fn Pattern.is_series(self) -> Bool { @count >= 3 and @span / @stride == u64(@count - 1) }
 
 // The range and steps of the keys as they're shown. The pattern's own may be for the other sign.
-pub fn Pattern.describe(self, keys: KeyList, style: Style) -> Text {
-  shown = if @is_signed == style.is_signed { self } else { Pattern.of(keys, style.is_signed) }
+pub fn Pattern.describe(self, keys: KeyList, notation: Notation) -> Text {
+  shown = if @is_signed == notation.is_signed { self } else { Pattern.of(keys, notation.is_signed) }
   Pattern { count, lowest, span, stride, .. } = shown
-  if count == 1 { return "only {style.key_text(lowest)}" }
-  range = "from {style.key_text(lowest)} to {style.key_text(lowest +% span)}"
+  if count == 1 { return "only {notation.key_text(lowest)}" }
+  range = "from {notation.key_text(lowest)} to {notation.key_text(lowest +% span)}"
   if shown.is_series() { return "{range} in steps of {stride}" }
   if stride > 1 and count >= 3 { "{range}, all a multiple of {stride} apart" } else { range }
 }

@@ -1,9 +1,9 @@
-fn described(keys: [u64], style: Style = Style {}) -> Text {
-  Pattern.of(KeyList.of(keys)).describe(KeyList.of(keys), style)
+fn described(keys: [u64], notation: Notation = Notation {}) -> Text {
+  Pattern.of(KeyList.of(keys)).describe(KeyList.of(keys), notation)
 }
 
-const hex = Style { is_hex: true }
-const signed = Style { is_signed: true }
+const hex = Notation { is_hex: true }
+const signed = Notation { is_signed: true }
 
 test "patterns in words" {
   expect described([7]) == "only 7"

@@ -2,7 +2,7 @@
 import cli
 import cores
 import io
-import ./keys { Keys, Notation, Style }
+import ./keys { Keys, Notation, Radix }
 import ./lines { Joiner, Piece }
 import ./texts { Misreading, Texts }
 
@@ -35,8 +35,8 @@ pub fn InputFile.read_texts(self, ignore_case: Bool) -> (Texts, Text?) {
   (given, Misreading.of(bytes).map(found => "{@name} {found.message}"))
 }
 
-pub fn InputFile.read_integers(self, notation: Notation) -> (Keys, Style) {
-  (given, style) = read_pieces(@path, notation).finish() catch e {
+pub fn InputFile.read_integers(self, radix: Radix) -> (Keys, Notation) {
+  (given, notation) = read_pieces(@path, radix).finish() catch e {
     fail match e {
       lines.BadLine(bad) => BadInput {
         message: "{@name}, line {bad.number}: {bad.problem.message}",
@@ -46,31 +46,29 @@ pub fn InputFile.read_integers(self, notation: Notation) -> (Keys, Style) {
   }
 
   if given.count() == 0 { fail @no_keys() }
-  (Keys.of(given), style)
+  (Keys.of(given), notation)
 }
 
 pub const piece_bytes = 1 << 19
 
 // The pieces are parsed on all cores. Those of a long file are read there too. The path is opened
 // only once, since it may name another file by the next time.
-fn read_pieces(path: Path?, notation: Notation) -> Joiner {
-  named = path else return read_stream(io.stdin(), notation)
+fn read_pieces(path: Path?, radix: Radix) -> Joiner {
+  named = path else return read_stream(io.stdin(), radix)
   file = io.open(named)
   input = file.reader()
-  if input.size() is some(size) and size > piece_bytes {
-    return read_long_file(file, size, notation)
-  }
+  if input.size() is some(size) and size > piece_bytes { return read_long_file(file, size, radix) }
 
-  read_stream(input, notation)
+  read_stream(input, radix)
 }
 
-fn read_stream(take input: io.Reader, notation: Notation) -> Joiner {
+fn read_stream(take input: io.Reader, radix: Radix) -> Joiner {
   (joiner, _) = cores.fold_stream(
     input,
     next_piece,
     :in_order,
-    Joiner(notation),
-    bytes => Piece.of(bytes, notation),
+    Joiner(radix),
+    bytes => Piece.of(bytes, radix),
     (edit joiner, take piece) => joiner.add(piece),
   )
 
@@ -83,15 +81,15 @@ fn next_piece(edit input: io.Reader) -> List<u8>? {
   bytes
 }
 
-fn read_long_file(file: io.File, size: Size, notation: Notation) -> Joiner {
+fn read_long_file(file: io.File, size: Size, radix: Radix) -> Joiner {
   cores.fold(
     List.filled_by(size.ceil_div(piece_bytes), index => index * piece_bytes),
     :in_order,
-    Joiner(notation),
+    Joiner(radix),
     at => {
       // If the file has become shorter, someone is writing it.
       bytes = file.read_exact(at, min(piece_bytes, size - at)) else fail file.error(:busy)
-      Piece.of(bytes, notation)
+      Piece.of(bytes, radix)
     },
     (edit joiner, take piece) => joiner.add(piece),
   )
