@@ -13,25 +13,29 @@ pub table BadKey | message: LogLine {
   lone_cr        | "a line has to end in LF or CR LF, and not in CR alone"
 }
 
+pub data WrittenKey { key: u64, notation: Notation }
+
 // Returns the key on a line, or none if the line is blank or only a comment. A negative key is its
 // two's complement, as it is when C passes an int64_t to a hash function.
-pub fn parse_line(line: [u8], radix: Radix) -> u64? {
+pub fn parse_line(line: [u8], radix: Radix) -> WrittenKey? {
   (before, after) = line.cut('#')
 
   // What follows a CR looks like the next line, and may be a key.
   if after is some(comment) and comment.trim_end().has('\r') { fail BadKey.lone_cr }
   word = before.trim()
   if word.is_empty() { return none }
-  digits = word.strip_prefix("-") else return parse_unsigned(word, radix)
-  magnitude = parse_unsigned(digits, radix)
+  after_sign = word.strip_prefix("-")
+  unsigned = after_sign else word
+  after_prefix = unsigned.strip_prefix("0x") else unsigned.strip_prefix("0X")
+  notation = Notation { is_hex: after_prefix is not none, is_signed: after_sign is not none }
+  magnitude = parse_magnitude(after_prefix else unsigned, notation.is_hex, radix)
+  if not notation.is_signed { return WrittenKey { key: magnitude, notation } }
   if magnitude > u64(1) << 63 { fail BadKey.too_large }
-  u64(0) -% magnitude
+  WrittenKey { key: u64(0) -% magnitude, notation }
 }
 
-fn parse_unsigned(word: [u8], radix: Radix) -> u64 {
-  after_prefix = word.strip_prefix("0x") else word.strip_prefix("0X")
-  digits = after_prefix else word
-  base = if after_prefix is not none or radix is :hex { 16 } else { 10 }
+fn parse_magnitude(digits: [u8], has_prefix: Bool, radix: Radix) -> u64 {
+  base = if has_prefix or radix is :hex { 16 } else { 10 }
   if digits.parse_digits_u64(base) is some(key) { return key }
   if not digits.is_empty() and digits.all(digit => digit.to_digit(base) is not none) {
     fail BadKey.too_large
@@ -40,20 +44,9 @@ fn parse_unsigned(word: [u8], radix: Radix) -> u64 {
   fail if radix is :hex { BadKey.not_hex } else { BadKey.not_a_number }
 }
 
-// How a file's keys are shown, which goes by how they were written. If it's signed, those of 2^63
-// or more are negative.
+// Whether a key was written with 0x, and with a minus sign. A file's keys are all shown in the join
+// of theirs, and if that's signed, those of 2^63 or more are negative.
 pub data Notation { is_hex: Bool = false, is_signed: Bool = false }
-
-// The line has to have a key.
-pub fn Notation.of(line: [u8]) -> Notation {
-  word = line.trim_start()
-  after_sign = word.strip_prefix("-")
-  digits = after_sign else word
-  Notation {
-    is_hex: digits.starts_with("0x") or digits.starts_with("0X"),
-    is_signed: after_sign is not none,
-  }
-}
 
 pub fn Notation.join(edit self, other: Notation) {
   (@is_hex, @is_signed) = (@is_hex or other.is_hex, @is_signed or other.is_signed)

@@ -1,19 +1,25 @@
 import random
 
 test "a key is decimal, or hex after 0x" {
-  expect parse_line("4096", :decimal) == 4096
-  expect parse_line("000123", :decimal) == 123
-  expect parse_line(" 0x7F00\t# a page", :decimal) == 0x7f00
-  expect parse_line("0X10", :hex) == 16
-  expect parse_line("10", :hex) == 16
+  expect parse_line("4096", :decimal)?.key == 4096
+  expect parse_line("000123", :decimal)?.key == 123
+  expect parse_line(" 0x7F00\t# a page", :decimal)?.key == 0x7f00
+  expect parse_line("0X10", :hex)?.key == 16
+  expect parse_line("10", :hex)?.key == 16
   expect parse_line(each("", "  ", "# 12"), :decimal) is none
 }
 
+test "a key comes with its notation, which a comment doesn't change" {
+  (sign, prefix) = (each("", "-"), each("", "0x", "0X"))
+  expect parse_line(" {sign}{prefix}0 # -0x1", each(Radix.all))?.notation
+    == Notation { is_hex: prefix != "", is_signed: sign != "" }
+}
+
 test "the ends of the range" {
-  expect parse_line("18446744073709551615", :decimal) == u64.max_value()
-  expect parse_line("-1", :decimal) == u64.max_value()
-  expect parse_line("-0", :decimal) == 0
-  expect parse_line("-9223372036854775808", :decimal) == u64(1) << 63
+  expect parse_line("18446744073709551615", :decimal)?.key == u64.max_value()
+  expect parse_line("-1", :decimal)?.key == u64.max_value()
+  expect parse_line("-0", :decimal)?.key == 0
+  expect parse_line("-9223372036854775808", :decimal)?.key == u64(1) << 63
   too_large = each("18446744073709551616", "0x10000000000000000", "-9223372036854775809")
   expect parse_line(too_large, :decimal) fails :too_large
 }
@@ -25,10 +31,10 @@ test "anything else is refused" {
 }
 
 test "every key reads back, however it's written" (key: u64) {
-  expect parse_line("{key}", :decimal) == key
-  expect parse_line("{Int.wrap(key)}", :decimal) == key
-  expect parse_line("0x{key.hex(1)}", :decimal) == key
-  expect parse_line(key.hex(16), :hex) == key
+  expect parse_line("{key}", :decimal)?.key == key
+  expect parse_line("{Int.wrap(key)}", :decimal)?.key == key
+  expect parse_line("0x{key.hex(1)}", :decimal)?.key == key
+  expect parse_line(key.hex(16), :hex)?.key == key
 }
 
 test "a repeated key keeps its first place" {

@@ -1,7 +1,7 @@
 // Reads a file of keys that has been cut into pieces at any bytes, so that each piece can be read
 // on a core of its own. Lines that are just a number are read eight digits at a time.
 import masks
-import ./keys { BadKey, Notation, Radix }
+import ./keys { BadKey, Notation, Radix, WrittenKey }
 import ./packed { Batch, KeyList, batch_size }
 
 pub data BadLine { number: Int, problem: BadKey }
@@ -77,9 +77,8 @@ simd fn Lines.of(bytes: [u8], from: Size, radix: Radix) -> Lines {
     while ends != 0 {
       end = at + ends.trailing_zeros()
       lines.count += 1
-      if bare_key(bytes, start, end, radix) is some(key) {
-        lines.add(key)
-        if bytes[start + 1] == 'x' { lines.notation.is_hex = true }
+      if bare_key(bytes, start, end, radix) is some(written) {
+        lines.add(written)
       } else {
         lines.add_slowly(bytes[start..end], radix)
         if lines.problem is not none { return lines }
@@ -100,8 +99,9 @@ inline fn line_ends(bytes: [u8], at: Size) -> u64 {
   ends
 }
 
-inline fn Lines.add(edit self, key: u64) {
-  @last.keys[@last.count] = key
+inline fn Lines.add(edit self, written: WrittenKey) {
+  @notation.join(written.notation)
+  @last.keys[@last.count] = written.key
   @last.count += 1
   if @last.count == batch_size { @pack() }
 }
@@ -112,9 +112,7 @@ fn Lines.add_slowly(edit self, line: [u8], radix: Radix) {
     return
   }
 
-  key = found else return
-  @add(key)
-  @notation.join(Notation.of(line))
+  if found is some(written) { @add(written) }
 }
 
 fn Lines.pack(edit self) {
@@ -125,15 +123,21 @@ fn Lines.pack(edit self) {
 // The digits are loaded as three words at most, which end where the line does.
 const max_loaded = 24
 
+const hex_prefix = 0x3078  // These are the bytes of "0x".
+
 // Returns the key on a line that has nothing else, not even a sign. It may return none for such a
 // line too, and `parse_line` then has the last word.
-inline fn bare_key(bytes: [u8], start: Size, line_end: Size, radix: Radix) -> u64? {
+inline fn bare_key(bytes: [u8], start: Size, line_end: Size, radix: Radix) -> WrittenKey? {
   if line_end < max_loaded + 1 { return none }
   end = if bytes[line_end - 1] == '\r' { line_end - 1 } else { line_end }
   loaded = bytes[end - max_loaded..end]
   length = end - start
-  if length > 2 and bytes.load_be16(start) == 0x3078 { return hex_key(loaded, length - 2) }  // 0x
-  if radix is :hex { hex_key(loaded, length) } else { decimal_key(loaded, length) }
+  if length > 2 and bytes.load_be16(start) == hex_prefix {
+    return WrittenKey { key: try hex_key(loaded, length - 2), notation: Notation { is_hex: true } }
+  }
+
+  key = if radix is :hex { hex_key(loaded, length) } else { decimal_key(loaded, length) }
+  WrittenKey { key: try key, notation: Notation {} }
 }
 
 inline fn decimal_key(loaded: [u8], length: Int) -> u64? {

@@ -10,7 +10,7 @@ fn plainly(text: [u8], radix: Radix) -> Outcome {
       return :refused(BadLine { number: index + 1, problem })
     }
 
-    if found is some(key) { all.push(key) }
+    if found is some(written) { all.push(written.key) }
     marks.extend(line.cut('#').0.lower_ascii())
   }
 
@@ -123,7 +123,7 @@ test "ordinary lines are read the quick way" {
     ("0x7F3a00001000", 0x7f3a_0000_1000),
   ] {
     text = "#".repeat(30) + "\n{line}\n"
-    expect bare_key(text, 31, text.size - 1, :decimal) == key
+    expect bare_key(text, 31, text.size - 1, :decimal)?.key == key
   }
 }
 
