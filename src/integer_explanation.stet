@@ -47,7 +47,8 @@ fn strip(symbol: fn(u64) -> Char) -> Text {
 }
 
 fn key_symbol(pattern: Pattern, bit: u64) -> Char {
-  if pattern.varying_bits & bit != 0 { 'x' } else if pattern.lowest & bit != 0 { '1' } else { '0' }
+  if pattern.varying_bits & bit != 0 { return 'x' }
+  if pattern.unsigned.lowest & bit != 0 { '1' } else { '0' }
 }
 
 fn effect_symbol(effect: Influence, bit: u64) -> Char {

@@ -48,7 +48,8 @@ pub fn made_up(stored: Keys, regular: KeyList, pattern: Pattern) -> Misses {
   var rng = random.new(seed), continuing = List<u64>(), strays = List<u64>()
 
   // This moves all the regular keys to just past the highest one.
-  offset = pattern.span +% max(pattern.stride, 1)
+  range = pattern.narrower_range()
+  offset = range.span +% max(range.stride, 1)
   for _ in 0..draws_of_each_kind {
     continuing.push(regular.key(rng.below(regular.count())) +% offset)
     strays.push(rng.next())

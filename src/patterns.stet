@@ -3,35 +3,34 @@ import parallel
 import ./keys { Notation }
 import ./packed { Batch, KeyList }
 
-pub data Pattern {
-  count: Size,
+// The keys have one range as unsigned numbers, and another as signed ones.
+pub data Pattern { count: Size, unsigned: Range, signed: Range, varying_bits: u64 }
 
-  is_signed: Bool,
+pub data Range {
   lowest: u64,
-  span: u64,  // The highest key is this far above the lowest.
-
+  span: u64,    // The highest key is this far above the lowest.
   stride: u64,  // The largest number that divides every gap between keys, or 0 for one key.
-  varying_bits: u64,
 }
 
-// The keys have to be distinct. Unless `as_signed` says, they're read as signed numbers if that
-// puts them closer together, as with -5 to 5.
-pub fn Pattern.of(keys: KeyList, as_signed: Bool? = none) -> Pattern {
+// The keys have to be distinct.
+pub fn Pattern.of(keys: KeyList) -> Pattern {
   require keys.count() > 0
 
   bounds = Bounds.around(keys)
-  unsigned_span = bounds.high - bounds.low
-  signed_span = u64.wrap(bounds.signed_high -% bounds.signed_low)
-  is_signed = as_signed else (signed_span < unsigned_span)
-  lowest = if is_signed { u64.wrap(bounds.signed_low) } else { bounds.low }
+  stride = stride_within_signs(keys, bounds)
   Pattern {
     count: keys.count(),
-    is_signed,
-    lowest,
-    span: if is_signed { signed_span } else { unsigned_span },
-    stride: stride_of(keys, lowest, bounds.varying_bits),
+    unsigned: Range.between(bounds.low, bounds.high, stride),
+    signed: Range.between(u64.wrap(bounds.signed_low), u64.wrap(bounds.signed_high), stride),
     varying_bits: bounds.varying_bits,
   }
+}
+
+// If the keys have both signs, the span is a gap from one sign to the other. Every other such gap
+// differs from it by gaps within a sign, so it's the only one that the stride needs.
+fn Range.between(lowest: u64, highest: u64, within_signs: u64) -> Range {
+  span = highest -% lowest
+  Range { lowest, span, stride: within_signs.gcd(span) }
 }
 
 // The range of some keys as unsigned and as signed numbers, and the bits that aren't the same in
@@ -98,15 +97,17 @@ inline fn Bounds.join(edit self, other: Bounds) {
   @varying_bits |= other.varying_bits
 }
 
-fn stride_of(keys: KeyList, lowest: u64, varying_bits: u64) -> u64 {
+// The largest number that divides every gap between keys with the same sign bit. Those gaps are the
+// same whether the keys are signed or not.
+fn stride_within_signs(keys: KeyList, bounds: Bounds) -> u64 {
   // The lowest varying bit divides every gap, so a stride that has come down to it is final.
-  least = varying_bits & (u64(0) -% varying_bits)
+  least = bounds.varying_bits & (u64(0) -% bounds.varying_bits)
   strides = parallel.filled_by(keys.part_count(), part => {
     var stride: u64 = 0
     keys.each_batch_of(part, (_, batch) => {
       for key in batch.items() {
         if stride == least { break }
-        gap = key -% lowest
+        gap = key -% (if Int.wrap(key) < 0 { u64.wrap(bounds.signed_low) } else { bounds.low })
         if stride == 0 or gap % stride != 0 { stride = stride.gcd(gap) }
       }
     })
@@ -133,15 +134,19 @@ pub fn are_apart(one: KeyList, other: KeyList) -> Bool {
 // How many low bits are the same in every key.
 pub fn Pattern.alignment(self) -> Int { @varying_bits.trailing_zeros() }
 
-// Whether the keys go up in equal steps with none left out. Any two keys would, so it takes three.
-pub fn Pattern.is_series(self) -> Bool { @count >= 3 and @span / @stride == u64(@count - 1) }
+// The range that puts the keys closer together, which for -5 to 5 is the signed one.
+pub fn Pattern.narrower_range(self) -> Range {
+  if @signed.span < @unsigned.span { @signed } else { @unsigned }
+}
 
-// The range and steps of the keys as they're shown. The pattern's own may be for the other sign.
-pub fn Pattern.describe(self, keys: KeyList, notation: Notation) -> Text {
-  shown = if @is_signed == notation.is_signed { self } else { Pattern.of(keys, notation.is_signed) }
-  Pattern { count, lowest, span, stride, .. } = shown
-  if count == 1 { return "only {notation.key_text(lowest)}" }
-  range = "from {notation.key_text(lowest)} to {notation.key_text(lowest +% span)}"
-  if shown.is_series() { return "{range} in steps of {stride}" }
-  if stride > 1 and count >= 3 { "{range}, all a multiple of {stride} apart" } else { range }
+// The range and steps of the keys as they're shown.
+pub fn Pattern.describe(self, notation: Notation) -> Text {
+  Range { lowest, span, stride } = if notation.is_signed { @signed } else { @unsigned }
+  if @count == 1 { return "only {notation.key_text(lowest)}" }
+  ends = "from {notation.key_text(lowest)} to {notation.key_text(lowest +% span)}"
+
+  // Any two keys go up in equal steps, so it takes three to be worth saying.
+  if @count == 2 { return ends }
+  if span / stride == u64(@count - 1) { return "{ends} in steps of {stride}" }
+  if stride > 1 { "{ends}, all a multiple of {stride} apart" } else { ends }
 }

@@ -1,5 +1,5 @@
 fn described(keys: [u64], notation: Notation = Notation {}) -> Text {
-  Pattern.of(KeyList.of(keys)).describe(KeyList.of(keys), notation)
+  Pattern.of(KeyList.of(keys)).describe(notation)
 }
 
 const hex = Notation { is_hex: true }
@@ -25,11 +25,13 @@ test "alignment counts shared low bits, even if they aren't zero" {
 test "every key fits its pattern" (first: u64, others: List<u64>) {
   keys = Set.of([first] + others).into_list()
   pattern = Pattern.of(KeyList.of(keys))
-  expect keys.has(pattern.lowest) and keys.has(pattern.lowest +% pattern.span)
-  for key in keys {
-    gap = key -% pattern.lowest
-    expect gap <= pattern.span and (gap == 0 or gap % pattern.stride == 0)
-    expect (key ^ first) & ~pattern.varying_bits == 0
+  for range in [pattern.unsigned, pattern.signed] {
+    expect keys.has(range.lowest) and keys.has(range.lowest +% range.span)
+    for key in keys {
+      gap = key -% range.lowest
+      expect gap <= range.span and (gap == 0 or gap % range.stride == 0)
+      expect (key ^ first) & ~pattern.varying_bits == 0
+    }
   }
 
   expect not described(keys).is_empty()
@@ -37,10 +39,23 @@ test "every key fits its pattern" (first: u64, others: List<u64>) {
 
 test "the stride is the largest that divides every gap" (start: u64, step: u16, counts: List<u16>) {
   keys = Set.of([start] + counts.map(count => start +% (u64(step) * u64(count)))).into_list()
+  expect_largest_strides(keys)
+}
+
+test "keys of both signs have a stride for each range" (middle: i8, step: u16, counts: List<i8>) {
+  for edge in [u64(0), u64(1) << 63] {
+    offsets = ([0] + counts.map(count => Int(count))).map(count => Int(middle) + Int(step) * count)
+    expect_largest_strides(Set.of(offsets.map(offset => edge +% u64.wrap(offset))).into_list())
+  }
+}
+
+fn expect_largest_strides(keys: [u64]) {
   pattern = Pattern.of(KeyList.of(keys))
-  var stride: u64 = 0
-  for key in keys { stride = stride.gcd(key -% pattern.lowest) }
-  expect pattern.stride == stride
+  for range in [pattern.unsigned, pattern.signed] {
+    var stride: u64 = 0
+    for key in keys { stride = stride.gcd(key -% range.lowest) }
+    expect range.stride == stride
+  }
 }
 
 test "one key at the end of a long list changes the pattern" {

@@ -10,7 +10,7 @@ import ./verdicts { Limit }
 
 pub fn integer_inputs(input: IntegerInput, limit: Limit) -> Text {
   stored = input.stored
-  range = input.pattern.describe(stored.list, input.notation)
+  range = input.pattern.describe(input.notation)
   odd_line = if input.odd is some(found) { "Odd:    {odd_text(found)}\n" } else { "" }
   """
     Keys:   {count_text(stored.list.count(), stored.repeats)}, {range}
