@@ -26,15 +26,15 @@ pub fn Table.convert(edit self, other: Combination, has_collisions: Bool) -> Boo
       return false
     }
 
-    fold_down(edit @taken, words, proof_only(other.bits))
+    shrink(edit @taken, words, proof_only(other.bits))
     (@links, @resumes, @sweeps, @stops) = ([], Resumes(), Map(), Map())
-    proof words_fold_as_slots_do(was.taken, @taken, was.combination.bits, other.bits)
+    proof words_wrap_as_slots_do(was.taken, @taken, was.combination.bits, other.bits)
   }
 
   if other.probing is :double { @are_searches_far = false }
   (@combination, @mask, @free_slots) = (other, u32(other.slots() - 1), other.slots() - stored)
   proof if was.is_plain() and (has_collisions or are_all_at_home(was.combination, @stored)) {
-    folded_table_is_plain(was.combination, other, @stored, was.taken, @taken)
+    converted_table_is_plain(was.combination, other, @stored, was.taken, @taken)
   }
 
   true
@@ -57,7 +57,7 @@ spec fn is_apart(taken: [u64], at: Int, words: Int) -> Bool {
   }
 }
 
-// Whether two taken slots would be the same one if the table were folded down to this many words.
+// Whether two taken slots would be the same one if the table were shrunk to this many words.
 fn has_overlap(taken: [u64], words: Size) -> Bool {
   proved require words > 0
   claim if not result {
@@ -69,17 +69,17 @@ fn has_overlap(taken: [u64], words: Size) -> Bool {
       if at % words < first { is_apart(taken, at, words) }
     }
 
-    var folded: u64 = 0, at = first
+    var merged: u64 = 0, at = first
     while at < taken.size {
       invariant at >= 0 and at % words == first
       invariant every earlier in 0..min(at, taken.size) {
         if earlier % words == first {
-          taken[earlier] & ~folded == 0 and is_apart(taken, earlier, words)
+          taken[earlier] & ~merged == 0 and is_apart(taken, earlier, words)
         }
       }
 
-      if folded & taken[at] != 0 { return true }
-      folded |= taken[at]
+      if merged & taken[at] != 0 { return true }
+      merged |= taken[at]
       at += words
     }
   }
@@ -87,25 +87,26 @@ fn has_overlap(taken: [u64], words: Size) -> Bool {
   false
 }
 
-// Whether this bit is set in a word before `end` that folds onto this one.
-spec fn folds_onto(taken: [u64], end: Int, words: Int, word: Int, bit: Int) -> Bool {
+// Whether this bit is set in a word before `end` that wraps onto this one.
+spec fn wraps_onto(taken: [u64], end: Int, words: Int, word: Int, bit: Int) -> Bool {
   words > 0 and any at in 0..min(end, taken.size) { at % words == word and has_bit(taken[at], bit) }
 }
 
-spec fn is_folded(was: [u64], end: Int, words: Int, now: [u64]) -> Bool {
+spec fn is_shrunk(was: [u64], end: Int, words: Int, now: [u64]) -> Bool {
   words <= now.size and every word in 0..words {
     every bit in 0..64 {
-      has_bit(now[word], bit) == folds_onto(was, end, words, word, bit)
+      has_bit(now[word], bit) == wraps_onto(was, end, words, word, bit)
     }
   }
 }
 
-inline fn fold_down(edit taken: List<u64>, words: Size, bits: ProofOnly<SlotBits>) {
+// Wraps the later words onto the first few, as a smaller mask does to their slots.
+inline fn shrink(edit taken: List<u64>, words: Size, bits: ProofOnly<SlotBits>) {
   proved require words == word_count(bits) and words <= taken.size
-  claim taken.size == words and is_folded(old taken, old taken.size, words, taken)
+  claim taken.size == words and is_shrunk(old taken, old taken.size, words, taken)
 
   for at in words..taken.size {
-    invariant taken.size == old taken.size and is_folded(old taken, at, words, taken)
+    invariant taken.size == old taken.size and is_shrunk(old taken, at, words, taken)
     invariant every later in words..taken.size { taken[later] == (old taken)[later] }
 
     prove at & (words - 1) == at % words by { cases bits }

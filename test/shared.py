@@ -36,7 +36,7 @@ def check(keys, misses, hashes, sizes, all_cores=(1, 2, 3, 4, 8)):
 
 strays = [(1 << 50) + 13_007 * index for index in range(20)]
 
-# Nothing collides, so one table can stand for every order and for each size that folds cleanly.
+# Nothing collides, so one table can stand for every order and for each size that it shrinks to cleanly.
 check(range(50_000, 90_000), strays, ["low-bits", "multiply-low"], [16, 17, 18])
 check(range(0, 60_000, 3), strays, ["low-bits", "multiply-top"], [15, 16, 17])
 
@@ -45,7 +45,7 @@ pairs = [row << 40 | 4 * index for index in range(8192) for row in range(2)]
 check(pairs, strays, ["low-bits", "shift-1"], [15, 16, 17])
 check(pairs + [row << 41 | 32_767 for row in range(2)], strays, ["low-bits"], [15, 16, 17])
 
-# The largest sizes, with a run around the end, and with keys that only collide once it's folded.
+# The largest sizes, with a run around the end, and with keys that only collide once it shrinks.
 top = 1 << 32
 around_the_end = [row << 40 | at % top for row in range(2) for at in range(-150, 150)]
 check(around_the_end, [(1 << 60) - 150, 1 << 60], ["low-bits"], [31, 32], [2])

@@ -1,13 +1,13 @@
-// Why a table that's folded down, or given another probing order, is that combination's own.
+// Why a table that has been shrunk, or given another probing order, is that combination's own.
 part of tables
 
 // Whether each taken slot of a large table becomes its own slot of a small one, which has no
 // others.
-spec fn is_clean_fold(was: [u64], now: [u64], large: SlotBits, small: SlotBits) -> Bool {
+spec fn shrinks_cleanly(was: [u64], now: [u64], large: SlotBits, small: SlotBits) -> Bool {
   (every slot in 0..1 << large { not is_set(was, slot) or is_set(now, wrapped(slot, small)) })
-    and (every folded in 0..1 << small {
-      if is_set(now, folded) {
-        any slot in 0..1 << large { is_set(was, slot) and wrapped(slot, small) == folded }
+    and (every small_slot in 0..1 << small {
+      if is_set(now, small_slot) {
+        any slot in 0..1 << large { is_set(was, slot) and wrapped(slot, small) == small_slot }
       }
     })
     and every slot in 0..1 << large {
@@ -19,11 +19,11 @@ spec fn is_clean_fold(was: [u64], now: [u64], large: SlotBits, small: SlotBits) 
     }
 }
 
-proof fn words_fold_as_slots_do(was: [u64], now: [u64], large: SlotBits, small: SlotBits) {
+proof fn words_wrap_as_slots_do(was: [u64], now: [u64], large: SlotBits, small: SlotBits) {
   require 6 <= small < large, was.size == word_count(large), now.size == word_count(small)
-  require is_folded(was, was.size, now.size, now)
+  require is_shrunk(was, was.size, now.size, now)
   require every at in 0..was.size { is_apart(was, at, now.size) }
-  claim is_clean_fold(was, now, large, small)
+  claim shrinks_cleanly(was, now, large, small)
 
   words = now.size
   prove every slot in 0..1 << large {
@@ -35,14 +35,14 @@ proof fn words_fold_as_slots_do(was: [u64], now: [u64], large: SlotBits, small: 
     if is_set(was, slot) { is_set(now, wrapped(slot, small)) }
   }
 
-  prove every folded in 0..1 << small {
-    if is_set(now, folded) {
-      any slot in 0..1 << large { is_set(was, slot) and wrapped(slot, small) == folded }
+  prove every small_slot in 0..1 << small {
+    if is_set(now, small_slot) {
+      any slot in 0..1 << large { is_set(was, slot) and wrapped(slot, small) == small_slot }
     }
   }
 }
 
-proof fn folded_table_is_plain(
+proof fn converted_table_is_plain(
   large: Combination,
   small: Combination,
   stored: [WholeKey],
@@ -53,7 +53,7 @@ proof fn folded_table_is_plain(
   require if small.bits == large.bits {
     now == was
   } else {
-    small.hash.keeps_low_bits() and is_clean_fold(was, now, large.bits, small.bits)
+    small.hash.keeps_low_bits() and shrinks_cleanly(was, now, large.bits, small.bits)
   }
 
   require small == large
@@ -63,8 +63,8 @@ proof fn folded_table_is_plain(
   claim model.mirrors(now, model.table_of(small, stored, stored.size), small.bits)
   claim take_same_probes(small, large, stored)
 
-  prove every at in 0..stored.size { is_path_folded(large, small, stored, at) } by {
-    path_folds(large, small, stored, at)
+  prove every at in 0..stored.size { is_path_wrapped(large, small, stored, at) } by {
+    path_wraps(large, small, stored, at)
   }
 
   keys_go_in_alike(large, small, stored, stored.size)
@@ -75,8 +75,8 @@ proof fn folded_table_is_plain(
   }
 }
 
-// Whether a key looks at the same slots in both tables, but for folding, as far as it has to go.
-spec fn is_path_folded(
+// Whether a key looks at the same slots in both tables, but for wrapping, as far as it has to go.
+spec fn is_path_wrapped(
   large: Combination,
   small: Combination,
   stored: [WholeKey],
@@ -88,29 +88,29 @@ spec fn is_path_folded(
   }
 }
 
-proof fn path_folds(large: Combination, small: Combination, stored: [WholeKey], at: Int) {
+proof fn path_wraps(large: Combination, small: Combination, stored: [WholeKey], at: Int) {
   require 0 <= at < stored.size, small.hash == large.hash
   require small.bits == large.bits or small.bits < large.bits and small.hash.keeps_low_bits()
   require small == large
     or small.probing == large.probing and small.probing is not :double
     or model.probes(large, stored, stored[at]) == 1
-  claim is_path_folded(large, small, stored, at)
+  claim is_path_wrapped(large, small, stored, at)
 
-  (path, folded) = (model.path_of(large, stored[at]), model.path_of(small, stored[at]))
+  (path, small_path) = (model.path_of(large, stored[at]), model.path_of(small, stored[at]))
   model.hit_retraces_insert(large, stored, at)
   if small.bits < large.bits {
     hashes.low_bits_are_kept(large.hash, stored[at].number, large.bits, small.bits)
   }
 
   prove every step in 0..model.insert_steps(large, stored, at) + 1 {
-    folded.slot(step) == wrapped(path.slot(step), small.bits)
+    small_path.slot(step) == wrapped(path.slot(step), small.bits)
   } by {
     paths.wrapping_twice(path.home, path.offset(step), small.bits)
     paths.wrapping_to_fewer_bits(path.home + path.offset(step), large.bits, small.bits)
   }
 }
 
-spec fn are_folded_apart(contents: model.Contents, large: SlotBits, small: SlotBits) -> Bool {
+spec fn stay_apart(contents: model.Contents, large: SlotBits, small: SlotBits) -> Bool {
   every slot in 0..1 << large {
     every other in 0..1 << large {
       if contents.has(slot)
@@ -132,9 +132,11 @@ spec fn are_alike(large: Combination, small: Combination, stored: [WholeKey], co
       in_small.get(wrapped(slot, small.bits)) == in_large.get(slot)
     }
   })
-    and every folded in 0..1 << small.bits {
-      if in_small.has(folded) {
-        any slot in 0..1 << large.bits { full.has(slot) and wrapped(slot, small.bits) == folded }
+    and every small_slot in 0..1 << small.bits {
+      if in_small.has(small_slot) {
+        any slot in 0..1 << large.bits {
+          full.has(slot) and wrapped(slot, small.bits) == small_slot
+        }
       }
     }
 }
@@ -142,8 +144,8 @@ spec fn are_alike(large: Combination, small: Combination, stored: [WholeKey], co
 proof fn keys_go_in_alike(large: Combination, small: Combination, stored: [WholeKey], count: Int) {
   spec full = model.table_of(large, stored, stored.size)
 
-  require 0 <= count <= stored.size, are_folded_apart(full, large.bits, small.bits)
-  require every at in 0..stored.size { is_path_folded(large, small, stored, at) }
+  require 0 <= count <= stored.size, stay_apart(full, large.bits, small.bits)
+  require every at in 0..stored.size { is_path_wrapped(large, small, stored, at) }
 
   claim are_alike(large, small, stored, count)
   claim every at in 0..count {
@@ -161,19 +163,19 @@ proof fn keys_go_in_alike(large: Combination, small: Combination, stored: [Whole
 proof fn key_goes_in_alike(large: Combination, small: Combination, stored: [WholeKey], at: Int) {
   spec full = model.table_of(large, stored, stored.size)
 
-  require 0 <= at < stored.size, are_folded_apart(full, large.bits, small.bits)
-  require is_path_folded(large, small, stored, at), are_alike(large, small, stored, at)
+  require 0 <= at < stored.size, stay_apart(full, large.bits, small.bits)
+  require is_path_wrapped(large, small, stored, at), are_alike(large, small, stored, at)
 
   claim are_alike(large, small, stored, at + 1)
   claim model.insert_steps(small, stored, at) == model.insert_steps(large, stored, at)
 
   (key, steps) = (stored[at], model.insert_steps(large, stored, at))
-  (path, folded) = (model.path_of(large, key), model.path_of(small, key))
+  (path, small_path) = (model.path_of(large, key), model.path_of(small, key))
   (in_large, in_small) = (model.table_of(large, stored, at), model.table_of(small, stored, at))
   model.last_step_ends(in_large, path, key, 0)
   model.keys_stay_put(large, stored, at, stored.size)
   model.keys_stay_put(large, stored, at + 1, stored.size)
   prove model.table_of(large, stored, at + 1).has(path.slot(steps))
 
-  model.last_step_is(steps, in_small, folded, key, 0)
+  model.last_step_is(steps, in_small, small_path, key, 0)
 }
