@@ -28,10 +28,10 @@ pub fn Table.convert(edit self, other: Combination, has_collisions: Bool) -> Boo
 
     shrink(edit @taken, words, proof_only(other.bits))
     (@links, @resumes, @sweeps, @stops) = ([], Resumes(), Map(), Map())
+    @double_uses_stops = false
     proof words_wrap_as_slots_do(was.taken, @taken, was.combination.bits, other.bits)
   }
 
-  if other.probing is :double { @are_searches_far = false }
   (@combination, @mask, @free_slots) = (other, u32(other.slots() - 1), other.slots() - stored)
   proof if was.is_plain() and (has_collisions or are_all_at_home(was.combination, @stored)) {
     converted_table_is_plain(was.combination, other, @stored, was.taken, @taken)

@@ -34,11 +34,12 @@ fn Table.search_double(
   proved require @is_ready(starts, 0, inserts) and @combination.probing is :double
   claim @has_searched(starts, inserts, extra)
 
-  if @are_searches_far {
+  if @double_uses_stops {
     @search_from_stops(starts, inserts, edit extra)
   } else {
     @search_in_rounds(starts, later, inserts, edit extra)
-    @are_searches_far = extra[..starts.count].sum(steps => Int(steps)) > far_mean_steps * batch_size
+    @double_uses_stops =
+      extra[..starts.count].sum(steps => Int(steps)) > far_mean_steps * batch_size
   }
 }
 

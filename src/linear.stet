@@ -13,7 +13,7 @@ simd fn Table.search_linear(
 
   // This leaves each search's slot in `extra`, counted from the start of its home's word.
   specialized(inserts, is_insert => {
-    if @are_searches_far {
+    if @linear_leaves_words {
       for k in 0..starts.count {
         invariant @is_ready(starts, k, is_insert) and starts.are_found(k, extra)
 
@@ -27,7 +27,7 @@ simd fn Table.search_linear(
     }
   })
 
-  @are_searches_far = count_over(extra, 63) > batch_size / 8
+  @linear_leaves_words = are_often_over(extra, 63)
   for k in 0..batch_size { extra[k] = (extra[k] -% (starts.homes[k] & 63)) & @mask }
 }
 

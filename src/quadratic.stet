@@ -17,13 +17,13 @@ fn Table.search_quadratic(
   claim @has_searched(starts, inserts, extra)
 
   // The masks can't wrap around a table that's smaller than a word.
-  if @are_searches_far or @combination.bits < 6 {
+  if @quadratic_leaves_masks or @combination.bits < 6 {
     @search_far(starts, inserts, edit extra)
   } else {
     @search_near(starts, later, inserts, edit extra)
   }
 
-  @are_searches_far = count_over(extra, near_steps) > batch_size / 8
+  @quadratic_leaves_masks = are_often_over(extra, near_steps)
 }
 
 const masked_words = 8

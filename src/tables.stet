@@ -102,14 +102,18 @@ pub type Table {
 
   pub readonly stored: ProofOnly<List<WholeKey>> = proof_only([]),
 
-  // The shortcuts, which never change a count.
+  // The shortcuts, which never change a count. Each starts out knowing nothing, and what it learns
+  // holds only for this many slots.
   links: List<i32> = [],
   resumes: Resumes = Resumes(),
   sweeps: Sweeps = Map(),
   stops: Stops = Map(),
 
-  // Whether many in the last batch were, or for double hashing, in any batch so far.
-  are_searches_far: Bool = false,
+  // Each probing order has a loop for short searches and one for long ones. These choose between
+  // them, going by the batches so far.
+  linear_leaves_words: Bool = false,     // The last batch often went past the home's word.
+  quadratic_leaves_masks: Bool = false,  // The last batch often went past the masked words.
+  double_uses_stops: Bool = false,       // Some batch had a mean of over `far_mean_steps`.
 }
   claim @mask == mask_for(@combination.bits) and @taken.size == word_count(@combination.bits)
   claim are_spare_bits_set(@taken, @combination.bits)
@@ -263,13 +267,14 @@ fn Table.search_batch(
   tally = Tally { total: tally.total + total, most: max(tally.most, most) }
 }
 
-simd fn count_over(extra: PerKey, limit: u32) -> Int {
+// Whether more than one in eight of a full batch are over the limit.
+simd fn are_often_over(extra: PerKey, limit: u32) -> Bool {
   var count = 0
   for at in 0..batch_size by 32 {
     count += masks.bitmask_x32(k => extra[at + k] > limit).count_ones()
   }
 
-  count
+  count > batch_size / 8
 }
 
 // Compiles `search` once for inserts and once for misses, so that neither asks which it is.

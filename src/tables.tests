@@ -143,7 +143,7 @@ test "links and resumed searches take the plain table's probes" {
     Combination { hash: :low_bits, probing: :quadratic, bits: 17 },
     spaced,
     [],
-  ).are_searches_far
+  ).quadratic_leaves_masks
 }
 
 type HoleSpacing = Int where 2 <= it <= 3000
