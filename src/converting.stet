@@ -14,9 +14,12 @@ pub fn Table.convert(edit self, other: Combination, has_collisions: Bool) -> Boo
   if other.folding != @combination.folding { return false }
   if other.hash != @combination.hash or other.bits > @combination.bits { return false }
   if has_collisions and other.probing != @combination.probing { return false }
-  stored = @combination.slots() - @free_slots
+  key_count = @combination.slots() - @free_slots
   if other.bits < @combination.bits {
-    if not other.hash.keeps_low_bits() or other.bits < 6 or other.slots() <= stored { return false }
+    if not other.hash.keeps_low_bits() or other.bits < 6 or other.slots() <= key_count {
+      return false
+    }
+
     words = other.slots() / 64
     if has_collisions {
       // No search left the smaller table, or it would have taken a slot beyond it. But double
@@ -26,13 +29,17 @@ pub fn Table.convert(edit self, other: Combination, has_collisions: Bool) -> Boo
       return false
     }
 
-    shrink(edit @taken, words, proof_only(other.bits))
-    (@links, @resumes, @sweeps, @stops) = ([], Resumes(), Map(), Map())
-    @double_uses_stops = false
-    proof words_wrap_as_slots_do(was.taken, @taken, was.combination.bits, other.bits)
+    var taken = replace(edit @taken, [])
+    shrink(edit taken, words, proof_only(other.bits))
+    proof words_wrap_as_slots_do(was.taken, taken, was.combination.bits, other.bits)
+
+    // It's built anew, so that no shortcut is left over from the larger table.
+    (mask, free_slots) = (u32(other.slots() - 1), other.slots() - key_count)
+    self = Table { combination: other, mask, free_slots, taken, stored: @stored }
+  } else {
+    @combination = other
   }
 
-  (@combination, @mask, @free_slots) = (other, u32(other.slots() - 1), other.slots() - stored)
   proof if was.is_plain() and (has_collisions or are_all_at_home(was.combination, @stored)) {
     converted_table_is_plain(was.combination, other, @stored, was.taken, @taken)
   }
