@@ -172,6 +172,36 @@ inline fn Table.find_far(edit self, home: u32, inserts: Bool) -> u32 {
   steps
 }
 
+// A shortcut costs several looks, and most runs are too short to repay it. So a walk tries one only
+// at its 6th look, its 38th, its 70th and so on.
+const first_shortcut_look = 6
+const looks_between_shortcuts = 32
+
+// A good hash takes these 70 looks once in thousands of misses, in a table that's 7/8 full.
+const first_sweep_look = first_shortcut_look + 2 * looks_between_shortcuts
+
+inline fn is_shortcut_due(looks: Int) -> Bool {
+  looks & (looks_between_shortcuts - 1) == first_shortcut_look
+}
+
+// Returns a step that a walk can skip to. A miss that two jumps haven't ended is swept, if the
+// table has a whole word to sweep. Any other search jumps over the full words that it has come to.
+inline fn Table.shortcut(
+  edit self,
+  home: u32,
+  slot: u32,
+  steps: u32,
+  looks: Int,
+  inserts: Bool,
+) -> u32 {
+  spec path = quadratic_path(home, (old self).combination.bits)
+  proved require slot == path.slot(steps) and path.is_full_before(steps, @taken)
+  claim path.is_full_before(result, @taken)
+
+  if not inserts and looks >= first_sweep_look and @combination.bits >= 6 { return @sweep(home) }
+  @steps_past_run(proof_only(path), slot, steps)
+}
+
 // Goes on from a step to the first free slot. Returns its step, and how many slots were looked at.
 inline fn Table.walk(edit self, home: u32, from: u32, inserts: Bool) -> (u32, Int) {
   spec path = quadratic_path(home, (old self).combination.bits)
@@ -187,15 +217,8 @@ inline fn Table.walk(edit self, home: u32, from: u32, inserts: Bool) -> (u32, In
     steps += 1
     slot = @moved(slot, steps)
     looks += 1
-
-    // A jump costs several looks, and most runs are too short to repay it.
-    if looks & 31 == 6 {
-      steps = if not inserts and looks > looks_worth_sweeping and @combination.bits >= 6 {
-        @sweep(home)
-      } else {
-        @steps_past_run(proof_only(path), slot, steps)
-      }
-
+    if is_shortcut_due(looks) {
+      steps = @shortcut(home, slot, steps, looks, inserts)
       slot = @quadratic_slot(home, steps)
     }
   }

@@ -9,9 +9,6 @@ part of tables
 // For each word that has been swept, the steps from each of its slots to a free one.
 type Sweeps = Map<u32, [u32; 64]>
 
-// A good hash takes this many looks once in thousands of misses, in a table that's 7/8 full.
-const looks_worth_sweeping = 64
-
 spec fn are_sweeps_right(sweeps: Sweeps, taken: [u64], bits: SlotBits) -> Bool {
   every word, steps in sweeps { is_sweep_right(word, steps, taken, bits) }
 }
