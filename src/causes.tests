@@ -2,6 +2,7 @@ import random
 import ./influence { Influence }
 import ./packed { KeyList }
 import ./residents { Residents }
+import ./samples { series }
 import ./tables { Combination, Probing, Run }
 
 // The causes of the worst cluster in 1,024 slots.
@@ -17,22 +18,21 @@ fn causes_for(
   for_integers(found.worst[0], background, Influence.of(hash, 10, keys).weak)
 }
 
-fn series(step: Int) -> List<u64> { List.filled_by(512, index => u64(index * step)) }
-
 test "aligned addresses pile up, since the bits that tell them apart are dropped" {
-  expect causes_for(:low_bits, series(64)) == [:weak_bits(0x7c00), :repeated_gap(1024, 31)]
+  expect causes_for(:low_bits, series(0, 64, 512)) == [:weak_bits(0x7c00), :repeated_gap(1024, 31)]
 }
 
 test "serial numbers make a solid run, which a miss has to walk" {
-  expect causes_for(:low_bits, series(1), [1024]) == [:repeated_gap(1, 511)]
+  expect causes_for(:low_bits, series(0, 1, 512), [1024]) == [:repeated_gap(1, 511)]
 }
 
 test "equal halves cancel out in an xor" {
-  expect causes_for(:xor_shift(32), series((1 << 32) + 1))[0] == :canceling_bits(0x1ff_0000_01ff)
+  expect causes_for(:xor_shift(32), series(0, (1 << 32) + 1, 512))[0]
+    == :canceling_bits(0x1ff_0000_01ff)
 }
 
 test "a Fibonacci stride defeats the golden ratio" {
-  expect causes_for(:multiply_top, series(987)) is [:repeated_gap(987, _)]
+  expect causes_for(:multiply_top, series(0, 987, 512)) is [:repeated_gap(987, _)]
 }
 
 test "no pattern is read into random keys" {

@@ -1,12 +1,13 @@
 import ./hashes { Hash }
 import ./plain { PlainTable }
+import ./texts { texts_in }
 
 // The texts are long and much alike, so that three of the folds give some of them one number.
 test "each trial has the counts of a plain table of the texts" (hash: Hash, picks: [u8; 24]) {
   parts: List<Text> = ["Aa", "BB", "eight by", "\0"]
   lines = picks.map(pick => parts[pick % 4] + parts[pick / 4 % 4] + parts[pick / 16 % 4])
-  stored = Texts.of(texts.lines_in(lines[..16].join("\n")))
-  wanted = Texts.of(texts.lines_in(lines[16..].join("\n") + "\nC#C#C#"))
+  stored = texts_in(lines[..16].join("\n"))
+  wanted = texts_in(lines[16..].join("\n") + "\nC#C#C#")
   absent = texts.given_misses(stored, wanted).list
 
   // A fold's names needn't be together.

@@ -3,10 +3,18 @@ import sim
 import server/scenarios { CommandResult, run_command }
 import ./hashes { Hash }
 import ./reading { piece_bytes }
+import ./samples { file_of, seq }
 
 fn with_tool(scene: fn()) {
   files = [("keys", "16\n0x10\n\n32\r\n48"), ("absent", "0x40\n1\n0x10\n1\n")]
   scenarios.run(main, autostart: false, files: files.map(x => (x.0, x.1.bytes)), scene)
+}
+
+// The CSV without its heading, from a run that has to exit with this code.
+fn csv_rows(options: Str, input: Str, exit_code: Int = 0) -> Text {
+  result = run_command("--csv {options}", input: input)
+  expect result.exit_code == exit_code
+  result.stdout.lines()[1..].join("\n")
 }
 
 fn refusal(message: Str) -> CommandResult {
@@ -217,21 +225,9 @@ test "the cheapest table that failed goes by what's being saved" with scenarios 
   })
 }
 
-// A file of the keys that `seq` prints for these arguments.
-fn seq(first: Int, step: Int, last: Int) -> Text {
-  List.filled_by((last - first) / step + 1, index => "{first + index * step}\n").join("")
-}
-
-// The CSV for linear probing, without its heading, from a run that has to recommend something.
-fn linear_rows(options: Str, input: Str) -> Text {
-  result = run_command("--csv --probing linear {options}", input: input)
-  expect result.exit_code == 0
-  result.stdout.lines()[1..].join("\n")
-}
-
 test "a sentinel doesn't make a bad table pass" with scenarios {
   with_tool(() => {
-    expect linear_rows("--limit 2 --hash low-bits", seq(0, 8, 1272) + "-1\n") == """
+    expect csv_rows("--probing linear --limit 2 --hash low-bits", seq(0, 8, 1272) + "-1\n") == """
       low-bits,linear,256,1,161,481,5,20000,88706,7,fails
       low-bits,linear,512,1,161,289,3,20000,49629,5,fails
       low-bits,linear,1024,1,161,193,2,20000,33859,4,recommended
@@ -242,7 +238,7 @@ test "a sentinel doesn't make a bad table pass" with scenarios {
 test "one key in 100 is odd, however often it's repeated" with scenarios {
   with_tool(() => {
     pages = "-1\n" + seq(4096, 4096, 99 * 4096) + "-1\n0xffffffffffffffff\n"
-    expect linear_rows("--limit 3 --slots 512", pages) == """
+    expect csv_rows("--probing linear --limit 3 --slots 512", pages) == """
       low-bits,linear,512,1,100,4951,99,20000,1111154,101,fails
       shift-12,linear,512,2,100,100,1,20000,119494,100,fails
       xor-shift-16,linear,512,3,100,4786,94,20000,1032294,101,fails
@@ -262,7 +258,7 @@ test "one key in 100 is odd, however often it's repeated" with scenarios {
 test "one key in 99 isn't odd, however often the others are repeated" with scenarios {
   with_tool(() => {
     pages = seq(4096, 4096, 98 * 4096) + "-1\n4096\n8192\n"
-    expect linear_rows("--limit 3 --slots 512", pages) == """
+    expect csv_rows("--probing linear --limit 3 --slots 512", pages) == """
       low-bits,linear,512,1,99,4852,98,20000,1079285,100,fails
       shift-4,linear,512,2,99,2451,49,20000,557257,51,fails
       xor-shift-16,linear,512,3,99,4692,99,20000,1026367,100,fails
@@ -282,7 +278,7 @@ test "one key in 99 isn't odd, however often the others are repeated" with scena
 test "odd keys can be anywhere, and the shared bits needn't be zero" with scenarios {
   with_tool(() => {
     records = seq(1000, 48, 5752) + "1\n" + seq(5800, 48, 10456) + "-2\n"
-    expect linear_rows("--limit 3 --slots 1024", records) == """
+    expect csv_rows("--probing linear --limit 3 --slots 1024", records) == """
       low-bits,linear,1024,1,200,410,4,20000,54945,5,recommended
       shift-4,linear,1024,2,200,200,1,20000,21914,3,passes
       xor-shift-16,linear,1024,3,200,411,4,20000,54924,5,passes
@@ -302,7 +298,10 @@ test "odd keys can be anywhere, and the shared bits needn't be zero" with scenar
 test "with --misses, an odd key neither changes the shift nor misses" with scenarios {
   with_tool(() => {
     scenarios.write_file("absent", "-1\n-2\n32\n7680\n7744\n16384\n")
-    expect linear_rows("--limit 3 --slots 256 --misses absent", seq(0, 64, 7616) + "-1\n") == """
+    expect csv_rows(
+      "--probing linear --limit 3 --slots 256 --misses absent",
+      seq(0, 64, 7616) + "-1\n",
+    ) == """
       low-bits,linear,256,1,121,1861,30,5,95,31,fails
       shift-6,linear,256,2,121,121,1,5,366,122,fails
       xor-shift-16,linear,256,3,121,1891,31,5,127,32,fails
@@ -389,18 +388,11 @@ test "the warning is given just when a report's recommendation met --worst on ma
   })
 }
 
-// The CSV for some text keys, without its heading.
-fn text_rows(options: Str, input: Str, exit_code: Int = 0) -> Text {
-  result = run_command("--text --csv {options}", input: input)
-  expect result.exit_code == exit_code
-  result.stdout.lines()[1..].join("\n")
-}
-
 test "each fold is tried with three hashes" with scenarios {
   with_tool(() => {
     input = List.filled_by(40, at => "user{(95 + at).zero_pad(6)}\n").join("")
     options = "--probing linear --slots 128 --limit 2"
-    expect text_rows(options, input) == """
+    expect csv_rows("--text {options}", input) == """
       first-8+low-bits,linear,128,2,40,820,40,80,3160,41,fails
       first-8+multiply-top,linear,128,5,40,645,35,80,1410,36,fails
       first-8+murmur,linear,128,14,40,645,35,80,1330,36,fails
@@ -426,7 +418,7 @@ test "texts with one number are two keys, and a third with it is a miss" with sc
     input = "Aa\nBB\nAa\n"
     options =
       "--hash times-31+murmur --hash fnv-1a+murmur" + " --slots 8 --limit 2 --misses absent.txt"
-    expect text_rows(options, input) == """
+    expect csv_rows("--text {options}", input) == """
       times-31+murmur,linear,8,19,2,3,2,1,3,3,fails
       times-31+murmur,quadratic,8,20,2,3,2,1,3,3,fails
       times-31+murmur,double,8,24,2,3,2,1,3,3,fails
@@ -444,7 +436,7 @@ test "any line is a text key, and any hash can follow a fold" with scenarios {
         + "\na\rb\nexactly8\nsixteen bytes ok\nseventeen bytes!!"
     options = "--hash first-8+xor-shift-16 --hash last-8+multiply-fold --hash fx+shift-20"
       + " --hash times-31+multiply-top --hash fnv-1a+low-bits --slots 16 --limit 3 --miss-limit 8"
-    expect text_rows(options, input) == """
+    expect csv_rows("--text {options}", input) == """
       first-8+xor-shift-16,linear,16,4,14,52,8,28,265,15,fails
       first-8+xor-shift-16,quadratic,16,5,14,34,5,28,200,14,recommended
       first-8+xor-shift-16,double,16,9,14,24,4,28,153,11,passes
@@ -469,7 +461,7 @@ test "made-up text misses are absent, though the keys have x's" with scenarios {
     input = "x\nxx\na\nax\nxa\naxx\n"
     options = "--hash first-8+low-bits --hash fnv-1a+low-bits"
       + " --probing quadratic --save memory --limit 4"
-    expect text_rows(options, input) == """
+    expect csv_rows("--text {options}", input) == """
       first-8+low-bits,quadratic,8,3,6,15,4,12,57,7,fails
       fnv-1a+low-bits,quadratic,8,10,6,14,5,12,53,7,fails
       first-8+low-bits,quadratic,16,3,6,12,3,12,48,4,recommended
@@ -484,7 +476,7 @@ test "over 10,000 texts have their misses made from every other one" with scenar
   with_tool(() => {
     input = seq(0, 1, 10_000)
     options = "--hash times-31+low-bits --hash fx+multiply-top --probing double --slots 32768"
-    expect text_rows(options, input) == """
+    expect csv_rows("--text {options}", input) == """
       times-31+low-bits,double,32768,18,10001,14527,10,10002,17826,16,passes
       fx+multiply-top,double,32768,14,10001,12748,6,10002,15130,9,recommended
       """
@@ -496,7 +488,7 @@ test "paths that start alike all take one path under first-8" with scenarios {
     scenarios.write_file("absent.txt", "/static/img/20.png\n")
     input = List.filled_by(20, at => "/static/img/{at}.png\n").join("")
     options = "--hash first-8+murmur --slots 64 --misses absent.txt"
-    expect text_rows(options, input, exit_code: 1) == """
+    expect csv_rows("--text {options}", input, exit_code: 1) == """
       first-8+murmur,linear,64,14,20,210,20,1,21,21,fails
       first-8+murmur,quadratic,64,15,20,210,20,1,21,21,fails
       first-8+murmur,double,64,19,20,210,20,1,21,21,fails
@@ -637,7 +629,7 @@ const headers = "Host\nAccept\nContent-Type\nhost\nContent-Length\nETag\nCONTENT
 test "with --ignore-case, a header's spellings are one key, and each fold costs more"
     with scenarios {
   with_tool(() => {
-    expect text_rows("--ignore-case --probing linear --slots 16 --limit 1.6", headers) == """
+    expect csv_rows("--text --ignore-case --probing linear --slots 16 --limit 1.6", headers) == """
       first-8+low-bits,linear,16,10,8,17,5,16,69,9,fails
       first-8+multiply-top,linear,16,13,8,14,3,16,41,4,fails
       first-8+murmur,linear,16,22,8,16,4,16,56,7,fails
@@ -660,7 +652,7 @@ test "with --ignore-case, a header's spellings are one key, and each fold costs 
 test "without --ignore-case, each spelling is a key" with scenarios {
   with_tool(() => {
     options = "--hash first-8+multiply-top --hash fnv-1a+low-bits --probing quadratic --limit 2"
-    expect text_rows(options, headers) == """
+    expect csv_rows("--text {options}", headers) == """
       first-8+multiply-top,quadratic,16,6,11,17,3,22,87,8,fails
       fnv-1a+low-bits,quadratic,16,38,11,19,3,22,69,8,fails
       first-8+multiply-top,quadratic,32,6,11,16,3,22,45,4,fails
@@ -675,7 +667,7 @@ test "--ignore-case leaves every byte but A to Z as it is" with scenarios {
   with_tool(() => {
     options = "--ignore-case --hash first-8+low-bits --hash last-8+multiply-top --hash fx+shift-20"
       + " --hash times-31+low-bits --slots 16 --limit 2 --miss-limit 4"
-    expect text_rows(options, "A\na\nZ\nz\n@\n`\n[\n\{\nÉ\né\n_\n\u{7f}\n") == """
+    expect csv_rows("--text {options}", "A\na\nZ\nz\n@\n`\n[\n\{\nÉ\né\n_\n\u{7f}\n") == """
       first-8+low-bits,linear,16,4,10,20,7,20,64,8,recommended
       first-8+low-bits,quadratic,16,5,10,18,3,20,53,7,passes
       first-8+low-bits,double,16,9,10,15,3,20,69,7,passes
@@ -700,14 +692,15 @@ test "--ignore-case covers the misses that are given" with scenarios {
     )
     options = "--ignore-case --hash times-31+murmur --hash fnv-1a+low-bits --slots 4 --limit 3"
       + " --misses absent.txt"
-    expect text_rows(options, "SELECT\r\nFrom\r\nwhere\r\nselect\r\nFROM\r\nWHERE\r\n") == """
-      times-31+murmur,linear,4,33,3,6,3,3,8,4,passes
-      times-31+murmur,quadratic,4,34,3,6,3,3,6,4,passes
-      times-31+murmur,double,4,38,3,6,3,3,10,4,fails
-      fnv-1a+low-bits,linear,4,26,3,4,2,3,8,4,recommended
-      fnv-1a+low-bits,quadratic,4,27,3,4,2,3,8,4,passes
-      fnv-1a+low-bits,double,4,31,3,5,2,3,9,4,passes
-      """
+    expect csv_rows("--text {options}", "SELECT\r\nFrom\r\nwhere\r\nselect\r\nFROM\r\nWHERE\r\n")
+      == """
+        times-31+murmur,linear,4,33,3,6,3,3,8,4,passes
+        times-31+murmur,quadratic,4,34,3,6,3,3,6,4,passes
+        times-31+murmur,double,4,38,3,6,3,3,10,4,fails
+        fnv-1a+low-bits,linear,4,26,3,4,2,3,8,4,recommended
+        fnv-1a+low-bits,quadratic,4,27,3,4,2,3,8,4,passes
+        fnv-1a+low-bits,double,4,31,3,5,2,3,9,4,passes
+        """
   })
 }
 
@@ -1027,9 +1020,6 @@ test "every key in a report is one of the file's, in the notation that the rule 
   })
 }
 
-// A file with one of these keys on each line.
-fn file_of(keys: [Int]) -> Text { keys.map(key => "{key}\n").join("") }
-
 test "a report on a hex file with a mark, comments, signs and CR LF" with scenarios {
   with_tool(() => {
     scenarios.write_file(
@@ -1215,7 +1205,7 @@ test "--save memory takes the smallest table that meets every part of the limit"
     ]
     options = "--misses absent.txt --hash low-bits --hash multiply-top --hash murmur"
       + " --save memory --limit 1.5 --miss-limit 4 --worst 5"
-    expect linear_rows(options, file_of(keys)) == """
+    expect csv_rows("--probing linear {options}", file_of(keys)) == """
       low-bits,linear,32,1,24,40,3,9,22,4,fails
       multiply-top,linear,32,4,24,31,3,9,16,4,recommended
       murmur,linear,32,13,24,34,4,9,36,14,fails

@@ -1,4 +1,5 @@
 import ./plain { Dump, plain_regular, plain_sharing }
+import ./samples { series }
 
 // The number of odd keys, and of the low bits that the others share.
 fn found_in(keys: [u64]) -> (Int, Int)? {
@@ -8,10 +9,6 @@ fn found_in(keys: [u64]) -> (Int, Int)? {
 fn regular(keys: [u64]) -> List<u64> {
   list = KeyList.of(keys)
   if find(list) is some(odd) { leave_out(list, odd).unpacked() } else { keys }
-}
-
-fn series(first: u64, step: u64, count: Size) -> List<u64> {
-  List.filled_by(count, index => first + step * u64(index))
 }
 
 test "at most one key in 100 is odd" {

@@ -111,11 +111,3 @@ fn rotated_right(name: Str, distance: Int) -> Text {
 fn mask_of(bits: SlotBits) -> Text { literal((u64(1) << bits) - 1) }
 
 fn literal(number: u64) -> Text { "0x{number.hex(1)}u" }
-
-test "a combination as C" {
-  expect c_lines(Combination { hash: :shift(6), probing: :quadratic, bits: 12 }) == [
-    "uint64_t slot = (key >> 6) & 0xfffu;",
-    "uint64_t step = 1;",
-    "while (holds_another_key(slot)) slot = (slot + step++) & 0xfffu;",
-  ]
-}

@@ -1,4 +1,4 @@
-// These run the C in a small interpreter, so they need no compiler and can try every size.
+// Some of these run the C in a small interpreter, so they need no compiler and can try every size.
 import ./folds { Folding }
 import ./plain { plain_slot }
 import ./tables { Probing }
@@ -85,6 +85,14 @@ fn apply(operator: Str, a: Value, b: Value) -> Value {
     ("^", some(one), some(other)) => Value { low: a.low ^ b.low, high: one ^ other }
     else => panic("can't work out {a} {operator} {b}")
   }
+}
+
+test "a combination as C" {
+  expect c_lines(Combination { hash: :shift(6), probing: :quadratic, bits: 12 }) == [
+    "uint64_t slot = (key >> 6) & 0xfffu;",
+    "uint64_t step = 1;",
+    "while (holds_another_key(slot)) slot = (slot + step++) & 0xfffu;",
+  ]
 }
 
 test "the C looks at the plain table's slots, in a table of any size" (

@@ -1,8 +1,7 @@
 import ./folds { Fold, Folding, HashName }
 import ./hashes { Hash }
 import ./tables { Probing }
-
-fn texts_in(file: Str) -> Texts { Texts.of(texts.lines_in(file)) }
+import ./texts { texts_in }
 
 fn folded_by(fold: Fold, stored: Texts, misses: Str) -> Folded {
   absent = texts.given_misses(stored, texts_in(misses))

@@ -1,4 +1,4 @@
-fn texts_in(file: [u8]) -> Texts { Texts.of(lines_in(file)) }
+pub fn texts_in(file: [u8]) -> Texts { Texts.of(lines_in(file)) }
 
 fn ignoring_case(file: [u8]) -> Texts { Texts.of(lines_in(file), ignore_case: true) }
 
