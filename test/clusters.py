@@ -2,27 +2,19 @@
 """Compares the clusters in a report with a plain table's, on more keys and slots than the tests in
 src/ can afford. Their probe counts are added up by code that no proof covers.
 """
-import os
 import random
-import re
-import subprocess
 import sys
 
 sys.dont_write_bytecode = True
+import harness
 import plain
-
-HEADLINE = r"\d\. Slots? (\d+)(?: to (\d+))?.* cost (\d+) extra probes? in hits and (\d+) in misses"
 
 
 def check(name, order, bits, keys, misses):
-    plain.write_keys("keys", keys)
-    plain.write_keys("misses", misses)
+    harness.write_keys("keys", keys)
+    harness.write_keys("misses", misses)
     options = f"keys --misses misses --limit 99999 --hash {name} --probing {order} --slots {1 << bits}"
-    report = subprocess.check_output([os.environ["PROGRAM"], *options.split()], text=True)
-    found = [
-        [int(first), int(last or first), int(in_hits), int(in_misses)]
-        for first, last, in_hits, in_misses in re.findall(HEADLINE, report.replace(",", ""))
-    ]
+    found = harness.clusters_in(harness.run(options))
     expected = plain.worst_clusters(name, order, bits, keys, misses)
     assert found == expected != [], f"{options}: reported {found}, but expected {expected}"
 

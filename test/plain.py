@@ -91,8 +91,3 @@ def worst_clusters(name, order, bits, keys, misses):
                 cluster_at[start][column] += probes - 1
     costly = [cluster for cluster in clusters if cluster[2] + cluster[3] > 0]
     return sorted(costly, key=lambda cluster: -cluster[2] - cluster[3])[:3]
-
-
-def write_keys(path, keys):
-    with open(path, "w") as file:
-        file.writelines(f"{key}\n" for key in keys)

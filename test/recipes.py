@@ -4,21 +4,19 @@
 That table has to take exactly the probes that the report gave, and those that a run of many tables
 gave, where one stands for others. It shares no code with the program.
 """
-import csv
-import os
 import random
 import re
-import shutil
-import subprocess
 import sys
 
 sys.dont_write_bytecode = True
+import harness
 import plain
 
 HASHES = """low-bits shift-6 xor-shift-16 xor-shift-32 add-rotate-7 add-rotate-56 multiply-low
     multiply-top multiply-rotate multiply-fold xor-multiply murmur""".split()
+OPTIONS = "keys --misses misses --limit 9999"
 
-HARNESS = r"""
+PRELUDE = r"""
 #include <stdint.h>
 #include <stdio.h>
 #include <string.h>
@@ -46,7 +44,7 @@ static void look_up(uint64_t find(uint64_t), const uint64_t *wanted, size_t coun
     total += probes;
     if (probes > worst) worst = probes;
   }
-  printf("%%ld %%zu %%ld\n", total, count, worst);
+  printf("%%zu %%ld %%ld ", count, total, worst);
 }
 
 static void measure(uint64_t find(uint64_t)) {
@@ -57,39 +55,31 @@ static void measure(uint64_t find(uint64_t)) {
   }
   look_up(find, keys, COUNT(keys));
   look_up(find, misses, COUNT(misses));
+  printf("\n");
 }
 """
 
-if not shutil.which("cc"):
-    with open(os.environ["SKIP_FILE"], "w") as reason:
-        reason.write("there's no C compiler")
-    sys.exit(0)
 
-
-def run(options):
-    arguments = f"keys --misses misses --limit 9999 {options}".split()
-    return subprocess.check_output([os.environ["PROGRAM"], *arguments], text=True)
+def counts_in(verdict):
+    lines = re.findall(r"(\d+) probes? in (\d+) lookups? .* worst (\d+)", verdict.replace(",", ""))
+    return [int(count) for total, lookups, worst in lines for count in (lookups, total, worst)]
 
 
 def check(lines, cases):
     """Returns the counts that the C took for each case, which is a hash, an order and a size."""
     keys = list(dict.fromkeys(lines))
     misses = [key + (1 << 50) & plain.ALL_BITS for key in keys[::3]]
-    plain.write_keys("keys", lines)
-    plain.write_keys("misses", misses)
-    source = HARNESS % tuple(",".join(f"{n}u" for n in numbers) for numbers in (keys, misses))
-    reported = []
-    for index, (name, order, slots) in enumerate(cases):
-        report = run(f"--hash {name} --probing {order} --slots {slots}")
-        verdict, code = report.split("RECOMMENDED")[1].split("In C, for a uint64_t key:")
-        counts = re.findall(r"(\d+) probes? in (\d+) lookups? .* worst (\d+)", verdict.replace(",", ""))
-        reported.append([" ".join(numbers) for numbers in counts])
-        source += f"static uint64_t find_{index}(uint64_t key) {{{code}return slot;\n}}\n"
+    harness.write_keys("keys", lines)
+    harness.write_keys("misses", misses)
+    reported, recipes = [], []
+    for name, order, slots in cases:
+        report = harness.run(f"{OPTIONS} --hash {name} --probing {order} --slots {slots}")
+        verdict, recipe = report.split("RECOMMENDED")[1].split("In C, for a uint64_t key:")
+        reported.append(counts_in(verdict))
+        recipes.append(recipe)
 
-    source += "int main(void) {\n" + "".join(f"measure(find_{i});\n" for i in range(len(cases))) + "}\n"
-    subprocess.run(["cc", "-Wall", "-Werror", "-xc", "-o", "real", "-"], input=source, text=True, check=True)
-    measured = subprocess.check_output(["./real"], text=True).splitlines()
-    taken = {case: measured[2 * index : 2 * index + 2] for index, case in enumerate(cases)}
+    prelude = PRELUDE % tuple(",".join(f"{n}u" for n in numbers) for numbers in (keys, misses))
+    taken = dict(zip(cases, harness.counts_from_c(prelude, "uint64_t key", recipes)))
     for case, counts in zip(cases, reported):
         assert taken[case] == counts, f"{case}: reported {counts}, but C took {taken[case]}"
     return taken
@@ -98,13 +88,13 @@ def check(lines, cases):
 def check_alone_and_together(lines, hashes, sizes):
     taken = check(lines, [(h, order, s) for h in hashes for order in plain.ORDERS for s in sizes])
     options = [f"--hash {name}" for name in hashes] + [f"--slots {slots}" for slots in sizes]
-    rows = list(csv.DictReader(run(" ".join(["--csv", *options])).splitlines()))
+    rows = harness.csv_rows(" ".join([OPTIONS, *options]))
     assert len(rows) == len(taken), f"expected {len(taken)} rows, but got {len(rows)}"
-    for row in rows:
-        real = taken[row["hash"], row["probing"], int(row["slots"])]
-        counts = ["{hit_probes} {hits} {worst_hit}", "{miss_probes} {misses} {worst_miss}"]
-        assert real == [text.format(**row) for text in counts], f"{row}: C took {real}"
+    for case, counts in rows:
+        assert taken[case] == counts, f"{case}: the CSV has {counts}, but C took {taken[case]}"
 
+
+harness.skip_without_compiler()
 
 # Addresses, two series that share their low bits, and random keys, with some repeats.
 rng = random.Random(1)

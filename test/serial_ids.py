@@ -3,23 +3,20 @@
 come in, quadratic probing has to take about as long as the other orders. This compares CPU times, so
 that neither a slow machine nor a busy one matters.
 """
-import os
 import random
 import resource
-import subprocess
 import sys
 
 sys.dont_write_bytecode = True
-import plain
+import harness
 
 COUNT = 900_000  # These nearly fill 7/8 of the smallest table.
 MOST_TIMES_SLOWER = 3
 
 
 def cpu_seconds(*orders):
-    command = [os.environ["PROGRAM"], "keys", "--misses", "misses", "--limit", "9999999"]
     before = resource.getrusage(resource.RUSAGE_CHILDREN).ru_utime
-    subprocess.check_output(command + [f"--probing={order}" for order in orders])
+    harness.run("keys --misses misses --limit 9999999" + "".join(f" --probing={order}" for order in orders))
     return resource.getrusage(resource.RUSAGE_CHILDREN).ru_utime - before
 
 
@@ -39,9 +36,9 @@ MISSES = {
 
 slow = []
 for keys_name, keys in KEYS.items():
-    plain.write_keys("keys", keys)
+    harness.write_keys("keys", keys)
     for misses_name, misses in MISSES.items():
-        plain.write_keys("misses", misses)
+        harness.write_keys("misses", misses)
         ratio = cpu_seconds("quadratic") / cpu_seconds("linear", "double")
         if ratio > MOST_TIMES_SLOWER:
             slow.append(f"{keys_name}, with {misses_name}: {ratio:.1f} times as long")

@@ -2,35 +2,27 @@
 """Runs many tables at once on real threads, so that some stand for others in whatever order their
 jobs finish. Every row has to have the counts of a plain table that was built on its own.
 """
-import csv
-import os
-import subprocess
 import sys
 
 sys.dont_write_bytecode = True
+import harness
 import plain
-
-COUNTS = "hits hit_probes worst_hit misses miss_probes worst_miss".split()
 
 
 def check(keys, misses, hashes, sizes, all_cores=(1, 2, 3, 4, 8)):
-    plain.write_keys("keys", keys)
-    plain.write_keys("misses", misses)
+    harness.write_keys("keys", keys)
+    harness.write_keys("misses", misses)
     expected = [
-        [name, order, 1 << bits, *plain.counts(name, order, bits, keys, misses)]
+        ((name, order, 1 << bits), plain.counts(name, order, bits, keys, misses))
         for bits in sizes
         for name in hashes
         for order in plain.ORDERS
     ]
-    options = "keys --misses misses --csv --limit 99999".split()
-    options += [f"--hash={name}" for name in hashes] + [f"--slots={1 << bits}" for bits in sizes]
+    options = [f"--hash={name}" for name in hashes] + [f"--slots={1 << bits}" for bits in sizes]
     for cores in all_cores:
-        environment = {**os.environ, "STET_CORES": str(cores)}
-        output = subprocess.check_output([os.environ["PROGRAM"], *options], env=environment, text=True)
-        rows = list(csv.DictReader(output.splitlines()))
-        assert len(rows) == len(expected), f"expected {len(expected)} rows, but got: {output}"
-        for row, wanted in zip(rows, expected):
-            found = [row["hash"], row["probing"], *(int(row[name]) for name in ["slots", *COUNTS])]
+        rows = harness.csv_rows("keys --misses misses --limit 99999 " + " ".join(options), cores)
+        assert len(rows) == len(expected), f"expected {len(expected)} rows, but got: {rows}"
+        for found, wanted in zip(rows, expected):
             assert found == wanted, f"on {cores} cores, {found} was reported for {wanted}"
 
 

@@ -5,26 +5,23 @@ compiles the C that's recommended for each fold, and builds a real table of the 
 ignore_case.sh runs this again with --ignore-case.
 """
 import collections
-import csv
 import itertools
-import os
 import random
 import re
-import shutil
-import subprocess
 import sys
 
 sys.dont_write_bytecode = True
+import harness
 import plain
 
-COUNTS = "hits hit_probes worst_hit misses miss_probes worst_miss".split()
-HEADLINE = r"(?m)^  \d\. Slots? (\d+)(?: to (\d+))?.* cost (\d+) extra probes? in hits and (\d+) in misses"
 FAMILY = [f"{fold}+{name}" for fold in plain.FOLDS for name in ("low-bits", "multiply-top", "murmur")]
 PILE = r"share slot (\d+): .*\n(?: +This hash gives (\d+) different numbers)?"
 BITS = 11
 IGNORE_CASE = "--ignore-case" in sys.argv
+OPTIONS = " ".join(["keys --text --limit 99999", *sys.argv[1:]])
+CASES = list(itertools.product(FAMILY, plain.ORDERS))
 
-HARNESS = r"""
+PRELUDE = r"""
 #include <ctype.h>
 #include <stdint.h>
 #include <stdio.h>
@@ -75,6 +72,7 @@ static void look_up(finder find, const struct text *wanted, size_t count) {
 }
 
 static void measure(finder find) {
+  if (!page) make_page();
   memset(table, 0, sizeof table);
   for (size_t i = 0; i < COUNT(keys); i++) table[slot_for(find, keys[i])] = &keys[i];
   look_up(find, keys, COUNT(keys));
@@ -84,87 +82,102 @@ static void measure(finder find) {
 """
 
 
-def run(options):
-    arguments = f"keys --text --limit 99999 {options}".split() + sys.argv[1:]
-    return subprocess.check_output([os.environ["PROGRAM"], *arguments], encoding="utf-8")
+def awkward_lines():
+    """Any bytes, of every length around a word's. Then groups for first-8, last-8, times-31 and fx."""
+    rng = random.Random(3)
+    any_byte = [byte for byte in range(256) if byte != 10]
+    lines = [bytes(rng.choices(any_byte, k=1 + index % 26)) for index in range(500)] + [b"\xff" * 1000]
+    lines += [b"/static/%d/index.html" % index for index in range(350)]
+    lines += [b"user%06d" % index for index in range(300)]
+    lines += [b"".join(parts) for parts in itertools.product([b"Aa", b"BB"], repeat=5)]
+    lines += [b"a" + filler * count for filler in (b"\0", b"x") for count in range(12)] + lines[::9]
+    lines += [line.swapcase() for line in lines[::5]] + [b"AX", b"Xa"]
+    rng.shuffle(lines)
+    return lines
 
 
 def key_for(text):
     return text.lower() if IGNORE_CASE else text
 
 
-def made_absent(key, before, after):
-    while key_for(key) in stored:
-        key = before + key + after
-    return key
+def first_spellings(lines):
+    stored = {}
+    for line in lines:
+        stored.setdefault(key_for(line), line)
+    return stored
 
 
-# Any bytes, of every length around a word's. Then groups for first-8, last-8, times-31 and fx.
-rng = random.Random(3)
-any_byte = [byte for byte in range(256) if byte != 10]
-lines = [bytes(rng.choices(any_byte, k=1 + index % 26)) for index in range(500)] + [b"\xff" * 1000]
-lines += [b"/static/%d/index.html" % index for index in range(350)]
-lines += [b"user%06d" % index for index in range(300)]
-lines += [b"".join(parts) for parts in itertools.product([b"Aa", b"BB"], repeat=5)]
-lines += [b"a" + filler * count for filler in (b"\0", b"x") for count in range(12)] + lines[::9]
-lines += [line.swapcase() for line in lines[::5]] + [b"AX", b"Xa"]
-rng.shuffle(lines)
-with open("keys", "wb") as file:
-    file.writelines(line + b"\r\n" for line in lines)
+def made_absent(text, before, after, stored):
+    while key_for(text) in stored:
+        text = before + text + after
+    return text
 
-# The plain table takes keys, and the C takes them as they were spelled.
-stored = {}
-for line in lines:
-    stored.setdefault(key_for(line), line)
-spelled_misses = [made_absent(line, *padding) for line in stored.values() for padding in ((b"", b"x"), (b"x", b""))]
-keys, misses = list(stored), [key_for(miss) for miss in spelled_misses]
 
-rows = csv.DictReader(run(f"--csv --slots {1 << BITS} --slots {2 << BITS}").splitlines())
-reported = {(row["hash"], row["probing"], int(row["slots"])): [int(row[n]) for n in COUNTS] for row in rows}
-cases = list(itertools.product(FAMILY, plain.ORDERS))
-for (name, order), bits in itertools.product(cases, [BITS, BITS + 1]):
-    found, expected = reported[name, order, 1 << bits], plain.counts(name, order, bits, keys, misses)
-    assert found == expected, f"{name}, {order}, {bits} bits: reported {found}, but expected {expected}"
+def made_up_misses(stored):
+    paddings = (b"", b"x"), (b"x", b"")
+    return [made_absent(line, *padding, stored) for line in stored.values() for padding in paddings]
 
-finders = ""
-for index, (name, order) in enumerate(cases):
-    report = run(f"--hash {name} --probing {order} --slots {1 << BITS}")
-    found = [
-        [int(first), int(last or first), int(in_hits), int(in_misses)]
-        for first, last, in_hits, in_misses in re.findall(HEADLINE, report.replace(",", ""))
-    ]
-    expected = plain.worst_clusters(name, order, BITS, keys, misses)
+
+def check_counts(reported, keys, misses):
+    for (name, order), bits in itertools.product(CASES, [BITS, BITS + 1]):
+        found, expected = reported[name, order, 1 << bits], plain.counts(name, order, bits, keys, misses)
+        assert found == expected, f"{name}, {order}, {bits} bits: reported {found}, but expected {expected}"
+
+
+def check_clusters(report, name, order, keys, misses):
+    found, expected = harness.clusters_in(report), plain.worst_clusters(name, order, BITS, keys, misses)
     assert found == expected, f"{name}, {order}: reported {found}, but expected {expected}"
 
-    fold, finisher = name.split("+")
+
+def check_fold(report, fold, keys):
     groups = collections.Counter(plain.fold(fold, key) for key in keys)
     largest = f"{max(groups.values())} keys" if len(groups) < len(keys) else "none"
     assert re.search(f"\n{fold} +{len(groups):,}  {largest}", report), f"{fold} is wrong in {report}"
 
-    numbers_at = collections.Counter(plain.home(finisher, number, BITS) for number in groups)
+
+def check_blame(report, fold, finisher, keys):
+    different = {plain.fold(fold, key) for key in keys}
+    numbers_at = collections.Counter(plain.home(finisher, number, BITS) for number in different)
     for slot, blamed in re.findall(PILE, report.replace(",", "")):
         numbers = numbers_at[int(slot)]
         assert blamed == (str(numbers) if numbers >= 16 else ""), f"slot {slot} has {numbers} numbers: {report}"
-
-    code = report.split("In C, for const unsigned char *text and size_t length:")[1]
-    finders += f"static uint64_t find_{index}(const unsigned char *text, size_t length) {{{code}return slot;\n}}\n"
-
-if not shutil.which("cc"):
-    with open(os.environ["SKIP_FILE"], "w") as reason:
-        reason.write("there's no C compiler, so the C wasn't tried")
-    sys.exit(0)
 
 
 def in_c(texts):
     return ",".join('{"%s", %d}' % ("".join(f"\\{byte:03o}" for byte in text), len(text)) for text in texts)
 
 
-source = f"#define IGNORE_CASE {int(IGNORE_CASE)}\n"
-source += HARNESS % (in_c(stored.values()), in_c(spelled_misses), 1 << BITS) + finders
-source += "int main(void) {\nmake_page();\n" + "".join(f"measure(find_{i});\n" for i in range(len(cases))) + "}\n"
-subprocess.run(["cc", "-Wall", "-Werror", "-xc", "-o", "real", "-"], input=source, text=True, check=True)
-measured = subprocess.check_output(["./real"], text=True).splitlines()
-assert len(measured) == len(cases)
-for (name, order), line in zip(cases, measured):
-    found, taken = reported[name, order, 1 << BITS], [int(count) for count in line.split()]
-    assert found == taken, f"{name}, {order}: reported {found}, but C took {taken}"
+def check_c(reports, reported, keys, misses):
+    prelude = f"#define IGNORE_CASE {int(IGNORE_CASE)}\n" + PRELUDE % (in_c(keys), in_c(misses), 1 << BITS)
+    recipes = [report.split("In C, for const unsigned char *text and size_t length:")[1] for report in reports]
+    measured = harness.counts_from_c(prelude, "const unsigned char *text, size_t length", recipes)
+    for (name, order), taken in zip(CASES, measured):
+        found = reported[name, order, 1 << BITS]
+        assert found == taken, f"{name}, {order}: reported {found}, but C took {taken}"
+
+
+def main():
+    lines = awkward_lines()
+    with open("keys", "wb") as file:
+        file.writelines(line + b"\r\n" for line in lines)
+
+    # The plain table takes keys, and the C takes them as they were spelled.
+    stored = first_spellings(lines)
+    spelled_misses = made_up_misses(stored)
+    keys, misses = list(stored), [key_for(miss) for miss in spelled_misses]
+
+    reported = dict(harness.csv_rows(f"{OPTIONS} --slots {1 << BITS} --slots {2 << BITS}"))
+    check_counts(reported, keys, misses)
+
+    reports = [harness.run(f"{OPTIONS} --hash {name} --probing {order} --slots {1 << BITS}") for name, order in CASES]
+    for (name, order), report in zip(CASES, reports):
+        fold, finisher = name.split("+")
+        check_clusters(report, name, order, keys, misses)
+        check_fold(report, fold, keys)
+        check_blame(report, fold, finisher, keys)
+
+    harness.skip_without_compiler()
+    check_c(reports, reported, stored.values(), spelled_misses)
+
+
+main()
