@@ -175,7 +175,7 @@ inline fn Table.find_far(edit self, home: u32, inserts: Bool) -> u32 {
 // A shortcut costs several looks, and most runs are too short to repay it. So a walk tries one only
 // at its 6th look, its 38th, its 70th and so on.
 const first_shortcut_look = 6
-const looks_between_shortcuts = 32
+const looks_between_shortcuts = 32  // This has to be a power of two.
 
 // A good hash takes these 70 looks once in thousands of misses, in a table that's 7/8 full.
 const first_sweep_look = first_shortcut_look + 2 * looks_between_shortcuts
