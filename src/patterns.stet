@@ -17,20 +17,18 @@ pub fn Pattern.of(keys: KeyList) -> Pattern {
   require keys.count() > 0
 
   bounds = Bounds.around(keys)
-  stride = stride_within_signs(keys, bounds)
-  Pattern {
-    count: keys.count(),
-    unsigned: Range.between(bounds.low, bounds.high, stride),
-    signed: Range.between(u64.wrap(bounds.signed_low), u64.wrap(bounds.signed_high), stride),
-    varying_bits: bounds.varying_bits,
-  }
-}
+  (low, high, varying_bits) = (bounds.low, bounds.high, bounds.varying_bits)
+  (signed_low, signed_high) = (u64.wrap(bounds.signed_low), u64.wrap(bounds.signed_high))
+  unsigned = Range.of(keys, low, high, varying_bits)
 
-// If the keys have both signs, the span is a gap from one sign to the other. Every other such gap
-// differs from it by gaps within a sign, so it's the only one that the stride needs.
-fn Range.between(lowest: u64, highest: u64, within_signs: u64) -> Range {
-  span = highest -% lowest
-  Range { lowest, span, stride: within_signs.gcd(span) }
+  // They only differ if some keys have the sign bit, and others don't.
+  signed = if signed_low == low {
+    unsigned
+  } else {
+    Range.of(keys, signed_low, signed_high, varying_bits)
+  }
+
+  Pattern { count: keys.count(), unsigned, signed, varying_bits }
 }
 
 // The range of some keys as unsigned and as signed numbers, and the bits that aren't the same in
@@ -97,18 +95,18 @@ inline fn Bounds.join(edit self, other: Bounds) {
   @varying_bits |= other.varying_bits
 }
 
-// The largest number that divides every gap between keys with the same sign bit. Those gaps are the
-// same whether the keys are signed or not.
-fn stride_within_signs(keys: KeyList, bounds: Bounds) -> u64 {
+fn Range.of(keys: KeyList, lowest: u64, highest: u64, varying_bits: u64) -> Range {
+  span = highest -% lowest
+
   // The lowest varying bit divides every gap, so a stride that has come down to it is final.
-  least = bounds.varying_bits & (u64(0) -% bounds.varying_bits)
+  least = varying_bits & (u64(0) -% varying_bits)
   strides = parallel.filled_by(keys.part_count(), part => {
-    var stride: u64 = 0
+    var stride = span  // This is a gap too, and with a sentinel it soon settles every part.
     keys.each_batch_of(part, (_, batch) => {
       for key in batch.items() {
         if stride == least { break }
-        gap = key -% (if Int.wrap(key) < 0 { u64.wrap(bounds.signed_low) } else { bounds.low })
-        if stride == 0 or gap % stride != 0 { stride = stride.gcd(gap) }
+        gap = key -% lowest
+        if gap % stride != 0 { stride = stride.gcd(gap) }
       }
     })
 
@@ -117,7 +115,7 @@ fn stride_within_signs(keys: KeyList, bounds: Bounds) -> u64 {
 
   var common: u64 = 0
   for stride in strides { common = common.gcd(stride) }
-  common
+  Range { lowest, span, stride: common }
 }
 
 // Whether all the keys in one list are below all those in the other.
