@@ -48,7 +48,6 @@ fn parse_magnitude(digits: [u8], has_prefix: Bool, radix: Radix) -> u64 {
 // of theirs, and if that's signed, those of 2^63 or more are negative.
 pub data Notation { is_hex: Bool = false, is_signed: Bool = false }
 
-// This runs for every line, so a plain key is spared any work.
 pub inline fn Notation.join(edit self, other: Notation) {
   if other.is_hex { @is_hex = true }
   if other.is_signed { @is_signed = true }
